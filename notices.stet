@@ -5,6 +5,9 @@ import idmap { Id, IdMap }
 // Ids rise in the order of submission, across both engines, and never wrap.
 pub type JobId = distinct Int
 
+// It comes before every job, so it always counts as having ended.
+pub const no_job: JobId = 0
+
 pub data Notice { job: JobId, outcome: Outcome }
 
 pub type Outcome = | finished

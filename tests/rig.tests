@@ -2,7 +2,7 @@
 
 import ../device { Engine }
 import ../simulator { Lab, Work }
-import ../unhang { Driver, JobId, Outcome, Program }
+import ../unhang { Buffer, Driver, JobId, Outcome, Program }
 
 pub data Rig { driver: Driver, game: Program, editor: Program }
 
@@ -18,8 +18,10 @@ pub fn Rig.submit(
   program: Program,
   engine: Engine,
   work: Work = Work {},
+  reads: [Buffer] = [],
+  writes: [Buffer] = [],
 ) -> ignorable JobId {
-  @driver.submit(program, unhang.Job { engine, commands: Lab.load(work) })
+  @driver.submit(program, unhang.Job { engine, commands: Lab.load(work), reads, writes })
 }
 
 pub fn Rig.run_until_idle(edit self) {
