@@ -1,0 +1,87 @@
+// Decides when to look at the engines, and what their registers say about who is at fault.
+
+import ./device { Engine, Position }
+import ./notices { JobId }
+
+// What an engine was doing about its first job, when the driver looked.
+pub data Sighting { job: JobId, activity: Activity }
+
+// A healthy engine is `idle` for a moment after its doorbell rings, and `done_waiting` for a moment
+// after a wait is met. Two looks could catch one each, so they mustn't be merged.
+pub type Activity = idle | waiting_for(JobId) | done_waiting | running(Position)
+
+pub type Verdict =
+  | moving              // It has got further since the last look, or this is the first.
+  | waiting_for(JobId)  // The other engine is responsible for the delay.
+  | job_hung            // The job is running, but has got no further.
+  | engine_frozen       // Nothing holds the job back, yet the engine doesn't start it.
+
+pub table Verdict.needs_reset(self) -> Bool {
+  :moving or :waiting_for(_)  => false
+  :job_hung or :engine_frozen => true
+}
+
+// Time is cut into periods of at least `patience`. The engines are only looked at if one of them
+// has had the same first job for a whole period.
+pub type Watchdog {
+  patience: Duration,
+  period_start: Duration? = none,
+  first_jobs: [JobId?; 2] = [none; 2],
+  sightings: [Sighting?; 2] = [none; 2],
+}
+
+pub fn Watchdog.new(patience: Duration) -> Watchdog { Watchdog { patience } }
+
+// Returns whether it's time for a look, given each engine's first unfinished job.
+pub fn Watchdog.tick(edit self, now: Duration, first_jobs: [JobId?; 2]) -> Bool {
+  claim if result {
+    (old @period_start) is some(start) and now - start >= @patience
+  }
+
+  if @period_start is some(start) {
+    if now - start < @patience { return false }
+    for index, job in first_jobs {
+      if job is not none and job == @first_jobs[index] {
+        // The next tick starts the next period, so that time spent paused counts against no job.
+        @period_start = none
+        return true
+      }
+    }
+  }
+
+  @period_start = now
+  @first_jobs = first_jobs
+  false
+}
+
+pub fn Watchdog.judge(edit self, engine: Engine, sighting: Sighting) -> Verdict {
+  verdict(replace(edit @sightings[Int(engine)], sighting), sighting)
+}
+
+// Call this after a reset, or a job that's run again would seem to have gone backward.
+pub fn Watchdog.forget(edit self, engine: Engine) { @sightings[Int(engine)] = none }
+
+fn verdict(earlier: Sighting?, later: Sighting) -> Verdict {
+  // A job that's waiting is never blamed, and doesn't cause a reset either.
+  claim if later.activity is :waiting_for(_) {
+    result is not :job_hung and not result.needs_reset()
+  }
+
+  // A job is blamed exactly when it was running at both looks, and had got no further.
+  claim (result is :job_hung)
+    == (earlier is some(first)
+      and first.job == later.job
+      and first.activity is :running(from)
+      and later.activity is :running(to)
+      and to <= from)
+
+  // An engine that stands still without waiting is always reset.
+  claim if earlier == later and later.activity is not :waiting_for(_) { result.needs_reset() }
+
+  before = if earlier is some(first) and first.job == later.job { first.activity } else { none }
+  match later.activity {
+    :waiting_for(job) => :waiting_for(job)
+    :running(to) => if before is some(:running(from)) and to <= from { :job_hung } else { :moving }
+    :idle | :done_waiting => if before == later.activity { :engine_frozen } else { :moving }
+  }
+}
