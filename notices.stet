@@ -10,7 +10,12 @@ pub const no_job: JobId = 0
 
 pub data Notice { job: JobId, outcome: Outcome }
 
-pub type Outcome = | finished
+pub type Outcome = finished | failed(Loss)
+
+// Only `hung` is the job's own fault.
+pub type Loss =
+  | hung
+  | input_lost(JobId)  // It never ran, because it reads the output of that job, which failed.
 
 pub type Program { mailbox: Id<Deque<Notice>> }
 

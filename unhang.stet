@@ -8,6 +8,8 @@ import ./device { Accelerator, Engine }
 import ./notices { Mailboxes }
 import ./queue { Entry, Queue }
 
+pub type Loss = notices.Loss
+
 pub type Buffer = buffers.Buffer
 pub type Job = buffers.Job
 pub type Program = notices.Program
