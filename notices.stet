@@ -16,6 +16,7 @@ pub type Outcome = finished | failed(Loss)
 pub type Loss =
   | hung
   | input_lost(JobId)  // It never ran, because it reads the output of that job, which failed.
+  | device_lost        // The accelerator couldn't be recovered.
 
 pub type Program { mailbox: Id<Deque<Notice>> }
 

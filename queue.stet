@@ -1,7 +1,9 @@
 // One engine's unfinished jobs, and the ring that the first of them have been sent to.
 
 import ./device { Accelerator, Address, Engine, Packet, Sequence, ring_size }
-import ./notices { JobId, Program, no_job }
+import ./losses { Link }
+import ./notices { JobId, Loss, Program, no_job }
+import ./watchdog { Activity }
 
 // The job mustn't start until the other engine has ended all of its jobs up to `after`.
 pub data Entry { id: JobId, program: Program, commands: Address, after: JobId }
@@ -11,6 +13,8 @@ pub data Entry { id: JobId, program: Program, commands: Address, after: JobId }
 pub type Queue {
   engine: Engine,
   pub readonly entries: Deque<Entry> = Deque(),
+  // What the entries read, in the same order. One list for all saves an allocation for each job.
+  pub readonly links: Deque<Link> = Deque(),
   sent: Size = 0,
   completed: Sequence = 0,
 }
@@ -19,6 +23,9 @@ pub type Queue {
 pub fn Queue.new(engine: Engine) -> Queue { Queue { engine } }
 
 pub fn Queue.push(edit self, entry: Entry) { @entries.push_back(entry) }
+
+// The reader has to be the next job that's pushed.
+pub fn Queue.add_link(edit self, link: Link) { @links.push_back(link) }
 
 pub fn Queue.has_job_up_to(self, id: JobId) -> Bool {
   @entries.first() is some(first) and first.id <= id
@@ -35,12 +42,54 @@ pub fn Queue.read_completed(self) -> Size? {
   if count <= @sent { count } else { none }
 }
 
+// Asks the engine what it's doing about the first entry, if that has been sent. The engines have to
+// be paused, and all that they have completed has to be retired.
+pub fn Queue.read_activity(self, other: Queue) -> Activity? {
+  if @sent == 0 { return none }
+  position = device.position_from_bits(Accelerator.read(@engine, :position))
+  if position is some(at) { return :running(at) }
+  target = device.wait_from_bits(Accelerator.read(@engine, :wait)) else return :idle
+
+  // A frozen engine shows a stale number, which comes round again as the other engine works. Only
+  // an older job can really be awaited.
+  index = target.since(other.sequence_at(0))
+  if index < other.sent and other.entries[index].id < @entries[0].id {
+    :waiting_for(other.entries[index].id)
+  } else {
+    :done_waiting
+  }
+}
+
 // Removes the first entry, which the engine has completed.
 pub fn Queue.retire(edit self) -> Entry {
   if @sent == 0 { panic("a job can't be completed before it's sent") }
   @sent -= 1
   @completed = @completed.plus(1)
-  @entries.remove(0)
+  entry = @entries.remove(0)
+  while @links.first() is some(link) and link.reader == entry.id { @links.pop_front() }
+  entry
+}
+
+// Removes the lost jobs and returns them. The rest have new places, so all have to be sent again,
+// as do the other queue's, whose waits name those places. The engines have to be paused till then.
+pub fn Queue.withdraw(edit self, lost: Map<JobId, Loss>) -> List<Entry> {
+  // Each job is either returned or kept, and those that are kept stay in order.
+  claim result == (old @entries).into_list().filter(entry => lost.has(entry.id))
+  claim @entries.into_list() == (old @entries).into_list().filter(entry => not lost.has(entry.id))
+
+  @sent = 0
+  @links.retain(link => not lost.has(link.reader))
+  all = replace(edit @entries, Deque()).into_list()
+  @entries = Deque.of(all.filter(entry => not lost.has(entry.id)))
+  all.filter(entry => lost.has(entry.id))
+}
+
+// Follows a reset, after which the engine counts from 0 again.
+pub fn Queue.restart(edit self) {
+  claim @entries == old @entries
+
+  @sent = 0
+  @completed = 0
 }
 
 // Writes as many entries to the ring as it can, and returns whether there were any. It stops at one
@@ -56,9 +105,11 @@ pub fn Queue.send(edit self, edit other: Queue) -> Bool {
     @sent += 1
   }
 
-  if @sent > first { Accelerator.ring_doorbell(@engine, @completed.plus(@sent)) }
+  if @sent > first { @ring_doorbell() }
   @sent > first
 }
+
+pub fn Queue.ring_doorbell(self) { Accelerator.ring_doorbell(@engine, @completed.plus(@sent)) }
 
 // A packet can sit behind a slow job while the other engine runs far ahead. Once that's 128 past
 // the packet's wait, the wait would look unmet again. So this is called at each lap of the other

@@ -1,12 +1,17 @@
-// A driver for the accelerator that device.stet describes. It runs jobs from several programs, and
-// tells each program how its jobs ended.
+// A driver for the accelerator that device.stet describes. It runs jobs from several programs,
+// recovers from those that hang, and tells each program how its jobs ended.
 
 pub module
 
+part recovery
+
+import arrays
 import ./buffers { Buffers }
 import ./device { Accelerator, Engine }
+import ./losses { Link }
 import ./notices { Mailboxes }
 import ./queue { Entry, Queue }
+import ./watchdog { Sighting, Watchdog }
 
 pub type Loss = notices.Loss
 
@@ -16,29 +21,38 @@ pub type Program = notices.Program
 pub type JobId = notices.JobId
 pub type Notice = notices.Notice
 pub type Outcome = notices.Outcome
+pub type Verdict = watchdog.Verdict
 
 // Why a job wasn't accepted. It gets no id and no notice.
-pub type Refusal = program_closed | buffer_forgotten
+pub type Refusal = program_closed | buffer_forgotten | device_lost
 
 Refusal is Shown {
   fn text(self) -> Text {
     match self {
       :program_closed => "the program has been closed"
-      :buffer_forgotten => "one of the job's buffers has been forgotten"
+      :buffer_forgotten => "a buffer has been forgotten"
+      :device_lost => "the accelerator couldn't be recovered"
     }
   }
 }
 
 // It's unique because a copy would write to the same rings, and end the same jobs again.
 pub unique type Driver {
+  watchdog: Watchdog,
   queues: [Queue; 2] = [Queue(:drawing), Queue(:copying)],
   mailboxes: Mailboxes = Mailboxes(),
   buffers: Buffers = Buffers(),
   next_id: JobId = 1,
+  is_shut_down: Bool = false,
 }
 
-// The accelerator has to be as it is at power-on.
-pub fn Driver.new() -> Driver { Driver {} }
+// The accelerator has to be as it is at power-on. A job may take any time in all, but it's hung if
+// it gets no further for as long as `patience`.
+pub fn Driver.new(patience: Duration) -> Driver {
+  require patience > 0s
+
+  Driver { watchdog: Watchdog(patience) }
+}
 
 pub fn Driver.open_program(edit self) -> Program { @mailboxes.open() }
 
@@ -51,37 +65,73 @@ pub fn Driver.add_buffer(edit self) -> Buffer { @buffers.add() }
 // Jobs that have already been submitted aren't affected.
 pub fn Driver.forget_buffer(edit self, buffer: Buffer) { @buffers.forget(buffer) }
 
+// Returns the failed job that should have filled the buffer. Until the buffer is written again, any
+// job that reads it fails too.
+pub fn Driver.spoiled_by(self, buffer: Buffer) -> JobId? fails Refusal {
+  if not @buffers.knows_all([buffer]) { fail :buffer_forgotten }
+  @buffers.spoiled_by(buffer)
+}
+
 // Queues a job behind the others for its engine. It sees its buffers as if all jobs ran one at a
 // time, in the order of submission. This call never waits, even if the ring is full.
 pub fn Driver.submit(edit self, program: Program, job: Job) -> JobId fails Refusal
     uses Accelerator {
   claim Accelerator.read never called
 
+  if @is_shut_down { fail :device_lost }
   if not @mailboxes.is_open(program) { fail :program_closed }
-  if not @buffers.knows_all(job) { fail :buffer_forgotten }
+  if not (@buffers.knows_all(job.reads) and @buffers.knows_all(job.writes)) {
+    fail :buffer_forgotten
+  }
+
   id = @next_id
   @next_id += 1
-  after = @buffers.record(id, job)
-  @queues[Int(job.engine)].push(Entry { id, program, commands: job.commands, after })
+  for buffer in job.reads {
+    source = @buffers.spoiled_by(buffer) else continue
+    @buffers.record_failed(id, job)
+    @mailboxes.tell(program, Notice { job: id, outcome: :failed(:input_lost(source)) })
+    return id
+  }
+
+  edit queue = @queues[Int(job.engine)]
+  for buffer in job.reads {
+    queue.add_link(Link { source: @buffers.writer(buffer), reader: id })
+  }
+
+  queue.push(Entry { id, program, commands: job.commands, after: @buffers.record(id, job) })
   _ = @send(job.engine)
   id
 }
 
-// Ends the jobs that have been completed, and sends more.
-pub fn Driver.poll(edit self) uses Accelerator {
-  for engine in Engine.all {
-    count = @queues[Int(engine)].read_completed() else panic("the accelerator is broken")
-    for _ in 0..count { @finish_first(engine) }
+// Ends the jobs that have been completed, sends more, and recovers if something has hung. Call it
+// often, even when nothing seems to be happening. `now` is how long the accelerator has been on.
+pub fn Driver.poll(edit self, now: Duration) -> ignorable Recovery? uses Accelerator {
+  if @is_shut_down { return none }
+  if not @collect() {
+    Accelerator.pause()
+    return @shut_down([])
   }
 
   @fill_rings()
+  first_jobs = arrays.map(@queues, queue => queue.entries.first()?.id)
+  if @watchdog.tick(now, first_jobs) { @inspect() } else { none }
 }
 
 // Takes the program's oldest notice. There's exactly one for each job that was accepted.
 pub fn Driver.next_notice(edit self, program: Program) -> Notice? { @mailboxes.next(program) }
 
-// Whether every job has ended.
-pub fn Driver.is_idle(self) -> Bool { @queues.all(queue => queue.entries.is_empty()) }
+// Counts the jobs that haven't ended yet.
+pub fn Driver.unfinished(self) -> Size { @queues.sum(queue => queue.entries.size) }
+
+// Ends the jobs that have been completed. Returns false if the accelerator can't be believed.
+fn Driver.collect(edit self) -> Bool {
+  for engine in Engine.all {
+    count = @queues[Int(engine)].read_completed() else return false
+    for _ in 0..count { @finish_first(engine) }
+  }
+
+  true
+}
 
 // Ends the engine's first job, which it has completed.
 fn Driver.finish_first(edit self, engine: Engine) {

@@ -2,12 +2,15 @@
 
 import ../device { Engine }
 import ../simulator { Lab, Work }
-import ../unhang { Buffer, Driver, JobId, Outcome, Program }
+import ../unhang { Buffer, Driver, JobId, Outcome, Program, Recovery }
+
+pub const patience = 100us
+pub const hang = Work { length: 9, fault: :stalls_at(4) }
 
 pub data Rig { driver: Driver, game: Program, editor: Program }
 
 pub fn Rig.new() -> Rig {
-  var driver = Driver.new()
+  var driver = Driver(patience)
   game = driver.open_program()
   editor = driver.open_program()
   Rig { driver, game, editor }
@@ -24,13 +27,16 @@ pub fn Rig.submit(
   @driver.submit(program, unhang.Job { engine, commands: Lab.load(work), reads, writes })
 }
 
-pub fn Rig.run_until_idle(edit self) {
+pub fn Rig.run_until_idle(edit self) -> ignorable List<Recovery> {
+  var recoveries = List<Recovery>()
   deadline = Lab.now() + 1s
-  while not @driver.is_idle() {
+  while @driver.unfinished() > 0 {
     if Lab.now() > deadline { panic("some job never ended") }
     Lab.advance(10us)
-    @driver.poll()
+    if @driver.poll(Lab.now()) is some(recovery) { recoveries.push(recovery) }
   }
+
+  recoveries
 }
 
 pub fn Rig.notices(edit self, program: Program) -> List<(JobId, Outcome)> {
@@ -41,4 +47,10 @@ pub fn Rig.notices(edit self, program: Program) -> List<(JobId, Outcome)> {
 
 pub fn all_finished(jobs: [JobId]) -> List<(JobId, Outcome)> {
   jobs.map(job => (job, Outcome.finished))
+}
+
+// Lists the jobs that have started since the last call. A rig loads job n at address n - 1.
+pub fn starts() -> List<JobId> {
+  Lab.take_events()
+    .filter_map(event => if event is :started(_, at) { JobId(Int(at) + 1) } else { none })
 }

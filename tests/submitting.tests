@@ -8,7 +8,7 @@ test "each program hears of its own jobs, once they have run" {
   var rig = Rig()
   frame = rig.submit(rig.game, :drawing)
   upload = rig.submit(rig.editor, :copying)
-  rig.driver.poll()
+  rig.driver.poll(Lab.now())
   expect rig.notices(rig.game) == []
 
   rig.run_until_idle()

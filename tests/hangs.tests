@@ -1,0 +1,141 @@
+import ../device { Accelerator, Engine }
+import ../simulator { Fault, Lab, Simulator, Work }
+import ./rig { Rig, all_finished, hang, patience, starts }
+
+with Accelerator, Lab = Simulator.new()
+
+test "a slow job is left alone, and so is the job that waits for it" {
+  var rig = Rig()
+  image = rig.driver.add_buffer()
+  engine = each(Engine.all)
+  slow = rig.submit(rig.game, engine, Work { length: 50, pace: patience }, writes: [image])
+  waiter = rig.submit(rig.game, engine.other(), reads: [image])
+  expect rig.run_until_idle().is_empty()
+  expect rig.notices(rig.game) == all_finished([slow, waiter])
+}
+
+test "while jobs keep completing, only the completed register is read" {
+  var rig = Rig()
+  for _ in 0..100 { rig.submit(rig.game, :drawing, Work { length: 40 }) }
+  rig.run_until_idle()
+  expect Accelerator.read.calls.all(call => call.args.register == :completed)
+  expect Accelerator.pause never called
+}
+
+test "a hung job is failed, and the jobs behind it run in order" {
+  var rig = Rig()
+  engine = each(Engine.all)
+  fault = each(Fault.stalls_at(0), Fault.stalls_at(4), Fault.loops_at(6))
+  before = List.filled_by(each(0, 254, 255), _ => rig.submit(rig.editor, engine))
+  guilty = rig.submit(rig.game, engine, Work { length: 9, fault })
+  behind = List.filled_by(100, _ => rig.submit(rig.editor, engine))
+
+  [recovery] = rig.run_until_idle() else panic("expected one recovery")
+  expect recovery.remedy == :engine_reset and recovery.lost == 1 and recovery.kept == 100
+  expect rig.notices(rig.game) == [(guilty, :failed(:hung))]
+  expect rig.notices(rig.editor) == all_finished(before + behind)
+  expect starts() == before + [guilty] + behind
+}
+
+test "a stall is found within three periods" {
+  var rig = Rig()
+  stall_time = each(0..12) * 10
+  rig.submit(rig.game, :drawing, Work { length: stall_time })
+  rig.submit(rig.game, :drawing, hang)
+  rig.run_until_idle()
+  expect patience <= Lab.now() - stall_time * 1us <= 3 * patience + 20us
+}
+
+test "the waiting job isn't blamed, and its engine isn't reset" {
+  var rig = Rig()
+  image = rig.driver.add_buffer()
+  guilty = rig.submit(rig.game, :copying, hang, reads: [image])
+  waiter = rig.submit(rig.editor, :drawing, writes: [image])
+
+  [recovery] = rig.run_until_idle() else panic("expected one recovery")
+  expect recovery.findings.map(finding => (finding.job, finding.program, finding.verdict))
+    == [(waiter, rig.editor, :waiting_for(guilty)), (guilty, rig.game, :job_hung)]
+  expect Accelerator.reset_engine(engine: :drawing) never called
+  expect rig.notices(rig.editor) == all_finished([waiter])
+}
+
+test "a job that's running on the other engine isn't disturbed" {
+  var rig = Rig()
+  guilty = rig.submit(rig.game, :drawing, hang)
+  long = rig.submit(rig.editor, :copying, Work { length: 900 })
+  rig.run_until_idle()
+  expect rig.notices(rig.editor) == all_finished([long]) and starts() == [guilty, long]
+}
+
+test "both engines can hang at once" {
+  var rig = Rig()
+  jobs = Engine.all.map(engine => rig.submit(rig.game, engine, hang))
+  expect rig.run_until_idle().map(recovery => recovery.remedy) == [:engine_reset]
+  expect rig.notices(rig.game) == [(jobs[0], :failed(:hung)), (jobs[1], :failed(:hung))]
+}
+
+test "nothing runs on a failed job's output until it's written again" {
+  var rig = Rig()
+  image = rig.driver.add_buffer()
+  thumbnail = rig.driver.add_buffer()
+  guilty = rig.submit(rig.game, :drawing, hang, writes: [image])
+  if each(false, true) { rig.run_until_idle() }  // It's the same if the readers come afterward.
+  shrink = rig.submit(rig.editor, :copying, reads: [image], writes: [thumbnail])
+  show = rig.submit(rig.editor, :drawing, reads: [thumbnail])
+  redraw = rig.submit(rig.game, :drawing, writes: [image])
+  save = rig.submit(rig.editor, :copying, reads: [image])
+
+  rig.run_until_idle()
+  expect rig.notices(rig.editor) == [
+    (shrink, :failed(:input_lost(guilty))),
+    (show, :failed(:input_lost(shrink))),
+    (save, :finished),
+  ]
+  expect starts() == [guilty, redraw, save]
+  expect rig.driver.spoiled_by(image) is none and rig.driver.spoiled_by(thumbnail) == shrink
+}
+
+test "a withdrawn job doesn't run, even if it was all that its ring held" {
+  var rig = Rig()
+  image = rig.driver.add_buffer()
+  guilty = rig.submit(rig.game, :drawing, hang, writes: [image])
+  rig.submit(rig.game, :copying, reads: [image])
+  next = rig.submit(rig.editor, :drawing)  // This gets the number that the reader was waiting for.
+  rig.run_until_idle()
+  expect starts() == [guilty, next]
+}
+
+test "an engine that misses the end of a wait is reset, and nobody is blamed" {
+  var rig = Rig()
+  image = rig.driver.add_buffer()
+  upload = rig.submit(rig.game, :copying, Work { length: 5 }, writes: [image])
+  frame = rig.submit(rig.game, :drawing, Work { fault: :misses_start }, reads: [image])
+
+  // A busy copying engine reuses the number that's left in the wait register.
+  for _ in 0..each(0, 1000) { rig.submit(rig.editor, :copying) }
+  [recovery] = rig.run_until_idle() else panic("expected one recovery")
+  expect recovery.findings[0].verdict == :engine_frozen and recovery.lost == 0
+  expect rig.notices(rig.game) == all_finished([upload, frame])
+}
+
+test "if no reset works, every job still ends" {
+  var rig = Rig()
+  guilty = rig.submit(rig.game, :drawing, Work { ..hang, cure: :incurable })
+  other = rig.submit(rig.editor, :copying, Work { length: 900 })
+  expect rig.run_until_idle().map(recovery => recovery.remedy) == [:shutdown]
+  expect rig.submit(rig.editor, :copying) fails :device_lost
+
+  Lab.advance(1ms)
+  expect rig.driver.poll(Lab.now()) is none
+  expect not Lab.take_events().any(event => event is :completed(_, _))
+  expect rig.notices(rig.game) == [(guilty, :failed(:hung))]
+  expect rig.notices(rig.editor) == [(other, :failed(:device_lost))]
+}
+
+test "an impossible completed register finishes no job" {
+  var rig = Rig()
+  job = rig.submit(rig.game, :drawing)
+  Accelerator.read.answer_next(each(2, 255, 257, 0xffff_ffff))
+  expect rig.driver.poll(Lab.now())?.remedy == :shutdown
+  expect rig.notices(rig.game) == [(job, :failed(:device_lost))]
+}
