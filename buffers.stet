@@ -40,9 +40,9 @@ pub fn Buffers.spoiled_by(self, buffer: Buffer) -> JobId? {
 
 pub fn Buffers.writer(self, buffer: Buffer) -> JobId { @all.at(buffer.usage).writer }
 
-// Records a job's reads and writes, and returns the last job on the other engine that conflicts
-// with them. Jobs on its own engine run in order anyway.
-pub fn Buffers.record(edit self, id: JobId, job: Job) -> JobId {
+// Records a job's reads and writes. Returns the last job on the other engine that conflicts with
+// them, and whether it writes a buffer that it reads. Jobs on its own engine run in order anyway.
+pub fn Buffers.record(edit self, id: JobId, job: Job) -> (JobId, Bool) {
   var after = no_job
   for buffer in job.reads {
     edit usage = @all.at(buffer.usage)
@@ -50,6 +50,7 @@ pub fn Buffers.record(edit self, id: JobId, job: Job) -> JobId {
     usage.last_use[Int(job.engine)] = id
   }
 
+  is_in_place = job.writes.any(buffer => @all.at(buffer.usage).last_use[Int(job.engine)] == id)
   for buffer in job.writes {
     edit usage = @all.at(buffer.usage)
 
@@ -61,7 +62,7 @@ pub fn Buffers.record(edit self, id: JobId, job: Job) -> JobId {
     usage.has_writer_failed = false
   }
 
-  after
+  (after, is_in_place)
 }
 
 // Records a job that failed without being queued.

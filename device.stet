@@ -30,8 +30,9 @@ pub port Accelerator {
   pause()
   resume()
 
-  // A reset drops the running job, and zeroes the doorbell and the registers. The engines have to
-  // be paused, and stay so. It returns false, and changes nothing, if it isn't acknowledged.
+  // A reset drops the running job, and zeroes the doorbell and the registers, but leaves memory
+  // alone. The engines have to be paused, and stay so. It returns false, and changes nothing, if it
+  // isn't acknowledged.
   reset_engine(engine: Engine) -> Bool
   reset_chip() -> Bool
 }

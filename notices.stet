@@ -15,8 +15,9 @@ pub type Outcome = finished | failed(Loss)
 // Only `hung` is the job's own fault.
 pub type Loss =
   | hung
+  | interrupted  // A chip reset cut it short, and it can't be rerun, since it writes what it reads.
   | input_lost(JobId)  // It never ran, because it reads the output of that job, which failed.
-  | device_lost        // The accelerator couldn't be recovered.
+  | device_lost  // The accelerator couldn't be recovered.
 
 pub type Program { mailbox: Id<Deque<Notice>> }
 

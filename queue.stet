@@ -5,8 +5,9 @@ import ./losses { Link }
 import ./notices { JobId, Loss, Program, no_job }
 import ./watchdog { Activity }
 
-// The job mustn't start until the other engine has ended all of its jobs up to `after`.
-pub data Entry { id: JobId, program: Program, commands: Address, after: JobId }
+// The job mustn't start until the other engine has ended all of its jobs up to `after`. It's in
+// place if it writes a buffer that it also reads.
+pub data Entry { id: JobId, program: Program, commands: Address, after: JobId, is_in_place: Bool }
 
 // The entries are in order of id. The first `sent` are in the ring, and the rest wait for room.
 // None stores its Sequence, which follows from its place after `completed`.

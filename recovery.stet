@@ -10,7 +10,10 @@ pub data Recovery { findings: List<Finding>, remedy: Remedy, lost: Size, kept: S
 pub data Finding { engine: Engine, job: JobId, program: Program, verdict: Verdict }
 
 // From mildest to harshest.
-pub type Remedy = engine_reset | shutdown
+pub type Remedy = engine_reset | chip_reset | shutdown
+
+// A reset that was meant to get an engine to start a job.
+type Attempt { job: JobId, remedy: Remedy }
 
 fn Driver.inspect(edit self) -> Recovery? {
   Accelerator.pause()
@@ -22,25 +25,65 @@ fn Driver.inspect(edit self) -> Recovery? {
     return none
   }
 
-  if not stuck.all(finding => Accelerator.reset_engine(finding.engine)) {
-    return @shut_down(findings)
+  remedy = reset(stuck, @mildest_untried(stuck))
+  var lost = culprits(findings)
+  match remedy {
+    :shutdown => return @shut_down(findings)
+    :engine_reset => for finding in stuck { @restart(finding.engine, edit lost) }
+    :chip_reset => for engine in Engine.all { @restart(engine, edit lost) }
   }
 
-  var lost = culprits(findings)
   for finding in stuck {
-    @queues[Int(finding.engine)].restart()
-    @watchdog.forget(finding.engine)
+    @attempts[Int(finding.engine)] = Attempt { job: finding.job, remedy }
   }
 
   losses.spread(edit lost, @queues.flat_map(queue => queue.links.into_list()))
   @fail_jobs(lost)
   @resume()
-  Recovery { findings, remedy: :engine_reset, lost: lost.size, kept: @unfinished() }
+  Recovery { findings, remedy, lost: lost.size, kept: @unfinished() }
+}
+
+// A reset can be acknowledged and still not help, and repeating it would never end the job.
+fn Driver.mildest_untried(self, stuck: [Finding]) -> Remedy {
+  tried = stuck.filter_map(finding => {
+    attempt = try @attempts[Int(finding.engine)]
+    if attempt.job == finding.job { attempt.remedy } else { none }
+  })
+
+  if tried.has(:chip_reset) { return :shutdown }
+  if tried.has(:engine_reset) { :chip_reset } else { :engine_reset }
+}
+
+// Tries each remedy from `mildest` on, and returns the first that's acknowledged.
+fn reset(stuck: [Finding], mildest: Remedy) -> Remedy {
+  claim before Accelerator.reset_engine(engine) { stuck.any(finding => finding.engine == engine) }
+  claim before Accelerator.reset_chip() {
+    mildest == :chip_reset or Accelerator.reset_engine returned false
+  }
+
+  claim (result == :shutdown) == (mildest == :shutdown or Accelerator.reset_chip returned false)
+
+  if mildest == :engine_reset and stuck.all(finding => Accelerator.reset_engine(finding.engine)) {
+    return :engine_reset
+  }
+
+  if mildest != :shutdown and Accelerator.reset_chip() { :chip_reset } else { :shutdown }
+}
+
+// Catches up with an engine's reset. A job that it cut short is run again, if that's safe.
+fn Driver.restart(edit self, engine: Engine, edit lost: Map<JobId, Loss>) {
+  edit queue = @queues[Int(engine)]
+  queue.restart()
+  sighting = @watchdog.forget(engine) else return
+  first = queue.entries.first() else return
+  was_running = sighting.job == first.id and sighting.activity is :running(_)
+  if was_running and first.is_in_place and not lost.has(first.id) { lost[first.id] = :interrupted }
 }
 
 fn Driver.examine(edit self, engine: Engine) -> Finding? {
   queue = @queues[Int(engine)]
   activity = try queue.read_activity(@queues[Int(engine.other())])
+  if activity is :running(_) { @attempts[Int(engine)] = none }
   first = queue.entries[0]
   verdict = @watchdog.judge(engine, Sighting { job: first.id, activity })
   Finding { engine, job: first.id, program: first.program, verdict }

@@ -43,6 +43,7 @@ pub unique type Driver {
   mailboxes: Mailboxes = Mailboxes(),
   buffers: Buffers = Buffers(),
   next_id: JobId = 1,
+  attempts: [Attempt?; 2] = [none; 2],
   is_shut_down: Bool = false,
 }
 
@@ -98,7 +99,8 @@ pub fn Driver.submit(edit self, program: Program, job: Job) -> JobId fails Refus
     queue.add_link(Link { source: @buffers.writer(buffer), reader: id })
   }
 
-  queue.push(Entry { id, program, commands: job.commands, after: @buffers.record(id, job) })
+  (after, is_in_place) = @buffers.record(id, job)
+  queue.push(Entry { id, program, commands: job.commands, after, is_in_place })
   _ = @send(job.engine)
   id
 }

@@ -58,8 +58,11 @@ pub fn Watchdog.judge(edit self, engine: Engine, sighting: Sighting) -> Verdict 
   verdict(replace(edit @sightings[Int(engine)], sighting), sighting)
 }
 
-// Call this after a reset, or a job that's run again would seem to have gone backward.
-pub fn Watchdog.forget(edit self, engine: Engine) { @sightings[Int(engine)] = none }
+// Removes an engine's last sighting and returns it. Call this after a reset, or a job that's run
+// again would seem to have gone backward.
+pub fn Watchdog.forget(edit self, engine: Engine) -> ignorable Sighting? {
+  @sightings[Int(engine)].take()
+}
 
 fn verdict(earlier: Sighting?, later: Sighting) -> Verdict {
   // A job that's waiting is never blamed, and doesn't cause a reset either.

@@ -1,0 +1,64 @@
+import ../device { Accelerator }
+import ../simulator { Lab, Simulator, Work }
+import ./rig { Rig, all_finished, hang, starts }
+
+with Accelerator, Lab = Simulator.new()
+
+const bad_hang = Work { ..hang, cure: :chip_reset }
+
+test "a chip reset replays the job that it cuts short" {
+  var rig = Rig()
+  image = rig.driver.add_buffer()
+  guilty = rig.submit(rig.game, :drawing, bad_hang)
+  upload = rig.submit(rig.editor, :copying, Work { length: 900 }, writes: [image, image])
+  show = rig.submit(rig.editor, :drawing, reads: [image])
+
+  expect rig.run_until_idle().map(recovery => recovery.remedy) == [:chip_reset]
+  expect rig.notices(rig.editor) == all_finished([upload, show])
+  expect starts() == [guilty, upload, upload, show]
+}
+
+test "a job that has half overwritten its own input isn't replayed" {
+  var rig = Rig()
+  page = rig.driver.add_buffer()
+  guilty = rig.submit(rig.game, :drawing, bad_hang)
+  scroll = rig.submit(rig.editor, :copying, Work { length: 900 }, [page], [page])
+  show = rig.submit(rig.editor, :drawing, reads: [page])
+
+  rig.run_until_idle()
+  expect rig.notices(rig.editor)
+    == [(scroll, :failed(:interrupted)), (show, :failed(:input_lost(scroll)))]
+  expect starts() == [guilty, scroll]
+}
+
+test "a job that works in place is kept if it hadn't started" {
+  var rig = Rig()
+  page = rig.driver.add_buffer()
+  rig.submit(rig.game, :drawing, bad_hang, reads: [page])
+  rig.submit(rig.game, :copying, Work { length: 150 })  // The first look sees this running.
+
+  // With enough of these, the scroll isn't in its ring, and the second look doesn't see it.
+  for _ in 0..each(0, 100) { rig.submit(rig.game, :drawing, reads: [page]) }
+  scroll = rig.submit(rig.editor, :copying, reads: [page], writes: [page])
+  rig.run_until_idle()
+  expect rig.notices(rig.editor) == all_finished([scroll])
+}
+
+test "an engine reset that doesn't help is followed by a chip reset" {
+  var rig = Rig()
+  job = rig.submit(rig.game, :drawing, Work { fault: :misses_start, cure: :chip_reset })
+  expect rig.run_until_idle().map(recovery => recovery.remedy) == [:engine_reset, :chip_reset]
+  expect rig.notices(rig.game) == all_finished([job])
+
+  // The next freeze starts from the mildest remedy again.
+  rig.submit(rig.game, :drawing, Work { fault: :misses_start })
+  expect rig.run_until_idle().map(recovery => recovery.remedy) == [:engine_reset]
+}
+
+test "an engine that stays frozen is given up on, and its job isn't blamed" {
+  var rig = Rig()
+  job = rig.submit(rig.game, :copying, Work { fault: :misses_start, cure: :incurable })
+  remedies = rig.run_until_idle().map(recovery => recovery.remedy)
+  expect remedies == [:engine_reset, :chip_reset, :shutdown]
+  expect rig.notices(rig.game) == [(job, :failed(:device_lost))]
+}
