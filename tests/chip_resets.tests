@@ -62,3 +62,28 @@ test "an engine that stays frozen is given up on, and its job isn't blamed" {
   expect remedies == [:engine_reset, :chip_reset, :shutdown]
   expect rig.notices(rig.game) == [(job, :failed(:device_lost))]
 }
+
+// An accelerator that doesn't hear its doorbells until an engine has been reset.
+type Deaf { is_cured: Bool = false }
+
+Deaf is Accelerator {
+  fn ring_doorbell(self, engine: device.Engine, last: device.Sequence) {
+    if @is_cured { Accelerator.ring_doorbell(engine, last) }
+  }
+
+  fn reset_engine(edit self, engine: device.Engine) -> Bool {
+    @is_cured = true
+    Accelerator.reset_engine(engine)
+  }
+
+  forward read, write_packet, pause, resume, reset_chip
+}
+
+test "a reset that got a job started has worked, even if the job then hangs" {
+  var rig = Rig()
+  with Accelerator = Deaf {} {
+    job = rig.submit(rig.game, :drawing, hang)
+    expect rig.run_until_idle().map(recovery => recovery.remedy) == [:engine_reset, :engine_reset]
+    expect rig.notices(rig.game) == [(job, :failed(:hung))]
+  }
+}

@@ -106,16 +106,49 @@ test "a withdrawn job doesn't run, even if it was all that its ring held" {
 }
 
 test "an engine that misses the end of a wait is reset, and nobody is blamed" {
-  var rig = Rig()
+  var rig = Rig(300us)
   image = rig.driver.add_buffer()
   upload = rig.submit(rig.game, :copying, Work { length: 5 }, writes: [image])
   frame = rig.submit(rig.game, :drawing, Work { fault: :misses_start }, reads: [image])
 
-  // A busy copying engine reuses the number that's left in the wait register.
-  for _ in 0..each(0, 1000) { rig.submit(rig.editor, :copying) }
+  // After 255 more, the long job has the very number that's left in the wait register.
+  for _ in 0..each(0, 255) { rig.submit(rig.editor, :copying) }
+  rig.submit(rig.editor, :copying, Work { length: 2000 })
   [recovery] = rig.run_until_idle() else panic("expected one recovery")
   expect recovery.findings[0].verdict == :engine_frozen and recovery.lost == 0
+  expect recovery.kept == 2  // It didn't wait for the long job to end.
   expect rig.notices(rig.game) == all_finished([upload, frame])
+}
+
+test "a job that completes just as it's being judged is finished, and the next isn't blamed" {
+  with Accelerator, Lab = Simulator.new(access_time: 2us) {
+    var rig = Rig()
+    late = rig.submit(rig.game, :drawing, Work { pace: each(220..280) * 1us })
+    next = rig.submit(rig.editor, :drawing, Work { pace: 50us })
+    rig.run_until_idle()
+    was_in_time = Lab.take_events().has(:completed(:drawing, 0))
+    expect rig.notices(rig.game) == [(late, if was_in_time { :finished } else { :failed(:hung) })]
+    expect rig.notices(rig.editor) == all_finished([next])
+  }
+}
+
+test "an engine that's twice caught just about to start a job isn't taken for frozen" {
+  var rig = Rig()
+  image = rig.driver.add_buffer()
+  for _ in 0..64 { rig.submit(rig.game, :copying) }
+  rig.submit(rig.game, :copying, Work { pace: patience }, writes: [image])
+  rig.submit(rig.game, :drawing, reads: [image])
+
+  // The first look comes as the drawing is sent, and the second as its wait is met.
+  for _ in 0..2 {
+    rig.driver.poll(Lab.now())
+    Lab.advance(patience)
+    expect rig.driver.poll(Lab.now()) is none
+  }
+
+  expect Accelerator.read.calls.count(
+    call => call.args.register == :wait and call.args.engine == :drawing
+  ) == 2
 }
 
 test "if no reset works, every job still ends" {

@@ -9,8 +9,8 @@ pub const hang = Work { length: 9, fault: :stalls_at(4) }
 
 pub data Rig { driver: Driver, game: Program, editor: Program }
 
-pub fn Rig.new() -> Rig {
-  var driver = Driver(patience)
+pub fn Rig.new(period: Duration = patience) -> Rig {
+  var driver = Driver(period)
   game = driver.open_program()
   editor = driver.open_program()
   Rig { driver, game, editor }

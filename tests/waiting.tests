@@ -63,6 +63,7 @@ test "a forgotten buffer is refused, and earlier jobs still wait for each other"
   _ = rig.driver.add_buffer()
   expect rig.submit(rig.game, :drawing, reads: [image]) fails :buffer_forgotten
   expect rig.submit(rig.game, :drawing, writes: [image]) fails :buffer_forgotten
+  expect rig.driver.spoiled_by(image) fails :buffer_forgotten
 
   rig.run_until_idle()
   expect rig.notices(rig.game) == all_finished([upload, frame])

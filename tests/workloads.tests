@@ -1,0 +1,176 @@
+// Runs random workloads from two programs, while the engines race with the driver. The rules are
+// judged from what was submitted and what the simulator saw, with none of the driver's own logic.
+
+import random
+import ../device { Accelerator, Engine }
+import ../simulator { Cure, Event, Fault, Lab, Simulator, Work }
+import ../unhang { Outcome }
+import ./rig { Rig, patience }
+
+const buffer_count = 6
+
+// Here a job is known by its place in the list of plans, which is also its address.
+data Plan { is_game: Bool, engine: Engine, work: Work, reads: List<Input>, writes: List<Int> }
+
+// `writer` is the job whose output this would be, if jobs ran one at a time.
+data Input { buffer: Int, writer: Int? }
+
+test "every rule holds, whatever hangs and whenever the driver polls" (seed: u32) {
+  set_time_limit(120s)
+  var rng = random.new(seed)
+  var plans = random_plans(edit rng)
+  with Accelerator, Lab = Simulator.new(access_time: rng.below(3) * 1us) {
+    outcomes = run(edit plans, edit rng)
+    events = Lab.take_events()
+    expect_right_inputs(plans, events)
+    expect_order_and_mild_resets(plans, events, outcomes)
+    expect_true_outcomes(plans, events, outcomes)
+  }
+}
+
+fn random_plans(edit rng: random.Rng) -> List<Plan> {
+  drawing_percent = [5, 50, 95][rng.below(3)]
+  sharing_percent = [1, 10, 30][rng.below(3)]
+  fault_percent = [0, 1, 10][rng.below(3)]
+  may_die = rng.below(5) == 0
+  var writers: [Int?; buffer_count] = [none; buffer_count]
+  List.filled_by(1 + rng.below(800), job => {
+    var reads = List<Input>(), writes = List<Int>()
+    for buffer in 0..buffer_count {
+      if rng.below(100) < sharing_percent { reads.push(Input { buffer, writer: writers[buffer] }) }
+      if rng.below(100) < sharing_percent {
+        writes.push(buffer)
+        writers[buffer] = job
+      }
+    }
+
+    var work = Work { length: 1 + rng.below(5) }
+    if rng.below(30) == 0 { work.pace = patience / (1 + rng.below(3)) }
+    if rng.below(100) < fault_percent {
+      at = rng.below(work.length)
+      work.fault = [Fault.stalls_at(at), Fault.loops_at(at), Fault.misses_start][rng.below(3)]
+      work.cure = Cure.all[rng.below(if may_die { 3 } else { 2 })]
+    }
+
+    engine: Engine = if rng.below(100) < drawing_percent { :drawing } else { :copying }
+    Plan { is_game: rng.below(2) == 0, engine, work, reads, writes }
+  })
+}
+
+// Returns each job's outcome, having checked that its own program was told exactly once. If the
+// driver shuts down, the plans that hadn't been submitted are dropped.
+fn run(edit plans: List<Plan>, edit rng: random.Rng) -> List<Outcome> {
+  var rig = Rig()
+  buffers = List.filled_by(buffer_count, _ => rig.driver.add_buffer())
+  burst = [1, 10, 300][rng.below(3)]
+  var submitted = 0
+  for plan in plans {
+    reads = plan.reads.map(input => buffers[input.buffer])
+    writes = plan.writes.map(buffer => buffers[buffer])
+    program = if plan.is_game { rig.game } else { rig.editor }
+    rig.submit(program, plan.engine, plan.work, reads, writes)
+    submitted += 1
+    if rng.below(burst) == 0 {
+      Lab.advance(rng.below([2, 20, 200][rng.below(3)]) * 1us)
+      if rig.driver.poll(Lab.now())?.remedy == :shutdown {
+        expect rig.submit(program, plan.engine) fails :device_lost
+        break
+      }
+    }
+  }
+
+  plans.truncate(submitted)
+  rig.run_until_idle()
+  Lab.advance(patience)  // This gives a job that was failed a chance to run anyway.
+  game_notices = rig.notices(rig.game)
+  editor_notices = rig.notices(rig.editor)
+  expect game_notices.all(((id, _)) => plans[Int(id) - 1].is_game)
+  expect editor_notices.all(((id, _)) => not plans[Int(id) - 1].is_game)
+  notices = (game_notices + editor_notices).sorted_by(((id, _)) => id)
+  expect notices.map(((id, _)) => Int(id) - 1) == List.filled_by(plans.size, job => job)
+  notices.map(((_, outcome)) => outcome)
+}
+
+// From start to end, a job's inputs hold the whole output of the jobs that it was meant to read.
+fn expect_right_inputs(plans: [Plan], events: [Event]) {
+  var writers: [Int?; buffer_count] = [none; buffer_count], is_torn = [false; buffer_count]
+  for event in events {
+    (job, is_start) = match event {
+      :started(_, address) => (Int(address), true)
+      :completed(_, address) => (Int(address), false)
+      :engine_reset(_) | :chip_reset => continue
+    }
+
+    for input in plans[job].reads {
+      if not is_start and plans[job].writes.has(input.buffer) { continue }
+      expect writers[input.buffer] == input.writer and not is_torn[input.buffer]
+    }
+
+    for buffer in plans[job].writes {
+      if writers[buffer] is some(previous) { expect previous <= job }
+      writers[buffer] = job
+      is_torn[buffer] = is_start
+    }
+  }
+}
+
+fn expect_order_and_mild_resets(plans: [Plan], events: [Event], outcomes: [Outcome]) {
+  var running: [Int?; 2] = [none; 2], earliest_next = [0; 2], cut_short = Set<Int>()
+  for event in events {
+    match event {
+      :started(engine, address) => {
+        expect Int(address) >= earliest_next[Int(engine)] and plans[Int(address)].engine == engine
+        running[Int(engine)] = Int(address)
+        earliest_next[Int(engine)] = Int(address) + 1
+      }
+      :completed(engine, _) => running[Int(engine)] = none
+      :engine_reset(engine) => if running[Int(engine)].take() is some(job) {
+        expect hangs(plans[job])
+      }
+      :chip_reset => for index in 0..2 {
+        job = running[index].take() else continue
+        _ = cut_short.add(job)
+
+        // Even a faulty job is replayed, if it was cut short before it could be found guilty.
+        earliest_next[index] = job
+      }
+    }
+  }
+
+  var cures = List<Cure>()
+  for job, outcome in outcomes {
+    if outcome == :failed(:interrupted) { expect cut_short.has(job) }
+    work = plans[job].work
+    if work.fault is not none and outcome is not :failed(:input_lost(_)) { cures.push(work.cure) }
+  }
+
+  expect events.count(event => event is :engine_reset(_)) <= cures.size
+  expect events.count(event => event is :chip_reset) <= cures.count(cure => cure != :engine_reset)
+}
+
+// Every failure has a real cause, so a job without one has to finish.
+fn expect_true_outcomes(plans: [Plan], events: [Event], outcomes: [Outcome]) {
+  var starts = List.filled(plans.size, 0), completions = List.filled(plans.size, 0)
+  for event in events {
+    if event is :started(_, address) { starts[Int(address)] += 1 }
+    if event is :completed(_, address) { completions[Int(address)] += 1 }
+  }
+
+  may_die = plans.any(plan => plan.work.cure == :incurable)
+  for job, plan in plans {
+    expect completions[job] == Int(outcomes[job] == :finished)
+    :failed(loss) = outcomes[job] else continue
+    match loss {
+      :hung => expect hangs(plan) and starts[job] > 0
+      :interrupted => expect plan.reads.any(input => plan.writes.has(input.buffer))
+      :device_lost => expect may_die
+      :input_lost(id) => {
+        source = Int(id) - 1
+        expect plan.reads.any(input => input.writer == source)
+        expect outcomes[source] != :finished and starts[job] == 0
+      }
+    }
+  }
+}
+
+fn hangs(plan: Plan) -> Bool { plan.work.fault is some(:stalls_at(_) | :loops_at(_)) }
