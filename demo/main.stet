@@ -1,0 +1,101 @@
+// A desktop with a game and an editor. In the second frame the editor is very slow, and in the
+// third the game hangs the drawing engine. Only the game loses anything.
+
+import ../device { Accelerator, Engine }
+import ../simulator { Lab, Simulator, Work }
+import ../unhang { Buffer, Driver, Job, JobId, Outcome, Program, Recovery, Verdict }
+
+data Window { name: Text, program: Program, pixels: Buffer }
+
+data Desktop {
+  driver: Driver,
+  compositor: Program,
+  windows: List<Window> = [],
+  labels: Map<JobId, Text> = Map(),
+}
+
+const quick = Work { length: 100, pace: 10us }
+const slow = Work { length: 100, pace: 2ms }
+const faulty = Work { ..quick, fault: :stalls_at(40) }
+
+fn main() {
+  with Accelerator, Lab = Simulator.new() {
+    var driver = Driver(patience: 10ms)
+    compositor = driver.open_program()
+    var desktop = Desktop { driver, compositor }
+    desktop.open("game")
+    desktop.open("editor")
+    desktop.frame("An ordinary frame", [quick, quick])
+    desktop.frame("The editor takes 20 times the driver's patience", [quick, slow])
+    desktop.frame("The game hangs", [faulty, quick])
+    desktop.frame("The game draws again", [quick, quick])
+  }
+}
+
+fn Desktop.open(edit self, name: Str) {
+  @windows.push(Window { name, program: @driver.open_program(), pixels: @driver.add_buffer() })
+}
+
+// Each program draws its window, and the compositor copies each window to the screen.
+fn Desktop.frame(edit self, title: Str, drawings: [Work]) {
+  Console.print(title)
+  for index, window in copy @windows {
+    pixels = [window.pixels]
+    @submit("draw {window.name}", window.program, :drawing, drawings[index], writes: pixels)
+    @submit("show {window.name}", @compositor, :copying, quick, reads: pixels)
+  }
+
+  while @driver.unfinished() > 0 {
+    Lab.advance(1ms)
+    if @driver.poll(Lab.now()) is some(recovery) { @print_recovery(recovery) }
+    for program in @windows.map(window => window.program) + [@compositor] {
+      while @driver.next_notice(program) is some(notice) {
+        say("{@labels[notice.job]} {@describe_outcome(notice.outcome)}")
+      }
+    }
+  }
+}
+
+fn Desktop.submit(
+  edit self,
+  label: Str,
+  program: Program,
+  engine: Engine,
+  work: Work,
+  reads: [Buffer] = [],
+  writes: [Buffer] = [],
+) {
+  id = @driver.submit(program, Job { engine, commands: Lab.load(work), reads, writes })
+  @labels[id] = "'{label}'"
+}
+
+fn Desktop.print_recovery(self, recovery: Recovery) {
+  for finding in recovery.findings {
+    say("{finding.engine} engine: {@labels[finding.job]} {@describe_verdict(finding.verdict)}")
+  }
+
+  say("{recovery.remedy}: {recovery.lost} jobs lost, {recovery.kept} kept")
+}
+
+fn Desktop.describe_verdict(self, verdict: Verdict) -> Text {
+  match verdict {
+    :moving => "is moving"
+    :waiting_for(job) => "is only waiting for {@labels[job]}"
+    :job_hung => "is hung"
+    :engine_frozen => "isn't being started"
+  }
+}
+
+fn Desktop.describe_outcome(self, outcome: Outcome) -> Text {
+  match outcome {
+    :finished => "finished"
+    :failed(:hung) => "failed: it hung"
+    :failed(:interrupted) => "failed: a chip reset cut it short"
+    :failed(:input_lost(job)) => "failed: it needed {@labels[job]}"
+    :failed(:device_lost) => "failed: the accelerator is gone"
+  }
+}
+
+fn say(line: Str) {
+  Console.print("{"{Lab.now().ms()}".pad_start(5)} ms  {line}")
+}
