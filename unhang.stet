@@ -5,7 +5,6 @@ pub module
 
 part recovery
 
-import arrays
 import ./buffers { Buffers }
 import ./device { Accelerator, Engine }
 import ./losses { Link }
@@ -115,7 +114,7 @@ pub fn Driver.poll(edit self, now: Duration) -> ignorable Recovery? uses Acceler
   }
 
   @fill_rings()
-  first_jobs = arrays.map(@queues, queue => queue.entries.first()?.id)
+  first_jobs = [@queues[0].entries.first()?.id, @queues[1].entries.first()?.id]
   if @watchdog.tick(now, first_jobs) { @inspect() } else { none }
 }
 
