@@ -39,6 +39,7 @@ pub port Accelerator {
 
 // completed  Bits 0 to 7 are the Sequence of the last packet that was completed. The rest are 0.
 // position   Bit 31 is set while a job is running, and bits 0 to 30 say which command it's at.
+//            A sound job only moves forward.
 // wait       Bit 31 is set while the next job is waiting, and bits 0 to 7 say for which Sequence.
 pub type Register = completed | position | wait
 

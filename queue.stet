@@ -46,6 +46,13 @@ pub fn Queue.read_completed(self) -> Size? {
 // Asks the engine what it's doing about the first entry, if that has been sent. The engines have to
 // be paused, and all that they have completed has to be retired.
 pub fn Queue.read_activity(self, other: Queue) -> Activity? {
+  // Only a running job can be blamed, so that mustn't be a guess.
+  claim if result is some(:running(at)) {
+    any Accelerator.read(engine, register) returned bits {
+      engine == @engine and register == :position and bits == device.position_bits(at)
+    }
+  }
+
   if @sent == 0 { return none }
   position = device.position_from_bits(Accelerator.read(@engine, :position))
   if position is some(at) { return :running(at) }
@@ -87,7 +94,7 @@ pub fn Queue.withdraw(edit self, lost: Map<JobId, Loss>) -> List<Entry> {
 
 // Follows a reset, after which the engine counts from 0 again.
 pub fn Queue.restart(edit self) {
-  claim @entries == old @entries
+  claim @entries == old @entries and @sent == 0 and @completed == 0
 
   @sent = 0
   @completed = 0

@@ -12,14 +12,13 @@ import ./notices { Mailboxes }
 import ./queue { Entry, Queue }
 import ./watchdog { Sighting, Watchdog }
 
-pub type Loss = notices.Loss
-
 pub type Buffer = buffers.Buffer
 pub type Job = buffers.Job
 pub type Program = notices.Program
 pub type JobId = notices.JobId
 pub type Notice = notices.Notice
 pub type Outcome = notices.Outcome
+pub type Loss = notices.Loss
 pub type Verdict = watchdog.Verdict
 
 // Why a job wasn't accepted. It gets no id and no notice.
@@ -138,8 +137,7 @@ fn Driver.collect(edit self) -> Bool {
 fn Driver.finish_first(edit self, engine: Engine) {
   entry = @queues[Int(engine)].retire()
 
-  // What it waited for is complete too, even if that engine's register was read too early to say
-  // so.
+  // What it waited for is complete too, even if the driver hasn't yet read that from a register.
   other = Int(engine.other())
   while @queues[other].has_job_up_to(entry.after) { @end(@queues[other].retire(), :finished) }
   @end(entry, :finished)

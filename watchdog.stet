@@ -34,9 +34,12 @@ pub fn Watchdog.new(patience: Duration) -> Watchdog { Watchdog { patience } }
 
 // Returns whether it's time for a look, given each engine's first unfinished job.
 pub fn Watchdog.tick(edit self, now: Duration, first_jobs: [JobId?; 2]) -> Bool {
-  claim if result {
-    (old @period_start) is some(start) and now - start >= @patience
+  spec is_period_over = (old @period_start) is some(start) and now - start >= (old @patience)
+  spec is_same_job = any i in 0..2 {
+    first_jobs[i] is not none and first_jobs[i] == (old @first_jobs)[i]
   }
+
+  claim result == (is_period_over and is_same_job)
 
   if @period_start is some(start) {
     if now - start < @patience { return false }
