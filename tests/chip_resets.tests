@@ -23,12 +23,14 @@ test "a job that has half overwritten its own input isn't replayed" {
   page = rig.driver.add_buffer()
   guilty = rig.submit(rig.game, :drawing, bad_hang)
   scroll = rig.submit(rig.editor, :copying, Work { length: 900 }, [page], [page])
+  if each(false, true) { rig.run_until_idle() }  // It's the same if the reader comes afterward.
   show = rig.submit(rig.editor, :drawing, reads: [page])
 
   rig.run_until_idle()
   expect rig.notices(rig.editor)
     == [(scroll, :failed(:interrupted)), (show, :failed(:input_lost(scroll)))]
   expect starts() == [guilty, scroll]
+  expect rig.driver.spoiled_by(page) == scroll
 }
 
 test "a job that works in place is kept if it hadn't started" {

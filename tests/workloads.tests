@@ -4,7 +4,7 @@
 import random
 import ../device { Accelerator, Engine }
 import ../simulator { Cure, Event, Fault, Lab, Simulator, Work }
-import ../unhang { Outcome }
+import ../unhang { JobId, Outcome }
 import ./rig { Rig, patience }
 
 const buffer_count = 6
@@ -20,11 +20,12 @@ test "every rule holds, whatever hangs and whenever the driver polls" (seed: u32
   var rng = random.new(seed)
   var plans = random_plans(edit rng)
   with Accelerator, Lab = Simulator.new(access_time: rng.below(3) * 1us) {
-    outcomes = run(edit plans, edit rng)
+    (outcomes, spoilers) = run(edit plans, edit rng)
     events = Lab.take_events()
     expect_right_inputs(plans, events)
     expect_order_and_mild_resets(plans, events, outcomes)
     expect_true_outcomes(plans, events, outcomes)
+    expect_true_spoilers(plans, outcomes, spoilers)
   }
 }
 
@@ -57,9 +58,10 @@ fn random_plans(edit rng: random.Rng) -> List<Plan> {
   })
 }
 
-// Returns each job's outcome, having checked that its own program was told exactly once. If the
-// driver shuts down, the plans that hadn't been submitted are dropped.
-fn run(edit plans: List<Plan>, edit rng: random.Rng) -> List<Outcome> {
+// Returns each job's outcome, having checked that its own program was told exactly once, and what
+// each buffer is spoiled by. If the driver shuts down, the plans that weren't submitted are
+// dropped.
+fn run(edit plans: List<Plan>, edit rng: random.Rng) -> (List<Outcome>, List<JobId?>) {
   var rig = Rig()
   buffers = List.filled_by(buffer_count, _ => rig.driver.add_buffer())
   burst = [1, 10, 300][rng.below(3)]
@@ -88,7 +90,7 @@ fn run(edit plans: List<Plan>, edit rng: random.Rng) -> List<Outcome> {
   expect editor_notices.all(((id, _)) => not plans[Int(id) - 1].is_game)
   notices = (game_notices + editor_notices).sorted_by(((id, _)) => id)
   expect notices.map(((id, _)) => Int(id) - 1) == List.filled_by(plans.size, job => job)
-  notices.map(((_, outcome)) => outcome)
+  (notices.map(((_, outcome)) => outcome), buffers.map(buffer => rig.driver.spoiled_by(buffer)))
 }
 
 // From start to end, a job's inputs hold the whole output of the jobs that it was meant to read.
@@ -169,6 +171,18 @@ fn expect_true_outcomes(plans: [Plan], events: [Event], outcomes: [Outcome]) {
         expect plan.reads.any(input => input.writer == source)
         expect outcomes[source] != :finished and starts[job] == 0
       }
+    }
+  }
+}
+
+// A buffer is spoiled exactly when the last job that writes it has failed, for whatever reason.
+fn expect_true_spoilers(plans: [Plan], outcomes: [Outcome], spoilers: [JobId?]) {
+  for buffer, spoiler in spoilers {
+    writer = plans.find_last_where(plan => plan.writes.has(buffer))
+    if writer is some(job) and outcomes[job] != :finished {
+      expect spoiler == JobId(job + 1)
+    } else {
+      expect spoiler is none
     }
   }
 }

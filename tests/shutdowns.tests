@@ -1,0 +1,58 @@
+import ../device { Accelerator, Engine, Register }
+import ../simulator { Lab, Simulator, Work }
+import ../unhang { Outcome }
+import ./rig { Rig, hang, patience }
+
+with Accelerator, Lab = Simulator.new()
+
+// An accelerator that gives one impossible completion, after some true ones.
+type Garbled { true_answers: Int }
+
+Garbled is Accelerator {
+  fn read(edit self, engine: Engine, register: Register) -> u32 {
+    if register != :completed { return Accelerator.read(engine, register) }
+    @true_answers -= 1
+    if @true_answers == -1 { 0xffff_ffff } else { Accelerator.read(engine, register) }
+  }
+
+  forward write_packet, ring_doorbell, pause, resume, reset_engine, reset_chip
+}
+
+test "whichever read gives an impossible completion, the driver shuts down and nothing more runs" {
+  var rig = Rig()
+  jobs = Engine.all.map(engine => rig.submit(rig.game, engine, Work { length: 900 }))
+  for engine in Engine.all { rig.submit(rig.editor, engine) }
+
+  // Each poll reads both engines. The second and fourth then take a look, and read them again.
+  true_answers = each(0..12)
+  with Accelerator = Garbled { true_answers } {
+    remedies = List.filled_by(4, _ => {
+      Lab.advance(patience)
+      rig.driver.poll(Lab.now())?.remedy
+    })
+
+    expect remedies.find(:shutdown) == [0, 1, 1, 2, 3, 3][true_answers / 2]
+    expect remedies.count(remedy => remedy is not none) == 1
+  }
+
+  _ = Lab.take_events()
+  Lab.advance(1ms)
+  expect Lab.take_events() == []
+  expect rig.notices(rig.game) == jobs.map(job => (job, Outcome.failed(:device_lost)))
+  expect rig.submit(rig.game, :drawing) fails :device_lost
+}
+
+test "a shutdown spoils what was still to be written, and nothing else" {
+  var rig = Rig()
+  buffers = List.filled_by(4, _ => rig.driver.add_buffer())
+  rig.submit(rig.editor, :copying, writes: [buffers[0]])
+  running = rig.submit(rig.editor, :copying, Work { length: 900 }, writes: [buffers[1]])
+  queued = rig.submit(rig.editor, :copying, writes: [buffers[2]])
+  guilty = rig.submit(rig.game, :drawing, Work { ..hang, cure: :incurable }, writes: [buffers[3]])
+  Lab.advance(10us)
+  rig.driver.poll(Lab.now())
+  if each(false, true) { Accelerator.read.answer_next(0xffff_ffff) }
+
+  expect rig.run_until_idle().map(recovery => recovery.remedy) == [:shutdown]
+  expect buffers.map(buffer => rig.driver.spoiled_by(buffer)) == [none, running, queued, guilty]
+}
