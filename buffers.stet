@@ -3,6 +3,7 @@
 
 import idmap { Id, IdMap }
 import ./device { Address, Engine }
+import ./history { History, Submission }
 import ./notices { JobId, Loss, no_job }
 
 pub type Buffer { usage: Id<Usage> }
@@ -19,47 +20,192 @@ type Usage {
   writer_engine: Engine = :drawing,
   has_writer_failed: Bool = false,
   last_use: [JobId; 2] = [no_job; 2],  // The last job on each engine that reads or writes it.
+  users: ProofOnly<List<JobId>> = proof_only([]),  // Every job that has been queued with it.
 }
 
-pub type Buffers { all: IdMap<Usage> = IdMap.new() }
+spec fn Usage.agrees_with(self, history: History) -> Bool {
+  (@writer == no_job or history.has(@writer))
+    and (@writer == no_job or @has_writer_failed or history.is_on(@writer, @writer_engine))
+    and (every i in 0..2 { 0 <= Int(@last_use[i]) <= history.jobs.size })
+    and every user in @users {
+      history.has(user) and user <= @last_use[Int(history.jobs[Int(user) - 1].engine)]
+    }
+}
+
+// Says that this is what `was` became when a job was queued.
+spec fn Usage.is_like(
+  self,
+  was: Usage,
+  engine: Engine,
+  id: JobId,
+  is_read: Bool,
+  is_written: Bool,
+) -> Bool {
+  is_used = is_read or is_written
+  @writer == (if is_written { id } else { was.writer })
+    and @writer_engine == (if is_written { engine } else { was.writer_engine })
+    and @has_writer_failed == (was.has_writer_failed and not is_written)
+    and @last_use[Int(engine)] == (if is_used { id } else { was.last_use[Int(engine)] })
+    and @last_use[Int(engine.other())] == was.last_use[Int(engine.other())]
+    and every user: JobId {
+      @users.has(user) == (was.users.has(user) or (is_used and user == id))
+    }
+}
+
+pub type Buffers {
+  all: IdMap<Usage> = IdMap.new(),
+  pub readonly history: ProofOnly<History> = proof_only(History {}),
+}
+  claim every id: Id<Usage> {
+    if @all.get(id) is some(usage) { usage.agrees_with(@history) }
+  }
+
+pub spec fn Buffers.knows(self, buffer: Buffer) -> Bool { @all.has(buffer.usage) }
+
+spec fn Buffers.usage(self, buffer: Buffer) -> Usage { @all.get(buffer.usage) else Usage {} }
+
+pub spec fn Buffers.last_writer(self, buffer: Buffer) -> JobId { @usage(buffer).writer }
+
+pub spec fn Buffers.is_spoiled(self, buffer: Buffer) -> Bool { @usage(buffer).has_writer_failed }
+
+pub spec fn Buffers.users(self, buffer: Buffer) -> [JobId] { @usage(buffer).users }
+
+// What the history says of a job that's submitted now.
+pub spec fn Buffers.submission(self, job: Job) -> Submission {
+  Submission {
+    engine: job.engine,
+    commands: job.commands,
+    sources: job.reads.map(buffer => @last_writer(buffer)),
+    earlier_users: job.writes.flat_map(buffer => @users(buffer)),
+  }
+}
 
 pub fn Buffers.new() -> Buffers { Buffers {} }
 
-pub fn Buffers.add(edit self) -> Buffer { Buffer { usage: @all.add(Usage {}) } }
+pub fn Buffers.add(edit self) -> Buffer {
+  claim @knows(result) and not (old self).knows(result) and @history == old @history
+  claim every buffer: Buffer { identical(@usage(buffer), (old self).usage(buffer)) }
 
-pub fn Buffers.forget(edit self, buffer: Buffer) { _ = @all.remove(buffer.usage) }
+  Buffer { usage: @all.add(Usage {}) }
+}
+
+pub fn Buffers.forget(edit self, buffer: Buffer) {
+  claim not @knows(buffer) and @history == old @history
+  claim every other: Buffer {
+    other == buffer or identical(@usage(other), (old self).usage(other))
+  }
+
+  _ = @all.remove(buffer.usage)
+}
 
 pub fn Buffers.knows_all(self, buffers: [Buffer]) -> Bool {
+  claim result == every buffer in buffers { @knows(buffer) }
+
   buffers.all(buffer => @all.has(buffer.usage))
 }
 
 pub fn Buffers.spoiled_by(self, buffer: Buffer) -> JobId? {
+  claim result == if @is_spoiled(buffer) { some(@last_writer(buffer)) } else { none }
+
   usage = @all.at(buffer.usage)
   if usage.has_writer_failed { usage.writer } else { none }
 }
 
-pub fn Buffers.writer(self, buffer: Buffer) -> JobId { @all.at(buffer.usage).writer }
+pub fn Buffers.writer(self, buffer: Buffer) -> JobId {
+  claim result == @last_writer(buffer)
+
+  @all.at(buffer.usage).writer
+}
 
 // Records a job's reads and writes. Returns the last job on the other engine that conflicts with
 // them, and whether it writes a buffer that it reads. Jobs on its own engine run in order anyway.
 pub fn Buffers.record(edit self, id: JobId, job: Job) -> (JobId, Bool) {
+  proved require Int(id) == @history.jobs.size + 1
+  proved require every buffer in job.reads { not @is_spoiled(buffer) }
+  claim @history.jobs == old @history.jobs + [(old self).submission(job)]
+
+  // The wait covers every job on the other engine that has to come first, and no later job.
+  claim no_job <= result.0 < id
+  claim every earlier: JobId {
+    if @history.must_follow(earlier, id) and @history.is_on(earlier, job.engine.other()) {
+      earlier <= result.0
+    }
+  }
+
+  claim result.1 == job.writes.any(buffer => job.reads.has(buffer))
+  claim every buffer: Buffer {
+    spec is_written = job.writes.has(buffer)
+    @last_writer(buffer) == if is_written { id } else { (old self).last_writer(buffer) }
+      and @is_spoiled(buffer) == (not is_written and (old self).is_spoiled(buffer))
+  }
+
+  claim every buffer: Buffer {
+    every user: JobId {
+      @users(buffer).has(user)
+        == ((old self).users(buffer).has(user)
+          or (user == id and (job.reads.has(buffer) or job.writes.has(buffer))))
+    }
+  }
+
+  @history = proof_only(History { jobs: @history.jobs + [@submission(job)] })
   var after = no_job
-  for buffer in job.reads {
+  for done, buffer in job.reads {
+    invariant no_job <= after < id
+    invariant every i in 0..done {
+      spec was = (old self).usage(job.reads[i])
+      was.writer_engine == job.engine or was.writer <= after
+    }
+
+    invariant every other: Buffer {
+      spec was = (old self).usage(other)
+      @usage(other).is_like(was, job.engine, id, job.reads[..done].has(other), false)
+    }
+
     edit usage = @all.at(buffer.usage)
     if usage.writer_engine != job.engine { after = max(after, usage.writer) }
     usage.last_use[Int(job.engine)] = id
+    usage.users = proof_only(usage.users + [id])
   }
 
   is_in_place = job.writes.any(buffer => @all.at(buffer.usage).last_use[Int(job.engine)] == id)
-  for buffer in job.writes {
+  for done, buffer in job.writes {
+    invariant no_job <= after < id
+    invariant every input in job.reads {
+      spec was = (old self).usage(input)
+      was.writer_engine == job.engine or was.writer <= after
+    }
+
+    invariant every i in 0..done {
+      (old self).usage(job.writes[i]).last_use[Int(job.engine.other())] <= after
+    }
+
+    invariant every other: Buffer {
+      spec was = (old self).usage(other)
+      @usage(other)
+        .is_like(was, job.engine, id, job.reads.has(other), job.writes[..done].has(other))
+    }
+
     edit usage = @all.at(buffer.usage)
 
     // An earlier writer may already wait for this use, but a reset could withdraw that writer.
     after = max(after, usage.last_use[Int(job.engine.other())])
     usage.last_use[Int(job.engine)] = id
+    usage.users = proof_only(usage.users + [id])
     usage.writer = id
     usage.writer_engine = job.engine
     usage.has_writer_failed = false
+  }
+
+  prove every earlier: JobId {
+    if @history.feeds(earlier, id) and @history.is_on(earlier, job.engine.other()) {
+      earlier <= after
+    }
+  }
+
+  prove every buffer in job.writes {
+    every earlier in (old self).users(buffer) {
+      if @history.is_on(earlier, job.engine.other()) { earlier <= after }
+    }
   }
 
   (after, is_in_place)
@@ -67,6 +213,16 @@ pub fn Buffers.record(edit self, id: JobId, job: Job) -> (JobId, Bool) {
 
 // Records a job that failed without being queued.
 pub fn Buffers.record_failed(edit self, id: JobId, job: Job) {
+  proved require Int(id) == @history.jobs.size + 1
+  claim @history.jobs == old @history.jobs + [(old self).submission(job)]
+  claim every buffer: Buffer {
+    spec is_written = job.writes.has(buffer)
+    @last_writer(buffer) == if is_written { id } else { (old self).last_writer(buffer) }
+      and @is_spoiled(buffer) == (is_written or (old self).is_spoiled(buffer))
+      and @users(buffer) == (old self).users(buffer)
+  }
+
+  @history = proof_only(History { jobs: @history.jobs + [@submission(job)] })
   for buffer in job.writes {
     edit usage = @all.at(buffer.usage)
     usage.writer = id
@@ -75,5 +231,24 @@ pub fn Buffers.record_failed(edit self, id: JobId, job: Job) {
 }
 
 pub fn Buffers.spoil_outputs(edit self, lost: Map<JobId, Loss>) {
+  claim @history == old @history
+  claim every buffer: Buffer {
+    @last_writer(buffer) == (old self).last_writer(buffer)
+      and @users(buffer) == (old self).users(buffer)
+      and @is_spoiled(buffer)
+        == ((old self).is_spoiled(buffer) or (@knows(buffer) and lost.has(@last_writer(buffer))))
+  }
+
   @all.each((_, edit usage) => if lost.has(usage.writer) { usage.has_writer_failed = true })
+  prove every i, was in old @all.values {
+    identical(@all.values[i], Usage {
+      ..was,
+      has_writer_failed: was.has_writer_failed or lost.has(was.writer),
+    })
+  }
+
+  prove every id: Id<Usage> {
+    @all.has(id) == (old @all).has(id)
+      and (not @all.has(id) or @all.position_of(id) == (old @all).position_of(id))
+  }
 }

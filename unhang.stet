@@ -44,6 +44,7 @@ pub unique type Driver {
   attempts: [Attempt?; 2] = [none; 2],
   is_shut_down: Bool = false,
 }
+  claim Int(@next_id) == @buffers.history.jobs.size + 1
 
 // The accelerator has to be as it is at power-on. A job may take any time in all, but it's hung if
 // it gets no further for as long as `patience`.
