@@ -23,22 +23,119 @@ pub type Program { mailbox: Id<Deque<Notice>> }
 
 Program is Equal
 
-pub type Mailboxes { all: IdMap<Deque<Notice>> = IdMap.new() }
+// Each job is promised a notice, which is later put in its program's mailbox, and then taken.
+pub type Mailboxes {
+  all: IdMap<Deque<Notice>> = IdMap.new(),
+  pub readonly owners: ProofOnly<SpecMap<JobId, Program>> = proof_only(SpecMap()),
+  pub readonly outcomes: ProofOnly<SpecMap<JobId, Outcome>> = proof_only(SpecMap()),
+  pub readonly taken: ProofOnly<SpecSet<JobId>> = proof_only(SpecSet()),
+  pub readonly closed: ProofOnly<SpecSet<Id<Deque<Notice>>>> = proof_only(SpecSet()),
+}
+  // A mailbox only has its own program's notices, which are true, and haven't been taken.
+  claim every program: Program {
+    every notice in @waiting(program) {
+      @owners.get(notice.job) == program
+        and @outcomes.get(notice.job) == notice.outcome
+        and not @taken.has(notice.job)
+    }
+  }
+
+  // It never has two for one job.
+  claim every program: Program {
+    every j, later in @waiting(program) {
+      every i in 0..j { @waiting(program)[i].job != later.job }
+    }
+  }
+
+  // A notice is only dropped if its program has been closed.
+  claim every job: JobId {
+    if @owners.get(job) is some(program) and not @was_closed(program) {
+      @all.has(program.mailbox)
+        and (not @outcomes.has(job)
+          or @taken.has(job)
+          or any notice in @waiting(program) { notice.job == job })
+    }
+  }
+
+  claim every job: JobId { not @taken.has(job) or @outcomes.has(job) }
+  claim every job: JobId { not @outcomes.has(job) or @owners.has(job) }
+
+spec fn Mailboxes.waiting(self, program: Program) -> [Notice] {
+  if @all.get(program.mailbox) is some(mailbox) { mailbox.items() } else { [] }
+}
+
+pub spec fn Mailboxes.was_closed(self, program: Program) -> Bool { @closed.has(program.mailbox) }
+
+pub spec fn Mailboxes.has(self, program: Program) -> Bool { @all.has(program.mailbox) }
+
+// Says that no job has been added, no notice taken and no program closed.
+pub spec fn Mailboxes.has_only_told(self, was: Mailboxes) -> Bool {
+  identical(@owners, was.owners) and identical(@taken, was.taken) and identical(@closed, was.closed)
+}
 
 pub fn Mailboxes.new() -> Mailboxes { Mailboxes {} }
 
-pub fn Mailboxes.open(edit self) -> Program { Program { mailbox: @all.add(Deque()) } }
+pub fn Mailboxes.open(edit self) -> Program {
+  claim @has(result) and not (old self).has(result)
 
-pub fn Mailboxes.close(edit self, program: Program) { _ = @all.remove(program.mailbox) }
+  Program { mailbox: @all.add(Deque()) }
+}
 
-pub fn Mailboxes.is_open(self, program: Program) -> Bool { @all.has(program.mailbox) }
+pub fn Mailboxes.close(edit self, program: Program) {
+  claim every other: Program {
+    @was_closed(other) == (other == program or (old self).was_closed(other))
+  }
+
+  _ = @all.remove(program.mailbox)
+  @closed = proof_only(@closed.with_key(program.mailbox))
+}
+
+pub fn Mailboxes.is_open(self, program: Program) -> Bool {
+  claim result == @has(program)
+
+  @all.has(program.mailbox)
+}
+
+// Notes that the program is owed a notice. Only proofs need this.
+pub fn Mailboxes.promise(edit self, program: Program, job: JobId) {
+  proved require @has(program) and not @owners.has(job)
+  claim identical(self, Mailboxes { ..old self, owners: (old @owners).with_entry(job, program) })
+
+  @owners = proof_only(@owners.with_entry(job, program))
+}
 
 // A program that has been closed isn't told.
 pub fn Mailboxes.tell(edit self, program: Program, notice: Notice) {
+  // It's the job's own program, and the job's first notice.
+  proved require @owners.get(notice.job) == program and not @outcomes.has(notice.job)
+  claim identical(@outcomes, (old @outcomes).with_entry(notice.job, notice.outcome))
+  claim @has_only_told(old self)
+
   if edit @all.get(program.mailbox) is some(mailbox) { mailbox.push_back(notice) }
+  @outcomes = proof_only(@outcomes.with_entry(notice.job, notice.outcome))
 }
 
 pub fn Mailboxes.next(edit self, program: Program) -> Notice? {
+  claim @hands_over(old self, program, result)
+
   edit mailbox = try @all.get(program.mailbox)
-  mailbox.pop_front()
+  notice = try mailbox.pop_front()
+  @taken = proof_only(@taken.with_key(notice.job))
+  notice
+}
+
+// A notice that's taken is the program's own, is true, and hasn't been taken before. There's one
+// as long as the program hasn't heard of all its jobs that have ended, unless it has been closed.
+pub spec fn Mailboxes.hands_over(self, was: Mailboxes, program: Program, taken: Notice?) -> Bool {
+  if taken is some(notice) {
+    was.owners.get(notice.job) == program
+      and was.outcomes.get(notice.job) == notice.outcome
+      and not was.taken.has(notice.job)
+      and @taken == was.taken.with_key(notice.job)
+  } else {
+    @taken == was.taken
+      and (was.was_closed(program) or every job: JobId {
+        if was.owners.get(job) == program and was.outcomes.has(job) { was.taken.has(job) }
+      })
+  }
 }

@@ -12,18 +12,56 @@ pub data Entry { id: JobId, program: Program, commands: Address, after: JobId, i
 // The entries are in order of id. The first `sent` are in the ring, and the rest wait for room.
 // None stores its Sequence, which follows from its place after `completed`.
 pub type Queue {
-  engine: Engine,
+  pub readonly engine: Engine,
   pub readonly entries: Deque<Entry> = Deque(),
   // What the entries read, in the same order. One list for all saves an allocation for each job.
   pub readonly links: Deque<Link> = Deque(),
   sent: Size = 0,
   completed: Sequence = 0,
+  // The entries as they were pushed, before any wait was erased.
+  pub readonly jobs: ProofOnly<SpecMap<JobId, Entry>> = proof_only(SpecMap()),
 }
   claim @sent <= @entries.size and @sent <= ring_size
+  claim is_in_order(@entries.items())
+  claim every entry in @entries {
+    @jobs.get(entry.id) is some(pushed) and entry.is_from(pushed)
+  }
+  claim every job: JobId {
+    not @jobs.has(job) or any entry in @entries { entry.id == job }
+  }
+
+pub spec fn is_in_order(entries: [Entry]) -> Bool {
+  every j in 0..entries.size {
+    every i in 0..j { entries[i].id < entries[j].id }
+  }
+}
+
+proof fn filtering_keeps_order(entries: [Entry], keep: fn(Entry) -> Bool) {
+  require is_in_order(entries)
+  claim is_in_order(entries.filter(keep))
+}
+
+pub spec fn Entry.is_from(self, pushed: Entry) -> Bool {
+  self == pushed or self == Entry { ..pushed, after: no_job }
+}
+
+// Says that only the ring has changed.
+pub spec fn Queue.has_same_jobs(self, was: Queue) -> Bool {
+  @engine == was.engine
+    and identical(@jobs, was.jobs)
+    and identical(@links, was.links)
+    and @entries.size == was.entries.size
+}
 
 pub fn Queue.new(engine: Engine) -> Queue { Queue { engine } }
 
-pub fn Queue.push(edit self, entry: Entry) { @entries.push_back(entry) }
+pub fn Queue.push(edit self, entry: Entry) {
+  proved require every job: JobId { not @jobs.has(job) or job < entry.id }
+  claim identical(@jobs, (old @jobs).with_entry(entry.id, entry))
+
+  @entries.push_back(entry)
+  @jobs = proof_only(@jobs.with_entry(entry.id, entry))
+}
 
 // The reader has to be the next job that's pushed.
 pub fn Queue.add_link(edit self, link: Link) { @links.push_back(link) }
@@ -70,12 +108,36 @@ pub fn Queue.read_activity(self, other: Queue) -> Activity? {
 
 // Removes the first entry, which the engine has completed.
 pub fn Queue.retire(edit self) -> Entry {
+  claim (old @jobs).get(result.id) is some(pushed) and result.is_from(pushed)
+  claim identical(@jobs, (old @jobs).without(result.id))
+  claim every job: JobId { not @jobs.has(job) or result.id < job }
+
   if @sent == 0 { panic("a job can't be completed before it's sent") }
+  prove every job: JobId { not @jobs.has(job) or @entries[0].id <= job }
   @sent -= 1
   @completed = @completed.plus(1)
   entry = @entries.remove(0)
+  @jobs = proof_only(@jobs.without(entry.id))
   while @links.first() is some(link) and link.reader == entry.id { @links.pop_front() }
   entry
+}
+
+// Gives this loss to each of the queue's jobs that doesn't have one yet.
+pub fn Queue.add_all(self, edit lost: Map<JobId, Loss>, loss: Loss) {
+  claim every job: JobId {
+    lost.get(job)
+      == if @jobs.has(job) and not (old lost).has(job) { some(loss) } else { (old lost).get(job) }
+  }
+
+  for done, entry in @entries {
+    invariant every i in 0..done { lost.has(@entries[i].id) }
+    invariant every job: JobId {
+      lost.get(job) == (old lost).get(job)
+        or (@jobs.has(job) and not (old lost).has(job) and lost.get(job) == loss)
+    }
+
+    if not lost.has(entry.id) { lost[entry.id] = loss }
+  }
 }
 
 // Removes the lost jobs and returns them. The rest have new places, so all have to be sent again,
@@ -84,8 +146,25 @@ pub fn Queue.withdraw(edit self, lost: Map<JobId, Loss>) -> List<Entry> {
   // Each job is either returned or kept, and those that are kept stay in order.
   claim result == (old @entries).into_list().filter(entry => lost.has(entry.id))
   claim @entries.into_list() == (old @entries).into_list().filter(entry => not lost.has(entry.id))
+  claim every job: JobId {
+    @jobs.get(job) == if lost.has(job) { none } else { (old @jobs).get(job) }
+  }
 
+  claim is_in_order(result)
+  claim every entry in result {
+    lost.has(entry.id) and (old @jobs).get(entry.id) is some(pushed) and entry.is_from(pushed)
+  }
+
+  claim every job: JobId {
+    if lost.has(job) and (old @jobs).has(job) {
+      any entry in result { entry.id == job }
+    }
+  }
+
+  proof filtering_keeps_order(@entries.items(), entry => lost.has(entry.id))
+  proof filtering_keeps_order(@entries.items(), entry => not lost.has(entry.id))
   @sent = 0
+  @jobs = proof_only(@jobs.filter((job, _) => not lost.has(job)))
   @links.retain(link => not lost.has(link.reader))
   all = replace(edit @entries, Deque()).into_list()
   @entries = Deque.of(all.filter(entry => not lost.has(entry.id)))
@@ -104,6 +183,8 @@ pub fn Queue.restart(edit self) {
 // that waits for a job which isn't in the other ring yet, since that could be any number of wraps
 // away.
 pub fn Queue.send(edit self, edit other: Queue) -> Bool {
+  claim @has_same_jobs(old self) and other.has_same_jobs(old other)
+
   first = @sent
   while @sent < min(@entries.size, ring_size) {
     awaited = other.count_up_to(@entries[@sent].after)
@@ -123,6 +204,8 @@ pub fn Queue.ring_doorbell(self) { Accelerator.ring_doorbell(@engine, @completed
 // the packet's wait, the wait would look unmet again. So this is called at each lap of the other
 // ring. A wait that it leaves is at most 63 behind the lap's start, and 126 by the lap's end.
 fn Queue.erase_met_waits(edit self, other: Queue) {
+  claim @has_same_jobs(old self)
+
   for index in 0..@sent {
     after = @entries[index].after
     if after != no_job and not other.has_job_up_to(after) { @write(index, none) }
@@ -130,6 +213,8 @@ fn Queue.erase_met_waits(edit self, other: Queue) {
 }
 
 fn Queue.write(edit self, index: Size, wait: Sequence?) {
+  claim @has_same_jobs(old self)
+
   if wait is none { @entries[index].after = no_job }
   packet = Packet { commands: @entries[index].commands, wait }
   Accelerator.write_packet(@engine, @sequence_at(index).slot(), packet.bits())

@@ -97,22 +97,67 @@ fn culprits(findings: [Finding]) -> Map<JobId, Loss> {
 // Fails every job. The engines stay paused for good, so that none of those jobs can still run.
 fn Driver.shut_down(edit self, take findings: List<Finding>) -> Recovery {
   var lost = culprits(findings)
-  for queue in @queues {
-    for entry in queue.entries {
-      if not lost.has(entry.id) { lost[entry.id] = :device_lost }
-    }
-  }
-
+  for queue in @queues { queue.add_all(edit lost, :device_lost) }
   @fail_jobs(lost)
   @is_shut_down = true
   Recovery { findings, remedy: :shutdown, lost: lost.size, kept: 0 }
 }
 
 fn Driver.fail_jobs(edit self, lost: Map<JobId, Loss>) {
-  var failed = List<Entry>()
-  for edit queue in @queues { failed.append(queue.withdraw(lost)) }
+  claim @buffers.history == old @buffers.history
+  claim every job: JobId {
+    @outcome(job)
+      == if (old self).is_queued(job) and lost.has(job) {
+        some(Outcome.failed(lost[job]))
+      } else {
+        (old self).outcome(job)
+      }
+  }
+
+  var failed = @queues[0].withdraw(lost)
+  failed.append(@queues[1].withdraw(lost))
+  prove every j in 0..failed.size {
+    every i in 0..j { failed[i].id != failed[j].id }
+  }
+
+  prove every entry in failed {
+    lost.has(entry.id)
+      and (old self).is_queued(entry.id)
+      and @mailboxes.owners.get(entry.id) == entry.program
+  }
+
   failed.sort_by(entry => entry.id)
-  for entry in failed { @end(entry, :failed(lost[entry.id])) }
+  prove every j in 0..failed.size {
+    every i in 0..j { failed[i].id != failed[j].id }
+  }
+
+  prove every entry in failed {
+    lost.has(entry.id)
+      and (old self).is_queued(entry.id)
+      and @mailboxes.owners.get(entry.id) == entry.program
+  }
+
+  prove every job: JobId {
+    if lost.has(job) and (old self).is_queued(job) {
+      any entry in failed { entry.id == job }
+    }
+  }
+
+  for done, entry in failed {
+    invariant @mailboxes.has_only_told(old @mailboxes)
+    invariant every i in 0..failed.size {
+      spec job = failed[i].id
+      @mailboxes.outcomes.get(job) == if i < done { some(Outcome.failed(lost[job])) } else { none }
+    }
+
+    invariant every job: JobId {
+      (lost.has(job) and (old self).is_queued(job))
+        or @mailboxes.outcomes.get(job) == (old self).outcome(job)
+    }
+
+    @mailboxes.tell(entry.program, Notice { job: entry.id, outcome: :failed(lost[entry.id]) })
+  }
+
   @buffers.spoil_outputs(lost)
 }
 

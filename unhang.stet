@@ -45,6 +45,55 @@ pub unique type Driver {
   is_shut_down: Bool = false,
 }
   claim Int(@next_id) == @buffers.history.jobs.size + 1
+  claim every engine: Engine { @queue(engine).engine == engine }
+
+  // Each job that was accepted is owed a notice.
+  claim every job: JobId { @mailboxes.owners.has(job) == @buffers.history.has(job) }
+
+  // An engine's queue holds exactly those of its jobs that haven't ended.
+  claim every engine: Engine {
+    every job: JobId {
+      @queue(engine).jobs.has(job)
+        == (@buffers.history.is_on(job, engine) and @outcome(job) is none)
+    }
+  }
+
+  claim every engine: Engine {
+    every job: JobId {
+      if @queue(engine).jobs.get(job) is some(entry) {
+        @mailboxes.owners.get(job) == entry.program
+          and @buffers.history.jobs[Int(job) - 1].commands == entry.commands
+      }
+    }
+  }
+
+  // A shutdown leaves no job without an end.
+  claim if @is_shut_down {
+    every job: JobId { not @buffers.history.has(job) or @outcome(job) is not none }
+  }
+
+  // Once a job has ended, its outcome never changes.
+  claim every method {
+    every job: JobId {
+      (old self).outcome(job) is none or @outcome(job) == (old self).outcome(job)
+    }
+  }
+
+  // Nothing else adds a job, takes a notice or closes a program.
+  claim every method except [submit] {
+    @buffers.history == old @buffers.history and identical(@mailboxes.owners, old @mailboxes.owners)
+  }
+
+  claim every method except [next_notice] { identical(@mailboxes.taken, old @mailboxes.taken) }
+  claim every method except [close_program] { identical(@mailboxes.closed, old @mailboxes.closed) }
+
+spec fn Driver.queue(self, engine: Engine) -> Queue { @queues[Int(engine)] }
+
+spec fn Driver.is_queued(self, job: JobId) -> Bool {
+  @queues[0].jobs.has(job) or @queues[1].jobs.has(job)
+}
+
+spec fn Driver.outcome(self, job: JobId) -> Outcome? { @mailboxes.outcomes.get(job) }
 
 // The accelerator has to be as it is at power-on. A job may take any time in all, but it's hung if
 // it gets no further for as long as `patience`.
@@ -57,7 +106,13 @@ pub fn Driver.new(patience: Duration) -> Driver {
 pub fn Driver.open_program(edit self) -> Program { @mailboxes.open() }
 
 // Drops the program's notices, now and later. Its jobs still run, since others may need them.
-pub fn Driver.close_program(edit self, program: Program) { @mailboxes.close(program) }
+pub fn Driver.close_program(edit self, program: Program) {
+  claim every other: Program {
+    @mailboxes.was_closed(other) == (other == program or (old @mailboxes).was_closed(other))
+  }
+
+  @mailboxes.close(program)
+}
 
 // Starts tracking a piece of memory. Any program's jobs may use it.
 pub fn Driver.add_buffer(edit self) -> Buffer { @buffers.add() }
@@ -78,6 +133,20 @@ pub fn Driver.submit(edit self, program: Program, job: Job) -> JobId fails Refus
     uses Accelerator {
   claim Accelerator.read never called
 
+  // A job is only refused for one of these reasons, and then nothing changes.
+  claim fails
+    == (old @is_shut_down
+      or not (old @mailboxes).has(program)
+      or any buffer in job.reads + job.writes { not (old @buffers).knows(buffer) })
+  claim if fails { identical(self, old self) }
+
+  // Otherwise it gets a new id, and its program is owed a notice.
+  claim if succeeds {
+    result == old @next_id
+      and @buffers.history.jobs == old @buffers.history.jobs + [(old @buffers).submission(job)]
+      and identical(@mailboxes.owners, (old @mailboxes.owners).with_entry(result, program))
+  }
+
   if @is_shut_down { fail :device_lost }
   if not @mailboxes.is_open(program) { fail :program_closed }
   if not (@buffers.knows_all(job.reads) and @buffers.knows_all(job.writes)) {
@@ -86,6 +155,7 @@ pub fn Driver.submit(edit self, program: Program, job: Job) -> JobId fails Refus
 
   id = @next_id
   @next_id += 1
+  @mailboxes.promise(program, id)
   for buffer in job.reads {
     source = @buffers.spoiled_by(buffer) else continue
     @buffers.record_failed(id, job)
@@ -119,10 +189,23 @@ pub fn Driver.poll(edit self, now: Duration) -> ignorable Recovery? uses Acceler
 }
 
 // Takes the program's oldest notice. There's exactly one for each job that was accepted.
-pub fn Driver.next_notice(edit self, program: Program) -> Notice? { @mailboxes.next(program) }
+pub fn Driver.next_notice(edit self, program: Program) -> Notice? {
+  claim @mailboxes.hands_over(old @mailboxes, program, result)
+
+  @mailboxes.next(program)
+}
 
 // Counts the jobs that haven't ended yet.
-pub fn Driver.unfinished(self) -> Size { @queues.sum(queue => queue.entries.size) }
+pub fn Driver.unfinished(self) -> Size {
+  claim (result == 0)
+    == every job: JobId { not @buffers.history.has(job) or @outcome(job) is not none }
+
+  prove every engine: Engine {
+    @queue(engine).entries.is_empty() or @queue(engine).jobs.has(@queue(engine).entries[0].id)
+  }
+
+  @queues.sum(queue => queue.entries.size)
+}
 
 // Ends the jobs that have been completed. Returns false if the accelerator can't be believed.
 fn Driver.collect(edit self) -> Bool {
@@ -136,12 +219,15 @@ fn Driver.collect(edit self) -> Bool {
 
 // Ends the engine's first job, which it has completed.
 fn Driver.finish_first(edit self, engine: Engine) {
-  entry = @queues[Int(engine)].retire()
-
   // What it waited for is complete too, even if the driver hasn't yet read that from a register.
-  other = Int(engine.other())
-  while @queues[other].has_job_up_to(entry.after) { @end(@queues[other].retire(), :finished) }
-  @end(entry, :finished)
+  after = @queues[Int(engine)].entries[0].after
+  while @queues[Int(engine.other())].has_job_up_to(after) { @finish(engine.other()) }
+  @finish(engine)
+}
+
+fn Driver.finish(edit self, engine: Engine) {
+  entry = @queues[Int(engine)].retire()
+  @mailboxes.tell(entry.program, Notice { job: entry.id, outcome: :finished })
 }
 
 // Sending one engine's jobs can unblock the other's, so this goes back and forth.
@@ -157,8 +243,4 @@ fn Driver.send(edit self, engine: Engine) -> Bool {
     :drawing => @queues[0].send(edit @queues[1])
     :copying => @queues[1].send(edit @queues[0])
   }
-}
-
-fn Driver.end(edit self, entry: Entry, outcome: Outcome) {
-  @mailboxes.tell(entry.program, Notice { job: entry.id, outcome })
 }
