@@ -45,6 +45,10 @@ pub spec fn Entry.is_from(self, pushed: Entry) -> Bool {
   self == pushed or self == Entry { ..pushed, after: no_job }
 }
 
+pub spec fn Queue.starts_with(self, job: JobId) -> Bool {
+  @jobs.has(job) and every other: JobId { not @jobs.has(other) or job <= other }
+}
+
 // Says that only the ring has changed.
 pub spec fn Queue.has_same_jobs(self, was: Queue) -> Bool {
   @engine == was.engine

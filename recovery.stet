@@ -15,10 +15,38 @@ pub type Remedy = engine_reset | chip_reset | shutdown
 // A reset that was meant to get an engine to start a job.
 type Attempt { job: JobId, remedy: Remedy }
 
+spec fn blames(findings: [Finding], job: JobId) -> Bool {
+  any finding in findings { finding.job == job and finding.verdict is :job_hung }
+}
+
+// Says that the engine's position register showed a running job, no further on than this one was.
+spec fn is_seen_stuck(watchdog: Watchdog, engine: Engine, job: JobId) -> Bool {
+  any Accelerator.read(asked, register) returned bits {
+    asked == engine
+      and register == :position
+      and device.position_from_bits(bits) is some(at)
+      and watchdog.saw_reach(engine, job, at)
+  }
+}
+
+spec fn Driver.is_about_first_job(self, finding: Finding) -> Bool {
+  @queue(finding.engine).starts_with(finding.job)
+    and @mailboxes.owners.get(finding.job) == finding.program
+}
+
 fn Driver.inspect(edit self) -> Recovery? {
+  claim @fails_as_hung(old self, if result is some(recovery) { recovery.findings } else { [] })
+  claim if result is some(recovery) {
+    every finding in recovery.findings {
+      @was_first(old self, finding)
+        and (finding.verdict is not :job_hung
+          or is_seen_stuck(old @watchdog, finding.engine, finding.job))
+    }
+  }
+
   Accelerator.pause()
   if not @collect() { return @shut_down([]) }
-  findings = Engine.all.filter_map(engine => @examine(engine))
+  findings = @examine_both()
   stuck = findings.filter(finding => finding.verdict.needs_reset())
   if stuck.is_empty() {
     @resume()
@@ -26,19 +54,18 @@ fn Driver.inspect(edit self) -> Recovery? {
   }
 
   remedy = reset(stuck, @mildest_untried(stuck))
-  var lost = culprits(findings)
-  match remedy {
-    :shutdown => return @shut_down(findings)
-    :engine_reset => for finding in stuck { @restart(finding.engine, edit lost) }
-    :chip_reset => for engine in Engine.all { @restart(engine, edit lost) }
-  }
-
+  if remedy == :shutdown { return @shut_down(findings) }
   for finding in stuck {
     @attempts[Int(finding.engine)] = Attempt { job: finding.job, remedy }
   }
 
-  losses.spread(edit lost, @queues.flat_map(queue => queue.links.into_list()))
+  reset_engines = Engine.all.filter(engine => {
+    remedy == :chip_reset or stuck.any(finding => finding.engine == engine)
+  })
+
+  lost = @find_losses(findings, reset_engines)
   @fail_jobs(lost)
+  @restart(reset_engines)
   @resume()
   Recovery { findings, remedy, lost: lost.size, kept: @unfinished() }
 }
@@ -70,17 +97,54 @@ fn reset(stuck: [Finding], mildest: Remedy) -> Remedy {
   if mildest != :shutdown and Accelerator.reset_chip() { :chip_reset } else { :shutdown }
 }
 
-// Catches up with an engine's reset. A job that it cut short is run again, if that's safe.
-fn Driver.restart(edit self, engine: Engine, edit lost: Map<JobId, Loss>) {
-  edit queue = @queues[Int(engine)]
-  queue.restart()
-  sighting = @watchdog.forget(engine) else return
-  first = queue.entries.first() else return
-  was_running = sighting.job == first.id and sighting.activity is :running(_)
-  if was_running and first.is_in_place and not lost.has(first.id) { lost[first.id] = :interrupted }
+// Works out which jobs a reset has cost. One that it cut short is run again, if that's safe.
+fn Driver.find_losses(self, findings: [Finding], reset_engines: [Engine]) -> Map<JobId, Loss> {
+  claim every job: JobId { (result.get(job) == :hung) == blames(findings, job) }
+
+  var lost = culprits(findings)
+  for engine in reset_engines {
+    invariant every job: JobId { (lost.get(job) == :hung) == blames(findings, job) }
+
+    first = @queues[Int(engine)].entries.first() else continue
+    if first.is_in_place and @watchdog.saw_running(engine, first.id) and not lost.has(first.id) {
+      lost[first.id] = :interrupted
+    }
+  }
+
+  losses.spread(edit lost, @queues.flat_map(queue => queue.links.into_list()))
+  lost
+}
+
+// Catches up with the engines that have been reset.
+fn Driver.restart(edit self, reset_engines: [Engine]) {
+  claim identical(self, Driver { ..old self, queues: @queues, watchdog: @watchdog })
+
+  for engine in reset_engines {
+    @queues[Int(engine)].restart()
+    @watchdog.forget(engine)
+  }
+}
+
+fn Driver.examine_both(edit self) -> List<Finding> {
+  claim identical(self, Driver { ..old self, watchdog: @watchdog, attempts: @attempts })
+  claim every finding in result {
+    @is_about_first_job(finding)
+      and (finding.verdict is not :job_hung
+        or is_seen_stuck(old @watchdog, finding.engine, finding.job))
+  }
+
+  Engine.all.filter_map(engine => @examine(engine))
 }
 
 fn Driver.examine(edit self, engine: Engine) -> Finding? {
+  claim identical(self, Driver { ..old self, watchdog: @watchdog, attempts: @attempts })
+  claim @watchdog.sightings[Int(engine.other())] == (old @watchdog).sightings[Int(engine.other())]
+  claim if result is some(finding) {
+    finding.engine == engine
+      and @is_about_first_job(finding)
+      and (finding.verdict is not :job_hung or is_seen_stuck(old @watchdog, engine, finding.job))
+  }
+
   queue = @queues[Int(engine)]
   activity = try queue.read_activity(@queues[Int(engine.other())])
   if activity is :running(_) { @attempts[Int(engine)] = none }
@@ -90,12 +154,28 @@ fn Driver.examine(edit self, engine: Engine) -> Finding? {
 }
 
 fn culprits(findings: [Finding]) -> Map<JobId, Loss> {
+  claim every job: JobId {
+    result.get(job) == if blames(findings, job) { some(Loss.hung) } else { none }
+  }
+
   hung = findings.filter(finding => finding.verdict is :job_hung)
   Map.of(hung, finding => (finding.job, Loss.hung))
 }
 
 // Fails every job. The engines stay paused for good, so that none of those jobs can still run.
 fn Driver.shut_down(edit self, take findings: List<Finding>) -> Recovery {
+  proved require every finding in findings { @is_queued(finding.job) }
+  claim @is_shut_down and result.remedy == :shutdown and result.findings == findings
+  claim every job: JobId {
+    spec loss: Loss = if blames(findings, job) { :hung } else { :device_lost }
+    @outcome(job)
+      == if (old self).is_queued(job) {
+        some(Outcome.failed(loss))
+      } else {
+        (old self).outcome(job)
+      }
+  }
+
   var lost = culprits(findings)
   for queue in @queues { queue.add_all(edit lost, :device_lost) }
   @fail_jobs(lost)
@@ -162,6 +242,8 @@ fn Driver.fail_jobs(edit self, lost: Map<JobId, Loss>) {
 }
 
 fn Driver.resume(edit self) {
+  claim identical(self, Driver { ..old self, queues: @queues })
+
   @fill_rings()
 
   // If all of a ring's jobs were withdrawn, nothing else would move its doorbell back.

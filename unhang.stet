@@ -79,6 +79,11 @@ pub unique type Driver {
     }
   }
 
+  // Nothing else ends a job.
+  claim every pub method except [submit, poll] {
+    identical(@mailboxes.outcomes, old @mailboxes.outcomes)
+  }
+
   // Nothing else adds a job, takes a notice or closes a program.
   claim every method except [submit] {
     @buffers.history == old @buffers.history and identical(@mailboxes.owners, old @mailboxes.owners)
@@ -94,6 +99,33 @@ spec fn Driver.is_queued(self, job: JobId) -> Bool {
 }
 
 spec fn Driver.outcome(self, job: JobId) -> Outcome? { @mailboxes.outcomes.get(job) }
+
+// Says that the jobs that have failed as hung since `was` are exactly those that the findings
+// blame.
+spec fn Driver.fails_as_hung(self, was: Driver, findings: [Finding]) -> Bool {
+  every job: JobId {
+    (was.outcome(job) is none and @outcome(job) == :failed(:hung)) == blames(findings, job)
+  }
+}
+
+// Says that the finding names its job's engine and program, and that the job was the first that its
+// engine hadn't completed.
+spec fn Driver.was_first(self, was: Driver, finding: Finding) -> Bool {
+  was.queue(finding.engine).jobs.has(finding.job)
+    and was.mailboxes.owners.get(finding.job) == finding.program
+    and every job: JobId {
+      if was.queue(finding.engine).jobs.has(job) and job < finding.job {
+        @outcome(job) == :finished
+      }
+    }
+}
+
+// Says that no job has failed since `was`.
+spec fn Driver.has_only_finished(self, was: Driver) -> Bool {
+  identical(self, Driver { ..was, queues: @queues, mailboxes: @mailboxes }) and every job: JobId {
+    @outcome(job) == was.outcome(job) or @outcome(job) == :finished
+  }
+}
 
 // The accelerator has to be as it is at power-on. A job may take any time in all, but it's hung if
 // it gets no further for as long as `patience`.
@@ -132,6 +164,12 @@ pub fn Driver.spoiled_by(self, buffer: Buffer) -> JobId? fails Refusal {
 pub fn Driver.submit(edit self, program: Program, job: Job) -> JobId fails Refusal
     uses Accelerator {
   claim Accelerator.read never called
+
+  // It ends no other job, and only ends this one if its input is lost.
+  claim every id: JobId {
+    @outcome(id) == (old self).outcome(id)
+      or (id == old @next_id and @outcome(id) is some(:failed(:input_lost(_))))
+  }
 
   // A job is only refused for one of these reasons, and then nothing changes.
   claim fails
@@ -177,6 +215,18 @@ pub fn Driver.submit(edit self, program: Program, job: Job) -> JobId fails Refus
 // Ends the jobs that have been completed, sends more, and recovers if something has hung. Call it
 // often, even when nothing seems to be happening. `now` is how long the accelerator has been on.
 pub fn Driver.poll(edit self, now: Duration) -> ignorable Recovery? uses Accelerator {
+  // The jobs that fail as hung are exactly those that the result blames.
+  claim @fails_as_hung(old self, if result is some(recovery) { recovery.findings } else { [] })
+
+  // A job is only blamed if it's the one that its engine is running, and it has got no further.
+  claim if result is some(recovery) {
+    every finding in recovery.findings {
+      @was_first(old self, finding)
+        and (finding.verdict is not :job_hung
+          or is_seen_stuck(old @watchdog, finding.engine, finding.job))
+    }
+  }
+
   if @is_shut_down { return none }
   if not @collect() {
     Accelerator.pause()
@@ -209,6 +259,8 @@ pub fn Driver.unfinished(self) -> Size {
 
 // Ends the jobs that have been completed. Returns false if the accelerator can't be believed.
 fn Driver.collect(edit self) -> Bool {
+  claim @has_only_finished(old self)
+
   for engine in Engine.all {
     count = @queues[Int(engine)].read_completed() else return false
     for _ in 0..count { @finish_first(engine) }
@@ -219,6 +271,8 @@ fn Driver.collect(edit self) -> Bool {
 
 // Ends the engine's first job, which it has completed.
 fn Driver.finish_first(edit self, engine: Engine) {
+  claim @has_only_finished(old self)
+
   // What it waited for is complete too, even if the driver hasn't yet read that from a register.
   after = @queues[Int(engine)].entries[0].after
   while @queues[Int(engine.other())].has_job_up_to(after) { @finish(engine.other()) }
@@ -226,12 +280,16 @@ fn Driver.finish_first(edit self, engine: Engine) {
 }
 
 fn Driver.finish(edit self, engine: Engine) {
+  claim @has_only_finished(old self)
+
   entry = @queues[Int(engine)].retire()
   @mailboxes.tell(entry.program, Notice { job: entry.id, outcome: :finished })
 }
 
 // Sending one engine's jobs can unblock the other's, so this goes back and forth.
 fn Driver.fill_rings(edit self) {
+  claim identical(self, Driver { ..old self, queues: @queues })
+
   loop {
     _ = @send(:drawing)
     if not @send(:copying) { return }
@@ -239,6 +297,8 @@ fn Driver.fill_rings(edit self) {
 }
 
 fn Driver.send(edit self, engine: Engine) -> Bool {
+  claim identical(self, Driver { ..old self, queues: @queues })
+
   match engine {
     :drawing => @queues[0].send(edit @queues[1])
     :copying => @queues[1].send(edit @queues[0])

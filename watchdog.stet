@@ -27,7 +27,15 @@ pub type Watchdog {
   patience: Duration,
   period_start: Duration? = none,
   first_jobs: [JobId?; 2] = [none; 2],
-  sightings: [Sighting?; 2] = [none; 2],
+  pub readonly sightings: [Sighting?; 2] = [none; 2],
+}
+
+// Says that the last look found this job running, and at least this far on.
+pub spec fn Watchdog.saw_reach(self, engine: Engine, job: JobId, position: Position) -> Bool {
+  @sightings[Int(engine)] is some(seen)
+    and seen.job == job
+    and seen.activity is :running(at)
+    and at >= position
 }
 
 pub fn Watchdog.new(patience: Duration) -> Watchdog { Watchdog { patience } }
@@ -40,6 +48,15 @@ pub fn Watchdog.tick(edit self, now: Duration, first_jobs: [JobId?; 2]) -> Bool 
   }
 
   claim result == (is_period_over and is_same_job)
+
+  // A period never starts before the last look, so looks are at least `patience` apart.
+  claim if result {
+    @period_start is none
+  } else {
+    @period_start == old @period_start or @period_start == now
+  }
+
+  claim @patience == old @patience and @sightings == old @sightings
 
   if @period_start is some(start) {
     if now - start < @patience { return false }
@@ -58,14 +75,19 @@ pub fn Watchdog.tick(edit self, now: Duration, first_jobs: [JobId?; 2]) -> Bool 
 }
 
 pub fn Watchdog.judge(edit self, engine: Engine, sighting: Sighting) -> Verdict {
+  claim result == verdict((old @sightings)[Int(engine)], sighting)
+  claim @sightings[Int(engine)] == sighting
+  claim @sightings[Int(engine.other())] == (old @sightings)[Int(engine.other())]
+
   verdict(replace(edit @sightings[Int(engine)], sighting), sighting)
 }
 
-// Removes an engine's last sighting and returns it. Call this after a reset, or a job that's run
-// again would seem to have gone backward.
-pub fn Watchdog.forget(edit self, engine: Engine) -> ignorable Sighting? {
-  @sightings[Int(engine)].take()
+pub fn Watchdog.saw_running(self, engine: Engine, job: JobId) -> Bool {
+  @sightings[Int(engine)] is some(seen) and seen.job == job and seen.activity is :running(_)
 }
+
+// Call this after a reset, or a job that's run again would seem to have gone backward.
+pub fn Watchdog.forget(edit self, engine: Engine) { @sightings[Int(engine)] = none }
 
 fn verdict(earlier: Sighting?, later: Sighting) -> Verdict {
   // A job that's waiting is never blamed, and doesn't cause a reset either.
