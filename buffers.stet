@@ -60,6 +60,10 @@ pub type Buffers {
     if @all.get(id) is some(usage) { usage.agrees_with(@history) }
   }
 
+  claim every earlier: JobId {
+    every later: JobId { not @history.must_follow(earlier, later) or earlier < later }
+  }
+
 pub spec fn Buffers.knows(self, buffer: Buffer) -> Bool { @all.has(buffer.usage) }
 
 spec fn Buffers.usage(self, buffer: Buffer) -> Usage { @all.get(buffer.usage) else Usage {} }
@@ -78,6 +82,15 @@ pub spec fn Buffers.submission(self, job: Job) -> Submission {
     sources: job.reads.map(buffer => @last_writer(buffer)),
     earlier_users: job.writes.flat_map(buffer => @users(buffer)),
   }
+}
+
+proof fn only_follows_earlier_jobs(buffers: Buffers, job: Job) {
+  claim every source in buffers.submission(job).sources { Int(source) <= buffers.history.jobs.size }
+  claim every user in buffers.submission(job).earlier_users {
+    Int(user) <= buffers.history.jobs.size
+  }
+
+  prove every buffer: Buffer { buffers.usage(buffer).agrees_with(buffers.history) }
 }
 
 pub fn Buffers.new() -> Buffers { Buffers {} }
@@ -147,6 +160,7 @@ pub fn Buffers.record(edit self, id: JobId, job: Job) -> (JobId, Bool) {
     }
   }
 
+  proof only_follows_earlier_jobs(self, job)
   @history = proof_only(History { jobs: @history.jobs + [@submission(job)] })
   var after = no_job
   for done, buffer in job.reads {
@@ -222,6 +236,7 @@ pub fn Buffers.record_failed(edit self, id: JobId, job: Job) {
       and @users(buffer) == (old self).users(buffer)
   }
 
+  proof only_follows_earlier_jobs(self, job)
   @history = proof_only(History { jobs: @history.jobs + [@submission(job)] })
   for buffer in job.writes {
     edit usage = @all.at(buffer.usage)

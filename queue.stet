@@ -30,15 +30,61 @@ pub type Queue {
     not @jobs.has(job) or any entry in @entries { entry.id == job }
   }
 
+  claim is_in_order_of_reader(@links.items())
+
 pub spec fn is_in_order(entries: [Entry]) -> Bool {
   every j in 0..entries.size {
     every i in 0..j { entries[i].id < entries[j].id }
   }
 }
 
+spec fn is_in_order_of_reader(links: [Link]) -> Bool {
+  every j in 0..links.size {
+    every i in 0..j { links[i].reader <= links[j].reader }
+  }
+}
+
 proof fn filtering_keeps_order(entries: [Entry], keep: fn(Entry) -> Bool) {
   require is_in_order(entries)
   claim is_in_order(entries.filter(keep))
+}
+
+proof fn filtering_keeps_links_in_order(links: [Link], keep: fn(Link) -> Bool) {
+  require is_in_order_of_reader(links)
+  claim is_in_order_of_reader(links.filter(keep))
+}
+
+pub spec fn Queue.has_link(self, source: JobId, reader: JobId) -> Bool {
+  any link in @links { link.source == source and link.reader == reader }
+}
+
+pub proof fn has_each_link(queue: Queue) {
+  claim every link in queue.links { queue.has_link(link.source, link.reader) }
+}
+
+// Says that every job in the queue comes after `job`.
+pub spec fn Queue.is_past(self, job: JobId) -> Bool {
+  every queued: JobId { not @jobs.has(queued) or job < queued }
+}
+
+// Says that a wait has only been erased if the other engine has ended all that it was for.
+pub spec fn Queue.has_kept_waits_for(self, other: Queue) -> Bool {
+  every entry in @entries {
+    @jobs.get(entry.id) is some(pushed)
+      and (entry.after == pushed.after or other.is_past(pushed.after))
+  }
+}
+
+// A new job has no wait erased, and is too late to be awaited.
+pub proof fn pushing_keeps_waits(was: Queue, queue: Queue, other: Queue, entry: Entry) {
+  require was.has_kept_waits_for(other) and other.has_kept_waits_for(was)
+  require queue.entries.items() == was.entries.items() + [entry]
+  require not was.jobs.has(entry.id) and identical(queue.jobs, was.jobs.with_entry(entry.id, entry))
+  require every job: JobId {
+    if other.jobs.get(job) is some(pushed) { pushed.after < entry.id }
+  }
+
+  claim queue.has_kept_waits_for(other) and other.has_kept_waits_for(queue)
 }
 
 pub spec fn Entry.is_from(self, pushed: Entry) -> Bool {
@@ -57,10 +103,16 @@ pub spec fn Queue.has_same_jobs(self, was: Queue) -> Bool {
     and @entries.size == was.entries.size
 }
 
+pub spec fn Queue.differs_only_in_links(self, was: Queue) -> Bool {
+  identical(self, Queue { ..was, links: @links })
+}
+
 pub fn Queue.new(engine: Engine) -> Queue { Queue { engine } }
 
 pub fn Queue.push(edit self, entry: Entry) {
   proved require every job: JobId { not @jobs.has(job) or job < entry.id }
+  claim @entries.items() == old @entries.items() + [entry]
+  claim identical(self, Queue { ..old self, entries: @entries, jobs: @jobs })
   claim identical(@jobs, (old @jobs).with_entry(entry.id, entry))
 
   @entries.push_back(entry)
@@ -68,9 +120,17 @@ pub fn Queue.push(edit self, entry: Entry) {
 }
 
 // The reader has to be the next job that's pushed.
-pub fn Queue.add_link(edit self, link: Link) { @links.push_back(link) }
+pub fn Queue.add_link(edit self, link: Link) {
+  proved require every earlier in @links { earlier.reader <= link.reader }
+  claim @differs_only_in_links(old self)
+  claim @links.items() == old @links.items() + [link]
+
+  @links.push_back(link)
+}
 
 pub fn Queue.has_job_up_to(self, id: JobId) -> Bool {
+  claim result == not @is_past(id)
+
   @entries.first() is some(first) and first.id <= id
 }
 
@@ -112,9 +172,16 @@ pub fn Queue.read_activity(self, other: Queue) -> Activity? {
 
 // Removes the first entry, which the engine has completed.
 pub fn Queue.retire(edit self) -> Entry {
+  proved require every link in @links { @jobs.has(link.reader) }
   claim (old @jobs).get(result.id) is some(pushed) and result.is_from(pushed)
   claim identical(@jobs, (old @jobs).without(result.id))
   claim every job: JobId { not @jobs.has(job) or result.id < job }
+  claim result == (old @entries)[0] and @entries.items() == (old @entries).items()[1..]
+  claim every source: JobId {
+    every reader: JobId {
+      @has_link(source, reader) == ((old self).has_link(source, reader) and reader != result.id)
+    }
+  }
 
   if @sent == 0 { panic("a job can't be completed before it's sent") }
   prove every job: JobId { not @jobs.has(job) or @entries[0].id <= job }
@@ -122,8 +189,25 @@ pub fn Queue.retire(edit self) -> Entry {
   @completed = @completed.plus(1)
   entry = @entries.remove(0)
   @jobs = proof_only(@jobs.without(entry.id))
-  while @links.first() is some(link) and link.reader == entry.id { @links.pop_front() }
+  drop_links(edit @links, entry.id)
   entry
+}
+
+// Removes the links of the first job that has any.
+fn drop_links(edit links: Deque<Link>, reader: JobId) {
+  proved require is_in_order_of_reader(links.items())
+  proved require every link in links { reader <= link.reader }
+  claim is_in_order_of_reader(links.items())
+  claim every link in links { link.reader != reader and (old links).items().has(link) }
+  claim every link in old links { link.reader == reader or links.items().has(link) }
+
+  while links.first() is some(link) and link.reader == reader {
+    invariant is_in_order_of_reader(links.items())
+    invariant every kept in links { reader <= kept.reader and (old links).items().has(kept) }
+    invariant every was in old links { was.reader == reader or links.items().has(was) }
+
+    links.pop_front()
+  }
 }
 
 // Gives this loss to each of the queue's jobs that doesn't have one yet.
@@ -154,6 +238,12 @@ pub fn Queue.withdraw(edit self, lost: Map<JobId, Loss>) -> List<Entry> {
     @jobs.get(job) == if lost.has(job) { none } else { (old @jobs).get(job) }
   }
 
+  claim every source: JobId {
+    every reader: JobId {
+      @has_link(source, reader) == ((old self).has_link(source, reader) and not lost.has(reader))
+    }
+  }
+
   claim is_in_order(result)
   claim every entry in result {
     lost.has(entry.id) and (old @jobs).get(entry.id) is some(pushed) and entry.is_from(pushed)
@@ -167,6 +257,7 @@ pub fn Queue.withdraw(edit self, lost: Map<JobId, Loss>) -> List<Entry> {
 
   proof filtering_keeps_order(@entries.items(), entry => lost.has(entry.id))
   proof filtering_keeps_order(@entries.items(), entry => not lost.has(entry.id))
+  proof filtering_keeps_links_in_order(@links.items(), link => not lost.has(link.reader))
   @sent = 0
   @jobs = proof_only(@jobs.filter((job, _) => not lost.has(job)))
   @links.retain(link => not lost.has(link.reader))
@@ -187,10 +278,15 @@ pub fn Queue.restart(edit self) {
 // that waits for a job which isn't in the other ring yet, since that could be any number of wraps
 // away.
 pub fn Queue.send(edit self, edit other: Queue) -> Bool {
+  proved require @has_kept_waits_for(other) and other.has_kept_waits_for(self)
+  claim @has_kept_waits_for(other) and other.has_kept_waits_for(self)
   claim @has_same_jobs(old self) and other.has_same_jobs(old other)
 
   first = @sent
   while @sent < min(@entries.size, ring_size) {
+    invariant @has_same_jobs(old self) and other.has_same_jobs(old other)
+    invariant @has_kept_waits_for(other) and other.has_kept_waits_for(self)
+
     awaited = other.count_up_to(@entries[@sent].after)
     if awaited > other.sent { break }
     if @sequence_at(@sent).slot() == 0 { other.erase_met_waits(self) }
@@ -208,16 +304,23 @@ pub fn Queue.ring_doorbell(self) { Accelerator.ring_doorbell(@engine, @completed
 // the packet's wait, the wait would look unmet again. So this is called at each lap of the other
 // ring. A wait that it leaves is at most 63 behind the lap's start, and 126 by the lap's end.
 fn Queue.erase_met_waits(edit self, other: Queue) {
-  claim @has_same_jobs(old self)
+  proved require @has_kept_waits_for(other)
+  claim @has_same_jobs(old self) and @has_kept_waits_for(other)
 
   for index in 0..@sent {
+    invariant @has_same_jobs(old self) and @has_kept_waits_for(other)
+
     after = @entries[index].after
     if after != no_job and not other.has_job_up_to(after) { @write(index, none) }
   }
 }
 
 fn Queue.write(edit self, index: Size, wait: Sequence?) {
-  claim @has_same_jobs(old self)
+  claim @has_same_jobs(old self) and @sent == old @sent and @completed == old @completed
+  claim every i in 0..@entries.size {
+    spec was = (old @entries)[i]
+    @entries[i] == if i == index and wait is none { Entry { ..was, after: no_job } } else { was }
+  }
 
   if wait is none { @entries[index].after = no_job }
   packet = Packet { commands: @entries[index].commands, wait }
@@ -226,6 +329,8 @@ fn Queue.write(edit self, index: Size, wait: Sequence?) {
 
 // Counts the entries up to `id`, but looks no further than the first that hasn't been sent.
 fn Queue.count_up_to(self, id: JobId) -> Size {
+  claim (result == 0) == @is_past(id)
+
   if not @has_job_up_to(id) { return 0 }
   var low = 1, high = min(@sent + 1, @entries.size)
   while low < high {

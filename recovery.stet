@@ -99,11 +99,16 @@ fn reset(stuck: [Finding], mildest: Remedy) -> Remedy {
 
 // Works out which jobs a reset has cost. One that it cut short is run again, if that's safe.
 fn Driver.find_losses(self, findings: [Finding], reset_engines: [Engine]) -> Map<JobId, Loss> {
+  proved require every finding in findings { @is_queued(finding.job) }
+  claim @can_lose(result)
   claim every job: JobId { (result.get(job) == :hung) == blames(findings, job) }
 
   var lost = culprits(findings)
   for engine in reset_engines {
     invariant every job: JobId { (lost.get(job) == :hung) == blames(findings, job) }
+    invariant every job: JobId {
+      not lost.has(job) or (@is_queued(job) and lost[job] is not :input_lost(_))
+    }
 
     first = @queues[Int(engine)].entries.first() else continue
     if first.is_in_place and @watchdog.saw_running(engine, first.id) and not lost.has(first.id) {
@@ -111,7 +116,22 @@ fn Driver.find_losses(self, findings: [Finding], reset_engines: [Engine]) -> Map
     }
   }
 
-  losses.spread(edit lost, @queues.flat_map(queue => queue.links.into_list()))
+  links = @queues[0].links.into_list() + @queues[1].links.into_list()
+  proof has_each_link(@queue(:drawing))
+  proof has_each_link(@queue(:copying))
+  prove every link in links {
+    @is_queued(link.reader) and @buffers.history.feeds(link.source, link.reader)
+  }
+
+  prove every source: JobId {
+    every reader: JobId {
+      if @is_queued(reader) and @buffers.history.feeds(source, reader) {
+        any link in links { link.source == source and link.reader == reader }
+      }
+    }
+  }
+
+  losses.spread(edit lost, links)
   lost
 }
 
@@ -183,7 +203,25 @@ fn Driver.shut_down(edit self, take findings: List<Finding>) -> Recovery {
   Recovery { findings, remedy: :shutdown, lost: lost.size, kept: 0 }
 }
 
+// Says that these jobs haven't ended, and that no other job that hasn't reads the output of one.
+spec fn Driver.can_lose(self, lost: Map<JobId, Loss>) -> Bool {
+  (every job: JobId { not lost.has(job) or @is_queued(job) })
+    and (every job: JobId {
+      if lost.get(job) is some(:input_lost(source)) {
+        @buffers.history.feeds(source, job) and lost.has(source)
+      }
+    })
+    and every source: JobId {
+      every reader: JobId {
+        if lost.has(source) and @is_queued(reader) and @buffers.history.feeds(source, reader) {
+          lost.has(reader)
+        }
+      }
+    }
+}
+
 fn Driver.fail_jobs(edit self, lost: Map<JobId, Loss>) {
+  proved require @can_lose(lost)
   claim @buffers.history == old @buffers.history
   claim every job: JobId {
     @outcome(job)

@@ -8,8 +8,8 @@ part recovery
 import ./buffers { Buffers }
 import ./device { Accelerator, Engine }
 import ./losses { Link }
-import ./notices { Mailboxes }
-import ./queue { Entry, Queue }
+import ./notices { Mailboxes, no_job }
+import ./queue { Entry, Queue, has_each_link, pushing_keeps_waits }
 import ./watchdog { Sighting, Watchdog }
 
 pub type Buffer = buffers.Buffer
@@ -67,6 +67,60 @@ pub unique type Driver {
     }
   }
 
+  // Nothing runs on a failed job's output. Every job that reads it has failed too, and a buffer is
+  // spoiled exactly when its last writer has failed, which is what fails the readers still to come.
+  claim every source: JobId {
+    every reader: JobId {
+      if @buffers.history.feeds(source, reader) and @has_failed(source) { @has_failed(reader) }
+    }
+  }
+
+  claim every buffer: Buffer {
+    @buffers.is_spoiled(buffer) == @has_failed(@buffers.last_writer(buffer))
+  }
+
+  // A job only finishes after all that it must follow have ended, so none of those can still fail.
+  claim every earlier: JobId {
+    every later: JobId {
+      if @buffers.history.must_follow(earlier, later) and @outcome(later) == :finished {
+        not @is_queued(earlier)
+      }
+    }
+  }
+
+  // A job only fails with `input_lost` if it does read that job's output, and that job has failed.
+  claim every job: JobId {
+    if @outcome(job) is some(:failed(:input_lost(source))) {
+      @buffers.history.feeds(source, job) and @has_failed(source)
+    }
+  }
+
+  // Until then, it waits for those on the other engine.
+  claim every engine: Engine {
+    every later: JobId {
+      if @queue(engine).jobs.get(later) is some(entry) {
+        no_job <= entry.after < later and every earlier: JobId {
+          if @buffers.history.must_follow(earlier, later)
+              and @queue(engine.other()).jobs.has(earlier) {
+            earlier <= entry.after
+          }
+        }
+      }
+    }
+  }
+
+  claim every engine: Engine { @queue(engine).has_kept_waits_for(@queue(engine.other())) }
+
+  // The links say whose output each queued job reads.
+  claim every engine: Engine {
+    every source: JobId {
+      every reader: JobId {
+        @queue(engine).has_link(source, reader)
+          == (@queue(engine).jobs.has(reader) and @buffers.history.feeds(source, reader))
+      }
+    }
+  }
+
   // A shutdown leaves no job without an end.
   claim if @is_shut_down {
     every job: JobId { not @buffers.history.has(job) or @outcome(job) is not none }
@@ -99,6 +153,8 @@ spec fn Driver.is_queued(self, job: JobId) -> Bool {
 }
 
 spec fn Driver.outcome(self, job: JobId) -> Outcome? { @mailboxes.outcomes.get(job) }
+
+spec fn Driver.has_failed(self, job: JobId) -> Bool { @outcome(job) is some(:failed(_)) }
 
 // Says that the jobs that have failed as hung since `was` are exactly those that the findings
 // blame.
@@ -155,6 +211,12 @@ pub fn Driver.forget_buffer(edit self, buffer: Buffer) { @buffers.forget(buffer)
 // Returns the failed job that should have filled the buffer. Until the buffer is written again, any
 // job that reads it fails too.
 pub fn Driver.spoiled_by(self, buffer: Buffer) -> JobId? fails Refusal {
+  spec writer = @buffers.last_writer(buffer)
+  claim fails == not @buffers.knows(buffer)
+  claim if succeeds {
+    result == if @has_failed(writer) { some(writer) } else { none }
+  }
+
   if not @buffers.knows_all([buffer]) { fail :buffer_forgotten }
   @buffers.spoiled_by(buffer)
 }
@@ -191,6 +253,8 @@ pub fn Driver.submit(edit self, program: Program, job: Job) -> JobId fails Refus
     fail :buffer_forgotten
   }
 
+  proof has_each_link(@queue(job.engine))
+  prove every link in @queue(job.engine).links { link.reader < @next_id }
   id = @next_id
   @next_id += 1
   @mailboxes.promise(program, id)
@@ -202,12 +266,25 @@ pub fn Driver.submit(edit self, program: Program, job: Job) -> JobId fails Refus
   }
 
   edit queue = @queues[Int(job.engine)]
-  for buffer in job.reads {
+  for done, buffer in job.reads {
+    invariant queue.differs_only_in_links((old self).queue(job.engine))
+    invariant every link in queue.links { link.reader <= id }
+    invariant every source: JobId {
+      every reader: JobId {
+        queue.has_link(source, reader)
+          == ((old self).queue(job.engine).has_link(source, reader)
+            or (reader == id and any i in 0..done { @buffers.last_writer(job.reads[i]) == source }))
+      }
+    }
+
     queue.add_link(Link { source: @buffers.writer(buffer), reader: id })
   }
 
   (after, is_in_place) = @buffers.record(id, job)
-  queue.push(Entry { id, program, commands: job.commands, after, is_in_place })
+  entry = Entry { id, program, commands: job.commands, after, is_in_place }
+  spec linked = queue
+  queue.push(entry)
+  proof pushing_keeps_waits(linked, queue, (old self).queue(job.engine.other()), entry)
   _ = @send(job.engine)
   id
 }
@@ -275,13 +352,22 @@ fn Driver.finish_first(edit self, engine: Engine) {
 
   // What it waited for is complete too, even if the driver hasn't yet read that from a register.
   after = @queues[Int(engine)].entries[0].after
-  while @queues[Int(engine.other())].has_job_up_to(after) { @finish(engine.other()) }
+  while @queues[Int(engine.other())].has_job_up_to(after) {
+    invariant @has_only_finished(old self) and identical(@queue(engine), (old self).queue(engine))
+
+    @finish(engine.other())
+  }
+
   @finish(engine)
 }
 
 fn Driver.finish(edit self, engine: Engine) {
+  proved require @queue(engine).entries.first() is some(first)
+    and @queue(engine.other()).is_past(first.after)
+  claim identical(@queue(engine.other()), (old self).queue(engine.other()))
   claim @has_only_finished(old self)
 
+  proof has_each_link(@queue(engine))
   entry = @queues[Int(engine)].retire()
   @mailboxes.tell(entry.program, Notice { job: entry.id, outcome: :finished })
 }
