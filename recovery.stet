@@ -15,20 +15,6 @@ pub type Remedy = engine_reset | chip_reset | shutdown
 // A reset that was meant to get an engine to start a job.
 type Attempt { job: JobId, remedy: Remedy }
 
-spec fn blames(findings: [Finding], job: JobId) -> Bool {
-  any finding in findings { finding.job == job and finding.verdict is :job_hung }
-}
-
-// Says that the engine's position register showed a running job, no further on than this one was.
-spec fn is_seen_stuck(watchdog: Watchdog, engine: Engine, job: JobId) -> Bool {
-  any Accelerator.read(asked, register) returned bits {
-    asked == engine
-      and register == :position
-      and device.position_from_bits(bits) is some(at)
-      and watchdog.saw_reach(engine, job, at)
-  }
-}
-
 spec fn Driver.is_about_first_job(self, finding: Finding) -> Bool {
   @queue(finding.engine).starts_with(finding.job)
     and @mailboxes.owners.get(finding.job) == finding.program

@@ -3,7 +3,7 @@
 
 pub module
 
-part recovery
+part recovery, rules
 
 import ./buffers { Buffers }
 import ./device { Accelerator, Engine }
@@ -31,155 +31,6 @@ Refusal is Shown {
       :buffer_forgotten => "a buffer has been forgotten"
       :device_lost => "the accelerator couldn't be recovered"
     }
-  }
-}
-
-// It's unique because a copy would write to the same rings, and end the same jobs again.
-pub unique type Driver {
-  watchdog: Watchdog,
-  queues: [Queue; 2] = [Queue(:drawing), Queue(:copying)],
-  mailboxes: Mailboxes = Mailboxes(),
-  buffers: Buffers = Buffers(),
-  next_id: JobId = 1,
-  attempts: [Attempt?; 2] = [none; 2],
-  is_shut_down: Bool = false,
-}
-  claim Int(@next_id) == @buffers.history.jobs.size + 1
-  claim every engine: Engine { @queue(engine).engine == engine }
-
-  // Each job that was accepted is owed a notice.
-  claim every job: JobId { @mailboxes.owners.has(job) == @buffers.history.has(job) }
-
-  // An engine's queue holds exactly those of its jobs that haven't ended.
-  claim every engine: Engine {
-    every job: JobId {
-      @queue(engine).jobs.has(job)
-        == (@buffers.history.is_on(job, engine) and @outcome(job) is none)
-    }
-  }
-
-  claim every engine: Engine {
-    every job: JobId {
-      if @queue(engine).jobs.get(job) is some(entry) {
-        @mailboxes.owners.get(job) == entry.program
-          and @buffers.history.jobs[Int(job) - 1].commands == entry.commands
-      }
-    }
-  }
-
-  // Nothing runs on a failed job's output. Every job that reads it has failed too, and a buffer is
-  // spoiled exactly when its last writer has failed, which is what fails the readers still to come.
-  claim every source: JobId {
-    every reader: JobId {
-      if @buffers.history.feeds(source, reader) and @has_failed(source) { @has_failed(reader) }
-    }
-  }
-
-  claim every buffer: Buffer {
-    @buffers.is_spoiled(buffer) == @has_failed(@buffers.last_writer(buffer))
-  }
-
-  // A job only finishes after all that it must follow have ended, so none of those can still fail.
-  claim every earlier: JobId {
-    every later: JobId {
-      if @buffers.history.must_follow(earlier, later) and @outcome(later) == :finished {
-        not @is_queued(earlier)
-      }
-    }
-  }
-
-  // A job only fails with `input_lost` if it does read that job's output, and that job has failed.
-  claim every job: JobId {
-    if @outcome(job) is some(:failed(:input_lost(source))) {
-      @buffers.history.feeds(source, job) and @has_failed(source)
-    }
-  }
-
-  // Until then, it waits for those on the other engine.
-  claim every engine: Engine {
-    every later: JobId {
-      if @queue(engine).jobs.get(later) is some(entry) {
-        no_job <= entry.after < later and every earlier: JobId {
-          if @buffers.history.must_follow(earlier, later)
-              and @queue(engine.other()).jobs.has(earlier) {
-            earlier <= entry.after
-          }
-        }
-      }
-    }
-  }
-
-  claim every engine: Engine { @queue(engine).has_kept_waits_for(@queue(engine.other())) }
-
-  // The links say whose output each queued job reads.
-  claim every engine: Engine {
-    every source: JobId {
-      every reader: JobId {
-        @queue(engine).has_link(source, reader)
-          == (@queue(engine).jobs.has(reader) and @buffers.history.feeds(source, reader))
-      }
-    }
-  }
-
-  // A shutdown leaves no job without an end.
-  claim if @is_shut_down {
-    every job: JobId { not @buffers.history.has(job) or @outcome(job) is not none }
-  }
-
-  // Once a job has ended, its outcome never changes.
-  claim every method {
-    every job: JobId {
-      (old self).outcome(job) is none or @outcome(job) == (old self).outcome(job)
-    }
-  }
-
-  // Nothing else ends a job.
-  claim every pub method except [submit, poll] {
-    identical(@mailboxes.outcomes, old @mailboxes.outcomes)
-  }
-
-  // Nothing else adds a job, takes a notice or closes a program.
-  claim every method except [submit] {
-    @buffers.history == old @buffers.history and identical(@mailboxes.owners, old @mailboxes.owners)
-  }
-
-  claim every method except [next_notice] { identical(@mailboxes.taken, old @mailboxes.taken) }
-  claim every method except [close_program] { identical(@mailboxes.closed, old @mailboxes.closed) }
-
-spec fn Driver.queue(self, engine: Engine) -> Queue { @queues[Int(engine)] }
-
-spec fn Driver.is_queued(self, job: JobId) -> Bool {
-  @queues[0].jobs.has(job) or @queues[1].jobs.has(job)
-}
-
-spec fn Driver.outcome(self, job: JobId) -> Outcome? { @mailboxes.outcomes.get(job) }
-
-spec fn Driver.has_failed(self, job: JobId) -> Bool { @outcome(job) is some(:failed(_)) }
-
-// Says that the jobs that have failed as hung since `was` are exactly those that the findings
-// blame.
-spec fn Driver.fails_as_hung(self, was: Driver, findings: [Finding]) -> Bool {
-  every job: JobId {
-    (was.outcome(job) is none and @outcome(job) == :failed(:hung)) == blames(findings, job)
-  }
-}
-
-// Says that the finding names its job's engine and program, and that the job was the first that its
-// engine hadn't completed.
-spec fn Driver.was_first(self, was: Driver, finding: Finding) -> Bool {
-  was.queue(finding.engine).jobs.has(finding.job)
-    and was.mailboxes.owners.get(finding.job) == finding.program
-    and every job: JobId {
-      if was.queue(finding.engine).jobs.has(job) and job < finding.job {
-        @outcome(job) == :finished
-      }
-    }
-}
-
-// Says that no job has failed since `was`.
-spec fn Driver.has_only_finished(self, was: Driver) -> Bool {
-  identical(self, Driver { ..was, queues: @queues, mailboxes: @mailboxes }) and every job: JobId {
-    @outcome(job) == was.outcome(job) or @outcome(job) == :finished
   }
 }
 
