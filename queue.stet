@@ -6,6 +6,7 @@ import ./device { Accelerator, Address, Engine, Packet, Sequence, ring_size }
 import ./losses { Link }
 import ./notices { JobId, Loss, Program, no_job }
 import ./watchdog { Activity }
+import ./window { Window }
 
 // The job mustn't start until the other engine has ended all of its jobs up to `after`. It's in
 // place if it writes a buffer that it also reads.
@@ -18,10 +19,12 @@ pub type Queue {
   pub readonly entries: Deque<Entry> = Deque(),
   // What the entries read, in the same order. One list for all saves an allocation for each job.
   pub readonly links: Deque<Link> = Deque(),
-  sent: Size = 0,
-  completed: Sequence = 0,
+  pub readonly sent: Size = 0,
+  pub readonly completed: Sequence = 0,
   // The entries as they were pushed, before any wait was erased.
   pub readonly jobs: ProofOnly<SpecMap<JobId, Entry>> = proof_only(SpecMap()),
+  // The packet that was last written to each slot.
+  ring: ProofOnly<[Packet; ring_size]> = proof_only([Packet { commands: 0 }; ring_size]),
 }
   claim @sent <= @entries.size and @sent <= ring_size
   claim is_in_order(@entries.items())
@@ -32,7 +35,13 @@ pub type Queue {
     not @jobs.has(job) or any entry in @entries { entry.id == job }
   }
 
+  claim every entry in @entries { no_job < entry.id and no_job <= entry.after }
   claim is_in_order_of_reader(@links.items())
+
+  // The engine will find the first `sent` entries in the ring, in order.
+  claim every i in 0..@sent {
+    packet_in(@ring, @completed, i).commands == @entries[i].commands
+  }
 
 pub spec fn is_in_order(entries: [Entry]) -> Bool {
   every j in 0..entries.size {
@@ -69,6 +78,17 @@ pub spec fn Queue.has_same_jobs(self, was: Queue) -> Bool {
     and identical(@jobs, was.jobs)
     and identical(@links, was.links)
     and @entries.size == was.entries.size
+    and @window().ids == was.window().ids
+    and @completed == was.completed
+}
+
+// Says that the first entry has gone, and that the rest have their packets still.
+pub spec fn Queue.is_one_on_from(self, was: Queue) -> Bool {
+  @sent == was.sent - 1
+    and @completed == was.completed.plus(1)
+    and @entries.items() == was.entries.items()[1..]
+    and identical(@jobs, was.jobs.without(was.entries[0].id))
+    and every i in 0..@sent { @packet(i) == was.packet(i + 1) }
 }
 
 pub spec fn Queue.differs_only_in_links(self, was: Queue) -> Bool {
@@ -79,6 +99,7 @@ pub fn Queue.new(engine: Engine) -> Queue { Queue { engine } }
 
 pub fn Queue.push(edit self, entry: Entry) {
   proved require every job: JobId { not @jobs.has(job) or job < entry.id }
+  proved require no_job < entry.id and no_job <= entry.after
   claim @entries.items() == old @entries.items() + [entry]
   claim identical(self, Queue { ..old self, entries: @entries, jobs: @jobs })
   claim identical(@jobs, (old @jobs).with_entry(entry.id, entry))
@@ -140,18 +161,17 @@ pub fn Queue.read_activity(self, other: Queue) -> Activity? {
 
 // Removes the first entry, which the engine has completed.
 pub fn Queue.retire(edit self) -> Entry {
-  proved require every link in @links { @jobs.has(link.reader) }
+  proved require @sent > 0 and every link in @links { @jobs.has(link.reader) }
+  claim result == (old @entries)[0] and @is_one_on_from(old self)
   claim (old @jobs).get(result.id) is some(pushed) and result.is_from(pushed)
-  claim identical(@jobs, (old @jobs).without(result.id))
   claim every job: JobId { not @jobs.has(job) or result.id < job }
-  claim result == (old @entries)[0] and @entries.items() == (old @entries).items()[1..]
   claim every source: JobId {
     every reader: JobId {
       @has_link(source, reader) == ((old self).has_link(source, reader) and reader != result.id)
     }
   }
 
-  if @sent == 0 { panic("a job can't be completed before it's sent") }
+  proof retiring_shifts_packets(@ring, @completed)
   prove every job: JobId { not @jobs.has(job) or @entries[0].id <= job }
   @sent -= 1
   @completed = @completed.plus(1)
@@ -212,7 +232,7 @@ pub fn Queue.withdraw(edit self, lost: Map<JobId, Loss>) -> List<Entry> {
     }
   }
 
-  claim is_in_order(result)
+  claim @sent == 0 and is_in_order(result)
   claim every entry in result {
     lost.has(entry.id) and (old @jobs).get(entry.id) is some(pushed) and entry.is_from(pushed)
   }

@@ -123,6 +123,7 @@ fn Driver.find_losses(self, findings: [Finding], reset_engines: [Engine]) -> Map
 
 // Catches up with the engines that have been reset.
 fn Driver.restart(edit self, reset_engines: [Engine]) {
+  proved require every engine: Engine { @queue(engine).sent == 0 }
   claim identical(self, Driver { ..old self, queues: @queues, watchdog: @watchdog })
 
   for engine in reset_engines {
@@ -208,6 +209,7 @@ spec fn Driver.can_lose(self, lost: Map<JobId, Loss>) -> Bool {
 
 fn Driver.fail_jobs(edit self, lost: Map<JobId, Loss>) {
   proved require @can_lose(lost)
+  claim every engine: Engine { @queue(engine).sent == 0 }
   claim @buffers.history == old @buffers.history
   claim every job: JobId {
     @outcome(job)

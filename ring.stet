@@ -10,24 +10,61 @@ pub spec fn Queue.has_kept_waits_for(self, other: Queue) -> Bool {
   }
 }
 
+spec fn packet_in(ring: [Packet; ring_size], completed: Sequence, index: Int) -> Packet {
+  opaque
+
+  ring[(Int(completed) + 1 + index).floor_mod(ring_size)]
+}
+
+spec fn with_packet(
+  ring: [Packet; ring_size],
+  slot: device.Slot,
+  packet: Packet,
+) -> [Packet; ring_size] {
+  var changed = ring
+  changed[slot] = packet
+  changed
+}
+
+// The packet that the engine will read once it has completed `index` more.
+pub spec fn Queue.packet(self, index: Int) -> Packet { packet_in(@ring, @completed, index) }
+
+pub spec fn Queue.window(self) -> Window {
+  Window { ids: @entries.items().map(entry => entry.id), completed: @completed, sent: @sent }
+}
+
+pub spec fn Queue.has_right_waits_in(self, other: Window) -> Bool {
+  every i in 0..@sent { other.is_right_wait(@packet(i).wait, @entries[i].after) }
+}
+
+// Says that each packet in this ring waits for just the jobs that its entry was meant to.
+pub spec fn Queue.waits_rightly_for(self, other: Queue) -> Bool {
+  @has_kept_waits_for(other) and @has_right_waits_in(other.window())
+}
+
 // Writes as many entries to the ring as it can, and returns whether there were any. It stops at one
 // that waits for a job which isn't in the other ring yet, since that could be any number of wraps
 // away.
 pub fn Queue.send(edit self, edit other: Queue) -> Bool {
-  proved require @has_kept_waits_for(other) and other.has_kept_waits_for(self)
-  claim @has_kept_waits_for(other) and other.has_kept_waits_for(self)
+  proved require @waits_rightly_for(other) and other.waits_rightly_for(self)
+  claim @waits_rightly_for(other) and other.waits_rightly_for(self)
   claim @has_same_jobs(old self) and other.has_same_jobs(old other)
 
   first = @sent
   while @sent < min(@entries.size, ring_size) {
     invariant @has_same_jobs(old self) and other.has_same_jobs(old other)
-    invariant @has_kept_waits_for(other) and other.has_kept_waits_for(self)
+    invariant @waits_rightly_for(other) and other.waits_rightly_for(self)
 
     awaited = other.count_up_to(@entries[@sent].after)
     if awaited > other.sent { break }
     if @sequence_at(@sent).slot() == 0 { other.erase_met_waits(self) }
+    proof window.a_new_wait_is_right(other.window(), awaited, @entries[@sent].after)
+    spec before = @window()
     @write(@sent, if awaited == 0 { none } else { other.sequence_at(awaited - 1) })
     @sent += 1
+    proof window.sending_keeps_waits(before, @window())
+    prove @has_right_waits_in(other.window())
+    prove other.has_right_waits_in(@window())
   }
 
   if @sent > first { @ring_doorbell() }
@@ -40,11 +77,19 @@ pub fn Queue.ring_doorbell(self) { Accelerator.ring_doorbell(@engine, @completed
 // the packet's wait, the wait would look unmet again. So this is called at each lap of the other
 // ring. A wait that it leaves is at most 63 behind the lap's start, and 126 by the lap's end.
 fn Queue.erase_met_waits(edit self, other: Queue) {
-  proved require @has_kept_waits_for(other)
-  claim @has_same_jobs(old self) and @has_kept_waits_for(other)
+  proved require @waits_rightly_for(other)
+  claim @has_same_jobs(old self) and @sent == old @sent and @waits_rightly_for(other)
+  claim every i in 0..@sent {
+    @entries[i].after == no_job or not other.is_past(@entries[i].after)
+  }
 
+  proof window.a_new_wait_is_right(other.window(), 0, no_job)
   for index in 0..@sent {
-    invariant @has_same_jobs(old self) and @has_kept_waits_for(other)
+    invariant every i in 0..index {
+      @entries[i].after == no_job or not other.is_past(@entries[i].after)
+    }
+
+    invariant @has_same_jobs(old self) and @sent == old @sent and @waits_rightly_for(other)
 
     after = @entries[index].after
     if after != no_job and not other.has_job_up_to(after) { @write(index, none) }
@@ -52,7 +97,17 @@ fn Queue.erase_met_waits(edit self, other: Queue) {
 }
 
 fn Queue.write(edit self, index: Size, wait: Sequence?) {
-  claim @has_same_jobs(old self) and @sent == old @sent and @completed == old @completed
+  proved require index < min(@entries.size, ring_size)
+  claim @has_same_jobs(old self) and @sent == old @sent
+  claim @packet(index) == Packet { commands: @entries[index].commands, wait }
+  claim every i in 0..ring_size { i == index or @packet(i) == (old self).packet(i) }
+
+  // The record of the ring changes just as the real one does.
+  claim Accelerator.write_packet.calls.size == 1
+  claim any Accelerator.write_packet(engine, slot, bits) returned _ {
+    engine == @engine and @ring == with_packet(old @ring, slot, Packet.from_bits(bits))
+  }
+
   claim every i in 0..@entries.size {
     spec was = (old @entries)[i]
     @entries[i] == if i == index and wait is none { Entry { ..was, after: no_job } } else { was }
@@ -60,16 +115,24 @@ fn Queue.write(edit self, index: Size, wait: Sequence?) {
 
   if wait is none { @entries[index].after = no_job }
   packet = Packet { commands: @entries[index].commands, wait }
-  Accelerator.write_packet(@engine, @sequence_at(index).slot(), packet.bits())
+  slot = @sequence_at(index).slot()
+  Accelerator.write_packet(@engine, slot, packet.bits())
+  proof writing_changes_one_packet(@ring, @completed, index, packet)
+  proof device.bits_read_back(packet, none, none)
+  @ring = proof_only(with_packet(@ring, slot, packet))
 }
 
 // Counts the entries up to `id`, but looks no further than the first that hasn't been sent.
 fn Queue.count_up_to(self, id: JobId) -> Size {
   claim (result == 0) == @is_past(id)
+  claim result > @sent or @window().has_just(result, id)
 
   if not @has_job_up_to(id) { return 0 }
   var low = 1, high = min(@sent + 1, @entries.size)
   while low < high {
+    invariant 1 <= low <= high <= min(@sent + 1, @entries.size) and @entries[low - 1].id <= id
+    invariant high == min(@sent + 1, @entries.size) or id < @entries[high].id
+
     middle = (low + high) / 2
     if @entries[middle].id <= id { low = middle + 1 } else { high = middle }
   }

@@ -77,7 +77,7 @@ pub unique type Driver {
     }
   }
 
-  claim every engine: Engine { @queue(engine).has_kept_waits_for(@queue(engine.other())) }
+  claim every engine: Engine { @queue(engine).waits_rightly_for(@queue(engine.other())) }
 
   // The links say whose output each queued job reads.
   claim every engine: Engine {
@@ -113,6 +113,56 @@ pub unique type Driver {
 
   claim every method except [next_notice] { identical(@mailboxes.taken, old @mailboxes.taken) }
   claim every method except [close_program] { identical(@mailboxes.closed, old @mailboxes.closed) }
+
+// Take any packet in a ring, and suppose that the other engine has completed `done` more packets
+// than the driver knows of.
+pub proof fn a_job_starts_only_when_it_should(
+  driver: Driver,
+  engine: Engine,
+  index: Size,
+  done: Size,
+) {
+  spec history = driver.buffers.history
+  spec other = driver.queue(engine.other())
+
+  require index < driver.queue(engine).sent and done <= other.sent
+
+  spec job = driver.queue(engine).entries[index].id
+  spec packet = driver.queue(engine).packet(index)
+  spec may_start = if packet.wait is some(target) {
+    other.completed.plus(done).has_reached(target)
+  } else {
+    true
+  }
+
+  // It's for a job that hasn't ended, and none of that job's inputs has been lost.
+  claim history.is_on(job, engine) and history.jobs[Int(job) - 1].commands == packet.commands
+  claim driver.outcome(job) is none
+  claim every source: JobId {
+    not history.feeds(source, job) or not driver.has_failed(source)
+  }
+
+  // The packets ahead of it are for all of its engine's earlier jobs that haven't ended.
+  claim every earlier: JobId {
+    (history.is_on(earlier, engine) and earlier < job and driver.outcome(earlier) is none)
+      == any i in 0..index { driver.queue(engine).entries[i].id == earlier }
+  }
+
+  // Its wait holds it back until the other engine has completed all that it must follow.
+  claim every i in done..other.entries.size {
+    not (may_start and history.must_follow(other.entries[i].id, job))
+  }
+
+  // It's only held back for an earlier job, so two engines can't wait for each other.
+  claim may_start or (done < other.sent and other.entries[done].id < job)
+
+  spec after = driver.queue(engine).entries[index].after
+  prove driver.queue(engine).waits_rightly_for(other)
+  prove driver.queue(engine).jobs.has(job)
+  prove every entry in other.entries { other.jobs.has(entry.id) }
+  window.right_waits_compare_rightly(other.window(), packet.wait, after, done)
+  window.awaited_jobs_have_been_sent(other.window(), packet.wait, after)
+}
 
 spec fn Driver.queue(self, engine: Engine) -> Queue { @queues[Int(engine)] }
 

@@ -9,8 +9,9 @@ import ./buffers { Buffers }
 import ./device { Accelerator, Engine }
 import ./losses { Link }
 import ./notices { Mailboxes, no_job }
-import ./queue { Entry, Queue, has_each_link, pushing_keeps_waits }
+import ./queue { Entry, Queue, has_each_link, pushing_keeps_waits, retiring_keeps_waits }
 import ./watchdog { Sighting, Watchdog }
+import ./window
 
 pub type Buffer = buffers.Buffer
 pub type Job = buffers.Job
@@ -191,7 +192,11 @@ fn Driver.collect(edit self) -> Bool {
 
   for engine in Engine.all {
     count = @queues[Int(engine)].read_completed() else return false
-    for _ in 0..count { @finish_first(engine) }
+    for done in 0..count {
+      invariant @has_only_finished(old self) and @queue(engine).sent >= count - done
+
+      @finish_first(engine)
+    }
   }
 
   true
@@ -199,6 +204,8 @@ fn Driver.collect(edit self) -> Bool {
 
 // Ends the engine's first job, which it has completed.
 fn Driver.finish_first(edit self, engine: Engine) {
+  proved require @queue(engine).sent > 0
+  claim @queue(engine).sent == (old self).queue(engine).sent - 1
   claim @has_only_finished(old self)
 
   // What it waited for is complete too, even if the driver hasn't yet read that from a register.
@@ -206,6 +213,11 @@ fn Driver.finish_first(edit self, engine: Engine) {
   while @queues[Int(engine.other())].has_job_up_to(after) {
     invariant @has_only_finished(old self) and identical(@queue(engine), (old self).queue(engine))
 
+    proof window.awaited_jobs_have_been_sent(
+      @queue(engine.other()).window(),
+      @queue(engine).packet(0).wait,
+      after,
+    )
     @finish(engine.other())
   }
 
@@ -213,13 +225,16 @@ fn Driver.finish_first(edit self, engine: Engine) {
 }
 
 fn Driver.finish(edit self, engine: Engine) {
+  proved require @queue(engine).sent > 0
   proved require @queue(engine).entries.first() is some(first)
     and @queue(engine.other()).is_past(first.after)
   claim identical(@queue(engine.other()), (old self).queue(engine.other()))
+  claim @queue(engine).sent == (old self).queue(engine).sent - 1
   claim @has_only_finished(old self)
 
   proof has_each_link(@queue(engine))
   entry = @queues[Int(engine)].retire()
+  proof retiring_keeps_waits((old self).queue(engine), @queue(engine), @queue(engine.other()))
   @mailboxes.tell(entry.program, Notice { job: entry.id, outcome: :finished })
 }
 
