@@ -25,6 +25,8 @@ pub type Queue {
   pub readonly jobs: ProofOnly<SpecMap<JobId, Entry>> = proof_only(SpecMap()),
   // The packet that was last written to each slot.
   ring: ProofOnly<[Packet; ring_size]> = proof_only([Packet { commands: 0 }; ring_size]),
+  // What the engine's doorbell was last set to.
+  pub readonly doorbell: ProofOnly<Sequence> = proof_only(0),
 }
   claim @sent <= @entries.size and @sent <= ring_size
   claim is_in_order(@entries.items())
@@ -128,6 +130,14 @@ pub fn Queue.has_job_up_to(self, id: JobId) -> Bool {
 pub fn Queue.read_completed(self) -> Size? {
   claim if result is some(count) { count <= @sent }
 
+  // It believes exactly those answers that name a packet in the ring, or the last one before them.
+  claim Accelerator.read.calls.size == Int(@sent > 0) and (@sent > 0 or result == 0)
+  claim every Accelerator.read(engine, register) returned bits {
+    engine == @engine
+      and register == :completed
+      and every count in 0..=@sent { (result == count) == (bits == u32(@completed.plus(count))) }
+  }
+
   if @sent == 0 { return 0 }
   latest = try Sequence.of(Accelerator.read(@engine, :completed))
   count = latest.since(@completed)
@@ -163,6 +173,7 @@ pub fn Queue.read_activity(self, other: Queue) -> Activity? {
 pub fn Queue.retire(edit self) -> Entry {
   proved require @sent > 0 and every link in @links { @jobs.has(link.reader) }
   claim result == (old @entries)[0] and @is_one_on_from(old self)
+  claim @is_rung() == (old self).is_rung()
   claim (old @jobs).get(result.id) is some(pushed) and result.is_from(pushed)
   claim every job: JobId { not @jobs.has(job) or result.id < job }
   claim every source: JobId {
@@ -232,7 +243,7 @@ pub fn Queue.withdraw(edit self, lost: Map<JobId, Loss>) -> List<Entry> {
     }
   }
 
-  claim @sent == 0 and is_in_order(result)
+  claim @sent == 0 and @completed == old @completed and is_in_order(result)
   claim every entry in result {
     lost.has(entry.id) and (old @jobs).get(entry.id) is some(pushed) and entry.is_from(pushed)
   }
@@ -260,4 +271,5 @@ pub fn Queue.restart(edit self) {
 
   @sent = 0
   @completed = 0
+  @doorbell = proof_only(0)
 }

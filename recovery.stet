@@ -21,6 +21,24 @@ spec fn Driver.is_about_first_job(self, finding: Finding) -> Bool {
 }
 
 fn Driver.inspect(edit self) -> Recovery? {
+  proved require not @is_shut_down
+  claim @is_shut_down == is_beyond_saving()
+  claim Accelerator.pause.calls.size == 1
+  claim if @is_shut_down { is_paused() } else { @is_rung() and Accelerator.resume.calls.size == 1 }
+
+  // It all happens while the engines are paused, and after their completed jobs have been ended.
+  claim before Driver.collect(_) { is_paused() }
+  claim before Driver.examine_both(_) { is_paused() and Driver.collect returned true }
+  claim before Driver.shut_down(_, _) { is_paused() }
+  claim before reset(stuck, _) {
+    is_paused() and every finding in stuck { finding.verdict.needs_reset() }
+  }
+
+  // The queues that count from 0 again are those whose engines do.
+  claim before Driver.recover(_, _, stuck, remedy) {
+    is_paused() and every engine: Engine { resets(remedy, stuck, engine) == was_reset(engine) }
+  }
+
   claim @fails_as_hung(old self, if result is some(recovery) { recovery.findings } else { [] })
   claim if result is some(recovery) {
     every finding in recovery.findings {
@@ -33,6 +51,7 @@ fn Driver.inspect(edit self) -> Recovery? {
   Accelerator.pause()
   if not @collect() { return @shut_down([]) }
   findings = @examine_both()
+  prove every finding in findings { @was_first(old self, finding) }
   stuck = findings.filter(finding => finding.verdict.needs_reset())
   if stuck.is_empty() {
     @resume()
@@ -41,19 +60,34 @@ fn Driver.inspect(edit self) -> Recovery? {
 
   remedy = reset(stuck, @mildest_untried(stuck))
   if remedy == :shutdown { return @shut_down(findings) }
+  lost = @recover(findings, stuck, remedy)
+  @resume()
+  Recovery { findings, remedy, lost, kept: @unfinished() }
+}
+
+// Catches up with a reset, and returns how many jobs it cost.
+fn Driver.recover(edit self, findings: [Finding], stuck: [Finding], remedy: Remedy) -> Size {
+  proved require every finding in findings { @is_queued(finding.job) }
+  claim never uses Accelerator
+  claim @fails_as_hung(old self, findings) and @is_shut_down == old @is_shut_down
+  claim every engine: Engine {
+    @queue(engine).completed
+      == if resets(remedy, stuck, engine) { 0 } else { (old self).queue(engine).completed }
+  }
+
   for finding in stuck {
     @attempts[Int(finding.engine)] = Attempt { job: finding.job, remedy }
   }
 
-  reset_engines = Engine.all.filter(engine => {
-    remedy == :chip_reset or stuck.any(finding => finding.engine == engine)
-  })
-
+  reset_engines = Engine.all.filter(engine => resets(remedy, stuck, engine))
   lost = @find_losses(findings, reset_engines)
   @fail_jobs(lost)
   @restart(reset_engines)
-  @resume()
-  Recovery { findings, remedy, lost: lost.size, kept: @unfinished() }
+  lost.size
+}
+
+fn resets(remedy: Remedy, stuck: [Finding], engine: Engine) -> Bool {
+  remedy == :chip_reset or stuck.any(finding => finding.engine == engine)
 }
 
 // A reset can be acknowledged and still not help, and repeating it would never end the job.
@@ -74,6 +108,8 @@ fn reset(stuck: [Finding], mildest: Remedy) -> Remedy {
     mildest == :chip_reset or Accelerator.reset_engine returned false
   }
 
+  claim result == :shutdown
+    or every engine: Engine { resets(result, stuck, engine) == was_reset(engine) }
   claim (result == :shutdown) == (mildest == :shutdown or Accelerator.reset_chip returned false)
 
   if mildest == :engine_reset and stuck.all(finding => Accelerator.reset_engine(finding.engine)) {
@@ -121,9 +157,13 @@ fn Driver.find_losses(self, findings: [Finding], reset_engines: [Engine]) -> Map
   lost
 }
 
-// Catches up with the engines that have been reset.
 fn Driver.restart(edit self, reset_engines: [Engine]) {
   proved require every engine: Engine { @queue(engine).sent == 0 }
+  claim every engine: Engine {
+    @queue(engine).completed
+      == if reset_engines.has(engine) { 0 } else { (old self).queue(engine).completed }
+  }
+
   claim identical(self, Driver { ..old self, queues: @queues, watchdog: @watchdog })
 
   for engine in reset_engines {
@@ -209,7 +249,11 @@ spec fn Driver.can_lose(self, lost: Map<JobId, Loss>) -> Bool {
 
 fn Driver.fail_jobs(edit self, lost: Map<JobId, Loss>) {
   proved require @can_lose(lost)
-  claim every engine: Engine { @queue(engine).sent == 0 }
+  claim @is_shut_down == old @is_shut_down
+  claim every engine: Engine {
+    @queue(engine).sent == 0 and @queue(engine).completed == (old self).queue(engine).completed
+  }
+
   claim @buffers.history == old @buffers.history
   claim every job: JobId {
     @outcome(job)
@@ -268,11 +312,18 @@ fn Driver.fail_jobs(edit self, lost: Map<JobId, Loss>) {
 }
 
 fn Driver.resume(edit self) {
+  claim @is_rung()
+
+  // The engines only resume once their rings have been rewritten.
+  claim Accelerator.resume.calls.size == 1
+  claim before Accelerator.write_packet(_, _, _) { not Accelerator.resume called }
+  claim before Accelerator.ring_doorbell(_, _) { not Accelerator.resume called }
+
   claim identical(self, Driver { ..old self, queues: @queues })
 
   @fill_rings()
 
   // If all of a ring's jobs were withdrawn, nothing else would move its doorbell back.
-  for queue in @queues { queue.ring_doorbell() }
+  for edit queue in @queues { queue.ring_doorbell() }
   Accelerator.resume()
 }

@@ -29,6 +29,9 @@ spec fn with_packet(
 // The packet that the engine will read once it has completed `index` more.
 pub spec fn Queue.packet(self, index: Int) -> Packet { packet_in(@ring, @completed, index) }
 
+// Says that the engine has been told to run the packets that have been sent, and no others.
+pub spec fn Queue.is_rung(self) -> Bool { @doorbell == @completed.plus(@sent) }
+
 pub spec fn Queue.window(self) -> Window {
   Window { ids: @entries.items().map(entry => entry.id), completed: @completed, sent: @sent }
 }
@@ -49,10 +52,14 @@ pub fn Queue.send(edit self, edit other: Queue) -> Bool {
   proved require @waits_rightly_for(other) and other.waits_rightly_for(self)
   claim @waits_rightly_for(other) and other.waits_rightly_for(self)
   claim @has_same_jobs(old self) and other.has_same_jobs(old other)
+  claim other.is_rung() == (old other).is_rung() and (@is_rung() or not (old self).is_rung())
 
   first = @sent
   while @sent < min(@entries.size, ring_size) {
     invariant @has_same_jobs(old self) and other.has_same_jobs(old other)
+    invariant @sent >= first
+      and @doorbell == old @doorbell
+      and other.is_rung() == (old other).is_rung()
     invariant @waits_rightly_for(other) and other.waits_rightly_for(self)
 
     awaited = other.count_up_to(@entries[@sent].after)
@@ -71,7 +78,19 @@ pub fn Queue.send(edit self, edit other: Queue) -> Bool {
   @sent > first
 }
 
-pub fn Queue.ring_doorbell(self) { Accelerator.ring_doorbell(@engine, @completed.plus(@sent)) }
+pub fn Queue.ring_doorbell(edit self) {
+  claim @is_rung() and identical(self, Queue { ..old self, doorbell: @doorbell })
+
+  // The record of the doorbell changes just as the real one does.
+  claim Accelerator.ring_doorbell.calls.size == 1
+  claim any Accelerator.ring_doorbell(engine, last) returned _ {
+    engine == @engine and last == @doorbell
+  }
+
+  last_sent = @completed.plus(@sent)
+  Accelerator.ring_doorbell(@engine, last_sent)
+  @doorbell = proof_only(last_sent)
+}
 
 // A packet can sit behind a slow job while the other engine runs far ahead. Once that's 128 past
 // the packet's wait, the wait would look unmet again. So this is called at each lap of the other

@@ -39,6 +39,7 @@ Refusal is Shown {
 // it gets no further for as long as `patience`.
 pub fn Driver.new(patience: Duration) -> Driver {
   require patience > 0s
+  claim result.is_rung() and not result.is_shut_down and result.buffers.history.jobs.is_empty()
 
   Driver { watchdog: Watchdog(patience) }
 }
@@ -78,6 +79,7 @@ pub fn Driver.spoiled_by(self, buffer: Buffer) -> JobId? fails Refusal {
 pub fn Driver.submit(edit self, program: Program, job: Job) -> JobId fails Refusal
     uses Accelerator {
   claim Accelerator.read never called
+  claim never uses Accelerator except [Accelerator.write_packet, Accelerator.ring_doorbell]
 
   // It ends no other job, and only ends this one if its input is lost.
   claim every id: JobId {
@@ -90,7 +92,11 @@ pub fn Driver.submit(edit self, program: Program, job: Job) -> JobId fails Refus
     == (old @is_shut_down
       or not (old @mailboxes).has(program)
       or any buffer in job.reads + job.writes { not (old @buffers).knows(buffer) })
-  claim if fails { identical(self, old self) }
+  claim if fails {
+    identical(self, old self)
+      and Accelerator.write_packet never called
+      and Accelerator.ring_doorbell never called
+  }
 
   // Otherwise it gets a new id, and its program is owed a notice.
   claim if succeeds {
@@ -156,6 +162,23 @@ pub fn Driver.poll(edit self, now: Duration) -> ignorable Recovery? uses Acceler
     }
   }
 
+  // It shuts down exactly when a completion is impossible, or no reset is left to try.
+  claim @is_shut_down == (old @is_shut_down or is_beyond_saving())
+
+  // Jobs only fail while the engines are paused. Those stay paused after a shutdown, and only then.
+  claim never uses Queue.withdraw except [Driver.shut_down, Driver.recover]
+  claim never uses Driver.recover except [Driver.inspect]
+  claim before Driver.shut_down(_, _) { is_paused() }
+  claim if old @is_shut_down {
+    Accelerator.resume never called
+  } else if @is_shut_down {
+    is_paused()
+  } else {
+    Accelerator.resume.calls.size == Accelerator.pause.calls.size
+  }
+
+  claim before Driver.inspect(_) { Watchdog.tick returned true }
+
   if @is_shut_down { return none }
   if not @collect() {
     Accelerator.pause()
@@ -189,6 +212,7 @@ pub fn Driver.unfinished(self) -> Size {
 // Ends the jobs that have been completed. Returns false if the accelerator can't be believed.
 fn Driver.collect(edit self) -> Bool {
   claim @has_only_finished(old self)
+  claim result == not Queue.read_completed returned none
 
   for engine in Engine.all {
     count = @queues[Int(engine)].read_completed() else return false
@@ -240,6 +264,7 @@ fn Driver.finish(edit self, engine: Engine) {
 
 // Sending one engine's jobs can unblock the other's, so this goes back and forth.
 fn Driver.fill_rings(edit self) {
+  claim @is_rung() or not (old self).is_rung()
   claim identical(self, Driver { ..old self, queues: @queues })
 
   loop {
@@ -249,6 +274,7 @@ fn Driver.fill_rings(edit self) {
 }
 
 fn Driver.send(edit self, engine: Engine) -> Bool {
+  claim @is_rung() or not (old self).is_rung()
   claim identical(self, Driver { ..old self, queues: @queues })
 
   match engine {
