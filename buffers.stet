@@ -81,6 +81,7 @@ pub spec fn Buffers.submission(self, job: Job) -> Submission {
     commands: job.commands,
     sources: job.reads.map(buffer => @last_writer(buffer)),
     earlier_users: job.writes.flat_map(buffer => @users(buffer)),
+    is_in_place: job.writes.any(buffer => job.reads.has(buffer)),
   }
 }
 

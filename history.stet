@@ -8,6 +8,7 @@ pub spec data Submission {
   commands: Address,
   sources: List<JobId>,        // The last job to have written each buffer that it reads.
   earlier_users: List<JobId>,  // Every job that has been queued with a buffer that it writes.
+  is_in_place: Bool,           // It writes a buffer that it reads.
 }
 
 // The first is job 1.
@@ -17,6 +18,10 @@ pub spec fn History.has(self, job: JobId) -> Bool { 1 <= Int(job) <= @jobs.size 
 
 pub spec fn History.is_on(self, job: JobId, engine: Engine) -> Bool {
   @has(job) and @jobs[Int(job) - 1].engine == engine
+}
+
+pub spec fn History.is_in_place(self, job: JobId) -> Bool {
+  @has(job) and @jobs[Int(job) - 1].is_in_place
 }
 
 // Says that `reader` reads what `source` writes.

@@ -39,6 +39,8 @@ fn Driver.inspect(edit self) -> Recovery? {
     is_paused() and every engine: Engine { resets(remedy, stuck, engine) == was_reset(engine) }
   }
 
+  claim @spares_the_rest(old self)
+  claim result is not none or every job: JobId { @has_failed(job) == (old self).has_failed(job) }
   claim @fails_as_hung(old self, if result is some(recovery) { recovery.findings } else { [] })
   claim if result is some(recovery) {
     every finding in recovery.findings {
@@ -69,6 +71,17 @@ fn Driver.inspect(edit self) -> Recovery? {
 fn Driver.recover(edit self, findings: [Finding], stuck: [Finding], remedy: Remedy) -> Size {
   proved require every finding in findings { @is_queued(finding.job) }
   claim never uses Accelerator
+  claim @spares_the_rest(old self)
+
+  // A job isn't run again if the reset cut it short after it may have overwritten its own input.
+  claim every engine: Engine {
+    every job: JobId {
+      if resets(remedy, stuck, engine) and (old self).is_half_overwritten(engine, job) {
+        @has_failed(job)
+      }
+    }
+  }
+
   claim @fails_as_hung(old self, findings) and @is_shut_down == old @is_shut_down
   claim every engine: Engine {
     @queue(engine).completed
@@ -123,13 +136,31 @@ fn reset(stuck: [Finding], mildest: Remedy) -> Remedy {
 fn Driver.find_losses(self, findings: [Finding], reset_engines: [Engine]) -> Map<JobId, Loss> {
   proved require every finding in findings { @is_queued(finding.job) }
   claim @can_lose(result)
+  claim every job: JobId {
+    result.get(job) != :device_lost
+      and (result.get(job) != :interrupted or @buffers.history.is_in_place(job))
+  }
+
+  claim every engine in reset_engines {
+    every job: JobId { not @is_half_overwritten(engine, job) or result.has(job) }
+  }
+
   claim every job: JobId { (result.get(job) == :hung) == blames(findings, job) }
 
   var lost = culprits(findings)
-  for engine in reset_engines {
+  for done, engine in reset_engines {
+    invariant every i in 0..done {
+      every job: JobId {
+        not @is_half_overwritten(reset_engines[i], job) or lost.has(job)
+      }
+    }
+
     invariant every job: JobId { (lost.get(job) == :hung) == blames(findings, job) }
     invariant every job: JobId {
-      not lost.has(job) or (@is_queued(job) and lost[job] is not :input_lost(_))
+      not lost.has(job)
+        or (@is_queued(job)
+          and (lost[job] == :hung
+            or (lost[job] == :interrupted and @buffers.history.is_in_place(job))))
     }
 
     first = @queues[Int(engine)].entries.first() else continue

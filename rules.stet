@@ -31,6 +31,7 @@ pub unique type Driver {
       if @queue(engine).jobs.get(job) is some(entry) {
         @mailboxes.owners.get(job) == entry.program
           and @buffers.history.jobs[Int(job) - 1].commands == entry.commands
+          and @buffers.history.is_in_place(job) == entry.is_in_place
       }
     }
   }
@@ -203,6 +204,24 @@ spec fn Driver.fails_as_hung(self, was: Driver, findings: [Finding]) -> Bool {
   every job: JobId {
     (was.outcome(job) is none and @outcome(job) == :failed(:hung)) == blames(findings, job)
   }
+}
+
+// Says that since `was`, jobs have only been lost with the device at a shutdown, and only been
+// interrupted if they can't be run again.
+spec fn Driver.spares_the_rest(self, was: Driver) -> Bool {
+  every job: JobId {
+    if was.outcome(job) is none {
+      (@outcome(job) != :failed(:device_lost) or @is_shut_down)
+        and (@outcome(job) != :failed(:interrupted) or was.buffers.history.is_in_place(job))
+    }
+  }
+}
+
+// Says that running this job again would have it read what it had already overwritten.
+spec fn Driver.is_half_overwritten(self, engine: Engine, job: JobId) -> Bool {
+  @queue(engine).starts_with(job)
+    and @buffers.history.is_in_place(job)
+    and @watchdog.saw_running(engine, job)
 }
 
 // Says that the finding names its job's engine and program, and that the job was the first that its

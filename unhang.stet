@@ -153,6 +153,10 @@ pub fn Driver.poll(edit self, now: Duration) -> ignorable Recovery? uses Acceler
   // The jobs that fail as hung are exactly those that the result blames.
   claim @fails_as_hung(old self, if result is some(recovery) { recovery.findings } else { [] })
 
+  // Any other job that fails has a cause too, and none fails unless the result says so.
+  claim @spares_the_rest(old self)
+  claim result is not none or every job: JobId { @has_failed(job) == (old self).has_failed(job) }
+
   // A job is only blamed if it's the one that its engine is running, and it has got no further.
   claim if result is some(recovery) {
     every finding in recovery.findings {
@@ -186,6 +190,15 @@ pub fn Driver.poll(edit self, now: Duration) -> ignorable Recovery? uses Acceler
   }
 
   @fill_rings()
+
+  // So far, the queues have only lost jobs that finished.
+  prove every engine: Engine {
+    every job: JobId {
+      spec was_queued = (old self).queue(engine).jobs.has(job)
+      @queue(engine).jobs.has(job) == (was_queued and @outcome(job) != :finished)
+    }
+  }
+
   first_jobs = [@queues[0].entries.first()?.id, @queues[1].entries.first()?.id]
   if @watchdog.tick(now, first_jobs) { @inspect() } else { none }
 }
