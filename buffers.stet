@@ -262,9 +262,4 @@ pub fn Buffers.spoil_outputs(edit self, lost: Map<JobId, Loss>) {
       has_writer_failed: was.has_writer_failed or lost.has(was.writer),
     })
   }
-
-  prove every id: Id<Usage> {
-    @all.has(id) == (old @all).has(id)
-      and (not @all.has(id) or @all.position_of(id) == (old @all).position_of(id))
-  }
 }

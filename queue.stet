@@ -183,7 +183,6 @@ pub fn Queue.retire(edit self) -> Entry {
   }
 
   proof retiring_shifts_packets(@ring, @completed)
-  prove every job: JobId { not @jobs.has(job) or @entries[0].id <= job }
   @sent -= 1
   @completed = @completed.plus(1)
   entry = @entries.remove(0)
@@ -200,13 +199,7 @@ fn drop_links(edit links: Deque<Link>, reader: JobId) {
   claim every link in links { link.reader != reader and (old links).items().has(link) }
   claim every link in old links { link.reader == reader or links.items().has(link) }
 
-  while links.first() is some(link) and link.reader == reader {
-    invariant is_in_order_of_reader(links.items())
-    invariant every kept in links { reader <= kept.reader and (old links).items().has(kept) }
-    invariant every was in old links { was.reader == reader or links.items().has(was) }
-
-    links.pop_front()
-  }
+  while links.first() is some(link) and link.reader == reader { links.pop_front() }
 }
 
 // Gives this loss to each of the queue's jobs that doesn't have one yet.

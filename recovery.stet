@@ -297,6 +297,8 @@ fn Driver.fail_jobs(edit self, lost: Map<JobId, Loss>) {
 
   var failed = @queues[0].withdraw(lost)
   failed.append(@queues[1].withdraw(lost))
+
+  // The list has each lost job once, with its own program, both before and after the sort.
   prove every j in 0..failed.size {
     every i in 0..j { failed[i].id != failed[j].id }
   }

@@ -57,10 +57,12 @@ pub fn Queue.send(edit self, edit other: Queue) -> Bool {
   first = @sent
   while @sent < min(@entries.size, ring_size) {
     invariant @has_same_jobs(old self) and other.has_same_jobs(old other)
+    invariant @waits_rightly_for(other) and other.waits_rightly_for(self)
+
+    // Neither doorbell moves until all the packets have been written.
     invariant @sent >= first
       and @doorbell == old @doorbell
       and other.is_rung() == (old other).is_rung()
-    invariant @waits_rightly_for(other) and other.waits_rightly_for(self)
 
     awaited = other.count_up_to(@entries[@sent].after)
     if awaited > other.sent { break }

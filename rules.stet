@@ -26,6 +26,7 @@ pub unique type Driver {
     }
   }
 
+  // Each of them is still as it was submitted.
   claim every engine: Engine {
     every job: JobId {
       if @queue(engine).jobs.get(job) is some(entry) {
@@ -48,19 +49,19 @@ pub unique type Driver {
     @buffers.is_spoiled(buffer) == @has_failed(@buffers.last_writer(buffer))
   }
 
+  // A job only fails with `input_lost` if it does read that job's output, and that job has failed.
+  claim every job: JobId {
+    if @outcome(job) is some(:failed(:input_lost(source))) {
+      @buffers.history.feeds(source, job) and @has_failed(source)
+    }
+  }
+
   // A job only finishes after all that it must follow have ended, so none of those can still fail.
   claim every earlier: JobId {
     every later: JobId {
       if @buffers.history.must_follow(earlier, later) and @outcome(later) == :finished {
         not @is_queued(earlier)
       }
-    }
-  }
-
-  // A job only fails with `input_lost` if it does read that job's output, and that job has failed.
-  claim every job: JobId {
-    if @outcome(job) is some(:failed(:input_lost(source))) {
-      @buffers.history.feeds(source, job) and @has_failed(source)
     }
   }
 
@@ -78,6 +79,8 @@ pub unique type Driver {
     }
   }
 
+  // Each packet in a ring has that wait, as a wrapped number that's close enough to compare
+  // rightly.
   claim every engine: Engine { @queue(engine).waits_rightly_for(@queue(engine.other())) }
 
   // The links say whose output each queued job reads.
@@ -173,13 +176,13 @@ pub proof fn a_job_starts_only_when_it_should(
   prove driver.queue(engine).jobs.has(job)
   prove every entry in other.entries { other.jobs.has(entry.id) }
   window.right_waits_compare_rightly(other.window(), packet.wait, after, done)
-  window.awaited_jobs_have_been_sent(other.window(), packet.wait, after)
 }
 
 spec fn Driver.queue(self, engine: Engine) -> Queue { @queues[Int(engine)] }
 
 spec fn Driver.is_rung(self) -> Bool { @queues[0].is_rung() and @queues[1].is_rung() }
 
+// Says that this call has paused the engines, and hasn't resumed them.
 spec fn is_paused() -> Bool { Accelerator.pause called and not Accelerator.resume called }
 
 spec fn is_beyond_saving() -> Bool {

@@ -36,18 +36,11 @@ pub proof fn right_waits_compare_rightly(
   require window.is_right_wait(wait, after)
   claim (if wait is some(target) { window.completed.plus(done).has_reached(target) } else { true })
     == every k in done..window.ids.size { after < window.ids[k] }
-
-  unfold window.is_right_wait(wait, after)
-  if done < window.ids.size {
-    prove (window.ids[done] <= after) == not (after < window.ids[done])
-  }
 }
 
 pub proof fn awaited_jobs_have_been_sent(window: Window, wait: Sequence?, after: JobId) {
   require window.sent >= 0 and window.is_right_wait(wait, after)
   claim every k in window.sent..window.ids.size { after < window.ids[k] }
-
-  unfold window.is_right_wait(wait, after)
 }
 
 pub proof fn a_new_wait_is_right(window: Window, count: Size, after: JobId) {
@@ -55,8 +48,6 @@ pub proof fn a_new_wait_is_right(window: Window, count: Size, after: JobId) {
   require every id in window.ids { no_job < id }
   claim window.is_right_wait(none, no_job)
   claim count == 0 or window.is_right_wait(window.completed.plus(count), after)
-
-  if count > 0 { prove window.ids[0] <= after }
 }
 
 pub proof fn retiring_keeps_waits(was: Window, now: Window) {

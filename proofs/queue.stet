@@ -28,8 +28,6 @@ pub proof fn pushing_keeps_waits(was: Queue, queue: Queue, other: Queue, entry: 
 
   claim queue.waits_rightly_for(other) and other.waits_rightly_for(queue)
 
-  prove every each in other.entries { each.after < entry.id }
-
   window.pushing_keeps_waits(was.window(), queue.window(), entry.id)
 }
 
@@ -39,9 +37,6 @@ pub proof fn retiring_keeps_waits(was: Queue, queue: Queue, other: Queue) {
   claim queue.waits_rightly_for(other) and other.waits_rightly_for(queue)
 
   window.retiring_keeps_waits(was.window(), queue.window())
-  prove every i in 0..queue.sent { queue.entries[i] == was.entries[i + 1] }
-  prove queue.has_right_waits_in(other.window())
-  prove other.has_right_waits_in(queue.window())
 }
 
 proof fn retiring_shifts_packets(ring: [Packet; ring_size], completed: Sequence) {
