@@ -46,6 +46,20 @@ test "a stall is found within three periods" {
   expect patience <= Lab.now() - stall_time * 1us <= 3 * patience + 20us
 }
 
+test "a stall is found as soon, on either engine, while more jobs keep coming" {
+  var rig = Rig()
+  engine = each(Engine.all)
+  guilty = rig.submit(rig.game, engine, hang)
+  while Lab.now() < 3 * patience + 20us {
+    rig.submit(rig.editor, engine)
+    rig.submit(rig.editor, engine.other())
+    Lab.advance(10us)
+    rig.driver.poll(Lab.now())
+  }
+
+  expect rig.notices(rig.game) == [(guilty, :failed(:hung))]
+}
+
 test "the waiting job isn't blamed, and its engine isn't reset" {
   var rig = Rig()
   image = rig.driver.add_buffer()
@@ -62,7 +76,8 @@ test "the waiting job isn't blamed, and its engine isn't reset" {
 test "a job that's running on the other engine isn't disturbed" {
   var rig = Rig()
   guilty = rig.submit(rig.game, :drawing, hang)
-  long = rig.submit(rig.editor, :copying, Work { length: 900 })
+  used = List.filled_by(each(0, 1), _ => rig.driver.add_buffer())  // It may work in place.
+  long = rig.submit(rig.editor, :copying, Work { length: 900 }, reads: used, writes: used)
   rig.run_until_idle()
   expect rig.notices(rig.editor) == all_finished([long]) and starts() == [guilty, long]
 }

@@ -53,6 +53,7 @@ test "a shutdown spoils what was still to be written, and nothing else" {
   rig.driver.poll(Lab.now())
   if each(false, true) { Accelerator.read.answer_next(0xffff_ffff) }
 
-  expect rig.run_until_idle().map(recovery => recovery.remedy) == [:shutdown]
+  [recovery] = rig.run_until_idle() else panic("expected one recovery")
+  expect recovery.remedy == :shutdown and recovery.lost == 3 and recovery.kept == 0
   expect buffers.map(buffer => rig.driver.spoiled_by(buffer)) == [none, running, queued, guilty]
 }

@@ -20,6 +20,8 @@ test "jobs finish in order through a full ring and several wraps" {
   var rig = Rig()
   jobs = List.filled_by(1000, _ => rig.submit(rig.game, :drawing))
   Lab.advance(1ms)  // The whole ring is completed between two polls.
+  rig.driver.poll(Lab.now())
+  expect rig.driver.unfinished() == 1000 - 64
   rig.run_until_idle()
   expect rig.notices(rig.game) == all_finished(jobs)
   expect Lab.take_events().count(event => event is :started(_, _)) == 1000

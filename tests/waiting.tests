@@ -22,6 +22,17 @@ test "jobs that share a buffer overlap only if both just read it" {
   expect overlapped == not (first_writes or second_writes)
 }
 
+test "a job doesn't wait for the other engine because of a job on its own" {
+  var rig = Rig()
+  image = rig.driver.add_buffer()
+  slow = rig.submit(rig.game, :copying, Work { length: 90 })
+  draw = rig.submit(rig.game, :drawing, writes: [image])
+  show = rig.submit(rig.game, :drawing, reads: [image])
+  redraw = rig.submit(rig.game, :drawing, writes: [image])
+  rig.run_until_idle()
+  expect rig.notices(rig.game) == all_finished([draw, show, redraw, slow])
+}
+
 test "a job can wait for one that's several wraps away" {
   var rig = Rig()
   image = rig.driver.add_buffer()
