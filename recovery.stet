@@ -82,6 +82,20 @@ fn Driver.recover(edit self, findings: [Finding], stuck: [Finding], remedy: Reme
     }
   }
 
+  // No other job is interrupted.
+  claim every job: JobId {
+    if (old self).is_queued(job) and @outcome(job) == :failed(:interrupted) {
+      any engine: Engine {
+        resets(remedy, stuck, engine) and (old self).is_half_overwritten(engine, job)
+      }
+    }
+  }
+
+  // A job that's run again won't be compared with its run before the reset.
+  claim every engine: Engine {
+    not resets(remedy, stuck, engine) or @watchdog.sightings[Int(engine)] is none
+  }
+
   claim @fails_as_hung(old self, findings) and @is_shut_down == old @is_shut_down
   claim every engine: Engine {
     @queue(engine).completed
@@ -138,7 +152,8 @@ fn Driver.find_losses(self, findings: [Finding], reset_engines: [Engine]) -> Map
   claim @can_lose(result)
   claim every job: JobId {
     result.get(job) != :device_lost
-      and (result.get(job) != :interrupted or @buffers.history.is_in_place(job))
+      and (result.get(job) != :interrupted
+        or any engine in reset_engines { @is_half_overwritten(engine, job) })
   }
 
   claim every engine in reset_engines {
@@ -160,7 +175,8 @@ fn Driver.find_losses(self, findings: [Finding], reset_engines: [Engine]) -> Map
       not lost.has(job)
         or (@is_queued(job)
           and (lost[job] == :hung
-            or (lost[job] == :interrupted and @buffers.history.is_in_place(job))))
+            or (lost[job] == :interrupted
+              and any each in reset_engines { @is_half_overwritten(each, job) })))
     }
 
     first = @queues[Int(engine)].entries.first() else continue
@@ -195,6 +211,7 @@ fn Driver.restart(edit self, reset_engines: [Engine]) {
       == if reset_engines.has(engine) { 0 } else { (old self).queue(engine).completed }
   }
 
+  claim every engine in reset_engines { @watchdog.sightings[Int(engine)] is none }
   claim identical(self, Driver { ..old self, queues: @queues, watchdog: @watchdog })
 
   for engine in reset_engines {

@@ -105,6 +105,15 @@ pub fn Driver.submit(edit self, program: Program, job: Job) -> JobId fails Refus
       and identical(@mailboxes.owners, (old @mailboxes.owners).with_entry(result, program))
   }
 
+  claim every buffer: Buffer {
+    @buffers.last_writer(buffer)
+      == if succeeds and job.writes.has(buffer) {
+        old @next_id
+      } else {
+        (old @buffers).last_writer(buffer)
+      }
+  }
+
   if @is_shut_down { fail :device_lost }
   if not @mailboxes.is_open(program) { fail :program_closed }
   if not (@buffers.knows_all(job.reads) and @buffers.knows_all(job.writes)) {
@@ -181,7 +190,8 @@ pub fn Driver.poll(edit self, now: Duration) -> ignorable Recovery? uses Acceler
     Accelerator.resume.calls.size == Accelerator.pause.calls.size
   }
 
-  claim before Driver.inspect(_) { Watchdog.tick returned true }
+  // It only takes a look when the watchdog says that it's time.
+  claim before Driver.inspect(_) { Watchdog.tick(now: now) returned true }
 
   if @is_shut_down { return none }
   if not @collect() {
