@@ -9,7 +9,7 @@
 1. My job is never blamed for waiting on another engine.
 2. My job is never blamed for being slow, as long as it keeps getting further.
 3. Each of my jobs ends exactly once, as finished or failed, and I'm told which.
-4. Nothing runs on a failed job's output.
+4. Nothing runs on a failed job's output, and a job doesn't run once it has been failed.
 5. My jobs that hadn't started keep their order through a reset.
 6. Someone else's hang costs me as little as it can: the whole chip is reset only when resetting one engine didn't work, and a job that can be run again is.
 7. None of this changes when the sequence numbers wrap.

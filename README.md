@@ -66,7 +66,7 @@ A job lists the buffers that it reads and writes, and the driver works out its w
 
 ## How it works
 
-- **Ordinary work.** Each engine has a ring of 64 packets, with 8-bit sequence numbers. A submission writes a packet and a doorbell, and a poll reads one register for each busy engine. queue.stet explains how waits stay right across a wrap.
+- **Ordinary work.** Each engine has a ring of 64 packets, with 8-bit sequence numbers. A submission writes a packet and a doorbell, and a poll reads one register for each busy engine. ring.stet explains how waits stay right across a wrap.
 - **Finding the culprit.** If an engine completes nothing for `patience`, the driver pauses both engines and reads their position and wait registers. A job is hung if a second look finds it running and no further on, so a stall is found in one to three times `patience`, plus a few polls. An engine that won't start a ready job is reset too, and nobody is blamed.
 - **Recovery.** It resets the stuck engine, or failing that the chip, or failing that it shuts down. Then it withdraws the failed jobs and renumbers the rest (recovery.stet).
 
@@ -76,14 +76,23 @@ In bench/main.stet, a job that waits for the other engine costs the driver about
 
 ## What's proved, and what's tested
 
+The proofs cover any series of the driver's calls, whatever the registers say. The main claims are in rules.stet, and on `submit` and `poll`.
+
 | Rule | Proved | Only tested |
 |-|-|-|
-| A waiting or slow job is never blamed | The verdict is "hung" exactly when the same job was seen running twice, and had got no further. It's only seen as running if the position register says so. | That the looks are far enough apart, and that the driver fails the job that the verdict names |
-| Nothing runs on a failed job's output | Given who reads whose output, a failure reaches every reader, however indirect, and no other job. | Working out the readers and waits from buffers, and failing later readers |
-| Every job ends exactly once | Rebuilding a queue either keeps each job or hands it over to be failed. | That every job does end, with one notice |
-| Jobs keep their order through a reset | The rebuilt queue keeps them in order. | Writing that queue to the ring |
-| It resets as little as it can | Unless it's told to skip the engine reset, the reset step only resets the chip after an engine has refused. | Skipping it only after one that didn't help, and replaying jobs |
-| Wrapping changes nothing | Sequence numbers less than 128 apart compare as the full counts do. | That the driver keeps them that close |
-| Submission is cheap | It never reads a register. | That it's two writes, apart from erasing old waits once per lap of a ring |
+| A waiting or slow job is never blamed | The jobs that fail as `hung` are exactly those that `poll`'s result blames. Each was the first that its engine hadn't been seen to complete. With the engines paused, the position register showed it running, and no further on than the watchdog's last sighting of it. | That the sighting came from a look at least `patience` earlier, and that a hang is found in time |
+| Every job ends exactly once | A job that's accepted stays queued until it ends, and its outcome never changes. Its own program, unless it's closed, gets exactly one notice of that. A shutdown ends every job. | That every job does end when there's no shutdown, that one is only called finished once the engine has completed it, and the order of notices |
+| Nothing runs on a failed job's output | When a job fails, for any reason, so does every reader of its output, however indirect and whenever it's submitted. `spoiled_by` names a buffer's last writer exactly when that has failed. No packet can start before the jobs that wrote its inputs, or used its outputs, have ended. | That a job doesn't wait for more than it has to |
+| A failed job never runs | A queued job is only failed while the engines are paused. When they resume, the rings hold no job that has ended. After a shutdown they never resume. Any impossible completion that's read causes one. | |
+| Jobs keep their order through a reset | After every call, a ring holds the first of its engine's unfinished jobs in the order of submission, and its doorbell names the last of those, unless the driver has shut down. | That the rest are sent when there's room |
+| A hang costs as little as it can | A job only fails with `input_lost` if it reads that failed job's output, and with `device_lost` at a shutdown. It's only `interrupted` if it writes what it reads, and was last seen running on an engine that was reset. Such a job is never replayed. Unless it's told to skip the engine reset, the reset step only resets the chip after an engine has refused. | Which engines are taken to be stuck, and skipping a reset only after one that didn't help |
+| Wrapping changes nothing | Each wait in a ring stays close enough that the engine's 8-bit comparison passes exactly when the jobs that it's for are complete. It's only ever for earlier jobs. | Telling a real wait from a stale number in the wait register |
+| Submission is cheap | It only writes packets and doorbells. | That it's two writes, apart from erasing old waits once per lap of a ring |
 
-tests/workloads.tests checks the rules from end to end, on random jobs and faults, with the engines racing the driver. Indexes and sums that aren't proved are checked at run time, and the simulator panics if the driver breaks the data sheet.
+**Where the proofs stop.**
+- They're about what the driver writes and reads. That the accelerator then does as its data sheet says is assumed, as is that jobs list their buffers truthfully. A false completion that could be true is believed.
+- What's proved of the rings holds between calls. That it also holds for engines that race with a call is only tested.
+- They don't say that a call returns. Indexes and sums that aren't proved are checked at run time.
+- The simulator has no proofs. It panics if the driver breaks the data sheet.
+
+tests/workloads.tests checks the rules from end to end, on random jobs and faults, with the engines racing the driver.
