@@ -82,10 +82,10 @@ The proofs cover any series of the driver's calls, whatever the registers say. T
 |-|-|-|
 | A waiting or slow job is never blamed | The jobs that fail as `hung` are exactly those that `poll`'s result blames. Each was the first that its engine hadn't been seen to complete. With the engines paused, the position register showed it running, and no further on than the watchdog's last sighting of it. | That the sighting came from a look at least `patience` earlier, and that a hang is found in time |
 | Every job ends exactly once | A job that's accepted stays queued until it ends, and its outcome never changes. Its own program, unless it's closed, gets exactly one notice of that. A shutdown ends every job. | That every job does end when there's no shutdown, that one is only called finished once the engine has completed it, and the order of notices |
-| Nothing runs on a failed job's output | When a job fails, for any reason, so does every reader of its output, however indirect and whenever it's submitted. `spoiled_by` names a buffer's last writer exactly when that has failed. No packet can start before the jobs that wrote its inputs, or used its outputs, have ended. | That a job doesn't wait for more than it has to |
+| Nothing runs on a failed job's output | When a job fails, for any reason, so does every reader of its output, however indirect and whenever it's submitted. `spoiled_by` names a buffer's last writer exactly when that has failed. No packet can start while a job that produces its input, or an earlier one that uses its output, is still to run. | That a job doesn't wait for more than it has to |
 | A failed job never runs | A queued job is only failed while the engines are paused. When they resume, the rings hold no job that has ended. After a shutdown they never resume. Any impossible completion that's read causes one. | |
 | Jobs keep their order through a reset | After every call, a ring holds the first of its engine's unfinished jobs in the order of submission, and its doorbell names the last of those, unless the driver has shut down. | That the rest are sent when there's room |
-| A hang costs as little as it can | A job only fails with `input_lost` if it reads that failed job's output, and with `device_lost` at a shutdown. It's only `interrupted` if it writes what it reads, and was last seen running on an engine that was reset. Such a job is never replayed. Unless it's told to skip the engine reset, the reset step only resets the chip after an engine has refused. | Which engines are taken to be stuck, and skipping a reset only after one that didn't help |
+| A hang costs as little as it can | A job only fails with `input_lost` if it reads that failed job's output, and with `device_lost` at a shutdown. It's only `interrupted` if it writes what it reads, and was last seen running on an engine that was reset. Such a job is never replayed. Unless it's told to skip the engine reset, the reset step only resets the chip after an engine has refused. | Which engines are taken to be stuck, that the last sighting is up to date, and skipping a reset only after one that didn't help |
 | Wrapping changes nothing | Each wait in a ring stays close enough that the engine's 8-bit comparison passes exactly when the jobs that it's for are complete. It's only ever for earlier jobs. | Telling a real wait from a stale number in the wait register |
 | Submission is cheap | It only writes packets and doorbells. | That it's two writes, apart from erasing old waits once per lap of a ring |
 
