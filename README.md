@@ -76,7 +76,7 @@ In bench/main.stet, a job that waits for the other engine costs the driver about
 
 ## What's proved, and what's tested
 
-The proofs cover any series of the driver's calls, whatever the registers say. The main claims are in rules.stet, and on `submit` and `poll`.
+The proofs cover any series of the driver's calls, whatever the registers say. The main claims are in rules.stet, and on `submit` and `poll`. A program that imports the package proves some of them again, which takes under a minute the first time.
 
 | Rule | Proved | Only tested |
 |-|-|-|
