@@ -135,6 +135,28 @@ test "an engine that misses the end of a wait is reset, and nobody is blamed" {
   expect rig.notices(rig.game) == all_finished([upload, frame])
 }
 
+test "a frozen engine is found as soon, whatever older jobs the other engine still has" {
+  period = 300us  // The short jobs are all done by the first look.
+  var rig = Rig(period)
+  engine = each(Engine.all)
+  image = rig.driver.add_buffer()
+  rig.submit(rig.editor, engine.other(), Work { length: 5 }, writes: [image])
+
+  // The number that's left in the wait register comes round again 256 jobs later, which may be the
+  // long job or one that's behind it.
+  for _ in 0..each(0, 200, 254, 255, 256) { rig.submit(rig.editor, engine.other()) }
+  rig.submit(rig.editor, engine.other(), Work { length: 2000 })
+  for _ in 0..each(0, 63) { rig.submit(rig.editor, engine.other()) }
+  frame = rig.submit(rig.game, engine, Work { fault: :misses_start }, reads: [image])
+
+  while Lab.now() < 3 * period + 20us {
+    Lab.advance(10us)
+    rig.driver.poll(Lab.now())
+  }
+
+  expect rig.notices(rig.game) == all_finished([frame])
+}
+
 test "a job that completes just as it's being judged is finished, and the next isn't blamed" {
   with Accelerator, Lab = Simulator.new(access_time: 2us) {
     var rig = Rig()
