@@ -147,6 +147,9 @@ pub fn Queue.read_completed(self) -> Size? {
 // Asks the engine what it's doing about the first entry, if that has been sent. The engines have to
 // be paused, and all that they have completed has to be retired.
 pub fn Queue.read_activity(self, other: Queue) -> Activity? {
+  proved require @waits_rightly_for(other)
+  claim (result is none) == (@sent == 0)
+
   // Only a running job can be blamed, so that mustn't be a guess.
   claim if result is some(:running(at)) {
     any Accelerator.read(engine, register) returned bits {
@@ -154,10 +157,23 @@ pub fn Queue.read_activity(self, other: Queue) -> Activity? {
     }
   }
 
+  // Waiting excuses an engine for any length of time, so the job has to be held back in fact.
+  claim result is not some(:waiting_for(_)) or @is_held_back_by(other)
+
+  // An engine that shows the wait that holds its job back is believed, and so isn't reset.
+  claim every Accelerator.read(_, register) returned bits {
+    if register == :wait and bits == device.wait_bits(@packet(0).wait) and @is_held_back_by(other) {
+      result is some(:waiting_for(_))
+    }
+  }
+
   if @sent == 0 { return none }
   position = device.position_from_bits(Accelerator.read(@engine, :position))
   if position is some(at) { return :running(at) }
   target = device.wait_from_bits(Accelerator.read(@engine, :wait)) else return :idle
+
+  proof window.right_waits_compare_rightly(other.window(), @packet(0).wait, @entries[0].after, 0)
+  proof window.an_unmet_wait_names_its_job(other.window(), @packet(0).wait, @entries[0].after)
 
   // A frozen engine shows a stale number, which comes round again as the other engine works. Only
   // an older job can really be awaited.

@@ -32,6 +32,11 @@ pub spec fn Queue.packet(self, index: Int) -> Packet { packet_in(@ring, @complet
 // Says that the engine has been told to run the packets that have been sent, and no others.
 pub spec fn Queue.is_rung(self) -> Bool { @doorbell == @completed.plus(@sent) }
 
+// Says that the first packet has a wait which, by the engine's own test, isn't met yet.
+spec fn Queue.is_held_back_by(self, other: Queue) -> Bool {
+  @packet(0).wait is some(target) and not other.completed.has_reached(target)
+}
+
 pub spec fn Queue.window(self) -> Window {
   Window { ids: @entries.items().map(entry => entry.id), completed: @completed, sent: @sent }
 }
