@@ -175,10 +175,10 @@ pub fn Queue.read_activity(self, other: Queue) -> Activity? {
   proof window.right_waits_compare_rightly(other.window(), @packet(0).wait, @entries[0].after, 0)
   proof window.an_unmet_wait_names_its_job(other.window(), @packet(0).wait, @entries[0].after)
 
-  // A frozen engine shows a stale number, which comes round again as the other engine works. Only
-  // an older job can really be awaited.
+  // A frozen engine shows a stale number, which comes round again as the other engine works. So the
+  // number only counts if it names a job that the entry was meant to wait for.
   index = target.since(other.sequence_at(0))
-  if index < other.sent and other.entries[index].id < @entries[0].id {
+  if index < other.sent and other.entries[index].id <= @entries[0].after {
     :waiting_for(other.entries[index].id)
   } else {
     :done_waiting
