@@ -157,6 +157,9 @@ pub fn Queue.read_activity(self, other: Queue) -> Activity? {
     }
   }
 
+  // Nor may one be missed, or a reset would replay it as if it hadn't started.
+  claim @sent == 0 or was_seen(@engine, result is some(:running(_)))
+
   // Waiting excuses an engine for any length of time, so the job has to be held back in fact.
   claim result is not some(:waiting_for(_)) or @is_held_back_by(other)
 
@@ -182,6 +185,15 @@ pub fn Queue.read_activity(self, other: Queue) -> Activity? {
     :waiting_for(other.entries[index].id)
   } else {
     :done_waiting
+  }
+}
+
+// Says that this call has read the engine's position register, and whether that showed a job.
+pub spec fn was_seen(engine: Engine, is_running: Bool) -> Bool {
+  any Accelerator.read(asked, register) returned bits {
+    asked == engine
+      and register == :position
+      and (device.position_from_bits(bits) is not none) == is_running
   }
 }
 

@@ -39,6 +39,11 @@ fn Driver.inspect(edit self) -> Recovery? {
     is_paused() and every engine: Engine { resets(remedy, stuck, engine) == was_reset(engine) }
   }
 
+  // Which jobs a reset has cut short is judged from this look, and not from an earlier one.
+  claim before Driver.recover(driver, _, _, _) {
+    every engine: Engine { driver.has_fresh_sighting(engine) }
+  }
+
   claim @spares_the_rest(old self)
   claim result is not none or every job: JobId { @has_failed(job) == (old self).has_failed(job) }
   claim @fails_as_hung(old self, if result is some(recovery) { recovery.findings } else { [] })
@@ -222,6 +227,7 @@ fn Driver.restart(edit self, reset_engines: [Engine]) {
 
 fn Driver.examine_both(edit self) -> List<Finding> {
   claim identical(self, Driver { ..old self, watchdog: @watchdog, attempts: @attempts })
+  claim every engine: Engine { @has_fresh_sighting(engine) }
   claim every finding in result {
     @is_about_first_job(finding)
       and (finding.verdict is not :job_hung
@@ -234,6 +240,7 @@ fn Driver.examine_both(edit self) -> List<Finding> {
 fn Driver.examine(edit self, engine: Engine) -> Finding? {
   claim identical(self, Driver { ..old self, watchdog: @watchdog, attempts: @attempts })
   claim @watchdog.sightings[Int(engine.other())] == (old @watchdog).sightings[Int(engine.other())]
+  claim @has_fresh_sighting(engine)
   claim if result is some(finding) {
     finding.engine == engine
       and @is_about_first_job(finding)

@@ -227,6 +227,13 @@ spec fn Driver.is_half_overwritten(self, engine: Engine, job: JobId) -> Bool {
     and @watchdog.saw_running(engine, job)
 }
 
+// Says that the watchdog takes the engine's first job to be running exactly if this call's reading
+// of the position register showed that.
+spec fn Driver.has_fresh_sighting(self, engine: Engine) -> Bool {
+  @queue(engine).sent == 0
+    or was_seen(engine, @watchdog.saw_running(engine, @queue(engine).entries[0].id))
+}
+
 // Says that the finding names its job's engine and program, and that the job was the first that its
 // engine hadn't completed.
 spec fn Driver.was_first(self, was: Driver, finding: Finding) -> Bool {

@@ -9,7 +9,7 @@ import ./buffers { Buffers }
 import ./device { Accelerator, Engine }
 import ./losses { Link }
 import ./notices { Mailboxes, no_job }
-import ./queue { Entry, Queue, has_each_link, pushing_keeps_waits, retiring_keeps_waits }
+import ./queue { Entry, Queue, has_each_link, pushing_keeps_waits, retiring_keeps_waits, was_seen }
 import ./watchdog { Sighting, Watchdog }
 import ./window
 

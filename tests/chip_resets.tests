@@ -33,6 +33,17 @@ test "a job that has half overwritten its own input isn't replayed" {
   expect rig.driver.spoiled_by(page) == scroll
 }
 
+test "a job that works in place isn't replayed, even if it was cut short in its first command" {
+  var rig = Rig()
+  page = rig.driver.add_buffer()
+  guilty = rig.submit(rig.game, :drawing, bad_hang)
+  earlier = rig.submit(rig.game, :copying, Work { length: 200 })
+  scroll = rig.submit(rig.editor, :copying, Work { pace: 50us }, [page], [page])
+  rig.run_until_idle()
+  expect rig.notices(rig.editor) == [(scroll, :failed(:interrupted))]
+  expect starts() == [guilty, earlier, scroll]
+}
+
 test "a job that works in place is kept if it hadn't started" {
   var rig = Rig()
   page = rig.driver.add_buffer()
