@@ -104,7 +104,11 @@ pub fn Buffers.add(edit self) -> Buffer {
 }
 
 pub fn Buffers.forget(edit self, buffer: Buffer) {
-  claim not @knows(buffer) and @history == old @history
+  claim @history == old @history
+  claim every other: Buffer {
+    @knows(other) == (other != buffer and (old self).knows(other))
+  }
+
   claim every other: Buffer {
     other == buffer or identical(@usage(other), (old self).usage(other))
   }

@@ -59,7 +59,13 @@ pub fn Driver.close_program(edit self, program: Program) {
 pub fn Driver.add_buffer(edit self) -> Buffer { @buffers.add() }
 
 // Jobs that have already been submitted aren't affected.
-pub fn Driver.forget_buffer(edit self, buffer: Buffer) { @buffers.forget(buffer) }
+pub fn Driver.forget_buffer(edit self, buffer: Buffer) {
+  claim every other: Buffer {
+    @buffers.knows(other) == (other != buffer and (old @buffers).knows(other))
+  }
+
+  @buffers.forget(buffer)
+}
 
 // Returns the failed job that should have filled the buffer. Until the buffer is written again, any
 // job that reads it fails too.

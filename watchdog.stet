@@ -106,6 +106,9 @@ fn verdict(earlier: Sighting?, later: Sighting) -> Verdict {
   // An engine that stands still without waiting is always reset.
   claim if earlier == later and later.activity is not :waiting_for(_) { result.needs_reset() }
 
+  // Any other is only reset if its job is hung.
+  claim not result.needs_reset() or result is :job_hung or earlier == later
+
   before = if earlier is some(first) and first.job == later.job { first.activity } else { none }
   match later.activity {
     :waiting_for(job) => :waiting_for(job)

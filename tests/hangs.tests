@@ -73,6 +73,18 @@ test "the waiting job isn't blamed, and its engine isn't reset" {
   expect rig.notices(rig.editor) == all_finished([waiter])
 }
 
+test "a finding names the job that's waited for, even if that's behind the hung one" {
+  var rig = Rig()
+  image = rig.driver.add_buffer()
+  rig.submit(rig.game, :copying, hang)
+  upload = rig.submit(rig.editor, :copying, writes: [image])
+  rig.submit(rig.editor, :copying)
+  rig.submit(rig.editor, :drawing, reads: [image])
+
+  [recovery] = rig.run_until_idle() else panic("expected one recovery")
+  expect recovery.findings.map(finding => finding.verdict) == [:waiting_for(upload), :job_hung]
+}
+
 test "a job that's running on the other engine isn't disturbed" {
   var rig = Rig()
   guilty = rig.submit(rig.game, :drawing, hang)
