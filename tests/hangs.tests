@@ -46,6 +46,18 @@ test "a stall is found within three periods" {
   expect patience <= Lab.now() - stall_time * 1us <= 3 * patience + 20us
 }
 
+test "a loop is found within a look for each of its commands" {
+  var rig = Rig()
+  between_looks = patience + 10us
+
+  // The worst is 109, which each look finds one command further on, just as it would a slow job.
+  commands = each(1..=250)
+  guilty = rig.submit(rig.game, :drawing, Work { length: 999, fault: :loops_at(commands - 1) })
+  rig.run_until_idle()
+  expect rig.notices(rig.game) == [(guilty, :failed(:hung))]
+  expect Lab.now() <= (commands + 1) * between_looks
+}
+
 test "a stall is found as soon, on either engine, while more jobs keep coming" {
   var rig = Rig()
   engine = each(Engine.all)
