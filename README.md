@@ -50,12 +50,12 @@ For a longer story, run `stet run demo/main.stet`.
 | `open_program()`, `close_program(program)` | Adds or removes a program, which has its own notices. |
 | `add_buffer()`, `forget_buffer(buffer)` | Starts or stops tracking a piece of memory. |
 | `submit(program, job)` | Queues a job and returns its id. It never waits. |
-| `poll(now)` | Ends completed jobs and recovers from hangs. If it reset anything, it returns who was to blame. Call it on a timer, several times per `patience`. |
+| `poll(now)` | Ends completed jobs and recovers from hangs. If it reset anything, it returns who was to blame. Call it on a timer, several times per `patience`, with a time that never goes back. |
 | `next_notice(program)` | Says how one job ended. Notices are kept until they're taken. |
 | `spoiled_by(buffer)` | Names the failed job that should have filled a buffer, so that a compositor can skip that window. |
 | `unfinished()` | Counts the jobs that haven't ended. |
 
-A job lists the buffers that it reads and writes, and the driver works out its waits from those. **A write replaces the whole buffer,** so a job that changes only part of one has to list it in `reads` too.
+A job lists the buffers that it reads and writes, and the driver works out its waits from those. **A write replaces the whole buffer,** so a job that changes only part of one has to list it in `reads` too. Don't give one driver's programs or buffers to another, which may take them for its own.
 
 | A job fails with | When |
 |-|-|
@@ -67,7 +67,7 @@ A job lists the buffers that it reads and writes, and the driver works out its w
 ## How it works
 
 - **Ordinary work.** Each engine has a ring of 64 packets, with 8-bit sequence numbers. A submission writes a packet and a doorbell, and a poll reads one register for each busy engine. ring.stet explains how waits stay right across a wrap.
-- **Finding the culprit.** If an engine completes nothing for `patience`, the driver pauses both engines and reads their position and wait registers. A job is hung if a second look finds it running and no further on, so a stall is found in one to three times `patience`, plus a few polls. An engine that won't start a ready job is reset too, and nobody is blamed.
+- **Finding the culprit.** If an engine completes nothing for `patience`, the driver pauses both engines and reads their position and wait registers. A job is hung if a second look finds it running and no further on, so a stall is found in one to three times `patience`, plus a few polls. A job that loops is found once a look catches it no further on, which at worst takes a look for each command in the loop. An engine that won't start a ready job is found as quickly as a stall, and is reset with nobody blamed.
 - **Recovery.** It resets the stuck engine, or failing that the chip, or failing that it shuts down. Then it withdraws the failed jobs and renumbers the rest (recovery.stet).
 
 device.stet is the accelerator's data sheet. To drive something other than the simulator, provide its `Accelerator` port.
@@ -76,7 +76,7 @@ In bench/main.stet, a job that waits for the other engine costs the driver about
 
 ## What's proved, and what's tested
 
-The proofs cover any series of the driver's calls, whatever the registers say. The main claims are in rules.stet, and on `submit` and `poll`. A program that imports the package proves some of them again, which takes under a minute the first time.
+The proofs cover any series of the driver's calls, whatever the registers say. The main claims are in rules.stet, and on `submit` and `poll`. A program that imports the package proves some of them again, which takes a minute or two the first time.
 
 | Rule | Proved | Only tested |
 |-|-|-|
@@ -85,8 +85,8 @@ The proofs cover any series of the driver's calls, whatever the registers say. T
 | Nothing runs on a failed job's output | When a job fails, for any reason, so does every reader of its output, however indirect and whenever it's submitted. `spoiled_by` names a buffer's last writer exactly when that has failed. No packet can start while a job that produces its input, or an earlier one that uses its output, is still to run. | That a job doesn't wait for more than it has to |
 | A failed job never runs | A queued job is only failed while the engines are paused. When they resume, the rings hold no job that has ended. After a shutdown they never resume. Any impossible completion that's read causes one. | |
 | Jobs keep their order through a reset | After every call, a ring holds the first of its engine's unfinished jobs in the order of submission, and its doorbell names the last of those, unless the driver has shut down. | That the rest are sent when there's room |
-| A hang costs as little as it can | A job only fails with `input_lost` if it reads that failed job's output, and with `device_lost` at a shutdown. It's only `interrupted` if it writes what it reads, and was last seen running on an engine that was reset. Such a job is never replayed. Unless it's told to skip the engine reset, the reset step only resets the chip after an engine has refused. | Which engines are taken to be stuck, that the last sighting is up to date, and skipping a reset only after one that didn't help |
-| Wrapping changes nothing | Each wait in a ring stays close enough that the engine's 8-bit comparison passes exactly when the jobs that it's for are complete. It's only ever for earlier jobs. | Telling a real wait from a stale number in the wait register |
+| A hang costs as little as it can | A job only fails with `input_lost` if it reads that failed job's output, and with `device_lost` at a shutdown. It's only `interrupted` if it writes what it reads, and was last seen running on an engine that was reset. Such a job is never replayed. Each ring's first job is looked at afresh just before a reset. Unless it's told to skip the engine reset, the reset step only resets the chip after an engine has refused. | Which engines are taken to be stuck, and skipping a reset only after one that didn't help |
+| Wrapping changes nothing | Each wait in a ring stays close enough that the engine's 8-bit comparison passes exactly when the jobs that it's for are complete. It's only ever for earlier jobs. A stale number in the wait register never makes a ready job seem to be waiting, and a real wait that's shown there is always believed. | Which job a finding says is waited for |
 | Submission is cheap | It only writes packets and doorbells. | That it's two writes, apart from erasing old waits once per lap of a ring |
 
 **Where the proofs stop.**
