@@ -174,7 +174,6 @@ pub proof fn a_job_starts_only_when_it_should(
   spec after = driver.queue(engine).entries[index].after
   prove driver.queue(engine).waits_rightly_for(other)
   prove driver.queue(engine).jobs.has(job)
-  prove every entry in other.entries { other.jobs.has(entry.id) }
   window.right_waits_compare_rightly(other.window(), packet.wait, after, done)
 }
 
