@@ -91,6 +91,7 @@ The proofs cover any series of the driver's calls, whatever the registers say. T
 
 **Where the proofs stop.**
 - They're about what the driver writes and reads. That the accelerator then does as its data sheet says is assumed, as is that jobs list their buffers truthfully. A false completion that could be true is believed.
+- It's also assumed that the accelerator never resets itself. If it did, jobs that never ran could be called finished.
 - What's proved of the rings holds between calls. That it also holds for engines that race with a call is only tested.
 - They don't say that a call returns. Indexes and sums that aren't proved are checked at run time.
 - The simulator has no proofs. It panics if the driver breaks the data sheet.
