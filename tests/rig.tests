@@ -39,6 +39,23 @@ pub fn Rig.run_until_idle(edit self) -> ignorable List<Recovery> {
   recoveries
 }
 
+// Polls at each multiple of `interval`, until every job has ended or the next would be too late.
+pub fn Rig.poll_steadily(
+  edit self,
+  interval: Duration,
+  deadline: Duration,
+) -> ignorable List<Recovery> {
+  var recoveries = List<Recovery>()
+  while @driver.unfinished() > 0 {
+    next = interval * (Lab.now().micros() / interval.micros() + 1)
+    if next > deadline { break }
+    Lab.advance(next - Lab.now())
+    if @driver.poll(Lab.now()) is some(recovery) { recoveries.push(recovery) }
+  }
+
+  recoveries
+}
+
 pub fn Rig.notices(edit self, program: Program) -> List<(JobId, Outcome)> {
   var all = List<(JobId, Outcome)>()
   while @driver.next_notice(program) is some(notice) { all.push((notice.job, notice.outcome)) }
