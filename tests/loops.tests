@@ -1,5 +1,6 @@
+import random
 import ../device { Accelerator, Engine }
-import ../simulator { Event, Lab, Simulator, Work }
+import ../simulator { Cure, Event, Lab, Simulator, Work }
 import ./rig { Rig, all_finished }
 
 with Accelerator, Lab = Simulator.new()
@@ -52,4 +53,38 @@ test "finding a loop doesn't disturb a slow job on the other engine" {
   rig.poll_steadily(1ms, 1s)
   expect rig.notices(rig.editor) == all_finished([slow])
   expect Lab.take_events().count(event => event == :started(:copying, 1)) == 1
+}
+
+test "any loop that's longer than a poll is found within a lap and five patiences" (seed: u32) {
+  var rng = random.new(seed)
+  for _ in 0..20 {
+    interval = 40 + rng.below(461)
+    pace = 1 + rng.below([1, 10, 1000][rng.below(3)])
+    spare = rng.below([1, 3000 / pace][rng.below(2)])
+    commands = interval / pace + 1 + spare
+    limit = commands * pace * 1us + 5 * drawn_patience
+    expect_found(edit rng, looping(commands, pace * 1us), interval * 1us, limit)
+  }
+}
+
+const drawn_patience = 1ms
+
+// The job starts at any time, after one on either engine, and perhaps beside one that barely moves.
+fn expect_found(edit rng: random.Rng, faulty: Work, interval: Duration, limit: Duration) {
+  with Accelerator, Lab = Simulator.new(access_time: rng.below(3) * 1us) {
+    var rig = Rig(drawn_patience)
+    image = rig.driver.add_buffer()
+    engine = Engine.all[rng.below(2)]
+    delay = 1 + rng.below(3000)
+    rig.submit(rig.editor, Engine.all[rng.below(2)], Work { length: delay }, writes: [image])
+    work = Work { ..faulty, cure: Cure.all[rng.below(2)] }
+    guilty = rig.submit(rig.game, engine, work, reads: [image])
+    if rng.below(2) == 0 {
+      rig.submit(rig.editor, engine.other(), Work { length: 20, pace: drawn_patience })
+    }
+
+    rig.poll_steadily(interval, delay * 1us + limit)
+    expect rig.notices(rig.game) == [(guilty, :failed(:hung))]
+    expect rig.notices(rig.editor).all(((_, outcome)) => outcome == :finished)
+  }
 }
