@@ -1,7 +1,7 @@
 # Notes
 
 ## Open questions
-- How soon must a looping job be found? Most are found in a few looks, but one that keeps step with the looks seems to creep forward. With a `patience` of 10 ms and a poll exactly every 1 ms, a loop of 647 commands holds its engine for 7 s, and one of 10,999 for 2 minutes. Reading a slow job's position at every poll would shorten that, for more reads. Only a limit on a job's whole time would bound it, and that would blame slow jobs.
+- Should a job that has gone back be reset at that very poll? It's left for the next look, about a patience later at most, which is within rule 8. A reset pauses both engines, for a time that the driver can't measure. Doing that between looks would either cut the other job's patience short or find its stall later. So a job that goes back, and yet completes before that look, is called finished.
 
 ## Rules that must always hold
 1. My job is never blamed for waiting on another engine.
@@ -11,11 +11,13 @@
 5. My jobs that hadn't started keep their order through a reset.
 6. Someone else's hang costs me as little as it can: the whole chip is reset only when resetting one engine didn't work, and a job that can be run again is.
 7. None of this changes when the sequence numbers wrap.
+8. With steady polls, a looping job whose lap is longer than the time between them holds its engine for at most one lap plus five times the patience.
 
 ## Other rules
 - Each engine runs jobs in the order of submission, whoever submitted them. Jobs on different engines are ordered only if one writes a buffer that the other uses, apart from the next rule.
 - A job may go on waiting on account of one that has failed, for no longer than it would have without the failure.
-- A sound job never goes back, so one that does is hung.
+- A sound job never goes back, so one that does is hung. Once a look has seen a job running, every poll reads its position, to see whether it's further back in the same run than at the poll before.
+- Standing still is only judged from one look to the next, over a whole patience.
 - Each job is judged alone, so a program that keeps hanging isn't shut out.
 - A chip reset doesn't wait for a job on the other engine.
 - Notices come in the order that the driver ends jobs, so a failure can come before an earlier job's notice.

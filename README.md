@@ -59,7 +59,7 @@ A job lists the buffers that it reads and writes, and the driver works out its w
 
 | A job fails with | When |
 |-|-|
-| `hung` | It was running, and got no further for `patience`. |
+| `hung` | It was running, and went back or got no further for `patience`. |
 | `input_lost(job)` | It reads the output of that job, which failed. It never ran. |
 | `interrupted` | A chip reset cut it short, and it writes a buffer that it reads. Any other job is replayed. |
 | `device_lost` | No reset worked, or the accelerator reported an impossible completion. |
@@ -67,7 +67,8 @@ A job lists the buffers that it reads and writes, and the driver works out its w
 ## How it works
 
 - **Ordinary work.** Each engine has a ring of 64 packets, with 8-bit sequence numbers. A submission writes a packet and a doorbell, and a poll reads one register for each busy engine. ring.stet explains how waits stay right across a wrap.
-- **Finding the culprit.** If an engine completes nothing for `patience`, the driver pauses both engines and reads their position and wait registers. A job is hung if a second look finds it running and no further on, so a stall is found in one to three times `patience`, plus a few polls. A job that loops is found once a look catches it no further on, which at worst takes a look for each command in the loop. An engine that won't start a ready job is found as quickly as a stall, and is reset with nobody blamed.
+- **Finding the culprit.** If an engine completes nothing for `patience`, the driver pauses both engines and reads their position and wait registers. A job is hung if a second look finds it running and no further on, so a stall is found in one to three times `patience`, plus a few polls. An engine that won't start a ready job is found as quickly as a stall, and is reset with nobody blamed.
+- **Loops.** Once a look has seen a job running, each poll reads its position too, without a pause. If one finds it further back than the poll before did, the next look fails it as hung. So with steady polls, several per `patience`, a loop whose lap is longer than the time between polls is found within one lap plus five times `patience`, from the job's start.
 - **Recovery.** It resets the stuck engine, or failing that the chip, or failing that it shuts down. Then it withdraws the failed jobs and renumbers the rest (recovery.stet).
 
 device.stet is the accelerator's data sheet. To drive something other than the simulator, provide its `Accelerator` port.
@@ -80,7 +81,7 @@ The proofs cover any series of the driver's calls, whatever the registers say. T
 
 | Rule | Proved | Only tested |
 |-|-|-|
-| A waiting or slow job is never blamed | The jobs that fail as `hung` are exactly those that `poll`'s result blames. Each was the first that its engine hadn't been seen to complete. With the engines paused, the position register showed it running, and no further on than the watchdog's last sighting of it. | That the sighting came from a look at least `patience` earlier, and that a hang is found in time |
+| A waiting or slow job is never blamed | The jobs that fail as `hung` are exactly those that `poll`'s result blames. Each was the first that its engine hadn't been seen to complete. With the engines paused, the position register showed it running, and either it was no further on than the watchdog's last sighting of it, or the watchdog had seen it go back. | That the sighting came from a look at least `patience` earlier, and that a hang is found in time |
 | Every job ends exactly once | A job that's accepted stays queued until it ends, and its outcome never changes. Its own program, unless it's closed, gets exactly one notice of that. A shutdown ends every job. | That every job does end when there's no shutdown, that one is only called finished once the engine has completed it, and the order of notices |
 | Nothing runs on a failed job's output | When a job fails, for any reason, so does every reader of its output, however indirect and whenever it's submitted. `spoiled_by` names a buffer's last writer exactly when that has failed. No packet can start while a job that produces its input, or an earlier one that uses its output, is still to run. | That a job doesn't wait for more than it has to |
 | A failed job never runs | A queued job is only failed while the engines are paused. When they resume, the rings hold no job that has ended. After a shutdown they never resume. Any impossible completion that's read causes one. | |

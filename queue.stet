@@ -2,7 +2,7 @@
 
 part ring, proofs/queue
 
-import ./device { Accelerator, Address, Engine, Packet, Sequence, ring_size }
+import ./device { Accelerator, Address, Engine, Packet, Position, Sequence, ring_size }
 import ./losses { Link }
 import ./notices { JobId, Loss, Program, no_job }
 import ./watchdog { Activity }
@@ -171,8 +171,7 @@ pub fn Queue.read_activity(self, other: Queue) -> Activity? {
   }
 
   if @sent == 0 { return none }
-  position = device.position_from_bits(Accelerator.read(@engine, :position))
-  if position is some(at) { return :running(at) }
+  if @read_position() is some(at) { return :running(at) }
   target = device.wait_from_bits(Accelerator.read(@engine, :wait)) else return :idle
 
   proof window.right_waits_compare_rightly(other.window(), @packet(0).wait, @entries[0].after, 0)
@@ -186,6 +185,11 @@ pub fn Queue.read_activity(self, other: Queue) -> Activity? {
   } else {
     :done_waiting
   }
+}
+
+// Asks the engine where it is in the job that it's running, if any.
+pub fn Queue.read_position(self) -> Position? {
+  device.position_from_bits(Accelerator.read(@engine, :position))
 }
 
 // Says that this call has read the engine's position register, and whether that showed a job.

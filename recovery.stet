@@ -240,6 +240,7 @@ fn Driver.examine_both(edit self) -> List<Finding> {
 fn Driver.examine(edit self, engine: Engine) -> Finding? {
   claim identical(self, Driver { ..old self, watchdog: @watchdog, attempts: @attempts })
   claim @watchdog.sightings[Int(engine.other())] == (old @watchdog).sightings[Int(engine.other())]
+  claim @watchdog.trails[Int(engine.other())] == (old @watchdog).trails[Int(engine.other())]
   claim @has_fresh_sighting(engine)
   claim if result is some(finding) {
     finding.engine == engine

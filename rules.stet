@@ -258,12 +258,13 @@ spec fn blames(findings: [Finding], job: JobId) -> Bool {
   any finding in findings { finding.job == job and finding.verdict is :job_hung }
 }
 
-// Says that the engine's position register showed a running job, no further on than this one was.
+// Says that the engine's position register showed a running job, no further on than this one was at
+// the last look, or else that this one has gone back since.
 spec fn is_seen_stuck(watchdog: Watchdog, engine: Engine, job: JobId) -> Bool {
   any Accelerator.read(asked, register) returned bits {
     asked == engine
       and register == :position
       and device.position_from_bits(bits) is some(at)
-      and watchdog.saw_reach(engine, job, at)
+      and (watchdog.saw_reach(engine, job, at) or watchdog.sees_go_back(engine, job, at))
   }
 }

@@ -36,7 +36,7 @@ Refusal is Shown {
 }
 
 // The accelerator has to be as it is at power-on. A job may take any time in all, but it's hung if
-// it gets no further for as long as `patience`.
+// it goes back, or gets no further for as long as `patience`.
 pub fn Driver.new(patience: Duration) -> Driver {
   require patience > 0s
   claim result.is_rung() and not result.is_shut_down and result.buffers.history.jobs.is_empty()
@@ -172,7 +172,8 @@ pub fn Driver.poll(edit self, now: Duration) -> ignorable Recovery? uses Acceler
   claim @spares_the_rest(old self)
   claim result is not none or every job: JobId { @has_failed(job) == (old self).has_failed(job) }
 
-  // A job is only blamed if it's the one that its engine is running, and it has got no further.
+  // A job is only blamed if it's the one that its engine is running, and it has gone back or got no
+  // further.
   claim if result is some(recovery) {
     every finding in recovery.findings {
       @was_first(old self, finding)
@@ -216,7 +217,9 @@ pub fn Driver.poll(edit self, now: Duration) -> ignorable Recovery? uses Acceler
   }
 
   first_jobs = [@queues[0].entries.first()?.id, @queues[1].entries.first()?.id]
-  if @watchdog.tick(now, first_jobs) { @inspect() } else { none }
+  if @watchdog.tick(now, first_jobs) { return @inspect() }
+  for engine in Engine.all { @follow(engine) }
+  none
 }
 
 // Takes the program's oldest notice. There's exactly one for each job that was accepted.
@@ -289,6 +292,20 @@ fn Driver.finish(edit self, engine: Engine) {
   entry = @queues[Int(engine)].retire()
   proof retiring_keeps_waits((old self).queue(engine), @queue(engine), @queue(engine.other()))
   @mailboxes.tell(entry.program, Notice { job: entry.id, outcome: :finished })
+}
+
+// Reads the position of the engine's first job, if the last look found it running. The engines
+// aren't paused, so that job may just have completed, and the position be the next one's. That does
+// no harm, since a look only judges a job that still hasn't completed.
+//
+// A job that has gone back is left for the next look, which is a period away at most. An extra one
+// would pause the other engine in the middle of its period, and so cut its job's patience short.
+fn Driver.follow(edit self, engine: Engine) {
+  queue = @queues[Int(engine)]
+  first = queue.entries.first() else return
+  if @watchdog.saw_running(engine, first.id) and queue.read_position() is some(position) {
+    @watchdog.follow(engine, position)
+  }
 }
 
 // Sending one engine's jobs can unblock the other's, so this goes back and forth.

@@ -10,10 +10,14 @@ pub data Sighting { job: JobId, activity: Activity }
 // after a wait is met. Two looks could catch one each, so they mustn't be merged.
 pub type Activity = idle | waiting_for(JobId) | done_waiting | running(Position)
 
+// Where a running job was last seen, at a look or a poll, and whether it has gone back since the
+// last look.
+pub data Trail { position: Position = 0, has_gone_back: Bool = false }
+
 pub type Verdict =
   | moving              // It has got further since the last look, or this is the first.
   | waiting_for(JobId)  // The other engine is responsible for the delay.
-  | job_hung            // The job is running, but has got no further.
+  | job_hung            // The job is running, but has gone back or got no further.
   | engine_frozen       // Nothing holds the job back, yet the engine doesn't start it.
 
 pub table Verdict.needs_reset(self) -> Bool {
@@ -28,6 +32,8 @@ pub type Watchdog {
   period_start: Duration? = none,
   first_jobs: [JobId?; 2] = [none; 2],
   pub readonly sightings: [Sighting?; 2] = [none; 2],
+  // Each is for the job in that engine's sighting, and only means something if that was running.
+  pub readonly trails: [Trail; 2] = [Trail {}; 2],
 }
 
 // Says that the last look found this job running, and at least this far on.
@@ -36,6 +42,16 @@ pub spec fn Watchdog.saw_reach(self, engine: Engine, job: JobId, position: Posit
     and seen.job == job
     and seen.activity is :running(at)
     and at >= position
+}
+
+// The trail of a job that the last look found running.
+pub spec fn Watchdog.trail(self, engine: Engine, job: JobId) -> Trail? {
+  if @saw_running(engine, job) { @trails[Int(engine)] } else { none }
+}
+
+// Says that this job has been seen to go back, or would have if it were now at `position`.
+pub spec fn Watchdog.sees_go_back(self, engine: Engine, job: JobId, position: Position) -> Bool {
+  @trail(engine, job) is some(trail) and (trail.has_gone_back or position < trail.position)
 }
 
 pub fn Watchdog.new(patience: Duration) -> Watchdog { Watchdog { patience } }
@@ -56,7 +72,7 @@ pub fn Watchdog.tick(edit self, now: Duration, first_jobs: [JobId?; 2]) -> Bool 
     @period_start == old @period_start or @period_start == now
   }
 
-  claim @patience == old @patience and @sightings == old @sightings
+  claim @patience == old @patience and @sightings == old @sightings and @trails == old @trails
 
   if @period_start is some(start) {
     if now - start < @patience { return false }
@@ -74,12 +90,36 @@ pub fn Watchdog.tick(edit self, now: Duration, first_jobs: [JobId?; 2]) -> Bool 
   false
 }
 
+// Notes the position of the job that the last look found running. It's only judged at the next
+// look.
+pub fn Watchdog.follow(edit self, engine: Engine, position: Position) {
+  edit trail = @trails[Int(engine)]
+  if position < trail.position { trail.has_gone_back = true }
+  trail.position = position
+}
+
 pub fn Watchdog.judge(edit self, engine: Engine, sighting: Sighting) -> Verdict {
-  claim result == verdict((old @sightings)[Int(engine)], sighting)
+  // A job that has gone back is hung, however far it has got since.
+  claim result
+    == if sighting.activity is :running(at) and (old self).sees_go_back(engine, sighting.job, at) {
+      Verdict.job_hung
+    } else {
+      verdict((old @sightings)[Int(engine)], sighting)
+    }
+
   claim @sightings[Int(engine)] == sighting
   claim @sightings[Int(engine.other())] == (old @sightings)[Int(engine.other())]
+  claim @trails[Int(engine.other())] == (old @trails)[Int(engine.other())]
 
-  verdict(replace(edit @sightings[Int(engine)], sighting), sighting)
+  is_followed = @saw_running(engine, sighting.job)
+  earlier = replace(edit @sightings[Int(engine)], sighting)
+  if sighting.activity is :running(position) {
+    @follow(engine, position)
+    trail = replace(edit @trails[Int(engine)], Trail { position })
+    if is_followed and trail.has_gone_back { return :job_hung }
+  }
+
+  verdict(earlier, sighting)
 }
 
 pub fn Watchdog.saw_running(self, engine: Engine, job: JobId) -> Bool {
@@ -95,7 +135,7 @@ fn verdict(earlier: Sighting?, later: Sighting) -> Verdict {
     result is not :job_hung and not result.needs_reset()
   }
 
-  // A job is blamed exactly when it was running at both looks, and had got no further.
+  // The looks alone blame a job exactly when it was running at both, and had got no further.
   claim (result is :job_hung)
     == (earlier is some(first)
       and first.job == later.job
