@@ -44,6 +44,7 @@ fn Driver.inspect(edit self) -> Recovery? {
     every engine: Engine { driver.has_fresh_sighting(engine) }
   }
 
+  claim every engine: Engine { @has_true_trail(old @watchdog, engine) }
   claim @spares_the_rest(old self)
   claim result is not none or every job: JobId { @has_failed(job) == (old self).has_failed(job) }
   claim @fails_as_hung(old self, if result is some(recovery) { recovery.findings } else { [] })
@@ -96,9 +97,13 @@ fn Driver.recover(edit self, findings: [Finding], stuck: [Finding], remedy: Reme
     }
   }
 
-  // A job that's run again won't be compared with its run before the reset.
+  // A job that's run again won't be compared with its run before the reset. Any other still is.
   claim every engine: Engine {
-    not resets(remedy, stuck, engine) or @watchdog.sightings[Int(engine)] is none
+    if resets(remedy, stuck, engine) {
+      @watchdog.sightings[Int(engine)] is none
+    } else {
+      @watchdog.is_same_for(engine, old @watchdog)
+    }
   }
 
   claim @fails_as_hung(old self, findings) and @is_shut_down == old @is_shut_down
@@ -217,6 +222,10 @@ fn Driver.restart(edit self, reset_engines: [Engine]) {
   }
 
   claim every engine in reset_engines { @watchdog.sightings[Int(engine)] is none }
+  claim every engine: Engine {
+    reset_engines.has(engine) or @watchdog.is_same_for(engine, old @watchdog)
+  }
+
   claim identical(self, Driver { ..old self, queues: @queues, watchdog: @watchdog })
 
   for engine in reset_engines {
@@ -228,6 +237,7 @@ fn Driver.restart(edit self, reset_engines: [Engine]) {
 fn Driver.examine_both(edit self) -> List<Finding> {
   claim identical(self, Driver { ..old self, watchdog: @watchdog, attempts: @attempts })
   claim every engine: Engine { @has_fresh_sighting(engine) }
+  claim every engine: Engine { @has_true_trail(old @watchdog, engine) }
   claim every finding in result {
     @is_about_first_job(finding)
       and (finding.verdict is not :job_hung
@@ -239,9 +249,8 @@ fn Driver.examine_both(edit self) -> List<Finding> {
 
 fn Driver.examine(edit self, engine: Engine) -> Finding? {
   claim identical(self, Driver { ..old self, watchdog: @watchdog, attempts: @attempts })
-  claim @watchdog.sightings[Int(engine.other())] == (old @watchdog).sightings[Int(engine.other())]
-  claim @watchdog.trails[Int(engine.other())] == (old @watchdog).trails[Int(engine.other())]
-  claim @has_fresh_sighting(engine)
+  claim @watchdog.is_same_for(engine.other(), old @watchdog)
+  claim @has_fresh_sighting(engine) and @has_true_trail(old @watchdog, engine)
   claim if result is some(finding) {
     finding.engine == engine
       and @is_about_first_job(finding)

@@ -111,6 +111,9 @@ pub unique type Driver {
   // A shutdown is for good.
   claim every method { @is_shut_down or not old @is_shut_down }
 
+  // Nothing else touches the watchdog.
+  claim every pub method except [poll] { identical(@watchdog, old @watchdog) }
+
   // Nothing else ends a job.
   claim every pub method except [submit, poll] {
     identical(@mailboxes.outcomes, old @mailboxes.outcomes)
@@ -231,6 +234,34 @@ spec fn Driver.is_half_overwritten(self, engine: Engine, job: JobId) -> Bool {
 spec fn Driver.has_fresh_sighting(self, engine: Engine) -> Bool {
   @queue(engine).sent == 0
     or was_seen(engine, @watchdog.saw_running(engine, @queue(engine).entries[0].id))
+}
+
+// Says that if a job's trail has changed since `was`, it ends at a position that this call has
+// read, and only goes back if it already did, or that position is behind the last.
+spec fn Driver.has_true_trail(self, was: Watchdog, engine: Engine) -> Bool {
+  every job: JobId {
+    if @watchdog.trail(engine, job) is some(trail) and trail != was.trail(engine, job) {
+      (not trail.has_gone_back or was.sees_go_back(engine, job, trail.position))
+        and any Accelerator.read(asked, register) returned bits {
+          asked == engine
+            and register == :position
+            and device.position_from_bits(bits) == trail.position
+        }
+    }
+  }
+}
+
+// Says that if the engine's first job had a trail, this call has read its position and added that.
+spec fn Driver.has_followed(self, was: Watchdog, engine: Engine) -> Bool {
+  if @queue(engine).entries.first() is some(first) and was.trail(engine, first.id) is some(trail) {
+    any Accelerator.read(asked, register) returned bits {
+      spec position = device.position_from_bits(bits) else trail.position
+      asked == engine
+        and register == :position
+        and @watchdog.trail(engine, first.id)
+          == Trail { position, has_gone_back: was.sees_go_back(engine, first.id, position) }
+    }
+  }
 }
 
 // Says that the finding names its job's engine and program, and that the job was the first that its

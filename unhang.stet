@@ -10,7 +10,7 @@ import ./device { Accelerator, Engine }
 import ./losses { Link }
 import ./notices { Mailboxes, no_job }
 import ./queue { Entry, Queue, has_each_link, pushing_keeps_waits, retiring_keeps_waits, was_seen }
-import ./watchdog { Sighting, Watchdog }
+import ./watchdog { Sighting, Trail, Watchdog }
 import ./window
 
 pub type Buffer = buffers.Buffer
@@ -182,6 +182,14 @@ pub fn Driver.poll(edit self, now: Duration) -> ignorable Recovery? uses Acceler
     }
   }
 
+  // A job is only taken to have gone back if its position register has shown that.
+  claim every engine: Engine { @has_true_trail(old @watchdog, engine) }
+
+  // A job that the last look found running is followed at every poll until the next.
+  claim @is_shut_down
+    or Driver.inspect called
+    or every engine: Engine { @has_followed(old @watchdog, engine) }
+
   // It shuts down exactly when a completion is impossible, or no reset is left to try.
   claim @is_shut_down == (old @is_shut_down or is_beyond_saving())
 
@@ -218,7 +226,8 @@ pub fn Driver.poll(edit self, now: Duration) -> ignorable Recovery? uses Acceler
 
   first_jobs = [@queues[0].entries.first()?.id, @queues[1].entries.first()?.id]
   if @watchdog.tick(now, first_jobs) { return @inspect() }
-  for engine in Engine.all { @follow(engine) }
+  @follow(:drawing)
+  @follow(:copying)
   none
 }
 
@@ -301,6 +310,10 @@ fn Driver.finish(edit self, engine: Engine) {
 // A job that has gone back is left for the next look, which is a period away at most. An extra one
 // would pause the other engine in the middle of its period, and so cut its job's patience short.
 fn Driver.follow(edit self, engine: Engine) {
+  claim @has_true_trail(old @watchdog, engine) and @has_followed(old @watchdog, engine)
+  claim @watchdog.is_same_for(engine.other(), old @watchdog)
+  claim never uses Accelerator except [Accelerator.read]
+
   queue = @queues[Int(engine)]
   first = queue.entries.first() else return
   if @watchdog.saw_running(engine, first.id) and queue.read_position() is some(position) {

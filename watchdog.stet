@@ -33,7 +33,7 @@ pub type Watchdog {
   first_jobs: [JobId?; 2] = [none; 2],
   pub readonly sightings: [Sighting?; 2] = [none; 2],
   // Each is for the job in that engine's sighting, and only means something if that was running.
-  pub readonly trails: [Trail; 2] = [Trail {}; 2],
+  trails: [Trail; 2] = [Trail {}; 2],
 }
 
 // Says that the last look found this job running, and at least this far on.
@@ -52,6 +52,12 @@ pub spec fn Watchdog.trail(self, engine: Engine, job: JobId) -> Trail? {
 // Says that this job has been seen to go back, or would have if it were now at `position`.
 pub spec fn Watchdog.sees_go_back(self, engine: Engine, job: JobId, position: Position) -> Bool {
   @trail(engine, job) is some(trail) and (trail.has_gone_back or position < trail.position)
+}
+
+// Says that nothing has been learned or forgotten about this engine.
+pub spec fn Watchdog.is_same_for(self, engine: Engine, was: Watchdog) -> Bool {
+  @sightings[Int(engine)] == was.sightings[Int(engine)]
+    and @trails[Int(engine)] == was.trails[Int(engine)]
 }
 
 pub fn Watchdog.new(patience: Duration) -> Watchdog { Watchdog { patience } }
@@ -107,9 +113,10 @@ pub fn Watchdog.judge(edit self, engine: Engine, sighting: Sighting) -> Verdict 
       verdict((old @sightings)[Int(engine)], sighting)
     }
 
+  // A running job's trail starts afresh from here.
+  claim if sighting.activity is :running(position) { @trails[Int(engine)] == Trail { position } }
   claim @sightings[Int(engine)] == sighting
-  claim @sightings[Int(engine.other())] == (old @sightings)[Int(engine.other())]
-  claim @trails[Int(engine.other())] == (old @trails)[Int(engine.other())]
+  claim @is_same_for(engine.other(), old self)
 
   is_followed = @saw_running(engine, sighting.job)
   earlier = replace(edit @sightings[Int(engine)], sighting)
