@@ -1,6 +1,7 @@
 # Notes
 
 ## Open questions
+- May a loop overrun rule 8 if there are fewer than five polls per patience? One whose lap is less than a command longer than the time between polls may never be seen further back, and is then found by standing still, which the ticket leaves as it was. That can take four times the patience plus six polls. With a patience of 10 ms and a poll every 3 ms, two commands of 1,625 us hold the engine for 53.9 ms, where the rule gives 53.25 ms. Meeting the rule there means changing when the looks come, and so when stalls are found.
 - Should a job that has gone back be reset at that very poll? It's left for the next look, about a patience later at most, which is within rule 8. A reset pauses both engines, for a time that the driver can't measure. Doing that between looks would either cut the other job's patience short or find its stall later. So a job that goes back, and yet completes before that look, is called finished.
 
 ## Rules that must always hold

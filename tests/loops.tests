@@ -62,9 +62,27 @@ test "any loop that's longer than a poll is found within a lap and five patience
     pace = 1 + rng.below([1, 10, 1000][rng.below(3)])
     spare = rng.below([1, 3000 / pace][rng.below(2)])
     commands = interval / pace + 1 + spare
-    limit = commands * pace * 1us + 5 * drawn_patience
+    lap = commands * pace
+    var limit = lap * 1us + 5 * drawn_patience
+
+    // See the next test. This adds nothing if there are five polls or more per patience.
+    if lap - interval < pace { limit = max(limit, 4 * drawn_patience + 6 * interval * 1us) }
     expect_found(edit rng, looping(commands, pace * 1us), interval * 1us, limit)
   }
+}
+
+test "a loop that's within a command of a poll may only be seen to stand still" {
+  var rig = Rig(10ms)
+  rig.driver.poll(Lab.now())
+  Lab.advance(100us)
+  guilty = rig.submit(rig.game, :drawing, looping(2, 1625us))
+
+  // It looks just like a sound job until the third look. A lap and five patiences end at 53.35 ms.
+  rig.poll_steadily(3ms, 54ms)
+  reads = Accelerator.read.calls.filter(call => call.args.register == :position)
+  positions = reads.filter_map(call => device.position_from_bits(try call.result))
+  expect positions == [0, 0, 0, 0, 0, 1, 1, 1, 1, 1, 1]
+  expect rig.notices(rig.game) == [(guilty, :failed(:hung))]
 }
 
 const drawn_patience = 1ms
