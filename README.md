@@ -69,6 +69,7 @@ A job lists the buffers that it reads and writes, and the driver works out its w
 - **Ordinary work.** Each engine has a ring of 64 packets, with 8-bit sequence numbers. A submission writes a packet and a doorbell, and a poll reads one register for each busy engine. ring.stet explains how waits stay right across a wrap.
 - **Finding the culprit.** If an engine completes nothing for `patience`, the driver pauses both engines and reads their position and wait registers. A job is hung if a second look finds it running and no further on, so a stall is found in one to three times `patience`, plus a few polls. An engine that won't start a ready job is found as quickly as a stall, and is reset with nobody blamed.
 - **Loops.** Once a look has seen a job running, each poll reads its position too, without a pause. If one finds it further back than the poll before did, the next look fails it as hung. So with steady polls, five or more per `patience`, a loop whose lap is longer than the time between polls is found within one lap plus five times `patience`, from the job's start. That holds down to two polls per `patience` too, unless the lap is longer by less than one command. Such a loop may only seem to stall, and take four times `patience` plus six polls.
+- **Quicker loops.** One whose lap is no longer than the time between polls can keep step with them, and seem to creep forward as a slow job does. At worst it takes a look for each command in the loop and two more, and looks are at most `patience` plus two polls apart. With a `patience` of 10 ms and a poll every 1 ms, a loop of 999 commands of 1 us holds its engine for 1 s.
 - **Recovery.** It resets the stuck engine, or failing that the chip, or failing that it shuts down. Then it withdraws the failed jobs and renumbers the rest (recovery.stet).
 
 device.stet is the accelerator's data sheet. To drive something other than the simulator, provide its `Accelerator` port.

@@ -50,7 +50,7 @@ test "a loop is found within a look for each of its commands" {
   var rig = Rig()
   between_looks = patience + 10us
 
-  // The worst is 109, which each look finds one command further on, just as it would a slow job.
+  // Each look finds a loop of 109 one command further on, just as it would a slow job.
   commands = each(1..=250)
   guilty = rig.submit(rig.game, :drawing, Work { length: 999, fault: :loops_at(commands - 1) })
   rig.run_until_idle()

@@ -85,6 +85,27 @@ test "a loop that's within a command of a poll may only be seen to stand still" 
   expect rig.notices(rig.game) == [(guilty, :failed(:hung))]
 }
 
+test "any quicker loop is found within a look for each command, and two more" (seed: u32) {
+  var rng = random.new(seed)
+  for _ in 0..20 {
+    commands = 1 + rng.below(20)
+    pace = 1 + rng.below(10)
+
+    // The polls come a whole number of laps apart, or nearly so.
+    lap = commands * pace
+    interval = (lap * (40.ceil_div(lap) + rng.below(2)) + rng.below(3)) * 1us
+    limit = (commands + 2) * (drawn_patience + 2 * interval)
+    expect_found(edit rng, looping(commands, pace * 1us), interval, limit)
+  }
+}
+
+test "a loop that creeps on by a command at each poll is found once it has crept to its end" {
+  var rig = Rig(10ms)
+  guilty = rig.submit(rig.game, :drawing, looping(999))
+  rig.poll_steadily(1ms, 1001ms)
+  expect rig.notices(rig.game) == [(guilty, :failed(:hung))]
+}
+
 const drawn_patience = 1ms
 
 // The job starts at any time, after one on either engine, and perhaps beside one that barely moves.
