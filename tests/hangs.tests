@@ -14,6 +14,23 @@ test "a slow job is left alone, and so is the job that waits for it" {
   expect rig.notices(rig.game) == all_finished([slow, waiter])
 }
 
+test "a job whose commands each take the whole patience is left alone, however often it's polled" {
+  var rig = Rig()
+  slow = rig.submit(rig.game, :drawing, Work { length: 3, pace: patience })
+
+  // The time of the first poll decides how far into a command each look comes.
+  Lab.advance(each(0..=patience.micros()) * 1us)
+  while Lab.now() < 3 * patience {
+    for _ in 0..2 { expect rig.driver.poll(Lab.now()) is none }
+    Lab.advance(1us)
+  }
+
+  expect rig.notices(rig.game) == []
+  for _ in 0..2 { expect rig.driver.poll(Lab.now()) is none }
+  expect rig.notices(rig.game) == all_finished([slow])
+  expect Lab.take_events() == [:started(:drawing, 0), :completed(:drawing, 0)]
+}
+
 test "while jobs keep completing, only the completed register is read" {
   var rig = Rig()
   for _ in 0..100 { rig.submit(rig.game, :drawing, Work { length: 40 }) }
