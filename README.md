@@ -82,7 +82,7 @@ The proofs cover any series of the driver's calls, whatever the registers say. T
 
 | Rule | Proved | Only tested |
 |-|-|-|
-| A waiting or slow job is never blamed | The jobs that fail as `hung` are exactly those that `poll`'s result blames. Each was the first that its engine hadn't been seen to complete. With the engines paused, the position register showed it running, and either it was no further on than the watchdog's last sighting of it, or the watchdog had seen it go back. It only takes a job to have gone back if a reading of that register was behind the one before. Between looks, every poll follows a job that the last look saw running. | That the sighting came from a look at least `patience` earlier, that the readings were of that job and not the next, and that a hang is found in time |
+| A waiting or slow job is never blamed | The jobs that fail as `hung` are exactly those that `poll`'s result blames. Each was the first that its engine hadn't been seen to complete. With the engines paused, the position register showed it running, and either it was no further on than the watchdog's last sighting of it, or the watchdog had seen it go back. It only takes a job to have gone back if a reading of that register was behind the one before. Between looks, every poll follows a job that the last look saw running. A look only comes at the end of a period of at least the `patience` that the driver was given. | That the sighting came from a look at least `patience` earlier, that the readings were of that job and not the next, and that a hang is found in time |
 | Every job ends exactly once | A job that's accepted stays queued until it ends, and its outcome never changes. Its own program, unless it's closed, gets exactly one notice of that. A shutdown ends every job. | That every job does end when there's no shutdown, that one is only called finished once the engine has completed it, and the order of notices |
 | Nothing runs on a failed job's output | When a job fails, for any reason, so does every reader of its output, however indirect and whenever it's submitted. `spoiled_by` names a buffer's last writer exactly when that has failed. No packet can start while a job that produces its input, or an earlier one that uses its output, is still to run. | That a job doesn't wait for more than it has to |
 | A failed job never runs | A queued job is only failed while the engines are paused. When they resume, the rings hold no job that has ended. After a shutdown they never resume. Any impossible completion that's read causes one. | |

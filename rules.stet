@@ -111,7 +111,8 @@ pub unique type Driver {
   // A shutdown is for good.
   claim every method { @is_shut_down or not old @is_shut_down }
 
-  // Nothing else touches the watchdog.
+  // The watchdog keeps the patience that the caller chose, and only `poll` touches the rest of it.
+  claim every method { @watchdog.patience == old @watchdog.patience }
   claim every pub method except [poll] { identical(@watchdog, old @watchdog) }
 
   // Nothing else ends a job.

@@ -40,6 +40,7 @@ Refusal is Shown {
 pub fn Driver.new(patience: Duration) -> Driver {
   require patience > 0s
   claim result.is_rung() and not result.is_shut_down and result.buffers.history.jobs.is_empty()
+  claim result.watchdog.patience == patience
 
   Driver { watchdog: Watchdog(patience) }
 }

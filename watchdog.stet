@@ -28,13 +28,14 @@ pub table Verdict.needs_reset(self) -> Bool {
 // Time is cut into periods of at least `patience`. The engines are only looked at if one of them
 // has had the same first job for a whole period.
 pub type Watchdog {
-  patience: Duration,
+  pub readonly patience: Duration,
   period_start: Duration? = none,
   first_jobs: [JobId?; 2] = [none; 2],
   pub readonly sightings: [Sighting?; 2] = [none; 2],
   // Each is for the job in that engine's sighting, and only means something if that was running.
   trails: [Trail; 2] = [Trail {}; 2],
 }
+  claim every method { @patience == old @patience }
 
 // Says that the last look found this job running, and at least this far on.
 pub spec fn Watchdog.saw_reach(self, engine: Engine, job: JobId, position: Position) -> Bool {
@@ -78,7 +79,7 @@ pub fn Watchdog.tick(edit self, now: Duration, first_jobs: [JobId?; 2]) -> Bool 
     @period_start == old @period_start or @period_start == now
   }
 
-  claim @patience == old @patience and @sightings == old @sightings and @trails == old @trails
+  claim @sightings == old @sightings and @trails == old @trails
 
   if @period_start is some(start) {
     if now - start < @patience { return false }
