@@ -19,17 +19,20 @@ pub type Loss =
   | input_lost(JobId)  // It never ran, because it reads the output of that job, which failed.
   | device_lost  // The accelerator couldn't be recovered.
 
-pub type Program { mailbox: Id<Deque<Notice>> }
+pub type Program { mailbox: Id<Mailbox> }
 
 Program is Equal
 
+// All that's kept for a program. It lasts until the program is closed and its last job has ended.
+type Mailbox { notices: Deque<Notice> = Deque(), is_open: Bool = true, unfinished: Size = 0 }
+
 // Each job is promised a notice, which is later put in its program's mailbox, and then taken.
 pub type Mailboxes {
-  all: IdMap<Deque<Notice>> = IdMap.new(),
+  all: IdMap<Mailbox> = IdMap.new(),
   pub readonly owners: ProofOnly<SpecMap<JobId, Program>> = proof_only(SpecMap()),
   pub readonly outcomes: ProofOnly<SpecMap<JobId, Outcome>> = proof_only(SpecMap()),
   pub readonly taken: ProofOnly<SpecSet<JobId>> = proof_only(SpecSet()),
-  pub readonly closed: ProofOnly<SpecSet<Id<Deque<Notice>>>> = proof_only(SpecSet()),
+  pub readonly closed: ProofOnly<SpecSet<Id<Mailbox>>> = proof_only(SpecSet()),
 }
   // A mailbox only has its own program's notices, which are true, and haven't been taken.
   claim every program: Program {
@@ -50,7 +53,7 @@ pub type Mailboxes {
   // A notice is only dropped if its program has been closed.
   claim every job: JobId {
     if @owners.get(job) is some(program) and not @was_closed(program) {
-      @all.has(program.mailbox)
+      @has(program)
         and (not @outcomes.has(job)
           or @taken.has(job)
           or any notice in @waiting(program) { notice.job == job })
@@ -61,12 +64,14 @@ pub type Mailboxes {
   claim every job: JobId { not @outcomes.has(job) or @owners.has(job) }
 
 spec fn Mailboxes.waiting(self, program: Program) -> [Notice] {
-  if @all.get(program.mailbox) is some(mailbox) { mailbox.items() } else { [] }
+  if @all.get(program.mailbox) is some(mailbox) { mailbox.notices.items() } else { [] }
 }
 
 pub spec fn Mailboxes.was_closed(self, program: Program) -> Bool { @closed.has(program.mailbox) }
 
-pub spec fn Mailboxes.has(self, program: Program) -> Bool { @all.has(program.mailbox) }
+pub spec fn Mailboxes.has(self, program: Program) -> Bool {
+  @all.get(program.mailbox) is some(mailbox) and mailbox.is_open
+}
 
 // Says that no job has been added, no notice taken and no program closed.
 pub spec fn Mailboxes.has_only_told(self, was: Mailboxes) -> Bool {
@@ -78,7 +83,7 @@ pub fn Mailboxes.new() -> Mailboxes { Mailboxes {} }
 pub fn Mailboxes.open(edit self) -> Program {
   claim @has(result) and not (old self).has(result)
 
-  Program { mailbox: @all.add(Deque()) }
+  Program { mailbox: @all.add(Mailbox {}) }
 }
 
 pub fn Mailboxes.close(edit self, program: Program) {
@@ -86,21 +91,31 @@ pub fn Mailboxes.close(edit self, program: Program) {
     @was_closed(other) == (other == program or (old self).was_closed(other))
   }
 
-  _ = @all.remove(program.mailbox)
+  if edit @all.get(program.mailbox) is some(mailbox) {
+    mailbox.is_open = false
+    mailbox.notices = Deque()
+    if mailbox.unfinished == 0 { _ = @all.remove(program.mailbox) }
+  }
+
   @closed = proof_only(@closed.with_key(program.mailbox))
 }
 
 pub fn Mailboxes.is_open(self, program: Program) -> Bool {
   claim result == @has(program)
 
-  @all.has(program.mailbox)
+  @all.get(program.mailbox) is some(mailbox) and mailbox.is_open
 }
 
-// Notes that the program is owed a notice. Only proofs need this.
+// Notes that the program is owed a notice.
 pub fn Mailboxes.promise(edit self, program: Program, job: JobId) {
   proved require @has(program) and not @owners.has(job)
-  claim identical(self, Mailboxes { ..old self, owners: (old @owners).with_entry(job, program) })
+  claim identical(self, Mailboxes {
+    ..old self,
+    all: @all,
+    owners: (old @owners).with_entry(job, program),
+  })
 
+  @all.at(program.mailbox).unfinished += 1
   @owners = proof_only(@owners.with_entry(job, program))
 }
 
@@ -111,7 +126,14 @@ pub fn Mailboxes.tell(edit self, program: Program, notice: Notice) {
   claim identical(@outcomes, (old @outcomes).with_entry(notice.job, notice.outcome))
   claim @has_only_told(old self)
 
-  if edit @all.get(program.mailbox) is some(mailbox) { mailbox.push_back(notice) }
+  edit mailbox = @all.at(program.mailbox)
+  mailbox.unfinished -= 1
+  if mailbox.is_open {
+    mailbox.notices.push_back(notice)
+  } else if mailbox.unfinished == 0 {
+    _ = @all.remove(program.mailbox)
+  }
+
   @outcomes = proof_only(@outcomes.with_entry(notice.job, notice.outcome))
 }
 
@@ -119,7 +141,7 @@ pub fn Mailboxes.next(edit self, program: Program) -> Notice? {
   claim @hands_over(old self, program, result)
 
   edit mailbox = try @all.get(program.mailbox)
-  notice = try mailbox.pop_front()
+  notice = try mailbox.notices.pop_front()
   @taken = proof_only(@taken.with_key(notice.job))
   notice
 }
