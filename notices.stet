@@ -1,6 +1,7 @@
 // What programs are told about their jobs.
 
 import idmap { Id, IdMap }
+import ./conduct { Conduct }
 
 // Ids rise in the order of submission, across both engines, and never wrap.
 pub type JobId = distinct Int
@@ -12,9 +13,10 @@ pub data Notice { job: JobId, outcome: Outcome }
 
 pub type Outcome = finished | failed(Loss)
 
-// Only `hung` is the job's own fault.
+// Only `hung` and `overran` are the job's own fault.
 pub type Loss =
   | hung
+  | overran  // It ran for longer than its program is allowed.
   | interrupted  // A chip reset cut it short, and it can't be rerun, since it writes what it reads.
   | input_lost(JobId)  // It never ran, because it reads the output of that job, which failed.
   | device_lost  // The accelerator couldn't be recovered.
@@ -24,7 +26,12 @@ pub type Program { mailbox: Id<Mailbox> }
 Program is Equal
 
 // All that's kept for a program. It lasts until the program is closed and its last job has ended.
-type Mailbox { notices: Deque<Notice> = Deque(), is_open: Bool = true, unfinished: Size = 0 }
+type Mailbox {
+  conduct: Conduct,
+  notices: Deque<Notice> = Deque(),
+  is_open: Bool = true,
+  unfinished: Size = 0,
+}
 
 // Each job is promised a notice, which is later put in its program's mailbox, and then taken.
 pub type Mailboxes {
@@ -80,10 +87,10 @@ pub spec fn Mailboxes.has_only_told(self, was: Mailboxes) -> Bool {
 
 pub fn Mailboxes.new() -> Mailboxes { Mailboxes {} }
 
-pub fn Mailboxes.open(edit self) -> Program {
+pub fn Mailboxes.open(edit self, take conduct: Conduct = Conduct()) -> Program {
   claim @has(result) and not (old self).has(result)
 
-  Program { mailbox: @all.add(Mailbox {}) }
+  Program { mailbox: @all.add(Mailbox { conduct }) }
 }
 
 pub fn Mailboxes.close(edit self, program: Program) {
@@ -104,6 +111,11 @@ pub fn Mailboxes.is_open(self, program: Program) -> Bool {
   claim result == @has(program)
 
   @all.get(program.mailbox) is some(mailbox) and mailbox.is_open
+}
+
+// The program has to be open, or have a job that hasn't ended.
+pub fn Mailboxes.conduct(self, program: Program) -> read Conduct {
+  @all.at(program.mailbox).conduct
 }
 
 // Notes that the program is owed a notice.

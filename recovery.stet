@@ -261,7 +261,8 @@ fn Driver.examine(edit self, engine: Engine) -> Finding? {
   activity = try queue.read_activity(@queues[Int(engine.other())])
   if activity is :running(_) { @attempts[Int(engine)] = none }
   first = queue.entries[0]
-  verdict = @watchdog.judge(engine, Sighting { job: first.id, activity })
+  allowance = @mailboxes.conduct(first.program).allowance()
+  verdict = @watchdog.judge(engine, Sighting { job: first.id, activity }, allowance)
   Finding { engine, job: first.id, program: first.program, verdict }
 }
 
@@ -270,8 +271,12 @@ fn culprits(findings: [Finding]) -> Map<JobId, Loss> {
     result.get(job) == if blames(findings, job) { some(Loss.hung) } else { none }
   }
 
-  hung = findings.filter(finding => finding.verdict is :job_hung)
-  Map.of(hung, finding => (finding.job, Loss.hung))
+  var lost = Map<JobId, Loss>()
+  for finding in findings {
+    if finding.verdict.loss() is some(loss) { lost[finding.job] = loss }
+  }
+
+  lost
 }
 
 // Fails every job. The engines stay paused for good, so that none of those jobs can still run.

@@ -6,6 +6,7 @@ pub module
 part recovery, rules
 
 import ./buffers { Buffers }
+import ./conduct { Conduct }
 import ./device { Accelerator, Engine }
 import ./losses { Link }
 import ./notices { Mailboxes, no_job }
@@ -35,8 +36,8 @@ Refusal is Shown {
   }
 }
 
-// The accelerator has to be as it is at power-on. A job may take any time in all, but it's hung if
-// it goes back, or gets no further for as long as `patience`.
+// The accelerator has to be as it is at power-on. A job is hung if it goes back, or gets no further
+// for as long as `patience`.
 pub fn Driver.new(patience: Duration) -> Driver {
   require patience > 0s
   claim result.is_rung() and not result.is_shut_down and result.buffers.history.jobs.is_empty()
@@ -45,7 +46,13 @@ pub fn Driver.new(patience: Duration) -> Driver {
   Driver { watchdog: Watchdog(patience) }
 }
 
-pub fn Driver.open_program(edit self) -> Program { @mailboxes.open() }
+// A job of the program's overruns if it runs for longer than `time_limit`, by the clock. That still
+// applies once the program is closed.
+pub fn Driver.open_program(edit self, time_limit: Duration? = none) -> Program {
+  require if time_limit is some(time) { time > 0s }
+
+  @mailboxes.open(Conduct(time_limit))
+}
 
 // Drops the program's notices, now and later. Its jobs still run, since others may need them.
 pub fn Driver.close_program(edit self, program: Program) {

@@ -1,7 +1,7 @@
 // Decides when to look at the engines, and what their registers say about who is at fault.
 
 import ./device { Engine, Position }
-import ./notices { JobId }
+import ./notices { JobId, Loss }
 
 // What an engine was doing about its first job, when the driver looked.
 pub data Sighting { job: JobId, activity: Activity }
@@ -18,22 +18,34 @@ pub type Verdict =
   | moving              // It has got further since the last look, or this is the first.
   | waiting_for(JobId)  // The other engine is responsible for the delay.
   | job_hung            // The job is running, but has gone back or got no further.
+  | job_overran         // The job is getting further, but has used up its time.
   | engine_frozen       // Nothing holds the job back, yet the engine doesn't start it.
 
 pub table Verdict.needs_reset(self) -> Bool {
-  :moving or :waiting_for(_)  => false
-  :job_hung or :engine_frozen => true
+  :moving or :waiting_for(_)                  => false
+  :job_hung or :job_overran or :engine_frozen => true
+}
+
+// The loss of a job that the verdict blames.
+pub table Verdict.loss(self) -> Loss? {
+  :job_hung                                    => :hung
+  :job_overran                                 => :overran
+  :moving or :waiting_for(_) or :engine_frozen => none
 }
 
 // Time is cut into periods of at least `patience`. The engines are only looked at if one of them
 // has had the same first job for a whole period.
 pub type Watchdog {
   pub readonly patience: Duration,
+  pub readonly last_tick: Duration = 0s,
   period_start: Duration? = none,
   first_jobs: [JobId?; 2] = [none; 2],
   pub readonly sightings: [Sighting?; 2] = [none; 2],
   // Each is for the job in that engine's sighting, and only means something if that was running.
   trails: [Trail; 2] = [Trail {}; 2],
+  // So is each of these, which is when that job's time counts from. It's the first tick after the
+  // look that first saw it running, since the job may have started during that look's own poll.
+  timed_from: [Duration?; 2] = [none; 2],
 }
   claim every method { @patience == old @patience }
 
@@ -55,10 +67,25 @@ pub spec fn Watchdog.sees_go_back(self, engine: Engine, job: JobId, position: Po
   @trail(engine, job) is some(trail) and (trail.has_gone_back or position < trail.position)
 }
 
+// Says that the last look found this job running, and that by `now` it has had its whole allowance.
+pub spec fn Watchdog.has_timed(
+  self,
+  engine: Engine,
+  job: JobId,
+  allowance: Duration?,
+  now: Duration,
+) -> Bool {
+  @saw_running(engine, job)
+    and allowance is some(time)
+    and @timed_from[Int(engine)] is some(from)
+    and now - from >= time
+}
+
 // Says that nothing has been learned or forgotten about this engine.
 pub spec fn Watchdog.is_same_for(self, engine: Engine, was: Watchdog) -> Bool {
   @sightings[Int(engine)] == was.sightings[Int(engine)]
     and @trails[Int(engine)] == was.trails[Int(engine)]
+    and @timed_from[Int(engine)] == was.timed_from[Int(engine)]
 }
 
 pub fn Watchdog.new(patience: Duration) -> Watchdog { Watchdog { patience } }
@@ -80,6 +107,11 @@ pub fn Watchdog.tick(edit self, now: Duration, first_jobs: [JobId?; 2]) -> Bool 
   }
 
   claim @sightings == old @sightings and @trails == old @trails
+
+  @last_tick = now
+  for edit from in @timed_from {
+    if from is none { from = now }
+  }
 
   if @period_start is some(start) {
     if now - start < @patience { return false }
@@ -105,14 +137,27 @@ pub fn Watchdog.follow(edit self, engine: Engine, position: Position) {
   trail.position = position
 }
 
-pub fn Watchdog.judge(edit self, engine: Engine, sighting: Sighting) -> Verdict {
-  // A job that has gone back is hung, however far it has got since.
+// `allowance` is how long the job may run, if there's any limit.
+pub fn Watchdog.judge(
+  edit self,
+  engine: Engine,
+  sighting: Sighting,
+  allowance: Duration? = none,
+) -> Verdict {
+  spec by_looks = verdict((old @sightings)[Int(engine)], sighting)
+
+  // A job that has gone back is hung, however far it has got since. One that isn't hung overruns
+  // if it's still running when its time is up.
   claim result
     == if sighting.activity is :running(at) and (old self).sees_go_back(engine, sighting.job, at) {
       Verdict.job_hung
-    } else {
-      verdict((old @sightings)[Int(engine)], sighting)
-    }
+    } else if sighting.activity is :running(_)
+        and by_looks is not :job_hung
+        and (old self).has_timed(engine, sighting.job, allowance, @last_tick) {
+          Verdict.job_overran
+        } else {
+          by_looks
+        }
 
   // A running job's trail starts afresh from here.
   claim if sighting.activity is :running(position) { @trails[Int(engine)] == Trail { position } }
@@ -121,14 +166,22 @@ pub fn Watchdog.judge(edit self, engine: Engine, sighting: Sighting) -> Verdict 
 
   is_followed = @saw_running(engine, sighting.job)
   earlier = replace(edit @sightings[Int(engine)], sighting)
-  if sighting.activity is :running(position) {
-    @follow(engine, position)
-    trail = replace(edit @trails[Int(engine)], Trail { position })
-    if is_followed and trail.has_gone_back { return :job_hung }
+  found = verdict(earlier, sighting)
+  :running(position) = sighting.activity else return found
+  @follow(engine, position)
+  trail = replace(edit @trails[Int(engine)], Trail { position })
+  if not is_followed {
+    @restart_timing(engine)
+    return found
   }
 
-  verdict(earlier, sighting)
+  if trail.has_gone_back or found is :job_hung { return :job_hung }
+  from = @timed_from[Int(engine)] else return found
+  if allowance is some(time) and @last_tick - from >= time { :job_overran } else { found }
 }
+
+// The time of the engine's running job will count from the next tick.
+pub fn Watchdog.restart_timing(edit self, engine: Engine) { @timed_from[Int(engine)] = none }
 
 pub fn Watchdog.saw_running(self, engine: Engine, job: JobId) -> Bool {
   @sightings[Int(engine)] is some(seen) and seen.job == job and seen.activity is :running(_)

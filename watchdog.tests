@@ -34,3 +34,14 @@ test "it asks for a look only when a job has been first for a whole period" {
   expect not watchdog.tick(70s, [JobId(2), none])
   expect watchdog.tick(71s, [JobId(2), none])
 }
+
+test "a job's time counts from the tick after the look that first saw it running" {
+  var watchdog = Watchdog(1s)
+  _ = watchdog.tick(50s, [JobId(1), none])
+  expect watchdog.judge(:drawing, Sighting { job: 1, activity: :running(1) }, 5s) == :moving
+  _ = watchdog.tick(60s, [JobId(1), none])
+  _ = watchdog.tick(65s - 1us, [JobId(1), none])
+  expect watchdog.judge(:drawing, Sighting { job: 1, activity: :running(2) }, 5s) == :moving
+  _ = watchdog.tick(65s, [JobId(1), none])
+  expect watchdog.judge(:drawing, Sighting { job: 1, activity: :running(3) }, 5s) == :job_overran
+}

@@ -82,6 +82,7 @@ fn Desktop.describe_verdict(self, verdict: Verdict) -> Text {
     :moving => "is moving"
     :waiting_for(job) => "is only waiting for {@labels[job]}"
     :job_hung => "is hung"
+    :job_overran => "has overrun"
     :engine_frozen => "isn't being started"
   }
 }
@@ -90,6 +91,7 @@ fn Desktop.describe_outcome(self, outcome: Outcome) -> Text {
   match outcome {
     :finished => "finished"
     :failed(:hung) => "failed: it hung"
+    :failed(:overran) => "failed: it overran"
     :failed(:interrupted) => "failed: a chip reset cut it short"
     :failed(:input_lost(job)) => "failed: it needed {@labels[job]}"
     :failed(:device_lost) => "failed: the accelerator is gone"

@@ -1,17 +1,9 @@
 import random
 import ../device { Accelerator, Engine }
-import ../simulator { Cure, Event, Lab, Simulator, Work }
-import ./rig { Rig, all_finished }
+import ../simulator { Cure, Lab, Simulator, Work }
+import ./rig { Rig, all_finished, looping, resets }
 
 with Accelerator, Lab = Simulator.new()
-
-fn looping(commands: Int, pace: Duration = 1us) -> Work {
-  Work { length: commands, pace, fault: :loops_at(commands - 1) }
-}
-
-fn resets(events: [Event]) -> List<Event> {
-  events.filter(event => event is :engine_reset(_) | :chip_reset)
-}
 
 test "a loop that keeps step with the looks doesn't hold up the job behind it" {
   var rig = Rig(10ms)

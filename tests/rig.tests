@@ -1,11 +1,15 @@
 // Helpers for tests that run the driver on the simulator.
 
 import ../device { Engine }
-import ../simulator { Lab, Work }
+import ../simulator { Event, Lab, Work }
 import ../unhang { Buffer, Driver, JobId, Outcome, Program, Recovery }
 
 pub const patience = 100us
 pub const hang = Work { length: 9, fault: :stalls_at(4) }
+
+pub fn looping(commands: Int, pace: Duration = 1us) -> Work {
+  Work { length: commands, pace, fault: :loops_at(commands - 1) }
+}
 
 pub data Rig { driver: Driver, game: Program, editor: Program }
 
@@ -56,6 +60,12 @@ pub fn Rig.poll_steadily(
   recoveries
 }
 
+// Polls at the next multiple of `interval`.
+pub fn Rig.poll_next(edit self, interval: Duration) -> ignorable Recovery? {
+  Lab.advance(interval - Lab.now() % interval)
+  @driver.poll(Lab.now())
+}
+
 pub fn Rig.notices(edit self, program: Program) -> List<(JobId, Outcome)> {
   var all = List<(JobId, Outcome)>()
   while @driver.next_notice(program) is some(notice) { all.push((notice.job, notice.outcome)) }
@@ -64,6 +74,10 @@ pub fn Rig.notices(edit self, program: Program) -> List<(JobId, Outcome)> {
 
 pub fn all_finished(jobs: [JobId]) -> List<(JobId, Outcome)> {
   jobs.map(job => (job, Outcome.finished))
+}
+
+pub fn resets(events: [Event]) -> List<Event> {
+  events.filter(event => event is :engine_reset(_) | :chip_reset)
 }
 
 // Lists the jobs that have started since the last call. A rig loads job n at address n - 1.
