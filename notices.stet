@@ -17,6 +17,7 @@ pub type Outcome = finished | failed(Loss)
 pub type Loss =
   | hung
   | overran  // It ran for longer than its program is allowed.
+  | shut_out  // Its program was shut out, so it couldn't start, or start again.
   | interrupted  // A chip reset cut it short, and it can't be rerun, since it writes what it reads.
   | input_lost(JobId)  // It never ran, because it reads the output of that job, which failed.
   | device_lost  // The accelerator couldn't be recovered.
@@ -116,6 +117,19 @@ pub fn Mailboxes.is_open(self, program: Program) -> Bool {
 // The program has to be open, or have a job that hasn't ended.
 pub fn Mailboxes.conduct(self, program: Program) -> read Conduct {
   @all.at(program.mailbox).conduct
+}
+
+pub fn Mailboxes.is_shut_out(self, program: Program) -> Bool {
+  @all.get(program.mailbox) is some(mailbox) and mailbox.conduct.is_shut_out
+}
+
+// There's nothing to note of a closed program whose jobs have all ended.
+pub fn Mailboxes.shut_out(edit self, program: Program) {
+  if edit @all.get(program.mailbox) is some(mailbox) { mailbox.conduct.shut_out() }
+}
+
+pub fn Mailboxes.has_unfinished(self, program: Program) -> Bool {
+  @all.get(program.mailbox) is some(mailbox) and mailbox.unfinished > 0
 }
 
 // Notes that the program is owed a notice.

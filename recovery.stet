@@ -173,6 +173,12 @@ fn Driver.find_losses(self, findings: [Finding], reset_engines: [Engine]) -> Map
   claim every job: JobId { (result.get(job) == :hung) == blames(findings, job) }
 
   var lost = culprits(findings)
+  for engine in Engine.all {
+    first = @queues[Int(engine)].entries.first() else continue
+    runs_on = @watchdog.saw_running(engine, first.id) and not reset_engines.has(engine)
+    @add_shut_out_jobs(edit lost, engine, spares_first: runs_on)
+  }
+
   for done, engine in reset_engines {
     invariant every i in 0..done {
       every job: JobId {
@@ -195,6 +201,12 @@ fn Driver.find_losses(self, findings: [Finding], reset_engines: [Engine]) -> Map
     }
   }
 
+  @add_readers(edit lost)
+  lost
+}
+
+// Adds each job that needs a lost job's output.
+fn Driver.add_readers(self, edit lost: Map<JobId, Loss>) {
   links = @queues[0].links.into_list() + @queues[1].links.into_list()
   proof has_each_link(@queue(:drawing))
   proof has_each_link(@queue(:copying))
@@ -211,7 +223,6 @@ fn Driver.find_losses(self, findings: [Finding], reset_engines: [Engine]) -> Map
   }
 
   losses.spread(edit lost, links)
-  lost
 }
 
 fn Driver.restart(edit self, reset_engines: [Engine]) {
@@ -261,7 +272,7 @@ fn Driver.examine(edit self, engine: Engine) -> Finding? {
   activity = try queue.read_activity(@queues[Int(engine.other())])
   if activity is :running(_) { @attempts[Int(engine)] = none }
   first = queue.entries[0]
-  allowance = @mailboxes.conduct(first.program).allowance()
+  allowance = @mailboxes.conduct(first.program).allowance(@watchdog.patience)
   verdict = @watchdog.judge(engine, Sighting { job: first.id, activity }, allowance)
   Finding { engine, job: first.id, program: first.program, verdict }
 }

@@ -111,12 +111,12 @@ pub unique type Driver {
   // A shutdown is for good.
   claim every method { @is_shut_down or not old @is_shut_down }
 
-  // The watchdog keeps the patience that the caller chose, and only `poll` touches the rest of it.
+  // The watchdog keeps the patience that the caller chose, and only two calls touch the rest of it.
   claim every method { @watchdog.patience == old @watchdog.patience }
-  claim every pub method except [poll] { identical(@watchdog, old @watchdog) }
+  claim every pub method except [poll, shut_out] { identical(@watchdog, old @watchdog) }
 
   // Nothing else ends a job.
-  claim every pub method except [submit, poll] {
+  claim every pub method except [submit, poll, shut_out] {
     identical(@mailboxes.outcomes, old @mailboxes.outcomes)
   }
 
@@ -131,7 +131,7 @@ pub unique type Driver {
 // The accelerator is only reached through the functions whose claims say what they do to it.
 claim never uses Accelerator.write_packet except [Queue.write]
 claim never uses Accelerator.ring_doorbell except [Queue.ring_doorbell]
-claim never uses Accelerator except [Driver.submit, Driver.poll]
+claim never uses Accelerator except [Driver.submit, Driver.poll, Driver.shut_out]
 
 // Take any packet in a ring, and suppose that the other engine has completed `done` more packets
 // than the driver knows of.

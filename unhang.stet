@@ -3,7 +3,7 @@
 
 pub module
 
-part recovery, rules
+part recovery, rules, shutting_out
 
 import ./buffers { Buffers }
 import ./conduct { Conduct }
@@ -24,12 +24,13 @@ pub type Loss = notices.Loss
 pub type Verdict = watchdog.Verdict
 
 // Why a job wasn't accepted. It gets no id and no notice.
-pub type Refusal = program_closed | buffer_forgotten | device_lost
+pub type Refusal = program_closed | shut_out | buffer_forgotten | device_lost
 
 Refusal is Shown {
   fn text(self) -> Text {
     match self {
       :program_closed => "the program has been closed"
+      :shut_out => "the program has been shut out"
       :buffer_forgotten => "a buffer has been forgotten"
       :device_lost => "the accelerator couldn't be recovered"
     }
@@ -61,6 +62,22 @@ pub fn Driver.close_program(edit self, program: Program) {
   }
 
   @mailboxes.close(program)
+}
+
+// Shuts a program out for good, whether it's open or closed. Its jobs that haven't started fail at
+// once, one that's running gets one more patience, and new ones are refused. This resets nothing,
+// and only returns an account if the accelerator can't be believed, so that the driver shuts down.
+pub fn Driver.shut_out(edit self, program: Program) -> ignorable Recovery? uses Accelerator {
+  if @is_shut_down or @mailboxes.is_shut_out(program) { return none }
+  if @mailboxes.has_unfinished(program) { return @evict(program) }
+  @mailboxes.shut_out(program)
+  none
+}
+
+// It fails for a closed program, of which nothing may be left.
+pub fn Driver.is_shut_out(self, program: Program) -> Bool fails Refusal {
+  if not @mailboxes.is_open(program) { fail :program_closed }
+  @mailboxes.is_shut_out(program)
 }
 
 // Starts tracking a piece of memory. Any program's jobs may use it.
@@ -105,6 +122,7 @@ pub fn Driver.submit(edit self, program: Program, job: Job) -> JobId fails Refus
   claim fails
     == (old @is_shut_down
       or not (old @mailboxes).has(program)
+      or (old @mailboxes).is_shut_out(program)
       or any buffer in job.reads + job.writes { not (old @buffers).knows(buffer) })
   claim if fails {
     identical(self, old self)
@@ -130,6 +148,7 @@ pub fn Driver.submit(edit self, program: Program, job: Job) -> JobId fails Refus
 
   if @is_shut_down { fail :device_lost }
   if not @mailboxes.is_open(program) { fail :program_closed }
+  if @mailboxes.is_shut_out(program) { fail :shut_out }
   if not (@buffers.knows_all(job.reads) and @buffers.knows_all(job.writes)) {
     fail :buffer_forgotten
   }

@@ -38,6 +38,7 @@ pub table Verdict.loss(self) -> Loss? {
 pub type Watchdog {
   pub readonly patience: Duration,
   pub readonly last_tick: Duration = 0s,
+  has_paused_since_tick: Bool = false,
   period_start: Duration? = none,
   first_jobs: [JobId?; 2] = [none; 2],
   pub readonly sightings: [Sighting?; 2] = [none; 2],
@@ -92,7 +93,9 @@ pub fn Watchdog.new(patience: Duration) -> Watchdog { Watchdog { patience } }
 
 // Returns whether it's time for a look, given each engine's first unfinished job.
 pub fn Watchdog.tick(edit self, now: Duration, first_jobs: [JobId?; 2]) -> Bool {
-  spec is_period_over = (old @period_start) is some(start) and now - start >= (old @patience)
+  spec left_out = if old @has_paused_since_tick { now - old @last_tick } else { 0s }
+  spec counted_start = (old @period_start).map(start => start + left_out)
+  spec is_period_over = counted_start is some(start) and now - start >= (old @patience)
   spec is_same_job = any i in 0..2 {
     first_jobs[i] is not none and first_jobs[i] == (old @first_jobs)[i]
   }
@@ -103,11 +106,17 @@ pub fn Watchdog.tick(edit self, now: Duration, first_jobs: [JobId?; 2]) -> Bool 
   claim if result {
     @period_start is none
   } else {
-    @period_start == old @period_start or @period_start == now
+    @period_start == counted_start or @period_start == now
   }
 
   claim @sightings == old @sightings and @trails == old @trails
 
+  // The driver can't tell how long a pause took, so none of the time around one counts.
+  if @has_paused_since_tick and @period_start is some(start) {
+    @period_start = start + (now - @last_tick)
+  }
+
+  @has_paused_since_tick = false
   @last_tick = now
   for edit from in @timed_from {
     if from is none { from = now }
@@ -128,6 +137,9 @@ pub fn Watchdog.tick(edit self, now: Duration, first_jobs: [JobId?; 2]) -> Bool 
   @first_jobs = first_jobs
   false
 }
+
+// Call this if the engines are paused between two ticks, other than for a look.
+pub fn Watchdog.note_pause(edit self) { @has_paused_since_tick = true }
 
 // Notes the position of the job that the last look found running. It's only judged at the next
 // look.

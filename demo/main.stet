@@ -92,6 +92,7 @@ fn Desktop.describe_outcome(self, outcome: Outcome) -> Text {
     :finished => "finished"
     :failed(:hung) => "failed: it hung"
     :failed(:overran) => "failed: it overran"
+    :failed(:shut_out) => "failed: its program is shut out"
     :failed(:interrupted) => "failed: a chip reset cut it short"
     :failed(:input_lost(job)) => "failed: it needed {@labels[job]}"
     :failed(:device_lost) => "failed: the accelerator is gone"

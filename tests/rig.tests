@@ -2,7 +2,7 @@
 
 import ../device { Engine }
 import ../simulator { Event, Lab, Work }
-import ../unhang { Buffer, Driver, JobId, Outcome, Program, Recovery }
+import ../unhang { Buffer, Driver, JobId, Loss, Outcome, Program, Recovery }
 
 pub const patience = 100us
 pub const hang = Work { length: 9, fault: :stalls_at(4) }
@@ -74,6 +74,10 @@ pub fn Rig.notices(edit self, program: Program) -> List<(JobId, Outcome)> {
 
 pub fn all_finished(jobs: [JobId]) -> List<(JobId, Outcome)> {
   jobs.map(job => (job, Outcome.finished))
+}
+
+pub fn all_failed(jobs: [JobId], loss: Loss) -> List<(JobId, Outcome)> {
+  jobs.map(job => (job, Outcome.failed(loss)))
 }
 
 pub fn resets(events: [Event]) -> List<Event> {

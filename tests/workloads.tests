@@ -166,7 +166,7 @@ fn expect_true_outcomes(plans: [Plan], events: [Event], outcomes: [Outcome]) {
       :hung => expect hangs(plan) and starts[job] > 0
       :interrupted => expect plan.reads.any(input => plan.writes.has(input.buffer))
       :device_lost => expect may_die
-      :overran => panic("no program has a time limit")
+      :overran | :shut_out => panic("no program has a limit, or is shut out")
       :input_lost(id) => {
         source = Int(id) - 1
         expect plan.reads.any(input => input.writer == source)

@@ -1,0 +1,182 @@
+import ../device { Accelerator, Engine }
+import ../simulator { Lab, Simulator, Work }
+import ../unhang { Loss }
+import ./rig { Rig, all_failed, all_finished, hang, starts }
+
+with Accelerator, Lab = Simulator.new()
+
+fn accelerator_calls() -> List<Size> {
+  [
+    Accelerator.read.calls.size,
+    Accelerator.write_packet.calls.size,
+    Accelerator.ring_doorbell.calls.size,
+    Accelerator.pause.calls.size,
+    Accelerator.resume.calls.size,
+  ]
+}
+
+test "completed and running jobs finish, and the rest have failed when the call returns" {
+  var rig = Rig(10ms)
+  jobs = List.filled_by(100, _ => rig.submit(rig.game, :drawing, Work { length: 100 }))
+  behind = rig.submit(rig.editor, :drawing)
+  Lab.advance(250us)
+  expect not rig.driver.is_shut_out(rig.game)
+  expect rig.driver.shut_out(rig.game) is none
+  expect rig.driver.is_shut_out(rig.game) and not rig.driver.is_shut_out(rig.editor)
+  expect rig.notices(rig.game) == all_finished(jobs[..2]) + all_failed(jobs[3..], :shut_out)
+
+  calls = accelerator_calls()
+  rig.driver.shut_out(rig.game)
+  expect accelerator_calls() == calls
+
+  expect rig.poll_steadily(1ms, 1s).is_empty()
+  expect rig.notices(rig.game) == all_finished([jobs[2]])
+  expect rig.notices(rig.editor) == all_finished([behind])
+  expect starts() == jobs[..3] + [behind]
+  expect Accelerator.reset_engine never called and Accelerator.reset_chip never called
+}
+
+test "the call's pause doesn't get a job blamed whose commands each take the whole patience" {
+  with Accelerator, Lab = Simulator.new(access_time: 2us) {
+    var rig = Rig()
+    long = rig.submit(rig.editor, :copying, Work { length: 20, pace: 100us })
+    jobs = [long] + List.filled_by(60, _ => rig.submit(rig.editor, :copying))
+    withdrawn = rig.submit(rig.game, :copying)
+
+    // These are more polls than the long job lasts for.
+    for _ in 0..each(0..200) {
+      Lab.advance(10us)
+      expect rig.driver.poll(Lab.now()) is none
+    }
+
+    if rig.driver.unfinished() < 62 { return }
+    Lab.advance(each(0us, 9us))
+    rig.driver.shut_out(rig.game)
+    expect rig.notices(rig.game) == [(withdrawn, :failed(:shut_out))]
+    expect rig.run_until_idle().is_empty()
+    expect rig.notices(rig.editor) == all_finished(jobs) and starts() == jobs
+  }
+}
+
+test "a running job gets one more patience, whatever is left of its time limit" {
+  var rig = Rig(10ms)
+  game = rig.driver.open_program(time_limit: each(none, some(20ms), some(1s)))
+  guilty = rig.submit(game, :drawing, Work { length: 1_000_000 })
+  time = each(0..32) * 1ms + 500us
+  rig.poll_steadily(1ms, time)
+  Lab.advance(time - Lab.now())
+  rig.driver.shut_out(game)
+
+  expect rig.poll_steadily(1ms, time + 10ms).is_empty()
+  rig.poll_steadily(1ms, time + 50ms)
+  expect rig.notices(game) == [(guilty, :failed(:overran))]
+}
+
+test "each call's pause puts off finding a hang or an overrun by one poll" {
+  var rig = Rig(10ms)
+  game = rig.driver.open_program(time_limit: 10ms)
+  (work, loss) = each((hang, Loss.hung), (Work { length: 99_999 }, Loss.overran))
+  guilty = rig.submit(game, :drawing, work)
+
+  // With no calls, it would be found at 22 ms.
+  for n in 1..=6 {
+    rig.poll_steadily(1ms, n * 4ms + 1ms)
+    intruder = rig.driver.open_program()
+    rig.submit(intruder, :drawing)
+    rig.driver.shut_out(intruder)
+  }
+
+  rig.poll_steadily(1ms, 28ms)
+  expect rig.notices(game) == [(guilty, :failed(loss))]
+}
+
+test "a withdrawn job is shut out whatever it reads, and spoils what it would have written" {
+  var rig = Rig()
+  buffers = List.filled_by(3, _ => rig.driver.add_buffer())
+  slow = rig.submit(rig.editor, :drawing, Work { length: 50 }, writes: [buffers[0]])
+  waiting = rig.submit(rig.game, :copying, reads: [buffers[0]], writes: [buffers[1]])
+  reader = rig.submit(rig.editor, :drawing, reads: [buffers[1]], writes: [buffers[2]])
+  own_reader = rig.submit(rig.game, :drawing, reads: buffers)
+  last = rig.submit(rig.editor, :copying, reads: [buffers[0]])
+  Lab.advance(10us)
+  rig.driver.shut_out(rig.game)
+
+  expect rig.notices(rig.game) == all_failed([waiting, own_reader], :shut_out)
+  expect rig.notices(rig.editor) == [(reader, :failed(:input_lost(waiting)))]
+  expect buffers.map(buffer => rig.driver.spoiled_by(buffer)) == [none, waiting, reader]
+  expect rig.run_until_idle().is_empty() and starts() == [slow, last]
+}
+
+test "a job that a later chip reset cuts short is shut out, and isn't replayed or interrupted" {
+  var rig = Rig(10ms)
+  used = List.filled_by(each(0, 1), _ => rig.driver.add_buffer())  // It may work in place.
+  guilty = rig.submit(rig.editor, :drawing, Work { ..hang, cure: :chip_reset })
+  long = rig.submit(rig.game, :copying, Work { length: 99_999 }, reads: used, writes: used)
+  rig.poll_steadily(1ms, 20ms)
+  rig.driver.shut_out(rig.game)
+
+  expect rig.poll_steadily(1ms, 1s).map(recovery => recovery.remedy) == [:chip_reset]
+  expect rig.notices(rig.game) == [(long, :failed(:shut_out))]
+  expect starts() == [guilty, long]
+}
+
+test "a job that's due to be replayed is shut out, though a look saw it running" {
+  var rig = Rig(10ms)
+  guilty = rig.submit(rig.editor, :drawing, Work { ..hang, cure: :chip_reset })
+  long = rig.submit(rig.game, :copying, Work { length: 99_999 })
+  rig.poll_steadily(1ms, 22ms)
+  rig.driver.shut_out(rig.game)
+  expect rig.notices(rig.game) == [(long, :failed(:shut_out))]
+  Lab.advance(1ms)
+  expect starts() == [guilty, long]
+}
+
+test "a closed program can be shut out" {
+  var rig = Rig()
+  jobs = List.filled_by(3, _ => rig.submit(rig.game, :drawing, Work { length: 20 }))
+  behind = rig.submit(rig.editor, :drawing)
+  rig.driver.close_program(rig.game)
+  Lab.advance(each(1us, 20us))  // The call may find that its last job to start has completed.
+  rig.driver.shut_out(rig.game)
+  expect rig.driver.is_shut_out(rig.game) fails :program_closed
+  expect rig.run_until_idle().is_empty() and starts() == [jobs[0], behind]
+
+  // Nothing is left of it now, and the next program isn't taken for it.
+  successor = rig.driver.open_program()
+  calls = accelerator_calls()
+  rig.driver.shut_out(rig.game)
+  expect accelerator_calls() == calls and not rig.driver.is_shut_out(successor)
+}
+
+test "a program with no jobs is shut out without a pause, and its refusal has its rank" {
+  var rig = Rig()
+  forgotten = rig.driver.add_buffer()
+  rig.driver.forget_buffer(forgotten)
+  rig.submit(rig.editor, :drawing, Work { ..hang, cure: :incurable })
+  rig.driver.shut_out(rig.game)
+  expect Accelerator.pause never called
+  expect rig.submit(rig.game, :drawing) fails :shut_out
+  expect rig.submit(rig.game, :drawing, reads: [forgotten]) fails :shut_out
+
+  if each(false, true) {
+    rig.driver.close_program(rig.game)
+    expect rig.submit(rig.game, :drawing) fails :program_closed
+  }
+
+  rig.run_until_idle()
+  expect rig.submit(rig.game, :drawing) fails :device_lost
+}
+
+test "the call does nothing after a shutdown, and shuts nobody out if it causes one" {
+  var rig = Rig()
+  jobs = Engine.all.map(engine => rig.submit(rig.game, engine))
+  Accelerator.read.answer_next(0xffff_ffff)
+  expect rig.driver.shut_out(rig.game)?.remedy == :shutdown
+  expect rig.notices(rig.game) == all_failed(jobs, :device_lost)
+
+  calls = accelerator_calls()
+  expect rig.driver.shut_out(rig.game) is none
+  expect accelerator_calls() == calls and not rig.driver.is_shut_out(rig.game)
+  Lab.advance(1ms)
+  expect starts() == []
+}
