@@ -123,6 +123,11 @@ pub fn Mailboxes.is_shut_out(self, program: Program) -> Bool {
   @all.get(program.mailbox) is some(mailbox) and mailbox.conduct.is_shut_out
 }
 
+// Returns whether the program has to be shut out for it.
+pub fn Mailboxes.note_offence(edit self, program: Program, now: Duration) -> Bool {
+  @all.at(program.mailbox).conduct.note_offence(now)
+}
+
 // There's nothing to note of a closed program whose jobs have all ended.
 pub fn Mailboxes.shut_out(edit self, program: Program) {
   if edit @all.get(program.mailbox) is some(mailbox) { mailbox.conduct.shut_out() }

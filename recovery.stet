@@ -4,7 +4,13 @@
 part of unhang
 
 // An account of one reset, for the system's log. Programs get notices instead.
-pub data Recovery { findings: List<Finding>, remedy: Remedy, lost: Size, kept: Size }
+pub data Recovery {
+  findings: List<Finding>,
+  remedy: Remedy,
+  lost: Size,
+  kept: Size,
+  shut_out: List<Program> = [],  // The programs that it shut out for their offences.
+}
 
 // What a busy engine's first job was found to be doing.
 pub data Finding { engine: Engine, job: JobId, program: Program, verdict: Verdict }
@@ -68,9 +74,10 @@ fn Driver.inspect(edit self) -> Recovery? {
 
   remedy = reset(stuck, @mildest_untried(stuck))
   if remedy == :shutdown { return @shut_down(findings) }
+  shut_out = @charge_offences(findings)
   lost = @recover(findings, stuck, remedy)
   @resume()
-  Recovery { findings, remedy, lost, kept: @unfinished() }
+  Recovery { findings, remedy, lost, kept: @unfinished(), shut_out }
 }
 
 // Catches up with a reset, and returns how many jobs it cost.

@@ -21,6 +21,21 @@ fn Driver.evict(edit self, program: Program) -> Recovery? {
   none
 }
 
+// Counts an offence for each job that's blamed. Shuts out the programs that have had too many, and
+// returns them.
+fn Driver.charge_offences(edit self, findings: [Finding]) -> List<Program> {
+  var offenders = List<Program>()
+  for finding in findings {
+    if finding.verdict.loss() is none { continue }
+    if @mailboxes.note_offence(finding.program, @watchdog.last_tick) {
+      @mark_shut_out(finding.program)
+      offenders.push(finding.program)
+    }
+  }
+
+  offenders
+}
+
 // A job that the program still has running gets its last patience from now.
 fn Driver.mark_shut_out(edit self, program: Program) {
   @mailboxes.shut_out(program)

@@ -16,6 +16,7 @@ import ./window
 
 pub type Buffer = buffers.Buffer
 pub type Job = buffers.Job
+pub type OffenceLimit = conduct.OffenceLimit
 pub type Program = notices.Program
 pub type JobId = notices.JobId
 pub type Notice = notices.Notice
@@ -47,12 +48,16 @@ pub fn Driver.new(patience: Duration) -> Driver {
   Driver { watchdog: Watchdog(patience) }
 }
 
-// A job of the program's overruns if it runs for longer than `time_limit`, by the clock. That still
-// applies once the program is closed.
-pub fn Driver.open_program(edit self, time_limit: Duration? = none) -> Program {
+// A job of the program's overruns if it runs for longer than `time_limit`, by the clock. Each job
+// that's hung or overruns is an offence. Both limits still apply once the program is closed.
+pub fn Driver.open_program(
+  edit self,
+  time_limit: Duration? = none,
+  offence_limit: OffenceLimit? = none,
+) -> Program {
   require if time_limit is some(time) { time > 0s }
 
-  @mailboxes.open(Conduct(time_limit))
+  @mailboxes.open(Conduct(time_limit, offence_limit))
 }
 
 // Drops the program's notices, now and later. Its jobs still run, since others may need them.
