@@ -4,7 +4,7 @@
 import random
 import ../device { Accelerator, Engine }
 import ../simulator { Cure, Event, Fault, Lab, Simulator, Work }
-import ../unhang { JobId, Outcome }
+import ../unhang { JobId, OffenceLimit, Outcome, Program }
 import ./rig { Rig, patience }
 
 const buffer_count = 6
@@ -15,16 +15,39 @@ data Plan { is_game: Bool, engine: Engine, work: Work, reads: List<Input>, write
 // `writer` is the job whose output this would be, if jobs ran one at a time.
 data Input { buffer: Int, writer: Int? }
 
+// One launch of a program. `shut_out_at` counts the events that came before it was shut out.
+data Launch {
+  program: Program,
+  time_limit: Duration? = none,
+  offence_limit: OffenceLimit? = none,
+  offences: List<Duration> = [],
+  shut_out_at: Size? = none,
+}
+
+// The first launch is the editor, and the last is the game, which is launched again whenever it's
+// shut out. `owners` has each job's launch.
+data Desktop { rig: Rig, launches: List<Launch>, owners: List<Size> = [], events: List<Event> = [] }
+
 test "every rule holds, whatever hangs and whenever the driver polls" (seed: u32) {
   set_time_limit(120s)
+  expect_rules_to_hold(seed, is_policed: false)
+}
+
+test "every rule holds while the game is given limits, shut out and launched again" (seed: u32) {
+  set_time_limit(120s)
+  expect_rules_to_hold(seed, is_policed: true)
+}
+
+fn expect_rules_to_hold(seed: u32, is_policed: Bool) {
   var rng = random.new(seed)
   var plans = random_plans(edit rng)
   with Accelerator, Lab = Simulator.new(access_time: rng.below(3) * 1us) {
-    (outcomes, spoilers) = run(edit plans, edit rng)
-    events = Lab.take_events()
-    expect_right_inputs(plans, events)
-    expect_order_and_mild_resets(plans, events, outcomes)
-    expect_true_outcomes(plans, events, outcomes)
+    var desktop = Desktop.new()
+    (outcomes, spoilers) = desktop.run(edit plans, edit rng, is_policed)
+    expect_right_inputs(plans, desktop.events)
+    expect_order_and_mild_resets(plans, desktop, outcomes)
+    expect_true_outcomes(plans, desktop, outcomes)
+    expect_no_start_once_shut_out(desktop)
     expect_true_spoilers(plans, outcomes, spoilers)
   }
 }
@@ -58,39 +81,107 @@ fn random_plans(edit rng: random.Rng) -> List<Plan> {
   })
 }
 
+fn Desktop.new() -> Desktop {
+  rig = Rig()
+  launches = [rig.editor, rig.game].map(program => Launch { program })
+  Desktop { rig, launches }
+}
+
+fn Desktop.launch_game(edit self, edit rng: random.Rng) {
+  time_limit = [none, some(1us), some(patience)][rng.below(3)]
+  limit = OffenceLimit { count: 1 + rng.below(3), span: patience * (1 + rng.below(20)) }
+  offence_limit = if rng.below(4) == 0 { none } else { some(limit) }
+  program = @rig.driver.open_program(time_limit, offence_limit)
+  @launches.push(Launch { program, time_limit, offence_limit })
+}
+
+fn Desktop.shut_out(edit self, launch: Size) {
+  expect @rig.driver.shut_out(@launches[launch].program) is none
+  @events.append(Lab.take_events())
+  @launches[launch].shut_out_at = @launches[launch].shut_out_at else @events.size
+}
+
+// Checks that the poll shuts out just the programs that it should. Returns false at a shutdown.
+fn Desktop.poll(edit self) -> Bool {
+  now = Lab.now()
+  recovery = @rig.driver.poll(now) else return true
+  @events.append(Lab.take_events())
+  var due = List<Program>()
+  for finding in recovery.findings {
+    if recovery.remedy == :shutdown or finding.verdict is not (:job_hung | :job_overran) {
+      continue
+    }
+
+    edit launch = @launches[@owners[Int(finding.job) - 1]]
+    launch.offences.push(now)
+    limit = launch.offence_limit else continue
+    count = launch.offences.count(date => now - date < limit.span)
+    if count >= limit.count and launch.shut_out_at is none {
+      launch.shut_out_at = @events.size
+      due.push(launch.program)
+    }
+  }
+
+  expect recovery.shut_out == due
+  recovery.remedy != :shutdown
+}
+
 // Returns each job's outcome, having checked that its own program was told exactly once, and what
 // each buffer is spoiled by. If the driver shuts down, the plans that weren't submitted are
 // dropped.
-fn run(edit plans: List<Plan>, edit rng: random.Rng) -> (List<Outcome>, List<JobId?>) {
-  var rig = Rig()
-  buffers = List.filled_by(buffer_count, _ => rig.driver.add_buffer())
+fn Desktop.run(
+  edit self,
+  edit plans: List<Plan>,
+  edit rng: random.Rng,
+  is_policed: Bool,
+) -> (List<Outcome>, List<JobId?>) {
+  if is_policed { @launch_game(edit rng) }
+  buffers = List.filled_by(buffer_count, _ => @rig.driver.add_buffer())
   burst = [1, 10, 300][rng.below(3)]
-  var submitted = 0
   for plan in plans {
     reads = plan.reads.map(input => buffers[input.buffer])
     writes = plan.writes.map(buffer => buffers[buffer])
-    program = if plan.is_game { rig.game } else { rig.editor }
-    rig.submit(program, plan.engine, plan.work, reads, writes)
-    submitted += 1
+    if @launches[@launches.size - 1].shut_out_at is not none { @launch_game(edit rng) }
+    owner = if plan.is_game { @launches.size - 1 } else { 0 }
+    program = @launches[owner].program
+    @rig.submit(program, plan.engine, plan.work, reads, writes)
+    @owners.push(owner)
+    if is_policed and rng.below(50) == 0 {
+      Lab.advance(rng.below(20) * 1us)
+      @shut_out(@launches.size - 1)
+    }
+
     if rng.below(burst) == 0 {
       Lab.advance(rng.below([2, 20, 200][rng.below(3)]) * 1us)
-      if rig.driver.poll(Lab.now())?.remedy == :shutdown {
-        expect rig.submit(program, plan.engine) fails :device_lost
+      if not @poll() {
+        expect @rig.submit(program, plan.engine) fails :device_lost
         break
       }
     }
   }
 
-  plans.truncate(submitted)
-  rig.run_until_idle()
+  plans.truncate(@owners.size)
+  deadline = Lab.now() + 1s
+  while @rig.driver.unfinished() > 0 {
+    if Lab.now() > deadline { panic("some job never ended") }
+    Lab.advance(10us)
+    if is_policed and rng.below(300) == 0 { @shut_out(rng.below(@launches.size)) }
+    _ = @poll()
+  }
+
   Lab.advance(patience)  // This gives a job that was failed a chance to run anyway.
-  game_notices = rig.notices(rig.game)
-  editor_notices = rig.notices(rig.editor)
-  expect game_notices.all(((id, _)) => plans[Int(id) - 1].is_game)
-  expect editor_notices.all(((id, _)) => not plans[Int(id) - 1].is_game)
-  notices = (game_notices + editor_notices).sorted_by(((id, _)) => id)
+  @events.append(Lab.take_events())
+  var notices = List<(JobId, Outcome)>()
+  for index, launch in @launches {
+    own = @rig.notices(launch.program)
+    expect own.all(((id, _)) => @owners[Int(id) - 1] == index)
+    expect @rig.driver.is_shut_out(launch.program) == (launch.shut_out_at is not none)
+    notices.append(own)
+  }
+
+  notices.sort_by(((id, _)) => id)
   expect notices.map(((id, _)) => Int(id) - 1) == List.filled_by(plans.size, job => job)
-  (notices.map(((_, outcome)) => outcome), buffers.map(buffer => rig.driver.spoiled_by(buffer)))
+  (notices.map(((_, outcome)) => outcome), buffers.map(buffer => @rig.driver.spoiled_by(buffer)))
 }
 
 // From start to end, a job's inputs hold the whole output of the jobs that it was meant to read.
@@ -116,7 +207,15 @@ fn expect_right_inputs(plans: [Plan], events: [Event]) {
   }
 }
 
-fn expect_order_and_mild_resets(plans: [Plan], events: [Event], outcomes: [Outcome]) {
+fn expect_no_start_once_shut_out(desktop: Desktop) {
+  for index, event in desktop.events {
+    :started(_, address) = event else continue
+    if desktop.launches[desktop.owners[Int(address)]].shut_out_at is some(at) { expect index < at }
+  }
+}
+
+fn expect_order_and_mild_resets(plans: [Plan], desktop: Desktop, outcomes: [Outcome]) {
+  events = desktop.events
   var running: [Int?; 2] = [none; 2], earliest_next = [0; 2], cut_short = Set<Int>()
   for event in events {
     match event {
@@ -127,7 +226,7 @@ fn expect_order_and_mild_resets(plans: [Plan], events: [Event], outcomes: [Outco
       }
       :completed(engine, _) => running[Int(engine)] = none
       :engine_reset(engine) => if running[Int(engine)].take() is some(job) {
-        expect hangs(plans[job])
+        expect hangs(plans[job]) or outcomes[job] == :failed(:overran)
       }
       :chip_reset => for index in 0..2 {
         job = running[index].take() else continue
@@ -146,14 +245,18 @@ fn expect_order_and_mild_resets(plans: [Plan], events: [Event], outcomes: [Outco
     if work.fault is not none and outcome is not :failed(:input_lost(_)) { cures.push(work.cure) }
   }
 
-  expect events.count(event => event is :engine_reset(_)) <= cures.size
+  // If the job that a frozen engine won't start is withdrawn, the remedies begin again for the
+  // next.
+  overruns = outcomes.count(outcome => outcome == :failed(:overran))
+  shut_outs = desktop.launches.count(launch => launch.shut_out_at is not none)
+  expect events.count(event => event is :engine_reset(_)) <= cures.size + overruns + shut_outs
   expect events.count(event => event is :chip_reset) <= cures.count(cure => cure != :engine_reset)
 }
 
 // Every failure has a real cause, so a job without one has to finish.
-fn expect_true_outcomes(plans: [Plan], events: [Event], outcomes: [Outcome]) {
+fn expect_true_outcomes(plans: [Plan], desktop: Desktop, outcomes: [Outcome]) {
   var starts = List.filled(plans.size, 0), completions = List.filled(plans.size, 0)
-  for event in events {
+  for event in desktop.events {
     if event is :started(_, address) { starts[Int(address)] += 1 }
     if event is :completed(_, address) { completions[Int(address)] += 1 }
   }
@@ -162,11 +265,14 @@ fn expect_true_outcomes(plans: [Plan], events: [Event], outcomes: [Outcome]) {
   for job, plan in plans {
     expect completions[job] == Int(outcomes[job] == :finished)
     :failed(loss) = outcomes[job] else continue
+    launch = desktop.launches[desktop.owners[job]]
     match loss {
       :hung => expect hangs(plan) and starts[job] > 0
       :interrupted => expect plan.reads.any(input => plan.writes.has(input.buffer))
       :device_lost => expect may_die
-      :overran | :shut_out => panic("no program has a limit, or is shut out")
+      :overran =>
+        expect starts[job] > 0 and (launch.time_limit is not none or launch.shut_out_at is not none)
+      :shut_out => expect launch.shut_out_at is not none
       :input_lost(id) => {
         source = Int(id) - 1
         expect plan.reads.any(input => input.writer == source)
