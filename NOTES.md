@@ -1,7 +1,7 @@
 # Notes
 
 ## Open questions
-None.
+- Should an engine get a second round of resets if it froze at a job that was then shut out? If it freezes again at the very next job, straight after the reset, that looks just like a reset that didn't help. So the driver goes on to the next remedy, as it always has, and two freezes that could each be cured can end in a chip reset or a shutdown.
 
 ## Rules that must always hold
 1. My job is never blamed for waiting on another engine.
@@ -25,6 +25,7 @@ None.
 - Shutting out is for good. The program's completed jobs have finished. Those that are due to start or be replayed fail at once as shut out, whatever they read, and so does an unblamed one that a chip reset cuts short, then or later.
 - A job that's running when its program is shut out gets one more patience, in place of what's left of any time limit, and then overruns within five patiences of the shutting out. It can still be found hung meanwhile.
 - The call that shuts a program out resets nothing, and does nothing the second time or after a shutdown. Its pause gets no sound job blamed, and puts off finding a hang or an overrun by two patiences at most. If it reads an impossible completion, the driver shuts down, and the program isn't shut out.
+- If the job that a frozen engine won't start is shut out, the resets begin again from the mildest for the next job.
 - A chip reset doesn't wait for a job on the other engine.
 - Notices come in the order that the driver ends jobs, so a failure can come before an earlier job's notice.
 - A job that reads a spoiled buffer is accepted, and fails at once. A failed job spoils what it would have written, even if it never ran.

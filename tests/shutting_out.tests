@@ -1,6 +1,6 @@
 import ../device { Accelerator, Engine }
-import ../simulator { Lab, Simulator, Work }
-import ../unhang { Loss }
+import ../simulator { Cure, Lab, Simulator, Work }
+import ../unhang { Loss, Remedy }
 import ./rig { Rig, all_failed, all_finished, hang, starts }
 
 with Accelerator, Lab = Simulator.new()
@@ -179,4 +179,36 @@ test "the call does nothing after a shutdown, and shuts nobody out if it causes 
   expect accelerator_calls() == calls and not rig.driver.is_shut_out(rig.game)
   Lab.advance(1ms)
   expect starts() == []
+}
+
+// Returns the remedies for an engine that froze at a job which has since been withdrawn.
+fn remedies_after_freeze(cure: Cure, next: Work) -> List<Remedy> {
+  with Accelerator, Lab = Simulator.new() {
+    var rig = Rig()
+    rig.submit(rig.game, :drawing, Work { fault: :misses_start, cure })
+    behind = rig.submit(rig.editor, :drawing, next)
+    Lab.advance(1us)
+    rig.driver.shut_out(rig.game)
+    remedies = rig.run_until_idle().map(recovery => recovery.remedy)
+    expect starts() == if remedies.has(:shutdown) { [] } else { [behind] }
+    remedies
+  }
+}
+
+// A second freeze, before any job has started, looks just like a reset that didn't help.
+test remedies_after_freeze {
+  :engine_reset, Work {}                       => [:engine_reset]
+  :chip_reset, Work {}                         => [:engine_reset, :chip_reset]
+  :engine_reset, Work { fault: :misses_start } => [:engine_reset, :chip_reset]
+  :chip_reset, Work { fault: :misses_start }   => [:engine_reset, :chip_reset, :shutdown]
+}
+
+test "the resets that were tried for a withdrawn job aren't held against the next" {
+  var rig = Rig()
+  rig.submit(rig.game, :drawing, Work { fault: :misses_start, cure: :chip_reset })
+  behind = rig.submit(rig.editor, :drawing, Work { fault: :misses_start })
+  while rig.poll_next(10us)?.remedy != :chip_reset {}
+  rig.driver.shut_out(rig.game)
+  expect rig.run_until_idle().map(recovery => recovery.remedy) == [:engine_reset]
+  expect rig.notices(rig.editor) == all_finished([behind])
 }

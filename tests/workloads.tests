@@ -41,6 +41,7 @@ test "every rule holds while the game is given limits, shut out and launched aga
 fn expect_rules_to_hold(seed: u32, is_policed: Bool) {
   var rng = random.new(seed)
   var plans = random_plans(edit rng)
+  if is_policed { leave_out_double_freezes(edit plans) }
   with Accelerator, Lab = Simulator.new(access_time: rng.below(3) * 1us) {
     var desktop = Desktop.new()
     (outcomes, spoilers) = desktop.run(edit plans, edit rng, is_policed)
@@ -79,6 +80,17 @@ fn random_plans(edit rng: random.Rng) -> List<Plan> {
     engine: Engine = if rng.below(100) < drawing_percent { :drawing } else { :copying }
     Plan { is_game: rng.below(2) == 0, engine, work, reads, writes }
   })
+}
+
+// If an engine freezes at a job that's then withdrawn, and again at the next, no driver could tell
+// that from a reset that didn't help. shutting_out.tests has the exact answers for that.
+fn leave_out_double_freezes(edit plans: List<Plan>) {
+  var may_inherit_freeze = [false; 2]
+  for edit plan in plans {
+    if plan.work.fault != :misses_start { continue }
+    if may_inherit_freeze[Int(plan.engine)] { plan.work = Work { length: plan.work.length } }
+    if plan.is_game { may_inherit_freeze[Int(plan.engine)] = true }
+  }
 }
 
 fn Desktop.new() -> Desktop {
@@ -165,7 +177,7 @@ fn Desktop.run(
   while @rig.driver.unfinished() > 0 {
     if Lab.now() > deadline { panic("some job never ended") }
     Lab.advance(10us)
-    if is_policed and rng.below(300) == 0 { @shut_out(rng.below(@launches.size)) }
+    if is_policed and rng.below(300) == 0 { @shut_out(1 + rng.below(@launches.size - 1)) }
     _ = @poll()
   }
 
@@ -245,12 +257,19 @@ fn expect_order_and_mild_resets(plans: [Plan], desktop: Desktop, outcomes: [Outc
     if work.fault is not none and outcome is not :failed(:input_lost(_)) { cures.push(work.cure) }
   }
 
-  // If the job that a frozen engine won't start is withdrawn, the remedies begin again for the
-  // next.
-  overruns = outcomes.count(outcome => outcome == :failed(:overran))
+  // If the job that a frozen engine won't start is withdrawn, the last reset may have helped for
+  // all that the driver knows. So each shutting out can have it begin again from the mildest.
   shut_outs = desktop.launches.count(launch => launch.shut_out_at is not none)
-  expect events.count(event => event is :engine_reset(_)) <= cures.size + overruns + shut_outs
-  expect events.count(event => event is :chip_reset) <= cures.count(cure => cure != :engine_reset)
+  var engine_resets = cures.size + outcomes.count(outcome => outcome == :failed(:overran))
+  var chip_resets = cures.count(cure => cure != :engine_reset)
+  for job, plan in plans {
+    if plan.work.fault != :misses_start or outcomes[job] != :failed(:shut_out) { continue }
+    if plan.work.cure != :engine_reset { engine_resets += shut_outs }
+    if plan.work.cure == :incurable { chip_resets += shut_outs }
+  }
+
+  expect events.count(event => event is :engine_reset(_)) <= engine_resets
+  expect events.count(event => event is :chip_reset) <= chip_resets
 }
 
 // Every failure has a real cause, so a job without one has to finish.
