@@ -1,3 +1,5 @@
+import sim
+import tasks
 import ../device { Accelerator, Engine }
 import ../simulator { Cure, Lab, Simulator, Work }
 import ../unhang { OffenceLimit, Program }
@@ -152,4 +154,13 @@ test "a recovery that ends in a shutdown shuts nobody out" {
     == [(:shutdown, [])]
   expect rig.notices(game) == [(guilty, :failed(:hung)), (behind, :failed(:device_lost))]
   expect not rig.driver.is_shut_out(game)
+}
+
+test "each value of a limit has to be above zero" {
+  sim.allow_panics(1)
+  (time_limit, count, span) = each((0s, 1, 1us), (1us, 0, 1us), (1us, 1, 0s), (-1s, -1, -1s))
+  expect tasks.isolated(() => {
+    var rig = Rig()
+    _ = rig.driver.open_program(time_limit, OffenceLimit { count, span })
+  }) fails tasks.StopReport { .. }
 }
