@@ -1,9 +1,10 @@
 // A desktop with a game and an editor. In the second frame the editor is very slow, and in the
-// third the game hangs the drawing engine. Only the game loses anything.
+// third the game hangs the drawing engine. Later it overruns, and is shut out for that second
+// offence. Then the user forces a crawling player to quit. The editor never loses anything.
 
 import ../device { Accelerator, Engine }
 import ../simulator { Lab, Simulator, Work }
-import ../unhang { Buffer, Driver, Job, JobId, Outcome, Program, Recovery, Verdict }
+import ../unhang { Buffer, Driver, Job, JobId, OffenceLimit, Outcome, Program, Recovery, Verdict }
 
 data Window { name: Text, program: Program, pixels: Buffer }
 
@@ -16,6 +17,7 @@ data Desktop {
 
 const quick = Work { length: 100, pace: 10us }
 const slow = Work { length: 100, pace: 2ms }
+const crawling = Work { length: 4000, pace: 5ms }
 const faulty = Work { ..quick, fault: :stalls_at(40) }
 
 fn main() {
@@ -23,28 +25,57 @@ fn main() {
     var driver = Driver(patience: 10ms)
     compositor = driver.open_program()
     var desktop = Desktop { driver, compositor }
-    desktop.open("game")
+    desktop.open("game", time_limit: 100ms, offence_limit: OffenceLimit { count: 2, span: 1s })
     desktop.open("editor")
     desktop.frame("An ordinary frame", [quick, quick])
     desktop.frame("The editor takes 20 times the driver's patience", [quick, slow])
     desktop.frame("The game hangs", [faulty, quick])
     desktop.frame("The game draws again", [quick, quick])
+    desktop.frame("The game would take 20 s, but its limit is 100 ms", [crawling, quick])
+    desktop.frame("The game tries again", [quick, quick])
+    desktop.force_quit("player")
   }
 }
 
-fn Desktop.open(edit self, name: Str) {
-  @windows.push(Window { name, program: @driver.open_program(), pixels: @driver.add_buffer() })
+fn Desktop.open(
+  edit self,
+  name: Str,
+  time_limit: Duration? = none,
+  offence_limit: OffenceLimit? = none,
+) {
+  program = @driver.open_program(time_limit, offence_limit)
+  @windows.push(Window { name, program, pixels: @driver.add_buffer() })
 }
 
 // Each program draws its window, and the compositor copies each window to the screen.
 fn Desktop.frame(edit self, title: Str, drawings: [Work]) {
   Console.print(title)
   for index, window in copy @windows {
+    if @driver.is_shut_out(window.program) {
+      say("{window.name} is shut out, so its window is skipped")
+      continue
+    }
+
     pixels = [window.pixels]
     @submit("draw {window.name}", window.program, :drawing, drawings[index], writes: pixels)
     @submit("show {window.name}", @compositor, :copying, quick, reads: pixels)
   }
 
+  @run_until_idle()
+}
+
+// A program with no limits queues a minute's work, and its user gives up on it.
+fn Desktop.force_quit(edit self, name: Str) {
+  Console.print("The user forces a crawling {name} to quit")
+  @open(name)
+  program = @windows[@windows.size - 1].program
+  for n in 1..=3 { @submit("draw {name} {n}", program, :drawing, crawling) }
+  Lab.advance(1ms)
+  @driver.shut_out(program)
+  @run_until_idle()
+}
+
+fn Desktop.run_until_idle(edit self) {
   while @driver.unfinished() > 0 {
     Lab.advance(1ms)
     if @driver.poll(Lab.now()) is some(recovery) { @print_recovery(recovery) }
@@ -75,6 +106,9 @@ fn Desktop.print_recovery(self, recovery: Recovery) {
   }
 
   say("{recovery.remedy}: {recovery.lost} jobs lost, {recovery.kept} kept")
+  for window in @windows {
+    if recovery.shut_out.has(window.program) { say("{window.name} is shut out") }
+  }
 }
 
 fn Desktop.describe_verdict(self, verdict: Verdict) -> Text {

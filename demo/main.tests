@@ -1,6 +1,6 @@
 import system { FakeLog, FakeStdout }
 
-test "the editor's window survives the game's hang" {
+test "the editor's window survives the game's hang and overrun, and hogs are shut out" {
   var stdout = FakeStdout.new()
   code = with Console = edit stdout, Log = FakeLog.new() { main() }
   expect code == 0
@@ -28,5 +28,24 @@ test "the editor's window survives the game's hang" {
       233 ms  'draw editor' finished
       233 ms  'show game' finished
       234 ms  'show editor' finished
+    The game would take 20 s, but its limit is 100 ms
+      360 ms  drawing engine: 'draw game' has overrun
+      360 ms  copying engine: 'show game' is only waiting for 'draw game'
+      360 ms  engine_reset: 2 jobs lost, 2 kept
+      360 ms  game is shut out
+      360 ms  'draw game' failed: it overran
+      360 ms  'show game' failed: it needed 'draw game'
+      361 ms  'draw editor' finished
+      362 ms  'show editor' finished
+    The game tries again
+      362 ms  game is shut out, so its window is skipped
+      363 ms  'draw editor' finished
+      364 ms  'show editor' finished
+    The user forces a crawling player to quit
+      366 ms  'draw player 2' failed: its program is shut out
+      366 ms  'draw player 3' failed: its program is shut out
+      394 ms  drawing engine: 'draw player 1' has overrun
+      394 ms  engine_reset: 1 jobs lost, 0 kept
+      394 ms  'draw player 1' failed: it overran
     """
 }
