@@ -4,7 +4,7 @@ test "an offence is the last straw exactly when it makes the count within the sp
   extra_span: u8,
 ) {
   limit = OffenceLimit { count: 1 + extra_count % 5, span: (1 + Int(extra_span)) * 1ms }
-  var conduct = Conduct(offence_limit: limit), dates = List<Duration>(), now = 0s
+  var conduct = Conduct(Limits { offences: limit }), dates = List<Duration>(), now = 0s
   for gap in gaps {
     now += Int(gap) * 1ms
     dates.push(now)

@@ -1,7 +1,7 @@
 // What programs are told about their jobs.
 
 import idmap { Id, IdMap }
-import ./conduct { Conduct }
+import ./conduct { Conduct, Limits }
 
 // Ids rise in the order of submission, across both engines, and never wrap.
 pub type JobId = distinct Int
@@ -32,6 +32,8 @@ type Mailbox {
   notices: Deque<Notice> = Deque(),
   is_open: Bool = true,
   unfinished: Size = 0,
+  // The jobs that `unfinished` counts.
+  jobs: ProofOnly<SpecSet<JobId>> = proof_only(SpecSet()),
 }
 
 // Each job is promised a notice, which is later put in its program's mailbox, and then taken.
@@ -41,6 +43,9 @@ pub type Mailboxes {
   pub readonly outcomes: ProofOnly<SpecMap<JobId, Outcome>> = proof_only(SpecMap()),
   pub readonly taken: ProofOnly<SpecSet<JobId>> = proof_only(SpecSet()),
   pub readonly closed: ProofOnly<SpecSet<Id<Mailbox>>> = proof_only(SpecSet()),
+  // These remember each program's conduct after its mailbox has gone.
+  pub readonly barred: ProofOnly<SpecSet<Id<Mailbox>>> = proof_only(SpecSet()),
+  pub readonly limits: ProofOnly<SpecMap<Id<Mailbox>, Limits>> = proof_only(SpecMap()),
 }
   // A mailbox only has its own program's notices, which are true, and haven't been taken.
   claim every program: Program {
@@ -68,6 +73,30 @@ pub type Mailboxes {
     }
   }
 
+  // A closed program is kept for just as long as it has a job that hasn't ended.
+  claim every job: JobId {
+    if @owners.get(job) is some(program) and not @outcomes.has(job) {
+      @all.get(program.mailbox) is some(mailbox) and mailbox.jobs.has(job)
+    }
+  }
+
+  claim every program: Program {
+    if @all.get(program.mailbox) is some(mailbox) {
+      mailbox.unfinished == mailbox.jobs.size()
+        and (mailbox.is_open or mailbox.unfinished > 0)
+        and every job: JobId {
+          not mailbox.jobs.has(job) or (@owners.get(job) == program and not @outcomes.has(job))
+        }
+    }
+  }
+
+  claim every program: Program {
+    if @all.get(program.mailbox) is some(mailbox) {
+      mailbox.conduct.is_shut_out == @was_shut_out(program)
+        and mailbox.conduct.limits == @limits_of(program)
+    }
+  }
+
   claim every job: JobId { not @taken.has(job) or @outcomes.has(job) }
   claim every job: JobId { not @outcomes.has(job) or @owners.has(job) }
 
@@ -77,21 +106,45 @@ spec fn Mailboxes.waiting(self, program: Program) -> [Notice] {
 
 pub spec fn Mailboxes.was_closed(self, program: Program) -> Bool { @closed.has(program.mailbox) }
 
+pub spec fn Mailboxes.was_shut_out(self, program: Program) -> Bool { @barred.has(program.mailbox) }
+
+pub spec fn Mailboxes.limits_of(self, program: Program) -> Limits {
+  @limits.get(program.mailbox) else Limits {}
+}
+
 pub spec fn Mailboxes.has(self, program: Program) -> Bool {
   @all.get(program.mailbox) is some(mailbox) and mailbox.is_open
 }
 
-// Says that no job has been added, no notice taken and no program closed.
+// Says that the program has a job that hasn't ended.
+pub spec fn Mailboxes.has_job(self, program: Program) -> Bool {
+  any job: JobId { @owners.get(job) == program and not @outcomes.has(job) }
+}
+
+// Says that no job has been added, no notice taken and no program closed or shut out.
 pub spec fn Mailboxes.has_only_told(self, was: Mailboxes) -> Bool {
-  identical(@owners, was.owners) and identical(@taken, was.taken) and identical(@closed, was.closed)
+  identical(@owners, was.owners)
+    and identical(@taken, was.taken)
+    and identical(@closed, was.closed)
+    and identical(@barred, was.barred)
+    and identical(@limits, was.limits)
 }
 
 pub fn Mailboxes.new() -> Mailboxes { Mailboxes {} }
 
-pub fn Mailboxes.open(edit self, take conduct: Conduct = Conduct()) -> Program {
+pub fn Mailboxes.open(edit self, limits: Limits = Limits {}) -> Program {
   claim @has(result) and not (old self).has(result)
+  claim every job: JobId { @owners.get(job) != result or @outcomes.has(job) }
+  claim every program: Program {
+    @was_shut_out(program) == (program != result and (old self).was_shut_out(program))
+      and @limits_of(program)
+        == if program == result { limits } else { (old self).limits_of(program) }
+  }
 
-  Program { mailbox: @all.add(Mailbox { conduct }) }
+  mailbox = @all.add(Mailbox { conduct: Conduct(limits) })
+  @barred = proof_only(@barred.without(mailbox))
+  @limits = proof_only(@limits.with_entry(mailbox, limits))
+  Program { mailbox }
 }
 
 pub fn Mailboxes.close(edit self, program: Program) {
@@ -116,24 +169,41 @@ pub fn Mailboxes.is_open(self, program: Program) -> Bool {
 
 // The program has to be open, or have a job that hasn't ended.
 pub fn Mailboxes.conduct(self, program: Program) -> read Conduct {
+  claim result.is_shut_out == @was_shut_out(program) and result.limits == @limits_of(program)
+
   @all.at(program.mailbox).conduct
 }
 
 pub fn Mailboxes.is_shut_out(self, program: Program) -> Bool {
+  claim not result or @was_shut_out(program)
+  claim if @has(program) or @has_job(program) { result == @was_shut_out(program) }
+
   @all.get(program.mailbox) is some(mailbox) and mailbox.conduct.is_shut_out
 }
 
 // Returns whether the program has to be shut out for it.
 pub fn Mailboxes.note_offence(edit self, program: Program, now: Duration) -> Bool {
+  claim identical(self, Mailboxes { ..old self, all: @all })
+  claim if result {
+    @limits_of(program).offences is not none and not @was_shut_out(program)
+  }
+
   @all.at(program.mailbox).conduct.note_offence(now)
 }
 
 // There's nothing to note of a closed program whose jobs have all ended.
 pub fn Mailboxes.shut_out(edit self, program: Program) {
+  claim every other: Program {
+    @was_shut_out(other) == (other == program or (old self).was_shut_out(other))
+  }
+
   if edit @all.get(program.mailbox) is some(mailbox) { mailbox.conduct.shut_out() }
+  @barred = proof_only(@barred.with_key(program.mailbox))
 }
 
 pub fn Mailboxes.has_unfinished(self, program: Program) -> Bool {
+  claim result or not @has_job(program)
+
   @all.get(program.mailbox) is some(mailbox) and mailbox.unfinished > 0
 }
 
@@ -146,7 +216,13 @@ pub fn Mailboxes.promise(edit self, program: Program, job: JobId) {
     owners: (old @owners).with_entry(job, program),
   })
 
-  @all.at(program.mailbox).unfinished += 1
+  claim every other: Program {
+    @has(other) == (old self).has(other) and @waiting(other) == (old self).waiting(other)
+  }
+
+  edit mailbox = @all.at(program.mailbox)
+  mailbox.unfinished += 1
+  mailbox.jobs = proof_only(mailbox.jobs.with_key(job))
   @owners = proof_only(@owners.with_entry(job, program))
 }
 
@@ -159,6 +235,7 @@ pub fn Mailboxes.tell(edit self, program: Program, notice: Notice) {
 
   edit mailbox = @all.at(program.mailbox)
   mailbox.unfinished -= 1
+  mailbox.jobs = proof_only(mailbox.jobs.without(notice.job))
   if mailbox.is_open {
     mailbox.notices.push_back(notice)
   } else if mailbox.unfinished == 0 {

@@ -192,6 +192,14 @@ pub fn Queue.read_position(self) -> Position? {
   device.position_from_bits(Accelerator.read(@engine, :position))
 }
 
+// Asks the engine whether it's running the first entry. The engines have to be paused, and all that
+// they have completed has to be retired.
+pub fn Queue.read_is_running(self) -> Bool {
+  claim if @sent == 0 { not result } else { was_seen(@engine, result) }
+
+  @sent > 0 and @read_position() is not none
+}
+
 // Says that this call has read the engine's position register, and whether that showed a job.
 pub spec fn was_seen(engine: Engine, is_running: Bool) -> Bool {
   any Accelerator.read(asked, register) returned bits {

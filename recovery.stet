@@ -53,7 +53,7 @@ fn Driver.inspect(edit self) -> Recovery? {
   claim every engine: Engine { @has_true_trail(old @watchdog, engine) }
   claim @spares_the_rest(old self)
   claim result is not none or every job: JobId { @has_failed(job) == (old self).has_failed(job) }
-  claim @fails_as_hung(old self, if result is some(recovery) { recovery.findings } else { [] })
+  claim @fails_as_blamed(old self, if result is some(recovery) { recovery.findings } else { [] })
   claim if result is some(recovery) {
     every finding in recovery.findings {
       @was_first(old self, finding)
@@ -62,8 +62,37 @@ fn Driver.inspect(edit self) -> Recovery? {
     }
   }
 
+  claim if result is some(recovery) {
+    every finding in recovery.findings {
+      finding.verdict is not :job_overran
+        or (old self).is_out_of_time(finding, old @watchdog.last_tick)
+    }
+  }
+
+  claim @has_shut_out(old self, if result is some(recovery) { recovery.shut_out } else { [] })
+  claim if result is some(recovery) {
+    every program in recovery.shut_out {
+      recovery.remedy != :shutdown and (old self).can_shut_out_for(recovery.findings, program)
+    }
+  }
+
+  claim if result is none {
+    Accelerator.reset_engine never called and Accelerator.reset_chip never called
+  } else {
+    @is_shut_down or every job: JobId { not @is_barred(job) or @cannot_start(old self, job) }
+  }
+
   Accelerator.pause()
   if not @collect() { return @shut_down([]) }
+  spec collected = self
+  prove every engine: Engine {
+    every job: JobId {
+      if (old self).queue(engine).jobs.has(job) {
+        @queue(engine).jobs.has(job) or @outcome(job) == :finished
+      }
+    }
+  }
+
   findings = @examine_both()
   prove every finding in findings { @was_first(old self, finding) }
   stuck = findings.filter(finding => finding.verdict.needs_reset())
@@ -75,14 +104,42 @@ fn Driver.inspect(edit self) -> Recovery? {
   remedy = reset(stuck, @mildest_untried(stuck))
   if remedy == :shutdown { return @shut_down(findings) }
   shut_out = @charge_offences(findings)
+  spec charged = self
+  prove every engine: Engine {
+    every job: JobId {
+      if charged.is_running(engine, job) {
+        was_seen(engine, true) and collected.queue(engine).starts_with(job)
+      }
+    }
+  }
+
   lost = @recover(findings, stuck, remedy)
   @resume()
+  prove every engine: Engine {
+    every job: JobId {
+      if collected.queue(engine).jobs.has(job) and @is_barred(job) {
+        @outcome(job) is some(:failed(:hung | :overran | :shut_out))
+          or (was_seen(engine, true)
+            and not was_reset(engine)
+            and collected.queue(engine).starts_with(job))
+      }
+    }
+  }
+
+  prove every engine: Engine {
+    every job: JobId {
+      if (old self).queue(engine).jobs.has(job) {
+        collected.queue(engine).jobs.has(job) or @outcome(job) == :finished
+      }
+    }
+  }
+
   Recovery { findings, remedy, lost, kept: @unfinished(), shut_out }
 }
 
 // Catches up with a reset, and returns how many jobs it cost.
 fn Driver.recover(edit self, findings: [Finding], stuck: [Finding], remedy: Remedy) -> Size {
-  proved require every finding in findings { @is_queued(finding.job) }
+  proved require agree(findings) and every finding in findings { @is_queued(finding.job) }
   claim never uses Accelerator
   claim @spares_the_rest(old self)
 
@@ -104,6 +161,19 @@ fn Driver.recover(edit self, findings: [Finding], stuck: [Finding], remedy: Reme
     }
   }
 
+  // A shut-out program's job that isn't blamed fails as shut out, whatever it reads, unless it's
+  // running on an engine that wasn't reset.
+  claim every engine: Engine {
+    every job: JobId {
+      if (old self).queue(engine).jobs.has(job) and @is_barred(job) {
+        @outcome(job) == :failed(blame(findings, job) else :shut_out)
+          or ((old self).is_running(engine, job) and not resets(remedy, stuck, engine))
+      }
+    }
+  }
+
+  claim identical(@mailboxes.barred, old @mailboxes.barred)
+
   // A job that's run again won't be compared with its run before the reset. Any other still is.
   claim every engine: Engine {
     if resets(remedy, stuck, engine) {
@@ -113,7 +183,7 @@ fn Driver.recover(edit self, findings: [Finding], stuck: [Finding], remedy: Reme
     }
   }
 
-  claim @fails_as_hung(old self, findings) and @is_shut_down == old @is_shut_down
+  claim @fails_as_blamed(old self, findings) and @is_shut_down == old @is_shut_down
   claim every engine: Engine {
     @queue(engine).completed
       == if resets(remedy, stuck, engine) { 0 } else { (old self).queue(engine).completed }
@@ -165,7 +235,7 @@ fn reset(stuck: [Finding], mildest: Remedy) -> Remedy {
 
 // Works out which jobs a reset has cost. One that it cut short is run again, if that's safe.
 fn Driver.find_losses(self, findings: [Finding], reset_engines: [Engine]) -> Map<JobId, Loss> {
-  proved require every finding in findings { @is_queued(finding.job) }
+  proved require agree(findings) and every finding in findings { @is_queued(finding.job) }
   claim @can_lose(result)
   claim every job: JobId {
     result.get(job) != :device_lost
@@ -177,15 +247,22 @@ fn Driver.find_losses(self, findings: [Finding], reset_engines: [Engine]) -> Map
     every job: JobId { not @is_half_overwritten(engine, job) or result.has(job) }
   }
 
-  claim every job: JobId { (result.get(job) == :hung) == blames(findings, job) }
-
-  var lost = culprits(findings)
-  for engine in Engine.all {
-    first = @queues[Int(engine)].entries.first() else continue
-    runs_on = @watchdog.saw_running(engine, first.id) and not reset_engines.has(engine)
-    @add_shut_out_jobs(edit lost, engine, spares_first: runs_on)
+  claim keeps_blame(result, findings)
+  claim every job: JobId { result.get(job) != :shut_out or @is_barred(job) }
+  claim every engine: Engine {
+    every job: JobId {
+      if @queue(engine).jobs.has(job) and @is_barred(job) {
+        result.get(job) == (blame(findings, job) else :shut_out)
+          or (@is_running(engine, job) and not reset_engines.has(engine))
+      }
+    }
   }
 
+  var lost = culprits(findings)
+  @add_shut_out_jobs(edit lost, :drawing, spares_first: @runs_on(:drawing, reset_engines))
+  @add_shut_out_jobs(edit lost, :copying, spares_first: @runs_on(:copying, reset_engines))
+
+  spec before = lost
   for done, engine in reset_engines {
     invariant every i in 0..done {
       every job: JobId {
@@ -193,13 +270,11 @@ fn Driver.find_losses(self, findings: [Finding], reset_engines: [Engine]) -> Map
       }
     }
 
-    invariant every job: JobId { (lost.get(job) == :hung) == blames(findings, job) }
     invariant every job: JobId {
-      not lost.has(job)
-        or (@is_queued(job)
-          and (lost[job] == :hung
-            or (lost[job] == :interrupted
-              and any each in reset_engines { @is_half_overwritten(each, job) })))
+      lost.get(job) == before.get(job)
+        or (not before.has(job)
+          and lost.get(job) == :interrupted
+          and any each in reset_engines { @is_half_overwritten(each, job) })
     }
 
     first = @queues[Int(engine)].entries.first() else continue
@@ -212,8 +287,35 @@ fn Driver.find_losses(self, findings: [Finding], reset_engines: [Engine]) -> Map
   lost
 }
 
+// Returns whether the engine's first job was running at this look, and hasn't been cut short.
+fn Driver.runs_on(self, engine: Engine, reset_engines: [Engine]) -> Bool {
+  queue = @queues[Int(engine)]
+  queue.sent > 0
+    and @watchdog.saw_running(engine, queue.entries[0].id)
+    and not reset_engines.has(engine)
+}
+
+// Says that the jobs that are lost as hung or as overrun are those that the findings blame for
+// that.
+spec fn keeps_blame(lost: Map<JobId, Loss>, findings: [Finding]) -> Bool {
+  every job: JobId {
+    (lost.get(job) == :hung) == (blame(findings, job) == :hung)
+      and (lost.get(job) == :overran) == (blame(findings, job) == :overran)
+  }
+}
+
 // Adds each job that needs a lost job's output.
 fn Driver.add_readers(self, edit lost: Map<JobId, Loss>) {
+  proved require every job: JobId {
+    not lost.has(job) or (@is_queued(job) and lost[job] is not :input_lost(_))
+  }
+
+  claim @can_lose(lost)
+  claim every job: JobId {
+    lost.get(job) == (old lost).get(job)
+      or (not (old lost).has(job) and lost.get(job) is some(:input_lost(_)))
+  }
+
   links = @queues[0].links.into_list() + @queues[1].links.into_list()
   proof has_each_link(@queue(:drawing))
   proof has_each_link(@queue(:copying))
@@ -260,7 +362,11 @@ fn Driver.examine_both(edit self) -> List<Finding> {
     @is_about_first_job(finding)
       and (finding.verdict is not :job_hung
         or is_seen_stuck(old @watchdog, finding.engine, finding.job))
+      and (finding.verdict is not :job_overran
+        or (old self).is_out_of_time(finding, old @watchdog.last_tick))
   }
+
+  claim agree(result)
 
   Engine.all.filter_map(engine => @examine(engine))
 }
@@ -268,11 +374,14 @@ fn Driver.examine_both(edit self) -> List<Finding> {
 fn Driver.examine(edit self, engine: Engine) -> Finding? {
   claim identical(self, Driver { ..old self, watchdog: @watchdog, attempts: @attempts })
   claim @watchdog.is_same_for(engine.other(), old @watchdog)
+  claim @watchdog.last_tick == old @watchdog.last_tick
   claim @has_fresh_sighting(engine) and @has_true_trail(old @watchdog, engine)
   claim if result is some(finding) {
     finding.engine == engine
       and @is_about_first_job(finding)
       and (finding.verdict is not :job_hung or is_seen_stuck(old @watchdog, engine, finding.job))
+      and (finding.verdict is not :job_overran
+        or (old self).is_out_of_time(finding, old @watchdog.last_tick))
   }
 
   queue = @queues[Int(engine)]
@@ -285,12 +394,13 @@ fn Driver.examine(edit self, engine: Engine) -> Finding? {
 }
 
 fn culprits(findings: [Finding]) -> Map<JobId, Loss> {
-  claim every job: JobId {
-    result.get(job) == if blames(findings, job) { some(Loss.hung) } else { none }
-  }
+  proved require agree(findings)
+  claim every job: JobId { result.get(job) == blame(findings, job) }
 
   var lost = Map<JobId, Loss>()
-  for finding in findings {
+  for done, finding in findings {
+    invariant every job: JobId { lost.get(job) == blame(findings[..done], job) }
+
     if finding.verdict.loss() is some(loss) { lost[finding.job] = loss }
   }
 
@@ -299,10 +409,11 @@ fn culprits(findings: [Finding]) -> Map<JobId, Loss> {
 
 // Fails every job. The engines stay paused for good, so that none of those jobs can still run.
 fn Driver.shut_down(edit self, take findings: List<Finding>) -> Recovery {
-  proved require every finding in findings { @is_queued(finding.job) }
+  proved require agree(findings) and every finding in findings { @is_queued(finding.job) }
+  claim result.shut_out.is_empty() and identical(@mailboxes.barred, old @mailboxes.barred)
   claim @is_shut_down and result.remedy == :shutdown and result.findings == findings
   claim every job: JobId {
-    spec loss: Loss = if blames(findings, job) { :hung } else { :device_lost }
+    spec loss: Loss = blame(findings, job) else :device_lost
     @outcome(job)
       == if (old self).is_queued(job) {
         some(Outcome.failed(loss))
@@ -342,7 +453,7 @@ fn Driver.fail_jobs(edit self, lost: Map<JobId, Loss>) {
     @queue(engine).sent == 0 and @queue(engine).completed == (old self).queue(engine).completed
   }
 
-  claim @buffers.history == old @buffers.history
+  claim @buffers.history == old @buffers.history and @mailboxes.has_only_told(old @mailboxes)
   claim every job: JobId {
     @outcome(job)
       == if (old self).is_queued(job) and lost.has(job) {

@@ -128,6 +128,12 @@ pub unique type Driver {
   claim every method except [next_notice] { identical(@mailboxes.taken, old @mailboxes.taken) }
   claim every method except [close_program] { identical(@mailboxes.closed, old @mailboxes.closed) }
 
+  // Nothing else changes a program's limits, shuts one out or lets it back in.
+  claim every method except [open_program] { identical(@mailboxes.limits, old @mailboxes.limits) }
+  claim every pub method except [open_program, poll, shut_out] {
+    identical(@mailboxes.barred, old @mailboxes.barred)
+  }
+
 // The accelerator is only reached through the functions whose claims say what they do to it.
 claim never uses Accelerator.write_packet except [Queue.write]
 claim never uses Accelerator.ring_doorbell except [Queue.ring_doorbell]
@@ -204,23 +210,87 @@ spec fn Driver.outcome(self, job: JobId) -> Outcome? { @mailboxes.outcomes.get(j
 
 spec fn Driver.has_failed(self, job: JobId) -> Bool { @outcome(job) is some(:failed(_)) }
 
-// Says that the jobs that have failed as hung since `was` are exactly those that the findings
-// blame.
-spec fn Driver.fails_as_hung(self, was: Driver, findings: [Finding]) -> Bool {
+// Says that the jobs that have failed as hung or as overrun since `was` are exactly those that the
+// findings blame for that.
+spec fn Driver.fails_as_blamed(self, was: Driver, findings: [Finding]) -> Bool {
   every job: JobId {
-    (was.outcome(job) is none and @outcome(job) == :failed(:hung)) == blames(findings, job)
+    spec outcome = if was.outcome(job) is none { @outcome(job) } else { none }
+    (outcome == :failed(:hung)) == blames(findings, job, :job_hung)
+      and (outcome == :failed(:overran)) == blames(findings, job, :job_overran)
   }
 }
 
-// Says that since `was`, jobs have only been lost with the device at a shutdown, and only been
-// interrupted if they can't be run again.
+// Says that since `was`, jobs have only been lost with the device at a shutdown, only been
+// interrupted if they can't be run again, and only failed as shut out if their program is.
 spec fn Driver.spares_the_rest(self, was: Driver) -> Bool {
   every job: JobId {
     if was.outcome(job) is none {
       (@outcome(job) != :failed(:device_lost) or @is_shut_down)
         and (@outcome(job) != :failed(:interrupted) or was.buffers.history.is_in_place(job))
+        and (@outcome(job) != :failed(:shut_out) or @is_barred(job))
     }
   }
+}
+
+// Says that the job's program has been shut out.
+spec fn Driver.is_barred(self, job: JobId) -> Bool {
+  @mailboxes.owners.get(job) is some(program) and @mailboxes.was_shut_out(program)
+}
+
+// Says that since `was`, these programs have been shut out, and no other has been, or been let in.
+spec fn Driver.has_shut_out(self, was: Driver, programs: [Program]) -> Bool {
+  every program: Program {
+    @mailboxes.was_shut_out(program)
+      == (was.mailboxes.was_shut_out(program) or programs.has(program))
+  }
+}
+
+// Says that the program has a limit on offences, isn't shut out yet, and is blamed by a finding.
+spec fn Driver.can_shut_out_for(self, findings: [Finding], program: Program) -> Bool {
+  @mailboxes.limits_of(program).offences is not none
+    and not @mailboxes.was_shut_out(program)
+    and any finding in findings {
+      finding.program == program and finding.verdict is (:job_hung | :job_overran)
+    }
+}
+
+// Says that if the job was queued in `was`, it has since finished, been blamed or failed as shut
+// out. Or else this call has seen it running, and hasn't reset its engine.
+spec fn Driver.cannot_start(self, was: Driver, job: JobId) -> Bool {
+  every engine: Engine {
+    not was.queue(engine).jobs.has(job)
+      or @outcome(job) is some(:finished | :failed(:hung | :overran | :shut_out))
+      or (was_seen(engine, true)
+        and not was_reset(engine)
+        and @has_finished_before(was, engine, job))
+  }
+}
+
+// Says that the jobs that were ahead of this one in `was` have all finished.
+spec fn Driver.has_finished_before(self, was: Driver, engine: Engine, job: JobId) -> Bool {
+  every earlier: JobId {
+    if was.queue(engine).jobs.has(earlier) and earlier < job { @outcome(earlier) == :finished }
+  }
+}
+
+// Says that the engine's position register showed a running job, and that this one has been timed
+// for its program's whole limit, or for a patience if its program is shut out.
+spec fn Driver.is_out_of_time(self, finding: Finding, now: Duration) -> Bool {
+  spec allowance = if @mailboxes.was_shut_out(finding.program) {
+    some(@watchdog.patience)
+  } else {
+    @mailboxes.limits_of(finding.program).time
+  }
+
+  was_seen(finding.engine, true)
+    and @watchdog.has_timed(finding.engine, finding.job, allowance, now)
+}
+
+// Says that the engine's first job is this one, and that the last look found it running.
+spec fn Driver.is_running(self, engine: Engine, job: JobId) -> Bool {
+  @queue(engine).sent > 0
+    and @queue(engine).entries[0].id == job
+    and @watchdog.saw_running(engine, job)
 }
 
 // Says that running this job again would have it read what it had already overwritten.
@@ -270,24 +340,34 @@ spec fn Driver.has_followed(self, was: Watchdog, engine: Engine) -> Bool {
 spec fn Driver.was_first(self, was: Driver, finding: Finding) -> Bool {
   was.queue(finding.engine).jobs.has(finding.job)
     and was.mailboxes.owners.get(finding.job) == finding.program
-    and every job: JobId {
-      if was.queue(finding.engine).jobs.has(job) and job < finding.job {
-        @outcome(job) == :finished
-      }
-    }
+    and @has_finished_before(was, finding.engine, finding.job)
 }
 
 // Says that no job has failed since `was`.
 spec fn Driver.has_only_finished(self, was: Driver) -> Bool {
   identical(self, Driver { ..was, queues: @queues, mailboxes: @mailboxes })
     and @is_rung() == was.is_rung()
+    and @mailboxes.has_only_told(was.mailboxes)
     and every job: JobId {
       @outcome(job) == was.outcome(job) or @outcome(job) == :finished
     }
 }
 
-spec fn blames(findings: [Finding], job: JobId) -> Bool {
-  any finding in findings { finding.job == job and finding.verdict is :job_hung }
+spec fn blames(findings: [Finding], job: JobId, verdict: Verdict) -> Bool {
+  any finding in findings { finding.job == job and finding.verdict == verdict }
+}
+
+// The loss that the findings give a job, if they blame it.
+spec fn blame(findings: [Finding], job: JobId) -> Loss? {
+  if blames(findings, job, :job_hung) { return :hung }
+  if blames(findings, job, :job_overran) { :overran } else { none }
+}
+
+// Says that no job has two verdicts.
+spec fn agree(findings: [Finding]) -> Bool {
+  every one in findings {
+    every other in findings { one.job != other.job or one.verdict == other.verdict }
+  }
 }
 
 // Says that the engine's position register showed a running job, no further on than this one was at

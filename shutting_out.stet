@@ -4,28 +4,88 @@ part of unhang
 
 // Carries out the desktop's call, for a program that has jobs to withdraw.
 fn Driver.evict(edit self, program: Program) -> Recovery? {
+  proved require not @is_shut_down
+  claim @is_shut_down == (result is not none)
+    and @is_shut_down == Queue.read_completed returned none
+  claim Accelerator.pause.calls.size == 1
+  claim if @is_shut_down { is_paused() } else { @is_rung() and Accelerator.resume.calls.size == 1 }
+
+  // It all happens while the engines are paused, and after their completed jobs have been ended.
+  claim before Driver.collect(_) { is_paused() }
+  claim before Queue.read_position(_) { is_paused() and Driver.collect returned true }
+  claim before Driver.fail_jobs(_, _) { is_paused() }
+
+  claim @has_shut_out(old self, if @is_shut_down { [] } else { [program] })
+  claim @is_shut_down or every job: JobId { not @is_barred(job) or @cannot_start(old self, job) }
+  claim @fails_as_blamed(old self, []) and @spares_the_rest(old self)
+  claim every job: JobId {
+    @outcome(job) != :failed(:interrupted) or (old self).has_failed(job)
+  }
+
+  claim @is_shut_down or @watchdog.has_paused_since_tick
+  claim @watchdog.has_same_sightings(old @watchdog)
+
   Accelerator.pause()
   if not @collect() { return @shut_down([]) }
+  spec collected = self
+  prove every engine: Engine {
+    every job: JobId {
+      if (old self).queue(engine).jobs.has(job) {
+        @queue(engine).jobs.has(job) or @outcome(job) == :finished
+      }
+    }
+  }
+
   @mark_shut_out(program)
   var lost = Map<JobId, Loss>()
-  for engine in Engine.all {
-    queue = @queues[Int(engine)]
-    is_running = queue.sent > 0 and queue.read_position() is not none
-    @add_shut_out_jobs(edit lost, engine, spares_first: is_running)
+  @add_shut_out_jobs(edit lost, :drawing, spares_first: @queues[0].read_is_running())
+  @add_shut_out_jobs(edit lost, :copying, spares_first: @queues[1].read_is_running())
+  prove every engine: Engine {
+    every job: JobId {
+      if collected.queue(engine).jobs.has(job) and @is_barred(job) {
+        lost.get(job) == :shut_out
+          or (was_seen(engine, true) and collected.queue(engine).starts_with(job))
+      }
+    }
   }
 
   @add_readers(edit lost)
   @fail_jobs(lost)
   @watchdog.note_pause()
   @resume()
+  prove every engine: Engine {
+    every job: JobId {
+      if collected.queue(engine).jobs.has(job) and @is_barred(job) {
+        @outcome(job) is some(:failed(:hung | :overran | :shut_out))
+          or (was_seen(engine, true)
+            and not was_reset(engine)
+            and collected.queue(engine).starts_with(job))
+      }
+    }
+  }
+
+  prove every engine: Engine {
+    every job: JobId {
+      if (old self).queue(engine).jobs.has(job) {
+        collected.queue(engine).jobs.has(job) or @outcome(job) == :finished
+      }
+    }
+  }
+
   none
 }
 
 // Counts an offence for each job that's blamed. Shuts out the programs that have had too many, and
 // returns them.
 fn Driver.charge_offences(edit self, findings: [Finding]) -> List<Program> {
+  claim @has_only_changed_conduct(old self) and @has_shut_out(old self, result)
+  claim every program in result { (old self).can_shut_out_for(findings, program) }
+
   var offenders = List<Program>()
   for finding in findings {
+    invariant @has_only_changed_conduct(old self) and @has_shut_out(old self, offenders)
+    invariant every program in offenders { (old self).can_shut_out_for(findings, program) }
+
     if finding.verdict.loss() is none { continue }
     if @mailboxes.note_offence(finding.program, @watchdog.last_tick) {
       @mark_shut_out(finding.program)
@@ -38,6 +98,8 @@ fn Driver.charge_offences(edit self, findings: [Finding]) -> List<Program> {
 
 // A job that the program still has running gets its last patience from now.
 fn Driver.mark_shut_out(edit self, program: Program) {
+  claim @has_only_changed_conduct(old self) and @has_shut_out(old self, [program])
+
   @mailboxes.shut_out(program)
   for engine in Engine.all {
     if @queues[Int(engine)].entries.first()?.program == program { @watchdog.restart_timing(engine) }
@@ -46,10 +108,38 @@ fn Driver.mark_shut_out(edit self, program: Program) {
 
 // Adds the engine's jobs whose programs are shut out, unless they're already lost.
 fn Driver.add_shut_out_jobs(self, edit lost: Map<JobId, Loss>, engine: Engine, spares_first: Bool) {
+  spec entries = @queue(engine).entries
+  claim every job: JobId {
+    spec is_added = @queue(engine).jobs.has(job)
+      and @is_barred(job)
+      and not (old lost).has(job)
+      and not (spares_first and entries[0].id == job)
+    lost.get(job) == if is_added { some(Loss.shut_out) } else { (old lost).get(job) }
+  }
+
   for index, entry in @queues[Int(engine)].entries {
+    invariant every i in Int(spares_first)..index {
+      not @is_barred(entries[i].id) or lost.has(entries[i].id)
+    }
+
+    invariant every job: JobId {
+      lost.get(job) == (old lost).get(job)
+        or (@queue(engine).jobs.has(job)
+          and @is_barred(job)
+          and not (old lost).has(job)
+          and not (spares_first and entries[0].id == job)
+          and lost.get(job) == :shut_out)
+    }
+
     if index == 0 and spares_first { continue }
     if @mailboxes.is_shut_out(entry.program) and not lost.has(entry.id) {
       lost[entry.id] = :shut_out
     }
   }
+}
+
+spec fn Driver.has_only_changed_conduct(self, was: Driver) -> Bool {
+  identical(self, Driver { ..was, mailboxes: @mailboxes, watchdog: @watchdog })
+    and identical(@mailboxes.outcomes, was.mailboxes.outcomes)
+    and @watchdog.has_same_sightings(was.watchdog)
 }

@@ -6,7 +6,7 @@ pub module
 part recovery, rules, shutting_out
 
 import ./buffers { Buffers }
-import ./conduct { Conduct }
+import ./conduct { Limits }
 import ./device { Accelerator, Engine }
 import ./losses { Link }
 import ./notices { Mailboxes, no_job }
@@ -56,8 +56,19 @@ pub fn Driver.open_program(
   offence_limit: OffenceLimit? = none,
 ) -> Program {
   require if time_limit is some(time) { time > 0s }
+  claim @mailboxes.has(result) and not (old @mailboxes).has(result)
+  claim every program: Program {
+    spec was = old @mailboxes
+    if program == result {
+      not @mailboxes.was_shut_out(program)
+        and @mailboxes.limits_of(program) == Limits { time: time_limit, offences: offence_limit }
+    } else {
+      @mailboxes.was_shut_out(program) == was.was_shut_out(program)
+        and @mailboxes.limits_of(program) == was.limits_of(program)
+    }
+  }
 
-  @mailboxes.open(Conduct(time_limit, offence_limit))
+  @mailboxes.open(Limits { time: time_limit, offences: offence_limit })
 }
 
 // Drops the program's notices, now and later. Its jobs still run, since others may need them.
@@ -73,6 +84,44 @@ pub fn Driver.close_program(edit self, program: Program) {
 // once, one that's running gets one more patience, and new ones are refused. This resets nothing,
 // and only returns an account if the accelerator can't be believed, so that the driver shuts down.
 pub fn Driver.shut_out(edit self, program: Program) -> ignorable Recovery? uses Accelerator {
+  // It shuts out this program alone, unless the driver has shut down.
+  claim @has_shut_out(old self, if @is_shut_down { [] } else { [program] })
+
+  // None of the program's jobs is left to start.
+  claim @is_shut_down or (old @mailboxes).was_shut_out(program) or every job: JobId {
+    @mailboxes.owners.get(job) != program or @cannot_start(old self, job)
+  }
+
+  // It blames no job and resets nothing, and any job that fails has a cause.
+  claim @fails_as_blamed(old self, []) and @spares_the_rest(old self)
+  claim every job: JobId {
+    @outcome(job) != :failed(:interrupted) or (old self).has_failed(job)
+  }
+
+  claim Accelerator.reset_engine never called and Accelerator.reset_chip never called
+
+  // The watchdog is told of any pause, and keeps what it has seen.
+  claim @is_shut_down or @watchdog.has_paused_since_tick or Accelerator.pause never called
+  claim @watchdog.has_same_sightings(old @watchdog)
+
+  // It does nothing the second time, or after a shutdown.
+  claim if old @is_shut_down or (old @mailboxes).was_shut_out(program) {
+    Driver.evict never called
+      and identical(@mailboxes.outcomes, old @mailboxes.outcomes)
+      and identical(@watchdog, old @watchdog)
+  }
+
+  claim never uses Accelerator except [Driver.evict]
+
+  // It only shuts down if a completion is impossible, and then the engines stay paused.
+  claim (result is not none) == Queue.read_completed returned none
+  claim @is_shut_down == (old @is_shut_down or result is not none)
+  claim if result is not none {
+    is_paused()
+  } else {
+    Accelerator.resume.calls.size == Accelerator.pause.calls.size
+  }
+
   if @is_shut_down or @mailboxes.is_shut_out(program) { return none }
   if @mailboxes.has_unfinished(program) { return @evict(program) }
   @mailboxes.shut_out(program)
@@ -81,6 +130,9 @@ pub fn Driver.shut_out(edit self, program: Program) -> ignorable Recovery? uses 
 
 // It fails for a closed program, of which nothing may be left.
 pub fn Driver.is_shut_out(self, program: Program) -> Bool fails Refusal {
+  claim fails == not @mailboxes.has(program)
+  claim if succeeds { result == @mailboxes.was_shut_out(program) }
+
   if not @mailboxes.is_open(program) { fail :program_closed }
   @mailboxes.is_shut_out(program)
 }
@@ -127,7 +179,7 @@ pub fn Driver.submit(edit self, program: Program, job: Job) -> JobId fails Refus
   claim fails
     == (old @is_shut_down
       or not (old @mailboxes).has(program)
-      or (old @mailboxes).is_shut_out(program)
+      or (old @mailboxes).was_shut_out(program)
       or any buffer in job.reads + job.writes { not (old @buffers).knows(buffer) })
   claim if fails {
     identical(self, old self)
@@ -197,8 +249,8 @@ pub fn Driver.submit(edit self, program: Program, job: Job) -> JobId fails Refus
 // Ends the jobs that have been completed, sends more, and recovers if something has hung. Call it
 // often, even when nothing seems to be happening. `now` is how long the accelerator has been on.
 pub fn Driver.poll(edit self, now: Duration) -> ignorable Recovery? uses Accelerator {
-  // The jobs that fail as hung are exactly those that the result blames.
-  claim @fails_as_hung(old self, if result is some(recovery) { recovery.findings } else { [] })
+  // The jobs that fail as hung or as overrun are exactly those that the result blames.
+  claim @fails_as_blamed(old self, if result is some(recovery) { recovery.findings } else { [] })
 
   // Any other job that fails has a cause too, and none fails unless the result says so.
   claim @spares_the_rest(old self)
@@ -212,6 +264,29 @@ pub fn Driver.poll(edit self, now: Duration) -> ignorable Recovery? uses Acceler
         and (finding.verdict is not :job_hung
           or is_seen_stuck(old @watchdog, finding.engine, finding.job))
     }
+  }
+
+  // A job only overruns if it's still running, and has had all the time that its program is
+  // allowed.
+  claim if result is some(recovery) {
+    every finding in recovery.findings {
+      finding.verdict is not :job_overran or (old self).is_out_of_time(finding, now)
+    }
+  }
+
+  // The programs that it shuts out are those that the result names, each for an offence of its own.
+  claim @has_shut_out(old self, if result is some(recovery) { recovery.shut_out } else { [] })
+  claim if result is some(recovery) {
+    every program in recovery.shut_out {
+      recovery.remedy != :shutdown and (old self).can_shut_out_for(recovery.findings, program)
+    }
+  }
+
+  // A reset leaves no job of a shut-out program to start, or to start again.
+  claim if result is none {
+    Accelerator.reset_engine never called and Accelerator.reset_chip never called
+  } else {
+    @is_shut_down or every job: JobId { not @is_barred(job) or @cannot_start(old self, job) }
   }
 
   // A job is only taken to have gone back if its position register has shown that.

@@ -38,7 +38,7 @@ pub table Verdict.loss(self) -> Loss? {
 pub type Watchdog {
   pub readonly patience: Duration,
   pub readonly last_tick: Duration = 0s,
-  has_paused_since_tick: Bool = false,
+  pub readonly has_paused_since_tick: Bool = false,
   period_start: Duration? = none,
   first_jobs: [JobId?; 2] = [none; 2],
   pub readonly sightings: [Sighting?; 2] = [none; 2],
@@ -46,7 +46,7 @@ pub type Watchdog {
   trails: [Trail; 2] = [Trail {}; 2],
   // So is each of these, which is when that job's time counts from. It's the first tick after the
   // look that first saw it running, since the job may have started during that look's own poll.
-  timed_from: [Duration?; 2] = [none; 2],
+  pub readonly timed_from: [Duration?; 2] = [none; 2],
 }
   claim every method { @patience == old @patience }
 
@@ -76,10 +76,13 @@ pub spec fn Watchdog.has_timed(
   allowance: Duration?,
   now: Duration,
 ) -> Bool {
-  @saw_running(engine, job)
-    and allowance is some(time)
-    and @timed_from[Int(engine)] is some(from)
-    and now - from >= time
+  from = @timed_from[Int(engine)] else now
+  @saw_running(engine, job) and allowance is some(time) and now - from >= time
+}
+
+// Says that no job has been judged, though a job's time may have been started again.
+pub spec fn Watchdog.has_same_sightings(self, was: Watchdog) -> Bool {
+  @sightings == was.sightings and @trails == was.trails
 }
 
 // Says that nothing has been learned or forgotten about this engine.
@@ -110,6 +113,8 @@ pub fn Watchdog.tick(edit self, now: Duration, first_jobs: [JobId?; 2]) -> Bool 
   }
 
   claim @sightings == old @sightings and @trails == old @trails
+  claim @last_tick == now and not @has_paused_since_tick
+  claim every i in 0..2 { @timed_from[i] == ((old @timed_from)[i] else now) }
 
   // The driver can't tell how long a pause took, so none of the time around one counts.
   if @has_paused_since_tick and @period_start is some(start) {
@@ -173,6 +178,17 @@ pub fn Watchdog.judge(
 
   // A running job's trail starts afresh from here.
   claim if sighting.activity is :running(position) { @trails[Int(engine)] == Trail { position } }
+
+  // Its time is only kept from a look that saw this same run of it.
+  claim if sighting.activity is :running(_) {
+    @timed_from[Int(engine)]
+      == if (old self).saw_running(engine, sighting.job) {
+        (old @timed_from)[Int(engine)]
+      } else {
+        none
+      }
+  }
+
   claim @sightings[Int(engine)] == sighting
   claim @is_same_for(engine.other(), old self)
 
@@ -188,7 +204,7 @@ pub fn Watchdog.judge(
   }
 
   if trail.has_gone_back or found is :job_hung { return :job_hung }
-  from = @timed_from[Int(engine)] else return found
+  from = @timed_from[Int(engine)] else @last_tick
   if allowance is some(time) and @last_tick - from >= time { :job_overran } else { found }
 }
 
