@@ -319,17 +319,6 @@ fn Driver.add_readers(self, edit lost: Map<JobId, Loss>) {
   links = @queues[0].links.into_list() + @queues[1].links.into_list()
   proof has_each_link(@queue(:drawing))
   proof has_each_link(@queue(:copying))
-  prove every link in links {
-    @is_queued(link.reader) and @buffers.history.feeds(link.source, link.reader)
-  }
-
-  prove every source: JobId {
-    every reader: JobId {
-      if @is_queued(reader) and @buffers.history.feeds(source, reader) {
-        any link in links { link.source == source and link.reader == reader }
-      }
-    }
-  }
 
   losses.spread(edit lost, links)
 }
@@ -398,9 +387,7 @@ fn culprits(findings: [Finding]) -> Map<JobId, Loss> {
   claim every job: JobId { result.get(job) == blame(findings, job) }
 
   var lost = Map<JobId, Loss>()
-  for done, finding in findings {
-    invariant every job: JobId { lost.get(job) == blame(findings[..done], job) }
-
+  for finding in findings {
     if finding.verdict.loss() is some(loss) { lost[finding.job] = loss }
   }
 

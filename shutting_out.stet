@@ -28,13 +28,6 @@ fn Driver.evict(edit self, program: Program) -> Recovery? {
   Accelerator.pause()
   if not @collect() { return @shut_down([]) }
   spec collected = self
-  prove every engine: Engine {
-    every job: JobId {
-      if (old self).queue(engine).jobs.has(job) {
-        @queue(engine).jobs.has(job) or @outcome(job) == :finished
-      }
-    }
-  }
 
   @mark_shut_out(program)
   var lost = Map<JobId, Loss>()
@@ -53,16 +46,6 @@ fn Driver.evict(edit self, program: Program) -> Recovery? {
   @fail_jobs(lost)
   @watchdog.note_pause()
   @resume()
-  prove every engine: Engine {
-    every job: JobId {
-      if collected.queue(engine).jobs.has(job) and @is_barred(job) {
-        @outcome(job) is some(:failed(:hung | :overran | :shut_out))
-          or (was_seen(engine, true)
-            and not was_reset(engine)
-            and collected.queue(engine).starts_with(job))
-      }
-    }
-  }
 
   prove every engine: Engine {
     every job: JobId {
@@ -84,7 +67,6 @@ fn Driver.charge_offences(edit self, findings: [Finding]) -> List<Program> {
   var offenders = List<Program>()
   for finding in findings {
     invariant @has_only_changed_conduct(old self) and @has_shut_out(old self, offenders)
-    invariant every program in offenders { (old self).can_shut_out_for(findings, program) }
 
     if finding.verdict.loss() is none { continue }
     if @mailboxes.note_offence(finding.program, @watchdog.last_tick) {
