@@ -1,3 +1,4 @@
+import random
 import ../device { Accelerator, Engine }
 import ../simulator { Cure, Lab, Simulator, Work }
 import ../unhang { Loss, Remedy }
@@ -70,6 +71,36 @@ test "a running job gets one more patience, whatever is left of its time limit" 
   expect rig.poll_steadily(1ms, time + 10ms).is_empty()
   rig.poll_steadily(1ms, time + 50ms)
   expect rig.notices(game) == [(guilty, :failed(:overran))]
+}
+
+test "a job that runs on overruns within five patiences, at any steady rate of polling" (
+  seed: u32,
+) {
+  var rng = random.new(seed)
+  patience = 1ms
+  for _ in 0..10 {
+    with Accelerator, Lab = Simulator.new(access_time: rng.below(3) * 1us) {
+      var rig = Rig(patience)
+      engine = Engine.all[rng.below(2)]
+      delay = 1 + rng.below(3000)
+      rig.submit(rig.editor, engine, Work { length: delay })
+      guilty = rig.submit(rig.game, engine, Work { length: 99_999 })
+      if rng.below(2) == 0 {
+        rig.submit(rig.editor, engine.other(), Work { length: 99_999 })
+      }
+
+      interval = (40 + rng.below(161)) * 1us
+      while not starts().has(guilty) { rig.poll_next(interval) }
+      for _ in 0..rng.below([1, 50][rng.below(2)]) { rig.poll_next(interval) }
+      Lab.advance(rng.below(interval.micros()) * 1us)
+      called = Lab.now()
+      rig.driver.shut_out(rig.game)
+
+      expect rig.poll_steadily(interval, Lab.now() + patience - 1us).is_empty()
+      rig.poll_steadily(interval, called + 5 * patience)
+      expect rig.notices(rig.game) == [(guilty, :failed(:overran))]
+    }
+  }
 }
 
 test "each call's pause puts off finding a hang or an overrun by one poll" {
