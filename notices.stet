@@ -148,6 +148,7 @@ pub fn Mailboxes.open(edit self, limits: Limits = Limits {}) -> Program {
 }
 
 pub fn Mailboxes.close(edit self, program: Program) {
+  claim not @has(program)
   claim every other: Program {
     @was_closed(other) == (other == program or (old self).was_closed(other))
   }

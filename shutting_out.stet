@@ -28,7 +28,6 @@ fn Driver.evict(edit self, program: Program) -> Recovery? {
   Accelerator.pause()
   if not @collect() { return @shut_down([]) }
   spec collected = self
-
   @mark_shut_out(program)
   var lost = Map<JobId, Loss>()
   @add_shut_out_jobs(edit lost, :drawing, spares_first: @queues[0].read_is_running())
@@ -120,6 +119,7 @@ fn Driver.add_shut_out_jobs(self, edit lost: Map<JobId, Loss>, engine: Engine, s
   }
 }
 
+// Says that no job has ended or been judged since `was`.
 spec fn Driver.has_only_changed_conduct(self, was: Driver) -> Bool {
   identical(self, Driver { ..was, mailboxes: @mailboxes, watchdog: @watchdog })
     and identical(@mailboxes.outcomes, was.mailboxes.outcomes)

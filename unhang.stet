@@ -73,6 +73,7 @@ pub fn Driver.open_program(
 
 // Drops the program's notices, now and later. Its jobs still run, since others may need them.
 pub fn Driver.close_program(edit self, program: Program) {
+  claim not @mailboxes.has(program)
   claim every other: Program {
     @mailboxes.was_closed(other) == (other == program or (old @mailboxes).was_closed(other))
   }
@@ -112,6 +113,7 @@ pub fn Driver.shut_out(edit self, program: Program) -> ignorable Recovery? uses 
   }
 
   claim never uses Accelerator except [Driver.evict]
+  claim never uses Queue.withdraw except [Driver.evict]
 
   // It only shuts down if a completion is impossible, and then the engines stay paused.
   claim (result is not none) == Queue.read_completed returned none
