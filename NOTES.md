@@ -20,7 +20,7 @@
 - A sound job never goes back, so one that does is hung. Once a look has seen a job running, every poll reads its position, to see whether it's further back in the same run than at the poll before. If it is, it waits for the next look, and has finished if it completes before that.
 - Standing still is only judged from one look to the next, over a whole patience.
 - A program may have a time limit, a limit on offences, or both, which still apply once it's closed. Each value must be above zero.
-- A time limit counts by the clock from the job's start, and afresh for a replay. A job overruns no sooner than that, and within five patiences after it. One that completes before it's stopped has finished, and one that's also found hung is hung.
+- A time limit counts by the clock from the job's start, pauses included, and afresh for a replay. A job overruns no sooner than that, and within five patiences after it. One that completes before it's stopped has finished, and one that's also found hung is hung.
 - Only a job that's hung or overruns is an offence, dated by the poll that finds it. One that's a whole span old no longer counts. The one that reaches the count shuts its program out in that recovery, unless that ends in a shutdown.
 - Shutting out is for good. The program's completed jobs have finished. Those that are due to start or be replayed fail at once as shut out, whatever they read, and so does an unblamed one that a chip reset cuts short, then or later.
 - A job that's running when its program is shut out gets one more patience, in place of what's left of any time limit, and then overruns within five patiences of the shutting out. It can still be found hung meanwhile.

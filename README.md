@@ -1,6 +1,6 @@
 # unhang
 
-A driver for an invented graphics accelerator. It tells slow jobs from hung ones, resets the guilty engine, replays other programs' work and tells each program what was lost. It comes with a simulated accelerator, whose jobs you can make hang.
+A driver for an invented graphics accelerator. It tells slow jobs from hung ones, resets the guilty engine, replays other programs' work and tells each program what was lost. It can also limit a job's time, and shut out a program that hogs the accelerator. It comes with a simulated accelerator, whose jobs you can make hang.
 
 Add it with `stet add PATH/TO/unhang gpu/unhang`. Here a game hangs the drawing engine, and an editor's job is queued behind it:
 
@@ -47,10 +47,12 @@ For a longer story, run `stet run demo/main.stet`.
 
 | Call | What it does |
 |-|-|
-| `open_program()`, `close_program(program)` | Adds or removes a program, which has its own notices. |
+| `open_program()`, `close_program(program)` | Adds or removes a program, which has its own notices. It may be opened with the limits below. |
+| `shut_out(program)` | Shuts a program out for good, whether it's open or closed. It resets nothing, and only returns an account if it reads an impossible completion, and so shuts down. |
+| `is_shut_out(program)` | Says whether an open program is shut out. It fails for a closed one. |
 | `add_buffer()`, `forget_buffer(buffer)` | Starts or stops tracking a piece of memory. |
 | `submit(program, job)` | Queues a job and returns its id. It never waits. |
-| `poll(now)` | Ends completed jobs and recovers from hangs. If it reset anything, it returns who was to blame. Call it on a timer, several times per `patience`, with a time that never goes back. |
+| `poll(now)` | Ends completed jobs and recovers from hangs. If it reset anything, it returns who was to blame, and which programs it shut out. Call it on a timer, several times per `patience`, with a time that never goes back. |
 | `next_notice(program)` | Says how one job ended. Notices are kept until they're taken. |
 | `spoiled_by(buffer)` | Names the failed job that should have filled a buffer, so that a compositor can skip that window. |
 | `unfinished()` | Counts the jobs that haven't ended. |
@@ -60,29 +62,49 @@ A job lists the buffers that it reads and writes, and the driver works out its w
 | A job fails with | When |
 |-|-|
 | `hung` | It was running, and went back or got no further for `patience`. |
+| `overran` | It wasn't found hung, but was still running after its program's time limit, or after the last patience of a program that's shut out. |
+| `shut_out` | Its program was shut out, and it was due to start or be replayed, or a chip reset cut it short. |
 | `input_lost(job)` | It reads the output of that job, which failed. It never ran. |
-| `interrupted` | A chip reset cut it short, and it writes a buffer that it reads. Any other job is replayed. |
+| `interrupted` | A chip reset cut it short, and it writes a buffer that it reads. Any other job is replayed, unless its program is shut out. |
 | `device_lost` | No reset worked, or the accelerator reported an impossible completion. |
+
+## Limits and shutting out
+
+```stet
+game = driver.open_program(time_limit: 100ms, offence_limit: OffenceLimit { count: 3, span: 1s })
+```
+
+Either limit may be left out, and both still apply once the program is closed. A value that isn't above zero panics. The deadlines here are for steady polls, five or more per `patience`.
+
+- **`time_limit`** counts by the clock from a job's start, so queuing and waiting are free, and a replay counts afresh. A job overruns no sooner than that, and within five times `patience` after it. One that completes before it's stopped has finished.
+- **`offence_limit`** shuts the program out in the recovery that finds the last of `count` offences within `span`. An offence is a job that's hung or overruns, and one that's a whole `span` old no longer counts. A recovery that ends in a shutdown shuts nobody out.
+- **Once a program is shut out,** its new jobs are refused, and those that haven't started fail at once. One that's running gets one more `patience`, in place of any time limit, and then overruns within five times `patience` of the shutting out. Its notices can still be taken.
 
 ## How it works
 
 - **Ordinary work.** Each engine has a ring of 64 packets, with 8-bit sequence numbers. A submission writes a packet and a doorbell, and a poll reads one register for each busy engine. ring.stet explains how waits stay right across a wrap.
 - **Finding the culprit.** If an engine completes nothing for `patience`, the driver pauses both engines and reads their position and wait registers. A job is hung if a second look finds it running and no further on, so a stall is found in one to three times `patience`, plus a few polls. An engine that won't start a ready job is found as quickly as a stall, and is reset with nobody blamed.
 - **Loops.** Once a look has seen a job running, each poll reads its position too, without a pause. If one finds it further back than the poll before did, the next look fails it as hung. So with steady polls, five or more per `patience`, a loop whose lap is longer than the time between polls is found within one lap plus five times `patience`, from the job's start. That holds down to two polls per `patience` too, unless the lap is longer by less than one command. Such a loop may only seem to stall, and take four times `patience` plus six polls.
-- **Quicker loops.** One whose lap is no longer than the time between polls can keep step with them, and seem to creep forward as a slow job does. At worst it takes a look for each command in the loop and two more, and looks are at most `patience` plus two polls apart. With a `patience` of 10 ms and a poll every 1 ms, a loop of 999 commands of 1 us holds its engine for 1 s.
+- **Quicker loops.** One whose lap is no longer than the time between polls can keep step with them, and seem to creep forward as a slow job does. At worst it takes a look for each command in the loop and two more, and looks are at most `patience` plus two polls apart. With a `patience` of 10 ms and a poll every 1 ms, a loop of 999 commands of 1 us holds its engine for 1 s, unless its program has a time limit.
+- **Overruns.** They're judged at the same looks as hangs, so they cost no more pauses or reads. A job is timed from the poll after the look that first sees it running, which can't be before its start.
+- **Shutting out.** If the program has unfinished jobs, the call pauses both engines, withdraws those jobs and renumbers the rest (shutting_out.stet). The driver can't tell how long that took, so the time between the polls on either side doesn't count toward standing still. That puts off the next look by one poll.
 - **Recovery.** It resets the stuck engine, or failing that the chip, or failing that it shuts down. Then it withdraws the failed jobs and renumbers the rest (recovery.stet).
 
 device.stet is the accelerator's data sheet. To drive something other than the simulator, provide its `Accelerator` port.
 
-In bench/main.stet, a job that waits for the other engine costs the driver about 65 ns from submission to notice. Recovering with a million jobs queued takes about 0.2 s.
+In bench/main.stet, a job that waits for the other engine costs the driver about 65 ns from submission to notice. Recovering with a million jobs queued takes about 0.2 s, and so does shutting a program out.
 
 ## What's proved, and what's tested
 
-The proofs cover any series of the driver's calls, whatever the registers say. The main claims are in rules.stet, and on `submit` and `poll`. A program that imports the package proves some of them again, which takes a minute or two the first time.
+The proofs cover any series of the driver's calls, whatever the registers say. The main claims are in rules.stet, and on `submit`, `poll` and `shut_out`. A program that imports the package proves some of them again, which takes a minute or two the first time.
 
 | Rule | Proved | Only tested |
 |-|-|-|
-| A waiting or slow job is never blamed | The jobs that fail as `hung` are exactly those that `poll`'s result blames. Each was the first that its engine hadn't been seen to complete. With the engines paused, the position register showed it running, and either it was no further on than the watchdog's last sighting of it, or the watchdog had seen it go back. It only takes a job to have gone back if a reading of that register was behind the one before. Between looks, every poll follows a job that the last look saw running. A look only comes at the end of a period of at least the `patience` that the driver was given. | That the sighting came from a look at least `patience` earlier, that the readings were of that job and not the next, and that a hang is found in time |
+| A waiting or slow job is never called hung | The jobs that fail as `hung` are exactly those that `poll`'s result calls hung. Each was the first that its engine hadn't been seen to complete. With the engines paused, the position register showed it running, and either it was no further on than the watchdog's last sighting of it, or the watchdog had seen it go back. It only takes a job to have gone back if a reading of that register was behind the one before. Between looks, every poll follows a job that the last look saw running. A look only comes at the end of a period of at least the `patience` that the driver was given, which leaves out the time around any pause by `shut_out`. | That the sighting came from a look at least `patience` earlier, that the readings were of that job and not the next, and that a hang is found in time |
+| A job only overruns once its time is up | The jobs that fail as `overran` are exactly those that `poll`'s result says overran. Each was its engine's first, and was seen running at this look and the last. The watchdog had timed it for the whole limit that its program was opened with, or for a `patience` if that was shut out. So a program with no time limit has no overrun until it's shut out. | That the timing begins no sooner than the job's start, or the shutting out, and that an overrun is found in time |
+| A shut-out program's jobs never start | Its new jobs are refused. When the call or a recovery shuts it out, and after each later reset, each of its queued jobs has finished, been blamed or failed as `shut_out`, unless the driver shuts down. The only exception is an engine's first job, if the position register has just shown it running and that engine wasn't reset. | |
+| Only the right program is shut out | The call shuts out just its own program, blames no job and resets nothing. A poll shuts out exactly those that its result names. Each has an offence limit and a job that this recovery blames, and there are none at a shutdown. No other call changes who is shut out, and only such a program's jobs fail as `shut_out`. | Counting the offences within the span, and the order of the reasons for a refusal |
+| A closed program takes no memory | Its record is kept for just as long as it has a job that hasn't ended. | |
 | Every job ends exactly once | A job that's accepted stays queued until it ends, and its outcome never changes. Its own program, unless it's closed, gets exactly one notice of that. A shutdown ends every job. | That every job does end when there's no shutdown, that one is only called finished once the engine has completed it, and the order of notices |
 | Nothing runs on a failed job's output | When a job fails, for any reason, so does every reader of its output, however indirect and whenever it's submitted. `spoiled_by` names a buffer's last writer exactly when that has failed. No packet can start while a job that produces its input, or an earlier one that uses its output, is still to run. | That a job doesn't wait for more than it has to |
 | A failed job never runs | A queued job is only failed while the engines are paused. When they resume, the rings hold no job that has ended. After a shutdown they never resume. Any impossible completion that's read causes one. | |
@@ -98,4 +120,4 @@ The proofs cover any series of the driver's calls, whatever the registers say. T
 - They don't say that a call returns. Indexes and sums that aren't proved are checked at run time.
 - The simulator has no proofs. It panics if the driver breaks the data sheet.
 
-tests/workloads.tests checks the rules from end to end, on random jobs and faults, with the engines racing the driver.
+tests/workloads.tests checks the rules from end to end, on random jobs, faults, limits and shutting out, with the engines racing the driver.
