@@ -1,7 +1,7 @@
 # Notes
 
 ## Open questions
-- Should an engine get a second round of resets if it froze at a job that was then shut out? If it freezes again at the very next job, straight after the reset, that looks just like a reset that didn't help. So the driver goes on to the next remedy, as it always has, and two freezes that could each be cured can end in a chip reset or a shutdown.
+- Should a refill be turned down while an earlier job that writes the buffer hasn't ended? That can happen when a game is shut out with one frame running and the next queued. For now the refill clears the buffer, but that job can still overwrite it. So, to keep rule 4, new readers wait for that job, and fail if it does.
 
 ## Rules that must always hold
 1. My job is never blamed for waiting on another engine.
@@ -13,6 +13,8 @@
 7. None of this changes when the sequence numbers wrap.
 8. With steady polls, five or more per patience, a looping job whose lap is longer than the time between them holds its engine for at most one lap plus five times the patience.
 9. Once a program has been shut out, none of its jobs starts, or starts again.
+10. Once a buffer of mine has been cleared, the failure that had spoiled it costs me no more jobs through that buffer.
+11. A refill never clears another buffer, and never brings back a job that has failed.
 
 ## Other rules
 - Each engine runs jobs in the order of submission, whoever submitted them. Jobs on different engines are ordered only if one writes a buffer that the other uses, apart from the next rule.
@@ -24,11 +26,14 @@
 - Only a job that's hung or overruns is an offence, dated by the poll that finds it. One that's a whole span old no longer counts. The one that reaches the count shuts its program out in that recovery, unless that ends in a shutdown.
 - Shutting out is for good. The program's completed jobs have finished. Those that are due to start or be replayed fail at once as shut out, whatever they read, and so does an unblamed one that a chip reset cuts short, then or later.
 - A job that's running when its program is shut out gets one more patience, in place of what's left of any time limit, and then overruns within five patiences of the shutting out. It can still be found hung meanwhile.
-- The call that shuts a program out resets nothing, and does nothing the second time or after a shutdown. Its pause gets no sound job blamed, and puts off finding a hang or an overrun by two patiences at most. If it reads an impossible completion, the driver shuts down, and the program isn't shut out.
+- The call that shuts a program out resets nothing, and does nothing the second time or after a shutdown. Its pause gets no sound job blamed, and each call puts off finding a hang or an overrun by two patiences at most. If it reads an impossible completion, the driver shuts down, and the program isn't shut out.
+- An engine that freezes again, before it has started any job, counts as one that the reset didn't help.
 - If the job that a frozen engine won't start is shut out, the resets begin again from the mildest for the next job.
 - A chip reset doesn't wait for a job on the other engine.
 - Notices come in the order that the driver ends jobs, so a failure can come before an earlier job's notice.
 - A job that reads a spoiled buffer is accepted, and fails at once. A failed job spoils what it would have written, even if it never ran.
+- A refill clears a spoiled buffer, any number of times, and says whether it did. It changes nothing if the buffer isn't spoiled, and is refused if it's forgotten. It never waits or touches the accelerator, lets no program back in, and works after a shutdown too.
+- After a refill, the last unfinished job that writes the buffer, if there is one, counts as its writer. New readers wait for it, and if it fails, it spoils the buffer again.
 - A job is refused, with no id or notice, for the first of these that holds: the driver has shut down, its program is closed, its program is shut out, or one of its buffers is forgotten.
 - A closed program's jobs still run, and their notices are dropped. Once they have ended, it takes no memory.
 - Any program may use any buffer that it's given. Keeping one driver's programs and buffers away from another is the caller's duty.
