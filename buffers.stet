@@ -14,18 +14,22 @@ Buffer is Equal
 // blending does, it has to list that buffer in `reads` too.
 pub data Job { engine: Engine, commands: Address, reads: [Buffer] = [], writes: [Buffer] = [] }
 
+// Says that a job writes a buffer.
+pub data Write { job: JobId, buffer: Buffer }
+
 // Describes a buffer as it will be once all the jobs that have been submitted have ended.
 type Usage {
+  // The last job that writes it and hasn't failed. If that has finished, this may be `no_job`.
   writer: JobId = no_job,
   writer_engine: Engine = :drawing,
-  has_writer_failed: Bool = false,
+  spoiler: JobId? = none,  // A later job that should have filled it, and failed.
   last_use: [JobId; 2] = [no_job; 2],  // The last job on each engine that reads or writes it.
   users: ProofOnly<List<JobId>> = proof_only([]),  // Every job that has been queued with it.
 }
 
 spec fn Usage.agrees_with(self, history: History) -> Bool {
-  (@writer == no_job or history.has(@writer))
-    and (@writer == no_job or @has_writer_failed or history.is_on(@writer, @writer_engine))
+  (@writer == no_job or history.is_on(@writer, @writer_engine))
+    and (if @spoiler is some(job) { history.has(job) })
     and (every i in 0..2 { 0 <= Int(@last_use[i]) <= history.jobs.size })
     and every user in @users {
       history.has(user) and user <= @last_use[Int(history.jobs[Int(user) - 1].engine)]
@@ -44,7 +48,7 @@ spec fn Usage.is_like(
   is_used = is_read or is_written
   @writer == (if is_written { id } else { was.writer })
     and @writer_engine == (if is_written { engine } else { was.writer_engine })
-    and @has_writer_failed == (was.has_writer_failed and not is_written)
+    and @spoiler == (if is_written { none } else { was.spoiler })
     and @last_use[Int(engine)] == (if is_used { id } else { was.last_use[Int(engine)] })
     and @last_use[Int(engine.other())] == was.last_use[Int(engine.other())]
     and every user: JobId {
@@ -68,9 +72,11 @@ pub spec fn Buffers.knows(self, buffer: Buffer) -> Bool { @all.has(buffer.usage)
 
 spec fn Buffers.usage(self, buffer: Buffer) -> Usage { @all.get(buffer.usage) else Usage {} }
 
-pub spec fn Buffers.last_writer(self, buffer: Buffer) -> JobId { @usage(buffer).writer }
+pub spec fn Buffers.last_writer(self, buffer: Buffer) -> JobId {
+  @usage(buffer).spoiler else @usage(buffer).writer
+}
 
-pub spec fn Buffers.is_spoiled(self, buffer: Buffer) -> Bool { @usage(buffer).has_writer_failed }
+pub spec fn Buffers.is_spoiled(self, buffer: Buffer) -> Bool { @usage(buffer).spoiler is not none }
 
 pub spec fn Buffers.users(self, buffer: Buffer) -> [JobId] { @usage(buffer).users }
 
@@ -125,12 +131,11 @@ pub fn Buffers.knows_all(self, buffers: [Buffer]) -> Bool {
 pub fn Buffers.spoiled_by(self, buffer: Buffer) -> JobId? {
   claim result == if @is_spoiled(buffer) { some(@last_writer(buffer)) } else { none }
 
-  usage = @all.at(buffer.usage)
-  if usage.has_writer_failed { usage.writer } else { none }
+  @all.at(buffer.usage).spoiler
 }
 
 pub fn Buffers.writer(self, buffer: Buffer) -> JobId {
-  claim result == @last_writer(buffer)
+  claim @is_spoiled(buffer) or result == @last_writer(buffer)
 
   @all.at(buffer.usage).writer
 }
@@ -212,7 +217,7 @@ pub fn Buffers.record(edit self, id: JobId, job: Job) -> (JobId, Bool) {
     usage.users = proof_only(usage.users + [id])
     usage.writer = id
     usage.writer_engine = job.engine
-    usage.has_writer_failed = false
+    usage.spoiler = none
   }
 
   prove every earlier: JobId {
@@ -243,13 +248,10 @@ pub fn Buffers.record_failed(edit self, id: JobId, job: Job) {
 
   proof only_follows_earlier_jobs(self, job)
   @history = proof_only(History { jobs: @history.jobs + [@submission(job)] })
-  for buffer in job.writes {
-    edit usage = @all.at(buffer.usage)
-    usage.writer = id
-    usage.has_writer_failed = true
-  }
+  for buffer in job.writes { @all.at(buffer.usage).spoiler = id }
 }
 
+// Follow this with `restore_writers`, for each engine.
 pub fn Buffers.spoil_outputs(edit self, lost: Map<JobId, Loss>) {
   claim @history == old @history
   claim every buffer: Buffer {
@@ -259,11 +261,24 @@ pub fn Buffers.spoil_outputs(edit self, lost: Map<JobId, Loss>) {
         == ((old self).is_spoiled(buffer) or (@knows(buffer) and lost.has(@last_writer(buffer))))
   }
 
-  @all.each((_, edit usage) => if lost.has(usage.writer) { usage.has_writer_failed = true })
+  @all.each((_, edit usage) => if lost.has(usage.writer) { usage = usage.without_writer() })
   prove every i, was in old @all.values {
-    identical(@all.values[i], Usage {
-      ..was,
-      has_writer_failed: was.has_writer_failed or lost.has(was.writer),
-    })
+    identical(@all.values[i], if lost.has(was.writer) { was.without_writer() } else { was })
+  }
+}
+
+fn Usage.without_writer(self) -> Usage {
+  Usage { ..self, writer: no_job, spoiler: @spoiler else @writer }
+}
+
+// A job can fail while an earlier one that writes the same buffer is still queued, or running. This
+// finds the last of those for each spoiled buffer, from the writes that the engine has left.
+pub fn Buffers.restore_writers(edit self, engine: Engine, writes: Deque<Write>) {
+  for write in writes {
+    edit usage = @all.get(write.buffer.usage) else continue
+    if usage.spoiler is not none and write.job > usage.writer {
+      usage.writer = write.job
+      usage.writer_engine = engine
+    }
   }
 }

@@ -2,6 +2,7 @@
 
 part ring, proofs/queue
 
+import ./buffers { Write }
 import ./device { Accelerator, Address, Engine, Packet, Position, Sequence, ring_size }
 import ./losses { Link }
 import ./notices { JobId, Loss, Program, no_job }
@@ -19,6 +20,8 @@ pub type Queue {
   pub readonly entries: Deque<Entry> = Deque(),
   // What the entries read, in the same order. One list for all saves an allocation for each job.
   pub readonly links: Deque<Link> = Deque(),
+  // What they write, likewise.
+  pub readonly writes: Deque<Write> = Deque(),
   pub readonly sent: Size = 0,
   pub readonly completed: Sequence = 0,
   // The entries as they were pushed, before any wait was erased.
@@ -118,6 +121,9 @@ pub fn Queue.add_link(edit self, link: Link) {
 
   @links.push_back(link)
 }
+
+// The job has to be the last that was pushed.
+pub fn Queue.add_write(edit self, write: Write) { @writes.push_back(write) }
 
 pub fn Queue.has_job_up_to(self, id: JobId) -> Bool {
   claim result == not @is_past(id)
@@ -228,6 +234,7 @@ pub fn Queue.retire(edit self) -> Entry {
   entry = @entries.remove(0)
   @jobs = proof_only(@jobs.without(entry.id))
   drop_links(edit @links, entry.id)
+  drop_writes(edit @writes, entry.id)
   entry
 }
 
@@ -240,6 +247,11 @@ fn drop_links(edit links: Deque<Link>, reader: JobId) {
   claim every link in old links { link.reader == reader or links.items().has(link) }
 
   while links.first() is some(link) and link.reader == reader { links.pop_front() }
+}
+
+// Removes the writes of the first job that has any.
+fn drop_writes(edit writes: Deque<Write>, job: JobId) {
+  while writes.first() is some(write) and write.job == job { writes.pop_front() }
 }
 
 // Gives this loss to each of the queue's jobs that doesn't have one yet.
@@ -293,6 +305,7 @@ pub fn Queue.withdraw(edit self, lost: Map<JobId, Loss>) -> List<Entry> {
   @sent = 0
   @jobs = proof_only(@jobs.filter((job, _) => not lost.has(job)))
   @links.retain(link => not lost.has(link.reader))
+  @writes.retain(write => not lost.has(write.job))
   all = replace(edit @entries, Deque()).into_list()
   @entries = Deque.of(all.filter(entry => not lost.has(entry.id)))
   all.filter(entry => lost.has(entry.id))

@@ -497,6 +497,8 @@ fn Driver.fail_jobs(edit self, lost: Map<JobId, Loss>) {
   }
 
   @buffers.spoil_outputs(lost)
+  @buffers.restore_writers(:drawing, @queues[0].writes)
+  @buffers.restore_writers(:copying, @queues[1].writes)
 }
 
 fn Driver.resume(edit self) {

@@ -5,7 +5,7 @@ pub module
 
 part recovery, rules, shutting_out
 
-import ./buffers { Buffers }
+import ./buffers { Buffers, Write }
 import ./conduct { Limits }
 import ./device { Accelerator, Engine }
 import ./losses { Link }
@@ -244,6 +244,7 @@ pub fn Driver.submit(edit self, program: Program, job: Job) -> JobId fails Refus
   spec linked = queue
   queue.push(entry)
   proof pushing_keeps_waits(linked, queue, (old self).queue(job.engine.other()), entry)
+  for buffer in job.writes { queue.add_write(Write { job: id, buffer }) }
   _ = @send(job.engine)
   id
 }
