@@ -134,6 +134,11 @@ pub fn Buffers.spoiled_by(self, buffer: Buffer) -> JobId? {
   @all.at(buffer.usage).spoiler
 }
 
+// Returns whether the buffer was spoiled. Its earlier users still have to be waited for.
+pub fn Buffers.clear(edit self, buffer: Buffer) -> Bool {
+  @all.at(buffer.usage).spoiler.take() is not none
+}
+
 pub fn Buffers.writer(self, buffer: Buffer) -> JobId {
   claim @is_spoiled(buffer) or result == @last_writer(buffer)
 

@@ -151,8 +151,8 @@ pub fn Driver.forget_buffer(edit self, buffer: Buffer) {
   @buffers.forget(buffer)
 }
 
-// Returns the failed job that should have filled the buffer. Until the buffer is written again, any
-// job that reads it fails too.
+// Returns the failed job that should have filled the buffer. Until the buffer is written again or
+// refilled, any job that reads it fails too.
 pub fn Driver.spoiled_by(self, buffer: Buffer) -> JobId? fails Refusal {
   spec writer = @buffers.last_writer(buffer)
   claim fails == not @buffers.knows(buffer)
@@ -162,6 +162,14 @@ pub fn Driver.spoiled_by(self, buffer: Buffer) -> JobId? fails Refusal {
 
   if not @buffers.knows_all([buffer]) { fail :buffer_forgotten }
   @buffers.spoiled_by(buffer)
+}
+
+// Tells the driver that all that's in the buffer has just been replaced, without the accelerator.
+// Returns whether that cleared it, which is whether it was spoiled. An unfinished job that writes
+// the buffer still will, so new readers wait for that job, and fail if it does.
+pub fn Driver.refill(edit self, buffer: Buffer) -> ignorable Bool fails Refusal uses nothing {
+  if not @buffers.knows_all([buffer]) { fail :buffer_forgotten }
+  @buffers.clear(buffer)
 }
 
 // Queues a job behind the others for its engine. It sees its buffers as if all jobs ran one at a

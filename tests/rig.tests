@@ -1,6 +1,6 @@
 // Helpers for tests that run the driver on the simulator.
 
-import ../device { Engine }
+import ../device { Accelerator, Engine }
 import ../simulator { Event, Lab, Work }
 import ../unhang { Buffer, Driver, JobId, Loss, Outcome, Program, Recovery }
 
@@ -78,6 +78,18 @@ pub fn all_finished(jobs: [JobId]) -> List<(JobId, Outcome)> {
 
 pub fn all_failed(jobs: [JobId], loss: Loss) -> List<(JobId, Outcome)> {
   jobs.map(job => (job, Outcome.failed(loss)))
+}
+
+pub fn accelerator_calls() -> List<Size> {
+  [
+    Accelerator.read.calls.size,
+    Accelerator.write_packet.calls.size,
+    Accelerator.ring_doorbell.calls.size,
+    Accelerator.pause.calls.size,
+    Accelerator.resume.calls.size,
+    Accelerator.reset_engine.calls.size,
+    Accelerator.reset_chip.calls.size,
+  ]
 }
 
 pub fn resets(events: [Event]) -> List<Event> {

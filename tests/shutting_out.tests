@@ -2,19 +2,9 @@ import random
 import ../device { Accelerator, Engine }
 import ../simulator { Cure, Lab, Simulator, Work }
 import ../unhang { Loss, Remedy }
-import ./rig { Rig, all_failed, all_finished, hang, starts }
+import ./rig { Rig, accelerator_calls, all_failed, all_finished, hang, starts }
 
 with Accelerator, Lab = Simulator.new()
-
-fn accelerator_calls() -> List<Size> {
-  [
-    Accelerator.read.calls.size,
-    Accelerator.write_packet.calls.size,
-    Accelerator.ring_doorbell.calls.size,
-    Accelerator.pause.calls.size,
-    Accelerator.resume.calls.size,
-  ]
-}
 
 test "completed and running jobs finish, and the rest have failed when the call returns" {
   var rig = Rig(10ms)
