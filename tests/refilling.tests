@@ -132,3 +132,99 @@ test "a refill works after a shutdown, and jobs are still refused" {
   expect rig.driver.spoiled_by(window) is none
   expect rig.submit(rig.editor, :copying, reads: [window]) fails :device_lost
 }
+
+const long = Work { length: 5000 }
+
+test "a refill of a buffer that isn't spoiled leaves its unfinished writer to be waited for" {
+  var rig = Rig(10ms)
+  window = rig.driver.add_buffer()
+  rig.submit(rig.game, :drawing, hang, writes: [window])
+  expect not rig.driver.refill(window)
+  rig.submit(rig.editor, :copying, reads: [window])
+  rig.poll_steadily(1ms, 1s)
+  expect rig.notices(rig.editor) == all_failed([2], :input_lost(1))
+  expect rig.driver.spoiled_by(window) == 1
+}
+
+// The game's job 1 is still writing the window, which job 2 spoils as the game is shut out.
+fn Rig.refill_under_running_job(edit self, engine: Engine, work: Work, window: Buffer) {
+  @submit(@game, engine, work, writes: [window])
+  @submit(@game, each(Engine.all), writes: [window])
+  @poll_next(1ms)
+  @driver.shut_out(@game)
+  expect @driver.spoiled_by(window) == 2
+  expect @driver.refill(window)
+  expect @driver.spoiled_by(window) is none
+}
+
+test "a reader waits for an earlier job that's still writing the refilled buffer" {
+  var rig = Rig(10ms)
+  window = rig.driver.add_buffer()
+  engine = each(Engine.all)
+  rig.refill_under_running_job(engine, long, window)
+  rig.submit(rig.editor, engine.other(), reads: [window])
+  rig.poll_steadily(1ms, 4ms)
+  expect starts() == [1]
+  rig.poll_steadily(1ms, 1s)
+  expect rig.notices(rig.editor) == all_finished([3])
+  expect rig.driver.spoiled_by(window) is none
+}
+
+test "if that earlier job fails, it spoils the buffer again, and nothing runs on its output" {
+  var rig = Rig(10ms)
+  window = rig.driver.add_buffer()
+  rig.refill_under_running_job(each(Engine.all), each(hang, Work { length: 900_000 }), window)
+  rig.submit(rig.editor, each(Engine.all), reads: [window])
+  rig.poll_steadily(1ms, 1s)
+  expect rig.notices(rig.editor) == all_failed([3], :input_lost(1))
+  expect starts() == [1] and rig.driver.spoiled_by(window) == 1
+
+  expect rig.driver.refill(window)
+  rig.submit(rig.editor, :copying, reads: [window])
+  rig.poll_steadily(1ms, 1s)
+  expect rig.notices(rig.editor) == all_finished([4])
+}
+
+test "an earlier writer that failed before the refill costs no job after it" {
+  var rig = Rig(10ms)
+  window = rig.driver.add_buffer()
+  for engine in Engine.all { rig.submit(rig.game, engine, hang, writes: [window]) }
+  rig.poll_steadily(1ms, 1s)
+  expect rig.notices(rig.game) == all_failed([1, 2], :hung)
+  expect rig.driver.refill(window)
+  expect not rig.driver.refill(window)
+  rig.submit(rig.editor, each(Engine.all), reads: [window])
+  rig.poll_steadily(1ms, 1s)
+  expect rig.notices(rig.editor) == all_finished([3])
+}
+
+test "a job that fails as it's submitted doesn't hide an earlier writer from a refill" {
+  var rig = Rig(10ms)
+  texture = rig.driver.add_buffer()
+  window = rig.driver.add_buffer()
+  rig.spoil_window(rig.game, texture)
+  rig.submit(rig.game, :drawing, hang, writes: [window])
+  rig.submit(rig.game, each(Engine.all), reads: [texture], writes: [window])
+  expect rig.driver.spoiled_by(window) == 4
+  expect rig.driver.refill(window)
+  rig.submit(rig.editor, :copying, reads: [window])
+  rig.poll_steadily(1ms, 1s)
+  expect rig.notices(rig.editor) == all_failed([5], :input_lost(3))
+}
+
+test "a new writer still waits for a job that was reading the buffer before the refill" {
+  var rig = Rig(10ms)
+  window = rig.driver.add_buffer()
+  rig.submit(rig.editor, :copying, long, reads: [window])
+  rig.submit(rig.game, :drawing, writes: [window])
+  rig.driver.shut_out(rig.game)
+  expect rig.driver.refill(window)
+
+  // Another reader has no need to wait.
+  rig.submit(rig.editor, :drawing, reads: [window])
+  rig.submit(rig.editor, :drawing, writes: [window])
+  rig.poll_steadily(1ms, 4ms)
+  expect rig.notices(rig.editor) == all_finished([3])
+  rig.poll_steadily(1ms, 1s)
+  expect rig.notices(rig.editor).sorted_by(((id, _)) => id) == all_finished([1, 4])
+}
