@@ -4,7 +4,7 @@
 import random
 import ../device { Accelerator, Engine }
 import ../simulator { Cure, Event, Fault, Lab, Simulator, Work }
-import ../unhang { JobId, OffenceLimit, Outcome, Program }
+import ../unhang { Buffer, JobId, OffenceLimit, Outcome, Program }
 import ./rig { Rig, patience }
 
 const buffer_count = 6
@@ -12,8 +12,9 @@ const buffer_count = 6
 // Here a job is known by its place in the list of plans, which is also its address.
 data Plan { is_game: Bool, engine: Engine, work: Work, reads: List<Input>, writes: List<Int> }
 
-// `writer` is the job whose output this would be, if jobs ran one at a time.
-data Input { buffer: Int, writer: Int? }
+// `writer` is the job whose output this would be, if jobs ran one at a time. If it's a refill
+// instead, `refilled_at` counts the events that came before that. Both are set at submission.
+data Input { buffer: Int, writer: Int? = none, refilled_at: Size? = none }
 
 // One launch of a program. `shut_out_at` counts the events that came before it was shut out.
 data Launch {
@@ -25,8 +26,15 @@ data Launch {
 }
 
 // The first launch is the editor, and the last is the game, which is launched again whenever it's
-// shut out. `owners` has each job's launch.
-data Desktop { rig: Rig, launches: List<Launch>, owners: List<Size> = [], events: List<Event> = [] }
+// shut out. `owners` has each job's launch, and `contents` has what a new job would read.
+data Desktop {
+  rig: Rig,
+  launches: List<Launch>,
+  owners: List<Size> = [],
+  events: List<Event> = [],
+  contents: List<Input> = List.filled_by(buffer_count, buffer => Input { buffer }),
+  outcomes: Map<Int, Outcome> = Map(),
+}
 
 test "every rule holds, whatever hangs and whenever the driver polls" (seed: u32) {
   set_time_limit(120s)
@@ -38,18 +46,23 @@ test "every rule holds while the game is given limits, shut out and launched aga
   expect_rules_to_hold(seed, is_policed: true)
 }
 
-fn expect_rules_to_hold(seed: u32, is_policed: Bool) {
+test "every rule holds while buffers are refilled, whatever is still using them" (seed: u32) {
+  set_time_limit(120s)
+  expect_rules_to_hold(seed, is_policed: true, has_refills: true)
+}
+
+fn expect_rules_to_hold(seed: u32, is_policed: Bool, has_refills: Bool = false) {
   var rng = random.new(seed)
   var plans = random_plans(edit rng)
   if is_policed { leave_out_double_freezes(edit plans) }
   with Accelerator, Lab = Simulator.new(access_time: rng.below(3) * 1us) {
     var desktop = Desktop.new()
-    (outcomes, spoilers) = desktop.run(edit plans, edit rng, is_policed)
+    (outcomes, spoilers) = desktop.run(edit plans, edit rng, is_policed, has_refills)
     expect_right_inputs(plans, desktop.events)
     expect_order_and_mild_resets(plans, desktop, outcomes)
     expect_true_outcomes(plans, desktop, outcomes)
     expect_no_start_once_shut_out(desktop)
-    expect_true_spoilers(plans, outcomes, spoilers)
+    expect_true_spoilers(desktop.contents, outcomes, spoilers)
   }
 }
 
@@ -58,15 +71,11 @@ fn random_plans(edit rng: random.Rng) -> List<Plan> {
   sharing_percent = [1, 10, 30][rng.below(3)]
   fault_percent = [0, 1, 10][rng.below(3)]
   may_die = rng.below(5) == 0
-  var writers: [Int?; buffer_count] = [none; buffer_count]
-  List.filled_by(1 + rng.below(800), job => {
+  List.filled_by(1 + rng.below(800), _ => {
     var reads = List<Input>(), writes = List<Int>()
     for buffer in 0..buffer_count {
-      if rng.below(100) < sharing_percent { reads.push(Input { buffer, writer: writers[buffer] }) }
-      if rng.below(100) < sharing_percent {
-        writes.push(buffer)
-        writers[buffer] = job
-      }
+      if rng.below(100) < sharing_percent { reads.push(Input { buffer }) }
+      if rng.below(100) < sharing_percent { writes.push(buffer) }
     }
 
     var work = Work { length: 1 + rng.below(5) }
@@ -138,6 +147,37 @@ fn Desktop.poll(edit self) -> Bool {
   recovery.remedy != :shutdown
 }
 
+// Checks that each notice goes to its job's own program, and is that job's first.
+fn Desktop.take_notices(edit self) {
+  for index in 0..@launches.size {
+    for (id, outcome) in @rig.notices(@launches[index].program) {
+      job = Int(id) - 1
+      expect @owners[job] == index and not @outcomes.has(job)
+      @outcomes[job] = outcome
+    }
+  }
+}
+
+// Checks that the refill clears the buffer just if its writer has failed, and clears no other.
+fn Desktop.refill(edit self, plans: [Plan], buffers: [Buffer], buffer: Int) {
+  @take_notices()
+  @events.append(Lab.take_events())
+  var spoilers = buffers.map(each_buffer => @rig.driver.spoiled_by(each_buffer))
+  is_spoiled = @contents[buffer].writer is some(job) and @outcomes.get(job) is some(:failed(_))
+  expect @rig.driver.refill(buffers[buffer]) == is_spoiled
+  spoilers[buffer] = none
+  expect buffers.map(each_buffer => @rig.driver.spoiled_by(each_buffer)) == spoilers
+  if not is_spoiled { return }
+
+  // Any job that's still to write the buffer will overwrite the refill.
+  @contents[buffer] = Input { buffer, refilled_at: @events.size }
+  for job, plan in plans {
+    if plan.writes.has(buffer) and not @outcomes.has(job) {
+      @contents[buffer] = Input { buffer, writer: job }
+    }
+  }
+}
+
 // Returns each job's outcome, having checked that its own program was told exactly once, and what
 // each buffer is spoiled by. If the driver shuts down, the plans that weren't submitted are
 // dropped.
@@ -146,11 +186,16 @@ fn Desktop.run(
   edit plans: List<Plan>,
   edit rng: random.Rng,
   is_policed: Bool,
+  has_refills: Bool,
 ) -> (List<Outcome>, List<JobId?>) {
   if is_policed { @launch_game(edit rng) }
   buffers = List.filled_by(buffer_count, _ => @rig.driver.add_buffer())
   burst = [1, 10, 300][rng.below(3)]
-  for plan in plans {
+  for job in 0..plans.size {
+    if has_refills and rng.below(4) == 0 { @refill(plans[..job], buffers, rng.below(buffer_count)) }
+    edit plan = plans[job]
+    for edit input in plan.reads { input = @contents[input.buffer] }
+    for buffer in plan.writes { @contents[buffer] = Input { buffer, writer: job } }
     reads = plan.reads.map(input => buffers[input.buffer])
     writes = plan.writes.map(buffer => buffers[buffer])
     if @launches[@launches.size - 1].shut_out_at is not none { @launch_game(edit rng) }
@@ -183,23 +228,21 @@ fn Desktop.run(
 
   Lab.advance(patience)  // This gives a job that was failed a chance to run anyway.
   @events.append(Lab.take_events())
-  var notices = List<(JobId, Outcome)>()
-  for index, launch in @launches {
-    own = @rig.notices(launch.program)
-    expect own.all(((id, _)) => @owners[Int(id) - 1] == index)
+  for launch in @launches {
     expect @rig.driver.is_shut_out(launch.program) == (launch.shut_out_at is not none)
-    notices.append(own)
   }
 
-  notices.sort_by(((id, _)) => id)
-  expect notices.map(((id, _)) => Int(id) - 1) == List.filled_by(plans.size, job => job)
-  (notices.map(((_, outcome)) => outcome), buffers.map(buffer => @rig.driver.spoiled_by(buffer)))
+  @take_notices()
+  outcomes = List.filled_by(plans.size, job => @outcomes.get(job) else panic("a job had no notice"))
+  (outcomes, buffers.map(buffer => @rig.driver.spoiled_by(buffer)))
 }
 
 // From start to end, a job's inputs hold the whole output of the jobs that it was meant to read.
+// If it was meant to read a refill, no job has written over that.
 fn expect_right_inputs(plans: [Plan], events: [Event]) {
   var writers: [Int?; buffer_count] = [none; buffer_count], is_torn = [false; buffer_count]
-  for event in events {
+  var written_at = [0; buffer_count]
+  for index, event in events {
     (job, is_start) = match event {
       :started(_, address) => (Int(address), true)
       :completed(_, address) => (Int(address), false)
@@ -208,13 +251,18 @@ fn expect_right_inputs(plans: [Plan], events: [Event]) {
 
     for input in plans[job].reads {
       if not is_start and plans[job].writes.has(input.buffer) { continue }
-      expect writers[input.buffer] == input.writer and not is_torn[input.buffer]
+      if input.refilled_at is some(at) {
+        expect written_at[input.buffer] <= at
+      } else {
+        expect writers[input.buffer] == input.writer and not is_torn[input.buffer]
+      }
     }
 
     for buffer in plans[job].writes {
       if writers[buffer] is some(previous) { expect previous <= job }
       writers[buffer] = job
       is_torn[buffer] = is_start
+      written_at[buffer] = index + 1
     }
   }
 }
@@ -301,11 +349,10 @@ fn expect_true_outcomes(plans: [Plan], desktop: Desktop, outcomes: [Outcome]) {
   }
 }
 
-// A buffer is spoiled exactly when the last job that writes it has failed, for whatever reason.
-fn expect_true_spoilers(plans: [Plan], outcomes: [Outcome], spoilers: [JobId?]) {
+// A buffer is spoiled exactly when the job that should have filled it has failed, for any reason.
+fn expect_true_spoilers(contents: [Input], outcomes: [Outcome], spoilers: [JobId?]) {
   for buffer, spoiler in spoilers {
-    writer = plans.find_last_where(plan => plan.writes.has(buffer))
-    if writer is some(job) and outcomes[job] != :finished {
+    if contents[buffer].writer is some(job) and outcomes[job] != :finished {
       expect spoiler == JobId(job + 1)
     } else {
       expect spoiler is none
