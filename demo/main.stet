@@ -1,6 +1,7 @@
 // A desktop with a game and an editor. In the second frame the editor is very slow, and in the
 // third the game hangs the drawing engine. Later it overruns, and is shut out for that second
-// offence. Then the user forces a crawling player to quit. The editor never loses anything.
+// offence, so it draws on the processor instead. Then the user forces a crawling player to quit.
+// The editor never loses anything.
 
 import ../device { Accelerator, Engine }
 import ../simulator { Lab, Simulator, Work }
@@ -33,6 +34,7 @@ fn main() {
     desktop.frame("The game draws again", [quick, quick])
     desktop.frame("The game would take 20 s, but its limit is 100 ms", [crawling, quick])
     desktop.frame("The game tries again", [quick, quick])
+    desktop.draw_on_processor(desktop.windows[0])
     desktop.force_quit("player")
   }
 }
@@ -61,6 +63,18 @@ fn Desktop.frame(edit self, title: Str, drawings: [Work]) {
     @submit("show {window.name}", @compositor, :copying, quick, reads: pixels)
   }
 
+  @run_until_idle()
+}
+
+// A program fills its spoiled window without the accelerator, and the compositor can show it again.
+fn Desktop.draw_on_processor(edit self, window: Window) {
+  Console.print("The {window.name} draws on the processor instead")
+  if @driver.spoiled_by(window.pixels) is some(job) {
+    say("{window.name}'s window is spoiled by {@labels[job]}")
+  }
+
+  if @driver.refill(window.pixels) { say("{window.name}'s window is refilled, which clears it") }
+  @submit("show {window.name}", @compositor, :copying, quick, reads: [window.pixels])
   @run_until_idle()
 }
 

@@ -1,6 +1,6 @@
 import system { FakeLog, FakeStdout }
 
-test "the editor's window survives the game's hang and overrun, and hogs are shut out" {
+test "the editor's window survives, hogs are shut out, and the game's window comes back" {
   var stdout = FakeStdout.new()
   code = with Console = edit stdout, Log = FakeLog.new() { main() }
   expect code == 0
@@ -41,9 +41,13 @@ test "the editor's window survives the game's hang and overrun, and hogs are shu
       362 ms  game is shut out, so its window is skipped
       363 ms  'draw editor' finished
       364 ms  'show editor' finished
+    The game draws on the processor instead
+      364 ms  game's window is spoiled by 'draw game'
+      364 ms  game's window is refilled, which clears it
+      365 ms  'show game' finished
     The user forces a crawling player to quit
-      366 ms  'draw player 2' failed: its program is shut out
-      366 ms  'draw player 3' failed: its program is shut out
+      367 ms  'draw player 2' failed: its program is shut out
+      367 ms  'draw player 3' failed: its program is shut out
       394 ms  drawing engine: 'draw player 1' has overrun
       394 ms  engine_reset: 1 jobs lost, 0 kept
       394 ms  'draw player 1' failed: it overran
