@@ -72,6 +72,10 @@ pub spec fn Buffers.knows(self, buffer: Buffer) -> Bool { @all.has(buffer.usage)
 
 spec fn Buffers.usage(self, buffer: Buffer) -> Usage { @all.get(buffer.usage) else Usage {} }
 
+// The job that a refill would leave as the buffer's last writer.
+pub spec fn Buffers.sound_writer(self, buffer: Buffer) -> JobId { @usage(buffer).writer }
+
+// The job whose output a new reader would get, which may have failed.
 pub spec fn Buffers.last_writer(self, buffer: Buffer) -> JobId {
   @usage(buffer).spoiler else @usage(buffer).writer
 }
@@ -86,6 +90,7 @@ pub spec fn Buffers.submission(self, job: Job) -> Submission {
     engine: job.engine,
     commands: job.commands,
     sources: job.reads.map(buffer => @last_writer(buffer)),
+    outputs: job.writes,
     earlier_users: job.writes.flat_map(buffer => @users(buffer)),
     is_in_place: job.writes.any(buffer => job.reads.has(buffer)),
   }
@@ -136,6 +141,13 @@ pub fn Buffers.spoiled_by(self, buffer: Buffer) -> JobId? {
 
 // Returns whether the buffer was spoiled. Its earlier users still have to be waited for.
 pub fn Buffers.clear(edit self, buffer: Buffer) -> Bool {
+  claim result == (old self).is_spoiled(buffer) and @history == old @history
+  claim identical(@usage(buffer), Usage { ..(old self).usage(buffer), spoiler: none })
+  claim every other: Buffer {
+    @knows(other) == (old self).knows(other)
+      and (other == buffer or identical(@usage(other), (old self).usage(other)))
+  }
+
   @all.at(buffer.usage).spoiler.take() is not none
 }
 
@@ -165,6 +177,7 @@ pub fn Buffers.record(edit self, id: JobId, job: Job) -> (JobId, Bool) {
     spec is_written = job.writes.has(buffer)
     @last_writer(buffer) == if is_written { id } else { (old self).last_writer(buffer) }
       and @is_spoiled(buffer) == (not is_written and (old self).is_spoiled(buffer))
+      and @sound_writer(buffer) == if is_written { id } else { (old self).sound_writer(buffer) }
   }
 
   claim every buffer: Buffer {
@@ -248,6 +261,7 @@ pub fn Buffers.record_failed(edit self, id: JobId, job: Job) {
     spec is_written = job.writes.has(buffer)
     @last_writer(buffer) == if is_written { id } else { (old self).last_writer(buffer) }
       and @is_spoiled(buffer) == (is_written or (old self).is_spoiled(buffer))
+      and @sound_writer(buffer) == (old self).sound_writer(buffer)
       and @users(buffer) == (old self).users(buffer)
   }
 
@@ -258,12 +272,18 @@ pub fn Buffers.record_failed(edit self, id: JobId, job: Job) {
 
 // Follow this with `restore_writers`, for each engine.
 pub fn Buffers.spoil_outputs(edit self, lost: Map<JobId, Loss>) {
+  proved require not lost.has(no_job)
   claim @history == old @history
   claim every buffer: Buffer {
     @last_writer(buffer) == (old self).last_writer(buffer)
       and @users(buffer) == (old self).users(buffer)
       and @is_spoiled(buffer)
         == ((old self).is_spoiled(buffer) or (@knows(buffer) and lost.has(@last_writer(buffer))))
+  }
+
+  claim every buffer: Buffer {
+    spec was = (old self).sound_writer(buffer)
+    @sound_writer(buffer) == if lost.has(was) { no_job } else { was }
   }
 
   @all.each((_, edit usage) => if lost.has(usage.writer) { usage = usage.without_writer() })
@@ -279,11 +299,34 @@ fn Usage.without_writer(self) -> Usage {
 // A job can fail while an earlier one that writes the same buffer is still queued, or running. This
 // finds the last of those for each spoiled buffer, from the writes that the engine has left.
 pub fn Buffers.restore_writers(edit self, engine: Engine, writes: Deque<Write>) {
-  for write in writes {
+  proved require every write in writes { @history.is_on(write.job, engine) }
+  claim @has_only_restored(old self, writes.items())
+
+  for done, write in writes {
+    invariant @has_only_restored(old self, writes.items()[..done])
+    invariant every buffer: Buffer { @usage(buffer).agrees_with(@history) }
+
     edit usage = @all.get(write.buffer.usage) else continue
     if usage.spoiler is not none and write.job > usage.writer {
       usage.writer = write.job
       usage.writer_engine = engine
     }
   }
+}
+
+// Says that each spoiled buffer's sound writer is now the last of these writes to it, if that's
+// later than the one in `was`.
+spec fn Buffers.has_only_restored(self, was: Buffers, writes: [Write]) -> Bool {
+  @history == was.history
+    and (every buffer: Buffer {
+      spec job = @sound_writer(buffer)
+      @last_writer(buffer) == was.last_writer(buffer)
+        and @is_spoiled(buffer) == was.is_spoiled(buffer)
+        and @users(buffer) == was.users(buffer)
+        and was.sound_writer(buffer) <= job
+        and (job == was.sound_writer(buffer) or writes.has(Write { job, buffer }))
+    })
+    and every write in writes {
+      not @is_spoiled(write.buffer) or write.job <= @sound_writer(write.buffer)
+    }
 }

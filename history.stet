@@ -1,5 +1,6 @@
 // What each job was submitted to do. Only claims read this, so it takes no time or memory.
 
+import ./buffers { Buffer }
 import ./device { Address, Engine }
 import ./notices { JobId }
 
@@ -7,6 +8,7 @@ pub spec data Submission {
   engine: Engine,
   commands: Address,
   sources: List<JobId>,        // The last job to have written each buffer that it reads.
+  outputs: List<Buffer>,       // The buffers that it writes.
   earlier_users: List<JobId>,  // Every job that has been queued with a buffer that it writes.
   is_in_place: Bool,           // It writes a buffer that it reads.
 }
@@ -22,6 +24,10 @@ pub spec fn History.is_on(self, job: JobId, engine: Engine) -> Bool {
 
 pub spec fn History.is_in_place(self, job: JobId) -> Bool {
   @has(job) and @jobs[Int(job) - 1].is_in_place
+}
+
+pub spec fn History.writes(self, job: JobId, buffer: Buffer) -> Bool {
+  @has(job) and @jobs[Int(job) - 1].outputs.has(buffer)
 }
 
 // Says that `reader` reads what `source` writes.

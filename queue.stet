@@ -2,7 +2,7 @@
 
 part ring, proofs/queue
 
-import ./buffers { Write }
+import ./buffers { Buffer, Write }
 import ./device { Accelerator, Address, Engine, Packet, Position, Sequence, ring_size }
 import ./losses { Link }
 import ./notices { JobId, Loss, Program, no_job }
@@ -42,6 +42,7 @@ pub type Queue {
 
   claim every entry in @entries { no_job < entry.id and no_job <= entry.after }
   claim is_in_order_of_reader(@links.items())
+  claim is_in_order_of_job(@writes.items()) and every write in @writes { @jobs.has(write.job) }
 
   // The engine will find the first `sent` entries in the ring, in order.
   claim every i in 0..@sent {
@@ -58,6 +59,16 @@ spec fn is_in_order_of_reader(links: [Link]) -> Bool {
   every j in 0..links.size {
     every i in 0..j { links[i].reader <= links[j].reader }
   }
+}
+
+spec fn is_in_order_of_job(writes: [Write]) -> Bool {
+  every j in 0..writes.size {
+    every i in 0..j { writes[i].job <= writes[j].job }
+  }
+}
+
+pub spec fn Queue.has_write(self, job: JobId, buffer: Buffer) -> Bool {
+  any write in @writes { write.job == job and write.buffer == buffer }
 }
 
 pub spec fn Queue.has_link(self, source: JobId, reader: JobId) -> Bool {
@@ -82,6 +93,7 @@ pub spec fn Queue.has_same_jobs(self, was: Queue) -> Bool {
   @engine == was.engine
     and identical(@jobs, was.jobs)
     and identical(@links, was.links)
+    and identical(@writes, was.writes)
     and @entries.size == was.entries.size
     and @window().ids == was.window().ids
     and @completed == was.completed
@@ -123,7 +135,23 @@ pub fn Queue.add_link(edit self, link: Link) {
 }
 
 // The job has to be the last that was pushed.
-pub fn Queue.add_write(edit self, write: Write) { @writes.push_back(write) }
+pub fn Queue.add_writes(edit self, job: JobId, buffers: [Buffer]) {
+  proved require @jobs.has(job) and every other: JobId { not @jobs.has(other) or other <= job }
+  claim identical(self, Queue { ..old self, writes: @writes })
+  claim every writer: JobId {
+    every buffer: Buffer {
+      @has_write(writer, buffer)
+        == ((old self).has_write(writer, buffer) or (writer == job and buffers.has(buffer)))
+    }
+  }
+
+  for done, buffer in buffers {
+    invariant @writes.items()
+      == old @writes.items() + buffers[..done].map(each => Write { job, buffer: each })
+
+    @writes.push_back(Write { job, buffer })
+  }
+}
 
 pub fn Queue.has_job_up_to(self, id: JobId) -> Bool {
   claim result == not @is_past(id)
@@ -228,6 +256,12 @@ pub fn Queue.retire(edit self) -> Entry {
     }
   }
 
+  claim every job: JobId {
+    every buffer: Buffer {
+      @has_write(job, buffer) == ((old self).has_write(job, buffer) and job != result.id)
+    }
+  }
+
   proof retiring_shifts_packets(@ring, @completed)
   @sent -= 1
   @completed = @completed.plus(1)
@@ -251,6 +285,12 @@ fn drop_links(edit links: Deque<Link>, reader: JobId) {
 
 // Removes the writes of the first job that has any.
 fn drop_writes(edit writes: Deque<Write>, job: JobId) {
+  proved require is_in_order_of_job(writes.items())
+  proved require every write in writes { job <= write.job }
+  claim is_in_order_of_job(writes.items())
+  claim every write in writes { write.job != job and (old writes).items().has(write) }
+  claim every write in old writes { write.job == job or writes.items().has(write) }
+
   while writes.first() is some(write) and write.job == job { writes.pop_front() }
 }
 
@@ -288,6 +328,12 @@ pub fn Queue.withdraw(edit self, lost: Map<JobId, Loss>) -> List<Entry> {
     }
   }
 
+  claim every job: JobId {
+    every buffer: Buffer {
+      @has_write(job, buffer) == ((old self).has_write(job, buffer) and not lost.has(job))
+    }
+  }
+
   claim @sent == 0 and @completed == old @completed and is_in_order(result)
   claim every entry in result {
     lost.has(entry.id) and (old @jobs).get(entry.id) is some(pushed) and entry.is_from(pushed)
@@ -302,6 +348,7 @@ pub fn Queue.withdraw(edit self, lost: Map<JobId, Loss>) -> List<Entry> {
   proof filtering_keeps_order(@entries.items(), entry => lost.has(entry.id))
   proof filtering_keeps_order(@entries.items(), entry => not lost.has(entry.id))
   proof filtering_keeps_links_in_order(@links.items(), link => not lost.has(link.reader))
+  proof filtering_keeps_writes_in_order(@writes.items(), write => not lost.has(write.job))
   @sent = 0
   @jobs = proof_only(@jobs.filter((job, _) => not lost.has(job)))
   @links.retain(link => not lost.has(link.reader))

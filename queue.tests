@@ -10,7 +10,7 @@ test "a job's links and writes go when it does" with Accelerator = Simulator.new
   for id in JobId(1)..=3 {
     queue.add_link(Link { source: no_job, reader: id })
     queue.push(Entry { id, program, commands: 0, after: no_job, is_in_place: false })
-    queue.add_write(Write { job: id, buffer })
+    queue.add_writes(id, [buffer])
   }
 
   _ = queue.withdraw(Map.of_pairs([(JobId(1), Loss.hung)]))

@@ -49,6 +49,23 @@ pub unique type Driver {
     @buffers.is_spoiled(buffer) == @has_failed(@buffers.last_writer(buffer))
   }
 
+  // A refill falls back on a job that does write the buffer, and hasn't failed.
+  claim every buffer: Buffer {
+    spec job = @buffers.sound_writer(buffer)
+    job == no_job or (@buffers.history.writes(job, buffer) and not @has_failed(job))
+  }
+
+  // No later job is still to write it, so none can tear what a new reader gets.
+  claim every buffer: Buffer {
+    every job: JobId {
+      if @is_queued(job)
+          and @buffers.users(buffer).has(job)
+          and @buffers.history.writes(job, buffer) {
+        job <= @buffers.sound_writer(buffer)
+      }
+    }
+  }
+
   // A job only fails with `input_lost` if it does read that job's output, and that job has failed.
   claim every job: JobId {
     if @outcome(job) is some(:failed(:input_lost(source))) {
@@ -93,6 +110,16 @@ pub unique type Driver {
     }
   }
 
+  // The writes say which buffers each queued job fills.
+  claim every engine: Engine {
+    every job: JobId {
+      every buffer: Buffer {
+        @queue(engine).has_write(job, buffer)
+          == (@queue(engine).jobs.has(job) and @buffers.history.writes(job, buffer))
+      }
+    }
+  }
+
   // A shutdown leaves no job without an end.
   claim if @is_shut_down {
     every job: JobId { not @buffers.history.has(job) or @outcome(job) is not none }
@@ -118,6 +145,14 @@ pub unique type Driver {
   // Nothing else ends a job.
   claim every pub method except [submit, poll, shut_out] {
     identical(@mailboxes.outcomes, old @mailboxes.outcomes)
+  }
+
+  // Nothing else changes whose output a buffer holds, so a failure that was cleared can't come
+  // back.
+  claim every method except [submit, refill, forget_buffer] {
+    every buffer: Buffer {
+      @buffers.last_writer(buffer) == (old @buffers).last_writer(buffer)
+    }
   }
 
   // Nothing else adds a job, takes a notice or closes a program.

@@ -5,7 +5,7 @@ pub module
 
 part recovery, rules, shutting_out
 
-import ./buffers { Buffers, Write }
+import ./buffers { Buffers }
 import ./conduct { Limits }
 import ./device { Accelerator, Engine }
 import ./losses { Link }
@@ -168,6 +168,26 @@ pub fn Driver.spoiled_by(self, buffer: Buffer) -> JobId? fails Refusal {
 // Returns whether that cleared it, which is whether it was spoiled. An unfinished job that writes
 // the buffer still will, so new readers wait for that job, and fail if it does.
 pub fn Driver.refill(edit self, buffer: Buffer) -> ignorable Bool fails Refusal uses nothing {
+  claim fails == not (old @buffers).knows(buffer)
+  claim if succeeds {
+    result == (old self).has_failed((old @buffers).last_writer(buffer))
+  }
+
+  // A new reader no longer gets the output of a job that has failed.
+  claim not @has_failed(@buffers.last_writer(buffer))
+
+  // It changes nothing but this buffer, and only changes that if it was spoiled.
+  claim identical(self, Driver { ..old self, buffers: @buffers })
+  claim every other: Buffer {
+    (other == buffer and (old @buffers).is_spoiled(buffer))
+      or @buffers.last_writer(other) == (old @buffers).last_writer(other)
+  }
+
+  claim every other: Buffer {
+    @buffers.knows(other) == (old @buffers).knows(other)
+      and @buffers.users(other) == (old @buffers).users(other)
+  }
+
   if not @buffers.knows_all([buffer]) { fail :buffer_forgotten }
   @buffers.clear(buffer)
 }
@@ -252,7 +272,7 @@ pub fn Driver.submit(edit self, program: Program, job: Job) -> JobId fails Refus
   spec linked = queue
   queue.push(entry)
   proof pushing_keeps_waits(linked, queue, (old self).queue(job.engine.other()), entry)
-  for buffer in job.writes { queue.add_write(Write { job: id, buffer }) }
+  queue.add_writes(id, job.writes)
   _ = @send(job.engine)
   id
 }

@@ -12,6 +12,11 @@ proof fn filtering_keeps_links_in_order(links: [Link], keep: fn(Link) -> Bool) {
   claim is_in_order_of_reader(links.filter(keep))
 }
 
+proof fn filtering_keeps_writes_in_order(writes: [Write], keep: fn(Write) -> Bool) {
+  require is_in_order_of_job(writes)
+  claim is_in_order_of_job(writes.filter(keep))
+}
+
 pub proof fn has_each_link(queue: Queue) {
   claim every link in queue.links { queue.has_link(link.source, link.reader) }
 }
