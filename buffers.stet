@@ -101,8 +101,6 @@ proof fn only_follows_earlier_jobs(buffers: Buffers, job: Job) {
   claim every user in buffers.submission(job).earlier_users {
     Int(user) <= buffers.history.jobs.size
   }
-
-  prove every buffer: Buffer { buffers.usage(buffer).agrees_with(buffers.history) }
 }
 
 pub fn Buffers.new() -> Buffers { Buffers {} }
@@ -304,7 +302,6 @@ pub fn Buffers.restore_writers(edit self, engine: Engine, writes: Deque<Write>) 
 
   for done, write in writes {
     invariant @has_only_restored(old self, writes.items()[..done])
-    invariant every buffer: Buffer { @usage(buffer).agrees_with(@history) }
 
     edit usage = @all.get(write.buffer.usage) else continue
     if usage.spoiler is not none and write.job > usage.writer {

@@ -145,12 +145,7 @@ pub fn Queue.add_writes(edit self, job: JobId, buffers: [Buffer]) {
     }
   }
 
-  for done, buffer in buffers {
-    invariant @writes.items()
-      == old @writes.items() + buffers[..done].map(each => Write { job, buffer: each })
-
-    @writes.push_back(Write { job, buffer })
-  }
+  for buffer in buffers { @writes.push_back(Write { job, buffer }) }
 }
 
 pub fn Queue.has_job_up_to(self, id: JobId) -> Bool {

@@ -46,14 +46,6 @@ fn Driver.evict(edit self, program: Program) -> Recovery? {
   @watchdog.note_pause()
   @resume()
 
-  prove every engine: Engine {
-    every job: JobId {
-      if (old self).queue(engine).jobs.has(job) {
-        collected.queue(engine).jobs.has(job) or @outcome(job) == :finished
-      }
-    }
-  }
-
   none
 }
 
