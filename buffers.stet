@@ -150,7 +150,7 @@ pub fn Buffers.clear(edit self, buffer: Buffer) -> Bool {
 }
 
 pub fn Buffers.writer(self, buffer: Buffer) -> JobId {
-  claim @is_spoiled(buffer) or result == @last_writer(buffer)
+  claim result == @sound_writer(buffer)
 
   @all.at(buffer.usage).writer
 }
