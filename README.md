@@ -55,6 +55,7 @@ For a longer story, run `stet run demo/main.stet`.
 | `poll(now)` | Ends completed jobs and recovers from hangs. If it reset anything, it returns who was to blame, and which programs it shut out. Call it on a timer, several times per `patience`, with a time that never goes back. |
 | `next_notice(program)` | Says how one job ended. Notices are kept until they're taken. |
 | `spoiled_by(buffer)` | Names the failed job that should have filled a buffer, so that a compositor can skip that window. |
+| `refill(buffer)` | Says that all that's in a buffer has just been replaced, without the accelerator. That clears it if it's spoiled, and the result says whether it was. It fails for a forgotten buffer. |
 | `unfinished()` | Counts the jobs that haven't ended. |
 
 A job lists the buffers that it reads and writes, and the driver works out its waits from those. **A write replaces the whole buffer,** so a job that changes only part of one has to list it in `reads` too. Don't give one driver's programs or buffers to another, which may take them for its own.
@@ -80,6 +81,12 @@ Either limit may be left out, and both still apply once the program is closed. A
 - **`offence_limit`** shuts the program out in the recovery that finds the last of `count` offences within `span`. An offence is a job that's hung or overruns, and one that's a whole `span` old no longer counts. A recovery that ends in a shutdown shuts nobody out.
 - **Once a program is shut out,** its new jobs are refused, and those that haven't started fail at once. One that's running gets one more `patience`, in place of any time limit, and then overruns within five times `patience` of the shutting out. Its notices can still be taken.
 
+## Refilling a buffer
+
+A spoiled buffer fails its readers until a job writes it again, or until it's refilled, as when a program loads it from disk or draws on the processor. `refill` clears that buffer alone, and jobs that have failed stay failed. It never waits or touches the accelerator, and works after a shutdown too.
+
+**A refill doesn't stop jobs that were submitted before it.** One that writes the buffer will still overwrite it, as when a game is shut out with a frame still running. So new readers wait for the last such job. If that fails, they fail too, and the buffer is spoiled again. For your own contents to last, fill the buffer once those jobs have ended.
+
 ## How it works
 
 - **Ordinary work.** Each engine has a ring of 64 packets, with 8-bit sequence numbers. A submission writes a packet and a doorbell, and a poll reads one register for each busy engine. ring.stet explains how waits stay right across a wrap.
@@ -87,16 +94,17 @@ Either limit may be left out, and both still apply once the program is closed. A
 - **Loops.** Once a look has seen a job running, each poll reads its position too, without a pause. If one finds it further back than the poll before did, the next look fails it as hung. So with steady polls, five or more per `patience`, a loop whose lap is longer than the time between polls is found within one lap plus five times `patience`, from the job's start. That holds down to two polls per `patience` too, unless the lap is longer by less than one command. Such a loop may only seem to stall, and take four times `patience` plus six polls.
 - **Quicker loops.** One whose lap is no longer than the time between polls can keep step with them, and seem to creep forward as a slow job does. At worst it takes a look for each command in the loop and two more, and looks are at most `patience` plus two polls apart. With a `patience` of 10 ms and a poll every 1 ms, a loop of 999 commands of 1 us holds its engine for 1 s, unless its program has a time limit.
 - **Overruns.** They're judged at the same looks as hangs, so they cost no more pauses or reads. A job is timed from the poll after the look that first sees it running, which can't be before its start.
-- **Shutting out.** If the program has unfinished jobs, the call pauses both engines, withdraws those jobs and renumbers the rest (shutting_out.stet). The driver can't tell how long that took, so the time between the polls on either side doesn't count toward standing still. That puts off the next look by one poll.
+- **Shutting out.** If the program has unfinished jobs, the call pauses both engines, withdraws those jobs and renumbers the rest (shutting_out.stet). The driver can't tell how long that took, so the time between the polls on either side doesn't count toward standing still. That puts off the next look by one poll, so each call puts off finding a hang or an overrun by at most twice `patience`. Many calls can add up to more.
 - **Recovery.** It resets the stuck engine, or failing that the chip, or failing that it shuts down. Then it withdraws the failed jobs and renumbers the rest (recovery.stet).
+- **A second freeze.** An engine that freezes again, before it has started any job, counts as one that the reset didn't help. That can happen if the job that it first froze at is shut out, and then two freezes that could each be cured can end in a chip reset or a shutdown.
 
 device.stet is the accelerator's data sheet. To drive something other than the simulator, provide its `Accelerator` port.
 
-In bench/main.stet, a job that waits for the other engine costs the driver about 65 ns from submission to notice. Recovering with a million jobs queued takes about 0.2 s, and so does shutting a program out.
+In bench/main.stet, a job that waits for the other engine costs the driver about 70 ns from submission to notice. Recovering with a million jobs queued takes about 0.2 s, and so does shutting a program out. A refill takes a few nanoseconds, however many jobs are queued.
 
 ## What's proved, and what's tested
 
-The proofs cover any series of the driver's calls, whatever the registers say. The main claims are in rules.stet, and on `submit`, `poll` and `shut_out`. A program that imports the package proves some of them again, which takes a minute or two the first time.
+The proofs cover any series of the driver's calls, whatever the registers say. The main claims are in rules.stet, and on `submit`, `poll`, `shut_out` and `refill`. A program that imports the package proves some of them again, which takes a minute or two the first time.
 
 | Rule | Proved | Only tested |
 |-|-|-|
@@ -106,7 +114,9 @@ The proofs cover any series of the driver's calls, whatever the registers say. T
 | Only the right program is shut out | The call shuts out just its own program, blames no job and resets nothing. A poll shuts out exactly those that its result names. Each has an offence limit and a job that this recovery blames, and there are none at a shutdown. No other call changes who is shut out, and only such a program's jobs fail as `shut_out`. | Counting the offences within the span, and the order of the reasons for a refusal |
 | A closed program takes no memory | Its record is kept for just as long as it has a job that hasn't ended. | |
 | Every job ends exactly once | A job that's accepted stays queued until it ends, and its outcome never changes. Its own program, unless it's closed, gets exactly one notice of that. A shutdown ends every job. | That every job does end when there's no shutdown, that one is only called finished once the engine has completed it, and the order of notices |
-| Nothing runs on a failed job's output | When a job fails, for any reason, so does every reader of its output, however indirect and whenever it's submitted. `spoiled_by` names a buffer's last writer exactly when that has failed. No packet can start while a job that produces its input, or an earlier one that uses its output, is still to run. | That a job doesn't wait for more than it has to |
+| Nothing runs on a failed job's output | When a job fails, for any reason, so does every reader of its output, however indirect, including those that are submitted before the buffer is written again or refilled. `spoiled_by` names a buffer's last writer exactly when that has failed, until a refill. No packet can start while a job that produces its input, or an earlier one that uses its output, is still to run. | That a job doesn't wait for more than it has to |
+| A cleared failure costs no more jobs | A refill says that it cleared the buffer exactly when that was spoiled, and is only refused for a forgotten one. Afterward the buffer's last writer, if it has one, is a job that writes it and hasn't failed, and no later job is still to write it. Only a new job that writes the buffer takes that one's place, or another refill once it has failed. | That a new reader doesn't wait for more than it has to |
+| A refill changes nothing else | Every other buffer keeps its last writer, and stays spoiled or not, as does this one if it wasn't spoiled. No job, notice or program changes, and the accelerator isn't called. | |
 | A failed job never runs | A queued job is only failed while the engines are paused. When they resume, the rings hold no job that has ended. After a shutdown they never resume. Any impossible completion that's read causes one. | |
 | Jobs keep their order through a reset | After every call, a ring holds the first of its engine's unfinished jobs in the order of submission, and its doorbell names the last of those, unless the driver has shut down. | That the rest are sent when there's room |
 | A hang costs as little as it can | A job only fails with `input_lost` if it reads that failed job's output, and with `device_lost` at a shutdown. It's only `interrupted` if it writes what it reads, and was last seen running on an engine that was reset. Such a job is never replayed. Each ring's first job is looked at afresh just before a reset. Unless it's told to skip the engine reset, the reset step only resets the chip after an engine has refused. | Which engines are taken to be stuck, and skipping a reset only after one that didn't help |
@@ -114,10 +124,10 @@ The proofs cover any series of the driver's calls, whatever the registers say. T
 | Submission is cheap | It only writes packets and doorbells. | That it's two writes, apart from erasing old waits once per lap of a ring |
 
 **Where the proofs stop.**
-- They're about what the driver writes and reads. That the accelerator then does as its data sheet says is assumed, as is that jobs list their buffers truthfully. A false completion that could be true is believed.
+- They're about what the driver writes and reads. That the accelerator then does as its data sheet says is assumed, as is that jobs list their buffers truthfully, and that a refill did replace the whole buffer. A false completion that could be true is believed.
 - It's also assumed that the accelerator never resets itself. If it did, jobs that never ran could be called finished.
 - What's proved of the rings holds between calls. That it also holds for engines that race with a call is only tested.
 - They don't say that a call returns. Indexes and sums that aren't proved are checked at run time.
 - The simulator has no proofs. It panics if the driver breaks the data sheet.
 
-tests/workloads.tests checks the rules from end to end, on random jobs, faults, limits and shutting out, with the engines racing the driver.
+tests/workloads.tests checks the rules from end to end, on random jobs, faults, limits, shutting out and refills, with the engines racing the driver.
