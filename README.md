@@ -106,28 +106,31 @@ In bench/main.stet, a job that waits for the other engine costs the driver about
 
 The proofs cover any series of the driver's calls, whatever the registers say. The main claims are in rules.stet, and on `submit`, `poll`, `shut_out` and `refill`. A program that imports the package proves some of them again, which takes a minute or two the first time.
 
+Below, a *look* is when `poll` pauses the engines and reads their registers.
+
 | Rule | Proved | Only tested |
 |-|-|-|
-| A waiting or slow job is never called hung | The jobs that fail as `hung` are exactly those that `poll`'s result calls hung. Each was the first that its engine hadn't been seen to complete. With the engines paused, the position register showed it running, and either it was no further on than the watchdog's last sighting of it, or the watchdog had seen it go back. It only takes a job to have gone back if a reading of that register was behind the one before. Between looks, every poll follows a job that the last look saw running. A look only comes at the end of a period of at least the `patience` that the driver was given, which leaves out the time around any pause by `shut_out`. | That the sighting came from a look at least `patience` earlier, that the readings were of that job and not the next, and that a hang is found in time |
-| A job only overruns once its time is up | The jobs that fail as `overran` are exactly those that `poll`'s result says overran. Each was its engine's first, and was seen running at this look and the last. The watchdog had timed it for the whole limit that its program was opened with, or for a `patience` if that was shut out. So a program with no time limit has no overrun until it's shut out. | That the timing begins no sooner than the job's start, or the shutting out, and that an overrun is found in time |
-| A shut-out program's jobs never start | Its new jobs are refused. When the call or a recovery shuts it out, and after each later reset, each of its queued jobs has finished, been blamed or failed as `shut_out`, unless the driver shuts down. The only exception is an engine's first job, if the position register has just shown it running and that engine wasn't reset. | |
-| Only the right program is shut out | The call shuts out just its own program, blames no job and resets nothing. A poll shuts out exactly those that its result names. Each has an offence limit and a job that this recovery blames, and there are none at a shutdown. No other call changes who is shut out, and only such a program's jobs fail as `shut_out`. | Counting the offences within the span, and the order of the reasons for a refusal |
-| A closed program takes no memory | Its record is kept for just as long as it has a job that hasn't ended. | |
-| Every job ends exactly once | A job that's accepted stays queued until it ends, and its outcome never changes. Its own program, unless it's closed, gets exactly one notice of that. A shutdown ends every job. | That every job does end when there's no shutdown, that one is only called finished once the engine has completed it, and the order of notices |
-| Nothing runs on a failed job's output | When a job fails, for any reason, so does every reader of its output, however indirect, including those that are submitted before the buffer is written again or refilled. `spoiled_by` names a buffer's last writer exactly when that has failed, until a refill. No packet can start while a job that produces its input, or an earlier one that uses its output, is still to run. | That a job doesn't wait for more than it has to |
-| A cleared failure costs no more jobs | A refill says that it cleared the buffer exactly when that was spoiled, and is only refused for a forgotten one. Afterward the buffer's last writer, if it has one, is a job that writes it and hasn't failed, and no later job is still to write it. Only a new job that writes the buffer takes that one's place, or another refill once it has failed. | That a new reader doesn't wait for more than it has to |
-| A refill changes nothing else | Every other buffer keeps its last writer, and stays spoiled or not, as does this one if it wasn't spoiled. No job, notice or program changes, and the accelerator isn't called. | |
-| A failed job never runs | A queued job is only failed while the engines are paused. When they resume, the rings hold no job that has ended. After a shutdown they never resume. Any impossible completion that's read causes one. | |
-| Jobs keep their order through a reset | After every call, a ring holds the first of its engine's unfinished jobs in the order of submission, and its doorbell names the last of those, unless the driver has shut down. | That the rest are sent when there's room |
-| A hang costs as little as it can | A job only fails with `input_lost` if it reads that failed job's output, and with `device_lost` at a shutdown. It's only `interrupted` if it writes what it reads, and was last seen running on an engine that was reset. Such a job is never replayed. Each ring's first job is looked at afresh just before a reset. Unless it's told to skip the engine reset, the reset step only resets the chip after an engine has refused. | Which engines are taken to be stuck, and skipping a reset only after one that didn't help |
-| Wrapping changes nothing | Each wait in a ring stays close enough that the engine's 8-bit comparison passes exactly when the jobs that it's for are complete. It's only ever for earlier jobs. A stale number in the wait register never makes a ready job seem to be waiting, and a real wait that's shown there is always believed. | Which job a finding says is waited for |
+| A waiting or slow job is never called hung | A job is only called hung if a look finds it running, and it has gone back or got no further since the last look. | That it had a whole `patience` to get further, and that the positions that were compared were all its own |
+| A job only overruns once its time is up | It's still running, and the driver has timed it for its program's whole limit, or for a `patience` if that's shut out. With no time limit, it can't overrun until its program is shut out. | That the timing begins no sooner than the job's start, or the shutting out |
+| `poll` says who was to blame | The jobs that fail as `hung` or `overran` are exactly those that its result blames for that. | Which job it says that a waiting one is waiting for |
+| Every job ends exactly once | An accepted job stays queued until it ends, and its outcome never changes. Its own program, unless it's closed, gets exactly one notice. A shutdown ends every job. | That a job is only called finished once the engine has completed it, and the order of notices |
+| Nothing runs on a failed job's output | Every job that reads that output fails too, however indirectly. `spoiled_by` names a buffer's last writer exactly when that has failed, until a refill. No job can start before the jobs that write its inputs, or earlier ones that use its outputs, have ended. | |
+| A failed job never runs | It never starts: it's taken out of its ring while the engines are paused. After a shutdown they stay paused, and reading an impossible completion always causes one. | That a job which fails while it's running is stopped, by a reset of its engine |
+| Jobs keep their order through a reset | After every call, each engine is set to run its unfinished jobs in the order of submission, unless the driver has shut down. | |
+| A hang costs as little as it can | A job only fails with `input_lost` if it reads that failed job's output, and with `device_lost` at a shutdown. It's only `interrupted` if it writes what it reads and a reset cut it short, and such a job is never replayed. | That only stuck engines are reset, and the chip only if an engine reset was refused or didn't help |
+| A shut-out program's jobs never start | Its new jobs are refused. Those that haven't ended fail, unless they're running, and none is ever replayed. | That `shut_out` lets a running job go on |
+| Only the right program is shut out | `shut_out` shuts out just that program, blames no job and resets nothing. `poll` shuts out just those that it names, each of which has an offence limit and has just offended. No other program's jobs fail as `shut_out`. | Counting the offences within the span, and which reason a refusal gives |
+| A cleared failure costs no more jobs | `refill` clears any spoiled buffer that isn't forgotten, and says whether it did. That buffer is only spoiled again if another job that writes it fails. That may be one from before the refill, so new readers wait for those. | |
+| A refill changes nothing else | It changes no other buffer, and no job, notice or program, and it doesn't call the accelerator. It changes nothing if the buffer isn't spoiled. | |
+| A closed program takes no memory | Its record is dropped as soon as all its jobs have ended. | |
+| Wrapping changes nothing | A wait is met exactly when the jobs that it's for are complete, however often the numbers wrap. Those are always earlier jobs, so the engines never wait for each other. A stale number in the wait register never makes a ready job seem to be waiting. | |
 | Submission is cheap | It only writes packets and doorbells. | That it's two writes, apart from erasing old waits once per lap of a ring |
 
 **Where the proofs stop.**
-- They're about what the driver writes and reads. That the accelerator then does as its data sheet says is assumed, as is that jobs list their buffers truthfully, and that a refill did replace the whole buffer. A false completion that could be true is believed.
-- It's also assumed that the accelerator never resets itself. If it did, jobs that never ran could be called finished.
-- What's proved of the rings holds between calls. That it also holds for engines that race with a call is only tested.
-- They don't say that a call returns. Indexes and sums that aren't proved are checked at run time.
-- The simulator has no proofs. It panics if the driver breaks the data sheet.
+- **Progress is only tested:** that a hang or an overrun is found in time, that a job waits no longer than it has to, and that every job ends when there's no shutdown. The proofs don't say that a call returns, either. Indexes and sums that aren't proved are checked at run time.
+- **The accelerator is trusted** to follow its data sheet, and never to reset itself. If it did, jobs that never ran could be called finished. A false completion that could be true is believed.
+- **The caller is trusted** to list each job's buffers truthfully, to have replaced the whole of a buffer that it refills, and to give `poll` the true time. Read the clock just before each poll, since a reading from before a call of `shut_out` can get a sound job called hung.
+- **Races are only tested.** What's proved of the rings holds between calls, and engines that run during a call aren't covered.
+- **The simulator has no proofs.** It panics if the driver breaks the data sheet.
 
 tests/workloads.tests checks the rules from end to end, on random jobs, faults, limits, shutting out and refills, with the engines racing the driver.
