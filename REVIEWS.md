@@ -31,3 +31,26 @@ README.md called "A failed job never runs" proved, with no part of it only teste
 - `evict` withdraws the job that the copying engine is running.
 
 The proofs also take `now` on trust (case 2). README.md now says both.
+
+## 2027-01-08, of 85d16e6
+**One small bug found:** a needless reset, on an accelerator other than the simulator.
+
+### What I tried
+I looked where the review above didn't, from a project that imports the package.
+- A second accelerator, written from device.stet alone. It raced the driver, held it up in the middle of calls for up to four patiences, took up to 3 us to start a job, kept its rings through a reset, put junk in unused register bits, and ran uneven commands and loops that go back to the middle. I ran 420,000 random desktops on it (63 million jobs), with uneven polls, limits and shutting out. I checked each job's inputs, order, notice and cause of failure, and that each engine reset was needed. Only the bug below turned up. These runs had no refills.
+- The deadlines for stalls, loops, overruns and the last patience, with the engines racing the driver and the other engine hanging or freezing (200,000 runs). All held.
+- 30 million programs and buffers, opened and dropped in turn: memory stayed flat. No old handle came back to life, even after 4.4 billion buffers.
+- Polls with a million jobs queued (about 0.1 us each), and 1,000 recoveries with a million buffers (5 s).
+
+### Bugs
+1. **A healthy engine that has only been waiting is called frozen, and is reset.**
+   - **Input.** Use an accelerator whose wait register clears as soon as the wait is met, just before the job starts. That follows device.stet: "Bit 31 is set while the next job is waiting". A copy of the simulator will do, if it reads that register as 0 once the wait is met. The patience is 10 ms, with a poll every 1 ms. At time 0, submit a copy of 22,000 commands of 1 us that writes an image. Just before the poll at 11 ms, submit a drawing job that reads it. Neither has a fault.
+   - **Right answer.** Both finish and nothing is reset, as on the simulator itself. SPEC.md says that the driver "resets as little as it can". README.md says that "only stuck engines are reset", and offers the data sheet to those who drive something else.
+   - **What it did.** The poll at 22 ms found the drawing engine `engine_frozen`, and reset it. If the accelerator doesn't acknowledge that reset, the driver resets the whole chip. Both jobs still finished.
+   - **How often.** It takes exact timing: a copy that's one command longer or shorter is fine. It came up in 82 of 110,000 random desktops with such a register, at patiences of 8 to 100 us, and in none of 310,000 whose register stays set until the job starts.
+
+### For the owner to decide
+1. **A game's hang can get an innocent program shut out for good, with no call of `shut_out`.** This is case 1 above, but the game can bring it about alone. The patience is 10 ms, with a poll every 1 ms. An editor has a time limit of 100 ms and a count of 1, and runs a copy of 60 ms. A game with a count of 1 has a drawing job that stalls, and a million more queued. I let the simulator's clock run for as long as each pause really took. The recovery at 22 ms took 187 ms, so the copy failed as `overran` with about half of its work done, and the editor was shut out. With 1,000 queued, it finished. NOTES.md does say "pauses included", but its rule 6 is that someone else's hang costs me as little as it can. Should the driver's own pauses be free?
+2. **A recovery's pause also grows with the buffers that queued jobs read.** README.md gives 0.2 s for a million jobs. With 100,000 jobs that each read 100 buffers it's 0.4 s, for every hang, so 50 hangs in front of them cost 19 s. Nothing limits how much one program may queue.
+3. **The simulator takes 4 minutes over `Lab.advance(24h)`,** and 12 s over an hour, even with no job at all. That makes a long span of offences slow to test.
+4. **A `Recovery` can't be logged whole,** though it's "for the system's log". `Log.line("{recovery}")` doesn't compile, so a caller has to print its parts, as the demo does.
