@@ -1,9 +1,10 @@
 // The driver's own pauses mustn't get a sound job blamed, or let a faulty one off for long.
 
+import random
 import ../device { Accelerator, Engine }
 import ../simulator { Lab, Simulator, Work }
-import ../unhang { OffenceLimit, Program }
-import ./rig { Rig, all_failed, all_finished, resets }
+import ../unhang { OffenceLimit, Outcome, Program }
+import ./rig { Rig, all_failed, all_finished, hang, resets }
 
 with Accelerator, Lab = Simulator.new()
 
@@ -78,4 +79,105 @@ test "a job that's too long still overruns after a long recovery" {
   rig.poll_steadily(1ms, 338ms)
   expect rig.notices(rig.editor) == [(endless, :failed(:overran))]
   expect rig.driver.is_shut_out(rig.editor)
+}
+
+const patience = 1ms
+
+// An event loop with steady polls, whose pauses have random lengths. The editor's job is on
+// `engine`, a game hangs the other one, and programs that queue behind the editor are shut out.
+data Desktop {
+  rig: Rig,
+  rng: random.Rng,
+  engine: Engine,
+  interval: Duration,
+  intruders: Int,
+  paused: Duration = 0s,
+  put_off: Duration = 0s,  // How far the pauses so far may have put off a deadline.
+}
+
+fn Desktop.new(edit rng: random.Rng, work: Work, time_limit: Duration? = none) -> Desktop {
+  var rig = Rig(patience)
+  rig.editor = rig.driver.open_program(time_limit, OffenceLimit { count: 1, span: 10s })
+  engine = Engine.all[rng.below(2)]
+  rig.submit(rig.editor, engine, work)
+  for _ in 0..rng.below(5) { rig.submit(rig.game, engine.other(), hang) }
+  interval = (40 + rng.below(161)) * 1us
+  intruders = [0, 1, 8][rng.below(3)]
+  Desktop { rig, rng: random.new(u32(rng.below(1 << 32))), engine, interval, intruders }
+}
+
+// How long the engines have been running.
+fn Desktop.running_time(self) -> Duration { Lab.now() - @paused }
+
+fn Desktop.pause_length(edit self) -> Duration { @rng.below([10, 1000, 8000][@rng.below(3)]) * 1us }
+
+fn Desktop.shut_out(edit self, program: Program) {
+  start = Lab.now()
+  @rig.shut_out_slowly(program, @pause_length())
+  @paused += Lab.now() - start
+  @put_off += Lab.now() - start + 2 * patience
+}
+
+// Waits for the next poll, perhaps shutting a program out on the way.
+fn Desktop.turn(edit self) {
+  first_part = @rng.below(@interval.micros() + 1) * 1us
+  Lab.advance(first_part)
+  if @intruders > 0 and @rng.below(8) == 0 {
+    @intruders -= 1
+    intruder = @rig.driver.open_program()
+    @rig.submit(intruder, @engine)
+    @shut_out(intruder)
+  }
+
+  Lab.advance(@interval - first_part)
+  start = Lab.now()
+  length = @pause_length()
+  recovery = with Accelerator = SlowRecovery { length } { @rig.driver.poll(Lab.now()) }
+  @paused += Lab.now() - start
+  if recovery is not none { @put_off += Lab.now() - start + @interval }
+}
+
+// Returns how the editor's job ended, which it has to by the deadline as that's put off.
+fn Desktop.run(edit self, deadline: Duration) -> Outcome {
+  loop {
+    @turn()
+    expect Lab.now() <= deadline + @put_off
+    if @rig.driver.next_notice(@rig.editor) is some(notice) { return notice.outcome }
+  }
+}
+
+test "a job gets its whole time limit, and little more, whatever the pauses" (seed: u32) {
+  set_time_limit(120s)
+  var rng = random.new(seed)
+  for _ in 0..10 {
+    with Accelerator, Lab = Simulator.new() {
+      limit = (1 + rng.below(10_000)) * 1us
+      fits = rng.below(2) == 0
+      work = Work { length: if fits { limit.micros() } else { 999_999 } }
+      var desktop = Desktop.new(edit rng, work, limit)
+      expect desktop.run(limit + 5 * patience) == if fits { :finished } else { :failed(:overran) }
+      expect desktop.running_time() >= limit
+      expect desktop.rig.driver.is_shut_out(desktop.rig.editor) == not fits
+    }
+  }
+}
+
+test "a job gets its whole last patience, and little more, whatever the pauses" (seed: u32) {
+  set_time_limit(120s)
+  var rng = random.new(seed)
+  for _ in 0..10 {
+    with Accelerator, Lab = Simulator.new() {
+      delay = (1 + rng.below(5000)) * 1us
+      fits = rng.below(2) == 0
+      work = Work { length: if fits { (delay + patience).micros() } else { 999_999 } }
+      var desktop = Desktop.new(edit rng, work)
+      while desktop.running_time() < delay { desktop.turn() }
+
+      (called, had_run) = (Lab.now(), desktop.running_time())
+      desktop.put_off = 0s
+      desktop.shut_out(desktop.rig.editor)
+      expect desktop.run(called + 5 * patience) == if fits { :finished } else { :failed(:overran) }
+      expect fits or desktop.running_time() >= had_run + patience
+    }
+  }
 }
