@@ -15,6 +15,7 @@
 9. Once a program has been shut out, none of its jobs starts, or starts again.
 10. Once a buffer of mine has been cleared, the failure that had spoiled it costs me no more jobs through that buffer.
 11. A refill never clears another buffer, and never brings back a job that has failed.
+12. A pause for someone else's recovery or shutting out never gets my job blamed, or me shut out.
 
 ## Other rules
 - Each engine runs jobs in the order of submission, whoever submitted them. Jobs on different engines are ordered only if one writes a buffer that the other uses, apart from the next rule.
@@ -22,11 +23,13 @@
 - A sound job never goes back, so one that does is hung. Once a look has seen a job running, every poll reads its position, to see whether it's further back in the same run than at the poll before. If it is, it waits for the next look, and has finished if it completes before that.
 - Standing still is only judged from one look to the next, over a whole patience.
 - A program may have a time limit, a limit on offences, or both, which still apply once it's closed. Each value must be above zero.
-- A time limit counts by the clock from the job's start, pauses included, and afresh for a replay. A job overruns no sooner than that, and within five patiences after it. One that completes before it's stopped has finished, and one that's also found hung is hung.
+- A time limit counts by the clock from the job's start, and afresh for a replay. A job overruns no sooner than that, and within five patiences after it. One that completes before it's stopped has finished, and one that's also found hung is hung.
+- A pause to recover, or to shut a program out, doesn't count toward any time limit or last patience. The brief pause of an ordinary look does.
+- Each recovery may put off the deadline for an overrun by its own length, plus the time between two polls. Each call that shuts a program out may put off the deadline for a hang or an overrun by its own length, plus two patiences.
 - Only a job that's hung or overruns is an offence, dated by the poll that finds it. One that's a whole span old no longer counts. The one that reaches the count shuts its program out in that recovery, unless that ends in a shutdown.
 - Shutting out is for good. The program's completed jobs have finished. Those that are due to start or be replayed fail at once as shut out, whatever they read, and so does an unblamed one that a chip reset cuts short, then or later.
 - A job that's running when its program is shut out gets one more patience, in place of what's left of any time limit, and then overruns within five patiences of the shutting out. It can still be found hung meanwhile.
-- The call that shuts a program out resets nothing, and does nothing the second time or after a shutdown. Its pause gets no sound job blamed, and each call puts off finding a hang or an overrun by two patiences at most. If it reads an impossible completion, the driver shuts down, and the program isn't shut out.
+- The call that shuts a program out resets nothing, and does nothing the second time or after a shutdown. If it reads an impossible completion, the driver shuts down, and the program isn't shut out.
 - An engine that freezes again, before it has started any job, counts as one that the reset didn't help.
 - If the job that a frozen engine won't start is shut out, the resets begin again from the mildest for the next job.
 - A chip reset doesn't wait for a job on the other engine.

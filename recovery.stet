@@ -64,8 +64,7 @@ fn Driver.inspect(edit self) -> Recovery? {
 
   claim if result is some(recovery) {
     every finding in recovery.findings {
-      finding.verdict is not :job_overran
-        or (old self).is_out_of_time(finding, old @watchdog.last_tick)
+      finding.verdict is not :job_overran or (old self).is_out_of_time(finding, old @watchdog.clock)
     }
   }
 
@@ -114,6 +113,7 @@ fn Driver.inspect(edit self) -> Recovery? {
   }
 
   lost = @recover(findings, stuck, remedy)
+  @watchdog.note_pause()
   @resume()
   prove every engine: Engine {
     every job: JobId {
@@ -352,7 +352,7 @@ fn Driver.examine_both(edit self) -> List<Finding> {
       and (finding.verdict is not :job_hung
         or is_seen_stuck(old @watchdog, finding.engine, finding.job))
       and (finding.verdict is not :job_overran
-        or (old self).is_out_of_time(finding, old @watchdog.last_tick))
+        or (old self).is_out_of_time(finding, old @watchdog.clock))
   }
 
   claim agree(result)
@@ -363,14 +363,14 @@ fn Driver.examine_both(edit self) -> List<Finding> {
 fn Driver.examine(edit self, engine: Engine) -> Finding? {
   claim identical(self, Driver { ..old self, watchdog: @watchdog, attempts: @attempts })
   claim @watchdog.is_same_for(engine.other(), old @watchdog)
-  claim @watchdog.last_tick == old @watchdog.last_tick
+  claim @watchdog.last_tick == old @watchdog.last_tick and @watchdog.clock == old @watchdog.clock
   claim @has_fresh_sighting(engine) and @has_true_trail(old @watchdog, engine)
   claim if result is some(finding) {
     finding.engine == engine
       and @is_about_first_job(finding)
       and (finding.verdict is not :job_hung or is_seen_stuck(old @watchdog, engine, finding.job))
       and (finding.verdict is not :job_overran
-        or (old self).is_out_of_time(finding, old @watchdog.last_tick))
+        or (old self).is_out_of_time(finding, old @watchdog.clock))
   }
 
   queue = @queues[Int(engine)]

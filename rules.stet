@@ -309,8 +309,9 @@ spec fn Driver.has_finished_before(self, was: Driver, engine: Engine, job: JobId
 }
 
 // Says that the engine's position register showed a running job, and that this one has been timed
-// for its program's whole limit, or for a patience if its program is shut out.
-spec fn Driver.is_out_of_time(self, finding: Finding, now: Duration) -> Bool {
+// for its program's whole limit, or for a patience if its program is shut out. `clock` is the
+// watchdog's.
+spec fn Driver.is_out_of_time(self, finding: Finding, clock: Duration) -> Bool {
   spec allowance = if @mailboxes.was_shut_out(finding.program) {
     some(@watchdog.patience)
   } else {
@@ -318,7 +319,7 @@ spec fn Driver.is_out_of_time(self, finding: Finding, now: Duration) -> Bool {
   }
 
   was_seen(finding.engine, true)
-    and @watchdog.has_timed(finding.engine, finding.job, allowance, now)
+    and @watchdog.has_timed(finding.engine, finding.job, allowance, clock)
 }
 
 // Says that the engine's first job is this one, and that the last look found it running.

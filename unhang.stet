@@ -48,8 +48,9 @@ pub fn Driver.new(patience: Duration) -> Driver {
   Driver { watchdog: Watchdog(patience) }
 }
 
-// A job of the program's overruns if it runs for longer than `time_limit`, by the clock. Each job
-// that's hung or overruns is an offence. Both limits still apply once the program is closed.
+// A job of the program's overruns if it runs for longer than `time_limit`, not counting pauses to
+// recover or to shut a program out. Each job that's hung or overruns is an offence. Both limits
+// still apply once the program is closed.
 pub fn Driver.open_program(
   edit self,
   time_limit: Duration? = none,
@@ -301,7 +302,8 @@ pub fn Driver.poll(edit self, now: Duration) -> ignorable Recovery? uses Acceler
   // allowed.
   claim if result is some(recovery) {
     every finding in recovery.findings {
-      finding.verdict is not :job_overran or (old self).is_out_of_time(finding, now)
+      finding.verdict is not :job_overran
+        or (old self).is_out_of_time(finding, (old @watchdog).clock_at(now))
     }
   }
 

@@ -39,6 +39,9 @@ pub type Watchdog {
   pub readonly patience: Duration,
   pub readonly last_tick: Duration = 0s,
   pub readonly has_paused_since_tick: Bool = false,
+  // The watchdog's own clock, which times both periods and jobs. It leaves out the driver's pauses,
+  // other than for an ordinary look.
+  pub readonly clock: Duration = 0s,
   period_start: Duration? = none,
   first_jobs: [JobId?; 2] = [none; 2],
   pub readonly sightings: [Sighting?; 2] = [none; 2],
@@ -68,16 +71,22 @@ pub spec fn Watchdog.sees_go_back(self, engine: Engine, job: JobId, position: Po
   @trail(engine, job) is some(trail) and (trail.has_gone_back or position < trail.position)
 }
 
-// Says that the last look found this job running, and that by `now` it has had its whole allowance.
+// What the watchdog's clock would say after a tick at `now`.
+pub spec fn Watchdog.clock_at(self, now: Duration) -> Duration {
+  if @has_paused_since_tick { @clock } else { @clock + (now - @last_tick) }
+}
+
+// Says that the last look found this job running, and that it has had its whole allowance once the
+// watchdog's clock says `clock`.
 pub spec fn Watchdog.has_timed(
   self,
   engine: Engine,
   job: JobId,
   allowance: Duration?,
-  now: Duration,
+  clock: Duration,
 ) -> Bool {
-  from = @timed_from[Int(engine)] else now
-  @saw_running(engine, job) and allowance is some(time) and now - from >= time
+  from = @timed_from[Int(engine)] else clock
+  @saw_running(engine, job) and allowance is some(time) and clock - from >= time
 }
 
 // Says that no job has been judged, though a job's time may have been started again.
@@ -96,9 +105,8 @@ pub fn Watchdog.new(patience: Duration) -> Watchdog { Watchdog { patience } }
 
 // Returns whether it's time for a look, given each engine's first unfinished job.
 pub fn Watchdog.tick(edit self, now: Duration, first_jobs: [JobId?; 2]) -> Bool {
-  spec left_out = if old @has_paused_since_tick { now - old @last_tick } else { 0s }
-  spec counted_start = (old @period_start).map(start => start + left_out)
-  spec is_period_over = counted_start is some(start) and now - start >= (old @patience)
+  spec clock = (old self).clock_at(now)
+  spec is_period_over = (old @period_start) is some(start) and clock - start >= (old @patience)
   spec is_same_job = any i in 0..2 {
     first_jobs[i] is not none and first_jobs[i] == (old @first_jobs)[i]
   }
@@ -109,26 +117,23 @@ pub fn Watchdog.tick(edit self, now: Duration, first_jobs: [JobId?; 2]) -> Bool 
   claim if result {
     @period_start is none
   } else {
-    @period_start == counted_start or @period_start == now
+    @period_start == old @period_start or @period_start == clock
   }
 
   claim @sightings == old @sightings and @trails == old @trails
-  claim @last_tick == now and not @has_paused_since_tick
-  claim every i in 0..2 { @timed_from[i] == ((old @timed_from)[i] else now) }
+  claim @last_tick == now and @clock == clock and not @has_paused_since_tick
+  claim every i in 0..2 { @timed_from[i] == ((old @timed_from)[i] else clock) }
 
   // The driver can't tell how long a pause took, so none of the time around one counts.
-  if @has_paused_since_tick and @period_start is some(start) {
-    @period_start = start + (now - @last_tick)
-  }
-
+  if not @has_paused_since_tick { @clock += now - @last_tick }
   @has_paused_since_tick = false
   @last_tick = now
   for edit from in @timed_from {
-    if from is none { from = now }
+    if from is none { from = @clock }
   }
 
   if @period_start is some(start) {
-    if now - start < @patience { return false }
+    if @clock - start < @patience { return false }
     for index, job in first_jobs {
       if job is not none and job == @first_jobs[index] {
         // The next tick starts the next period, so that time spent paused counts against no job.
@@ -138,12 +143,12 @@ pub fn Watchdog.tick(edit self, now: Duration, first_jobs: [JobId?; 2]) -> Bool 
     }
   }
 
-  @period_start = now
+  @period_start = @clock
   @first_jobs = first_jobs
   false
 }
 
-// Call this if the engines are paused between two ticks, other than for a look.
+// Call this if the engines are paused between two ticks, other than for an ordinary look.
 pub fn Watchdog.note_pause(edit self) { @has_paused_since_tick = true }
 
 // Notes the position of the job that the last look found running. It's only judged at the next
@@ -170,7 +175,7 @@ pub fn Watchdog.judge(
       Verdict.job_hung
     } else if sighting.activity is :running(_)
         and by_looks is not :job_hung
-        and (old self).has_timed(engine, sighting.job, allowance, @last_tick) {
+        and (old self).has_timed(engine, sighting.job, allowance, @clock) {
           Verdict.job_overran
         } else {
           by_looks
@@ -204,8 +209,8 @@ pub fn Watchdog.judge(
   }
 
   if trail.has_gone_back or found is :job_hung { return :job_hung }
-  from = @timed_from[Int(engine)] else @last_tick
-  if allowance is some(time) and @last_tick - from >= time { :job_overran } else { found }
+  from = @timed_from[Int(engine)] else @clock
+  if allowance is some(time) and @clock - from >= time { :job_overran } else { found }
 }
 
 // The time of the engine's running job will count from the next tick.
