@@ -81,6 +81,34 @@ test "a job that's too long still overruns after a long recovery" {
   expect rig.driver.is_shut_out(rig.editor)
 }
 
+// The desktop reads the clock, shuts the game out, and then polls with that reading.
+fn Rig.quit_game_before_poll(edit self, time: Duration) {
+  expect @poll_steadily(1ms, time - 1ms).is_empty()
+  Lab.advance(1ms)
+  reading = Lab.now()
+  @shut_out_slowly(@game, 15ms)
+  expect @driver.poll(reading) is none
+}
+
+test "a reading from before a forced quit doesn't get a slow job called hung" {
+  var rig = Rig(10ms)
+  slow = rig.submit(rig.editor, :drawing, Work { length: 20, pace: 5ms })
+  rig.submit(rig.game, :drawing)
+  rig.quit_game_before_poll(each(1..=60) * 1ms)
+
+  expect rig.poll_steadily(1ms, 1s).is_empty() and resets(Lab.take_events()) == []
+  expect rig.notices(rig.editor) == all_finished([slow]) and Lab.now() == 115ms
+}
+
+test "a stall is still found after a reading from before a forced quit" {
+  var rig = Rig(10ms)
+  stalled = rig.submit(rig.editor, :drawing, Work { length: 20, pace: 5ms, fault: :stalls_at(0) })
+  rig.submit(rig.game, :drawing)
+  rig.quit_game_before_poll(12ms)
+  rig.poll_steadily(1ms, 57ms)
+  expect rig.notices(rig.editor) == [(stalled, :failed(:hung))]
+}
+
 const patience = 1ms
 
 // An event loop with steady polls, whose pauses have random lengths. The editor's job is on
