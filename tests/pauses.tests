@@ -111,6 +111,9 @@ test "a stall is still found after a reading from before a forced quit" {
 
 const patience = 1ms
 
+// When an event loop reads the clock for a poll. It may choose afresh for each one.
+type Habit = after_last_poll | before_events | just_before_poll | any_of_those
+
 // An event loop with steady polls, whose pauses have random lengths. The editor's job is on
 // `engine`, a game hangs the other one, and programs that queue behind the editor are shut out.
 data Desktop {
@@ -118,6 +121,7 @@ data Desktop {
   rng: random.Rng,
   engine: Engine,
   interval: Duration,
+  habit: Habit,
   intruders: Int,
   paused: Duration = 0s,
   put_off: Duration = 0s,  // How far the pauses so far may have put off a deadline.
@@ -131,7 +135,8 @@ fn Desktop.new(edit rng: random.Rng, work: Work, time_limit: Duration? = none) -
   for _ in 0..rng.below(5) { rig.submit(rig.game, engine.other(), hang) }
   interval = (40 + rng.below(161)) * 1us
   intruders = [0, 1, 8][rng.below(3)]
-  Desktop { rig, rng: random.new(u32(rng.below(1 << 32))), engine, interval, intruders }
+  habit = Habit.all[rng.below(4)]
+  Desktop { rig, rng: random.new(u32(rng.below(1 << 32))), engine, interval, habit, intruders }
 }
 
 // How long the engines have been running.
@@ -149,6 +154,7 @@ fn Desktop.shut_out(edit self, program: Program) {
 // Waits for the next poll, perhaps shutting a program out on the way.
 fn Desktop.turn(edit self) {
   first_part = @rng.below(@interval.micros() + 1) * 1us
+  last_return = Lab.now()
   Lab.advance(first_part)
   if @intruders > 0 and @rng.below(8) == 0 {
     @intruders -= 1
@@ -159,8 +165,10 @@ fn Desktop.turn(edit self) {
 
   Lab.advance(@interval - first_part)
   start = Lab.now()
+  readings = [last_return, last_return + first_part, start]
+  reading = readings[if @habit == :any_of_those { @rng.below(3) } else { Int(@habit) }]
   length = @pause_length()
-  recovery = with Accelerator = SlowRecovery { length } { @rig.driver.poll(Lab.now()) }
+  recovery = with Accelerator = SlowRecovery { length } { @rig.driver.poll(reading) }
   @paused += Lab.now() - start
   if recovery is not none { @put_off += Lab.now() - start + @interval }
 }
@@ -206,6 +214,24 @@ test "a job gets its whole last patience, and little more, whatever the pauses" 
       desktop.shut_out(desktop.rig.editor)
       expect desktop.run(called + 5 * patience) == if fits { :finished } else { :failed(:overran) }
       expect fits or desktop.running_time() >= had_run + patience
+    }
+  }
+}
+
+test "a slow job is left alone, and a stall is found, whatever the pauses" (seed: u32) {
+  set_time_limit(120s)
+  var rng = random.new(seed)
+  for _ in 0..10 {
+    with Accelerator, Lab = Simulator.new() {
+      var work = Work { length: 8, pace: patience }
+      stalls_at = rng.below(2 * work.length)
+      if stalls_at < work.length { work.fault = :stalls_at(stalls_at) }
+      var desktop = Desktop.new(edit rng, work)
+      stops = min(stalls_at, work.length) * patience
+      outcome = desktop.run(stops + 3 * patience + 5 * desktop.interval)
+      expect outcome == if work.fault is none { :finished } else { :failed(:hung) }
+      expect desktop.running_time() >= stops
+      expect resets(Lab.take_events()).has(:engine_reset(desktop.engine)) == (outcome != :finished)
     }
   }
 }
