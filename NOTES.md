@@ -26,6 +26,7 @@
 - A time limit counts by the clock from the job's start, and afresh for a replay. A job overruns no sooner than that, and within five patiences after it. One that completes before it's stopped has finished, and one that's also found hung is hung.
 - A pause to recover, or to shut a program out, doesn't count toward any time limit or last patience. The brief pause of an ordinary look does.
 - Each recovery may put off the deadline for an overrun by its own length, plus the time between two polls. Each call that shuts a program out may put off the deadline for a hang or an overrun by its own length, plus two patiences.
+- Any reading of the clock that was taken since the previous poll returned is good enough for a poll. So a steady stream of calls that shut programs out, even one before every second poll, may hold off finding hangs and overruns.
 - Only a job that's hung or overruns is an offence, dated by the poll that finds it. One that's a whole span old no longer counts. The one that reaches the count shuts its program out in that recovery, unless that ends in a shutdown.
 - Shutting out is for good. The program's completed jobs have finished. Those that are due to start or be replayed fail at once as shut out, whatever they read, and so does an unblamed one that a chip reset cuts short, then or later.
 - A job that's running when its program is shut out gets one more patience, in place of what's left of any time limit, and then overruns within five patiences of the shutting out. It can still be found hung meanwhile.

@@ -113,7 +113,7 @@ fn Driver.inspect(edit self) -> Recovery? {
   }
 
   lost = @recover(findings, stuck, remedy)
-  @watchdog.note_pause()
+  @watchdog.note_recovery()
   @resume()
   prove every engine: Engine {
     every job: JobId {

@@ -22,7 +22,7 @@ fn Driver.evict(edit self, program: Program) -> Recovery? {
     @outcome(job) != :failed(:interrupted) or (old self).has_failed(job)
   }
 
-  claim @is_shut_down or @watchdog.has_paused_since_tick
+  claim @is_shut_down or @watchdog.ticks_to_skip == 2
   claim @watchdog.has_same_sightings(old @watchdog)
 
   Accelerator.pause()

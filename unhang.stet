@@ -102,8 +102,9 @@ pub fn Driver.shut_out(edit self, program: Program) -> ignorable Recovery? uses 
 
   claim Accelerator.reset_engine never called and Accelerator.reset_chip never called
 
-  // The watchdog is told of any pause, and keeps what it has seen.
-  claim @is_shut_down or @watchdog.has_paused_since_tick or Accelerator.pause never called
+  // The watchdog leaves out both gaps between readings that may hold a pause, and keeps what it has
+  // seen.
+  claim @is_shut_down or @watchdog.ticks_to_skip == 2 or Accelerator.pause never called
   claim @watchdog.has_same_sightings(old @watchdog)
 
   // It does nothing the second time, or after a shutdown.
@@ -279,7 +280,8 @@ pub fn Driver.submit(edit self, program: Program, job: Job) -> JobId fails Refus
 }
 
 // Ends the jobs that have been completed, sends more, and recovers if something has hung. Call it
-// often, even when nothing seems to be happening. `now` is how long the accelerator has been on.
+// often, even when nothing seems to be happening. `now` is how long the accelerator has been on,
+// by any reading that was taken since the previous poll returned.
 pub fn Driver.poll(edit self, now: Duration) -> ignorable Recovery? uses Accelerator {
   // The jobs that fail as hung or as overrun are exactly those that the result blames.
   claim @fails_as_blamed(old self, if result is some(recovery) { recovery.findings } else { [] })

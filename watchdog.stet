@@ -38,10 +38,10 @@ pub table Verdict.loss(self) -> Loss? {
 pub type Watchdog {
   pub readonly patience: Duration,
   pub readonly last_tick: Duration = 0s,
-  pub readonly has_paused_since_tick: Bool = false,
   // The watchdog's own clock, which times both periods and jobs. It leaves out the driver's pauses,
   // other than for an ordinary look.
   pub readonly clock: Duration = 0s,
+  pub readonly ticks_to_skip: Size = 0,  // How many of the next ticks won't move that clock.
   period_start: Duration? = none,
   first_jobs: [JobId?; 2] = [none; 2],
   pub readonly sightings: [Sighting?; 2] = [none; 2],
@@ -73,7 +73,7 @@ pub spec fn Watchdog.sees_go_back(self, engine: Engine, job: JobId, position: Po
 
 // What the watchdog's clock would say after a tick at `now`.
 pub spec fn Watchdog.clock_at(self, now: Duration) -> Duration {
-  if @has_paused_since_tick { @clock } else { @clock + (now - @last_tick) }
+  if @ticks_to_skip > 0 { @clock } else { @clock + (now - @last_tick) }
 }
 
 // Says that the last look found this job running, and that it has had its whole allowance once the
@@ -121,12 +121,12 @@ pub fn Watchdog.tick(edit self, now: Duration, first_jobs: [JobId?; 2]) -> Bool 
   }
 
   claim @sightings == old @sightings and @trails == old @trails
-  claim @last_tick == now and @clock == clock and not @has_paused_since_tick
+  claim @last_tick == now and @clock == clock
+  claim @ticks_to_skip == max(old @ticks_to_skip - 1, 0)
   claim every i in 0..2 { @timed_from[i] == ((old @timed_from)[i] else clock) }
 
   // The driver can't tell how long a pause took, so none of the time around one counts.
-  if not @has_paused_since_tick { @clock += now - @last_tick }
-  @has_paused_since_tick = false
+  if @ticks_to_skip > 0 { @ticks_to_skip -= 1 } else { @clock += now - @last_tick }
   @last_tick = now
   for edit from in @timed_from {
     if from is none { from = @clock }
@@ -148,8 +148,12 @@ pub fn Watchdog.tick(edit self, now: Duration, first_jobs: [JobId?; 2]) -> Bool 
   false
 }
 
-// Call this if the engines are paused between two ticks, other than for an ordinary look.
-pub fn Watchdog.note_pause(edit self) { @has_paused_since_tick = true }
+// Call this if a look turns into a recovery. The next tick's time is read after this poll returns.
+pub fn Watchdog.note_recovery(edit self) { @ticks_to_skip = max(@ticks_to_skip, 1) }
+
+// Call this if the engines are paused between two polls. The next tick's time may already have been
+// read, and then the pause only shows in the one after.
+pub fn Watchdog.note_pause(edit self) { @ticks_to_skip = 2 }
 
 // Notes the position of the job that the last look found running. It's only judged at the next
 // look.

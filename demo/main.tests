@@ -48,8 +48,8 @@ test "the editor's window survives, hogs are shut out, and the game's window com
     The user forces a crawling player to quit
       367 ms  'draw player 2' failed: its program is shut out
       367 ms  'draw player 3' failed: its program is shut out
-      394 ms  drawing engine: 'draw player 1' has overrun
-      394 ms  engine_reset: 1 jobs lost, 0 kept
-      394 ms  'draw player 1' failed: it overran
+      395 ms  drawing engine: 'draw player 1' has overrun
+      395 ms  engine_reset: 1 jobs lost, 0 kept
+      395 ms  'draw player 1' failed: it overran
     """
 }

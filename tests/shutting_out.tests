@@ -93,7 +93,7 @@ test "a job that runs on overruns within five patiences, at any steady rate of p
   }
 }
 
-test "each call's pause puts off finding a hang or an overrun by one poll" {
+test "each call's pause puts off finding a hang or an overrun by two polls" {
   var rig = Rig(10ms)
   game = rig.driver.open_program(time_limit: 10ms)
   (work, loss) = each((hang, Loss.hung), (Work { length: 99_999 }, Loss.overran))
@@ -107,7 +107,7 @@ test "each call's pause puts off finding a hang or an overrun by one poll" {
     rig.driver.shut_out(intruder)
   }
 
-  rig.poll_steadily(1ms, 28ms)
+  rig.poll_steadily(1ms, 34ms)
   expect rig.notices(game) == [(guilty, :failed(loss))]
 }
 
