@@ -192,6 +192,10 @@ pub fn Queue.read_activity(self, other: Queue) -> Activity? {
   // Waiting excuses an engine for any length of time, so the job has to be held back in fact.
   claim result is not some(:waiting_for(_)) or @is_held_back_by(other)
 
+  // Standing still gets an engine reset, so before a wait is met and after can't look the same.
+  claim if result is some(:idle) { @is_held_back_by(other) }
+  claim if result is some(:done_waiting) { not @is_held_back_by(other) }
+
   // An engine that shows the wait that holds its job back is believed, and so isn't reset.
   claim every Accelerator.read(_, register) returned bits {
     if register == :wait and bits == device.wait_bits(@packet(0).wait) and @is_held_back_by(other) {

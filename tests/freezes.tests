@@ -1,25 +1,42 @@
 // Whether an engine is called frozen mustn't depend on what the data sheet leaves open.
 
+import random
 import ../device { Accelerator, Engine, Register, Sequence }
 import ../simulator { Lab, Simulator, Work }
-import ./rig { Rig, all_finished, resets }
+import ./rig { Rig, all_finished, patience, resets }
 
 with Accelerator, Lab = Simulator.new()
 
 // An accelerator whose wait register may read as 0 as soon as the wait is met. The simulator's own
-// stays set until the job starts.
-type Variant { clears_when_met: Bool }
+// stays set until the job starts. After a doorbell, it may also take `lag` to show a change.
+type Variant {
+  clears_when_met: Bool,
+  lag: Duration = 0s,
+  stale_bits: [u32; 2] = [0; 2],
+  stale_until: [Duration; 2] = [0s; 2],
+}
 
 Variant is Accelerator {
   fn read(self, engine: Engine, register: Register) -> u32 {
-    bits = Accelerator.read(engine, register)
-    if register != :wait or not @clears_when_met { return bits }
+    if register != :wait { return Accelerator.read(engine, register) }
+    if Lab.now() < @stale_until[Int(engine)] { return @stale_bits[Int(engine)] }
+    bits = Accelerator.read(engine, :wait)
+    if not @clears_when_met { return bits }
     target = device.wait_from_bits(bits) else return bits
     completed = Sequence.wrap(Accelerator.read(engine.other(), :completed))
     if completed.has_reached(target) { 0 } else { bits }
   }
 
-  forward write_packet, ring_doorbell, pause, resume, reset_engine, reset_chip
+  fn ring_doorbell(edit self, engine: Engine, last: Sequence) {
+    if Lab.now() >= @stale_until[Int(engine)] {
+      @stale_bits[Int(engine)] = Accelerator.read(engine, :wait)
+      @stale_until[Int(engine)] = Lab.now() + @lag
+    }
+
+    Accelerator.ring_doorbell(engine, last)
+  }
+
+  forward write_packet, pause, resume, reset_engine, reset_chip
 }
 
 test "an engine that has only been waiting isn't reset, with either kind of wait register" {
@@ -34,5 +51,78 @@ test "an engine that has only been waiting isn't reset, with either kind of wait
 
     expect rig.poll_steadily(1ms, 1s).is_empty() and resets(Lab.take_events()) == []
     expect rig.notices(rig.game) == all_finished([upload, frame])
+  }
+}
+
+test "an engine that's caught with a renumbered wait, and then as that's met, isn't reset" {
+  with Accelerator = Variant { clears_when_met: each(false, true), lag: 3us } {
+    var rig = Rig()
+    image = [rig.driver.add_buffer()]
+    rig.submit(rig.editor, :copying, Work { length: 199 })
+    rig.submit(rig.game, :copying)
+    rig.submit(rig.editor, :copying, writes: image)
+    rig.submit(rig.editor, :drawing, reads: image)
+    for time in [0us, 99us, 99us, 99us, 100us, 100us, 200us] {
+      Lab.advance(time - Lab.now())
+      expect rig.driver.poll(time) is none
+      if time == 99us { rig.driver.shut_out(rig.game) }
+    }
+
+    expect Accelerator.pause.calls.size == 3  // The looks are at 100 and 200 us.
+  }
+}
+
+// Times are so short here that looks often come just as a job is sent, or its wait is met or
+// changed.
+test "a healthy engine is never called frozen, whenever it's looked at" (seed: u32) {
+  set_time_limit(120s)
+  var rng = random.new(seed)
+  with Accelerator = Variant { clears_when_met: rng.below(2) == 0, lag: rng.below(4) * 1us } {
+    var rig = Rig(4us)
+    image = [rig.driver.add_buffer()]
+    for _ in 0..3000 {
+      Lab.advance(rng.below(3) * 1us)
+      if rig.driver.unfinished() < 4 and rng.below(3) == 0 {
+        work = Work { length: 1 + rng.below(30) }
+        engine = Engine.all[rng.below(2)]
+        if rng.below(2) == 0 {
+          rig.submit(rig.editor, engine, work, writes: image)
+        } else {
+          rig.submit(rig.game, engine, Work {})
+        }
+      }
+
+      if rng.below(10) == 0 {
+        rig.driver.shut_out(rig.game)
+        rig.game = rig.driver.open_program()
+      }
+
+      expect rig.driver.poll(Lab.now()) is none
+    }
+  }
+}
+
+test "an engine that freezes is found within three patiences of its job being ready" (seed: u32) {
+  var rng = random.new(seed)
+  with Accelerator = Variant { clears_when_met: rng.below(2) == 0, lag: rng.below(4) * 1us } {
+    var rig = Rig()
+    image = [rig.driver.add_buffer()]
+    engine = Engine.all[rng.below(2)]
+    length = 1 + rng.below(500)
+    rig.submit(rig.editor, engine.other(), Work { length }, writes: image)
+    if rng.below(2) == 0 {
+      rig.submit(rig.editor, engine.other(), Work { length: 2000 })
+    }
+
+    expect rig.poll_steadily(10us, rng.below(500) * 1us).is_empty()
+    ready = max(Lab.now(), length * 1us)
+    frame = rig.submit(rig.game, engine, Work { fault: :misses_start }, reads: image)
+
+    [recovery] = rig.poll_steadily(10us, ready + 3 * patience + 20us) else panic("expected one")
+    expect recovery.findings.any(
+      finding => finding.job == frame and finding.verdict == :engine_frozen
+    )
+
+    expect rig.run_until_idle().is_empty() and rig.notices(rig.game) == all_finished([frame])
   }
 }
