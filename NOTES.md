@@ -16,6 +16,7 @@
 10. Once a buffer of mine has been cleared, the failure that had spoiled it costs me no more jobs through that buffer.
 11. A refill never clears another buffer, and never brings back a job that has failed.
 12. A pause for someone else's recovery or shutting out never gets my job blamed, or me shut out.
+13. A healthy engine that follows the data sheet is never called frozen.
 
 ## Other rules
 - Each engine runs jobs in the order of submission, whoever submitted them. Jobs on different engines are ordered only if one writes a buffer that the other uses, apart from the next rule.
@@ -31,6 +32,7 @@
 - Shutting out is for good. The program's completed jobs have finished. Those that are due to start or be replayed fail at once as shut out, whatever they read, and so does an unblamed one that a chip reset cuts short, then or later.
 - A job that's running when its program is shut out gets one more patience, in place of what's left of any time limit, and then overruns within five patiences of the shutting out. It can still be found hung meanwhile.
 - The call that shuts a program out resets nothing, and does nothing the second time or after a shutdown. If it reads an impossible completion, the driver shuts down, and the program isn't shut out.
+- An engine is frozen if two looks in a row find its job ready and not started, or find it held back with no wait showing. One that shows any wait while its job is held back is waiting.
 - An engine that freezes again, before it has started any job, counts as one that the reset didn't help.
 - If the job that a frozen engine won't start is shut out, the resets begin again from the mildest for the next job.
 - A chip reset doesn't wait for a job on the other engine.

@@ -41,6 +41,7 @@ pub port Accelerator {
 // position   Bit 31 is set while a job is running, and bits 0 to 30 say which command it's at.
 //            A sound job only moves forward.
 // wait       Bit 31 is set while the next job is waiting, and bits 0 to 7 say for which Sequence.
+//            Once the wait is met, it may clear at once, or only as the job starts.
 pub type Register = completed | position | wait
 
 pub type Sequence = distinct u8

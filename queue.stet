@@ -194,30 +194,26 @@ pub fn Queue.read_activity(self, other: Queue) -> Activity? {
 
   // Standing still gets an engine reset, so before a wait is met and after can't look the same.
   claim if result is some(:idle) { @is_held_back_by(other) }
-  claim if result is some(:done_waiting) { not @is_held_back_by(other) }
+  claim if result is some(:ready) { not @is_held_back_by(other) }
 
-  // An engine that shows the wait that holds its job back is believed, and so isn't reset.
+  // An engine that shows any wait while its job is held back is believed, and so isn't reset.
   claim every Accelerator.read(_, register) returned bits {
-    if register == :wait and bits == device.wait_bits(@packet(0).wait) and @is_held_back_by(other) {
+    if register == :wait and device.wait_from_bits(bits) is not none and @is_held_back_by(other) {
       result is some(:waiting_for(_))
     }
   }
 
   if @sent == 0 { return none }
   if @read_position() is some(at) { return :running(at) }
-  target = device.wait_from_bits(Accelerator.read(@engine, :wait)) else return :idle
+  shows_wait = device.wait_from_bits(Accelerator.read(@engine, :wait)) is not none
 
+  // The register can't say whether the wait is met. It may clear at once or stay set, and its
+  // number may be stale. The other queue can, since all that's complete has been retired.
   proof window.right_waits_compare_rightly(other.window(), @packet(0).wait, @entries[0].after, 0)
-  proof window.an_unmet_wait_names_its_job(other.window(), @packet(0).wait, @entries[0].after)
-
-  // A frozen engine shows a stale number, which comes round again as the other engine works. So the
-  // number only counts if it names a job that the entry was meant to wait for.
-  index = target.since(other.sequence_at(0))
-  if index < other.sent and other.entries[index].id <= @entries[0].after {
-    :waiting_for(other.entries[index].id)
-  } else {
-    :done_waiting
-  }
+  proof window.awaited_jobs_have_been_sent(other.window(), @packet(0).wait, @entries[0].after)
+  awaited = other.count_up_to(@entries[0].after)
+  if awaited == 0 { return :ready }
+  if shows_wait { :waiting_for(other.entries[awaited - 1].id) } else { :idle }
 }
 
 // Asks the engine where it is in the job that it's running, if any.

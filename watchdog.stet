@@ -6,9 +6,13 @@ import ./notices { JobId, Loss }
 // What an engine was doing about its first job, when the driver looked.
 pub data Sighting { job: JobId, activity: Activity }
 
-// A healthy engine is `idle` for a moment after its doorbell rings, and `done_waiting` for a moment
-// after a wait is met. Two looks could catch one each, so they mustn't be merged.
-pub type Activity = idle | waiting_for(JobId) | done_waiting | running(Position)
+// A healthy engine is only `idle` or `ready` for a moment. Two looks could catch one each, so they
+// mustn't be merged.
+pub type Activity =
+  | idle  // The job has to wait, but the engine hasn't begun to.
+  | waiting_for(JobId)
+  | ready  // Nothing holds the job back, and it hasn't started.
+  | running(Position)
 
 // Where a running job was last seen, at a look or a poll, and whether it has gone back since the
 // last look.
@@ -19,7 +23,7 @@ pub type Verdict =
   | waiting_for(JobId)  // The other engine is responsible for the delay.
   | job_hung            // The job is running, but has gone back or got no further.
   | job_overran         // The job is getting further, but has used up its time.
-  | engine_frozen       // Nothing holds the job back, yet the engine doesn't start it.
+  | engine_frozen       // The engine neither starts the job nor waits for what holds it back.
 
 pub table Verdict.needs_reset(self) -> Bool {
   :moving or :waiting_for(_)                  => false
@@ -251,6 +255,6 @@ fn verdict(earlier: Sighting?, later: Sighting) -> Verdict {
   match later.activity {
     :waiting_for(job) => :waiting_for(job)
     :running(to) => if before is some(:running(from)) and to <= from { :job_hung } else { :moving }
-    :idle | :done_waiting => if before == later.activity { :engine_frozen } else { :moving }
+    :idle | :ready => if before == later.activity { :engine_frozen } else { :moving }
   }
 }

@@ -8,10 +8,10 @@ test after_two_looks {
   :running(3), :running(1)         => :job_hung
   :waiting_for(2), :waiting_for(2) => :waiting_for(2)
   :waiting_for(2), :running(0)     => :moving
-  :waiting_for(2), :done_waiting   => :moving
-  :idle, :done_waiting             => :moving
+  :waiting_for(2), :ready          => :moving
+  :idle, :ready                    => :moving
   :idle, :idle                     => :engine_frozen
-  :done_waiting, :done_waiting     => :engine_frozen
+  :ready, :ready                   => :engine_frozen
 }
 
 test "a job isn't compared with another job, or with its own run before a reset" {

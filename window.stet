@@ -38,14 +38,6 @@ pub proof fn right_waits_compare_rightly(
     == every k in done..window.ids.size { after < window.ids[k] }
 }
 
-pub proof fn an_unmet_wait_names_its_job(window: Window, wait: Sequence?, after: JobId) {
-  require 0 <= window.sent <= min(window.ids.size, ring_size) and window.is_right_wait(wait, after)
-  claim if wait is some(target) and not window.completed.has_reached(target) {
-    spec index = target.since(window.completed.plus(1))
-    index < window.sent and window.ids[index] <= after
-  }
-}
-
 pub proof fn awaited_jobs_have_been_sent(window: Window, wait: Sequence?, after: JobId) {
   require window.sent >= 0 and window.is_right_wait(wait, after)
   claim every k in window.sent..window.ids.size { after < window.ids[k] }
