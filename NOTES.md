@@ -1,7 +1,7 @@
 # Notes
 
 ## Open questions
-- Should a refill be turned down while an earlier job that writes the buffer hasn't ended? That can happen when a game is shut out with one frame running and the next queued. For now the refill clears the buffer, but that job can still overwrite it. So, to keep rule 4, new readers wait for that job, and fail if it does.
+None.
 
 ## Rules that must always hold
 1. My job is never blamed for waiting on another engine.
@@ -17,6 +17,7 @@
 11. A refill never clears another buffer, and never brings back a job that has failed.
 12. A pause for someone else's recovery or shutting out never gets my job blamed, or me shut out.
 13. A healthy engine that follows the data sheet is never called frozen.
+14. When I'm told that a buffer isn't in use, no job submitted so far will touch it again.
 
 ## Other rules
 - Each engine runs jobs in the order of submission, whoever submitted them. Jobs on different engines are ordered only if one writes a buffer that the other uses, apart from the next rule.
@@ -38,8 +39,11 @@
 - A chip reset doesn't wait for a job on the other engine.
 - Notices come in the order that the driver ends jobs, so a failure can come before an earlier job's notice.
 - A job that reads a spoiled buffer is accepted, and fails at once. A failed job spoils what it would have written, even if it never ran.
-- A refill clears a spoiled buffer, any number of times, and says whether it did. It changes nothing if the buffer isn't spoiled, and is refused if it's forgotten. It never waits or touches the accelerator, lets no program back in, and works after a shutdown too.
+- A refill clears a spoiled buffer, any number of times, and says whether it did. It changes nothing if the buffer isn't spoiled, and is refused if it's forgotten, but never because of an earlier job. It never waits or touches the accelerator, lets no program back in, and works after a shutdown too.
 - After a refill, the last unfinished job that writes the buffer, if there is one, counts as its writer. New readers wait for it, and if it fails, it spoils the buffer again.
+- A buffer is in use while any program's job that reads or writes it hasn't ended. It may stay so on account of a job that has failed, but only until the jobs submitted before that one on its engine have ended.
+- Asking whether a buffer is in use changes nothing, never waits or touches the accelerator, and takes no longer when many jobs are queued. It's refused for a forgotten buffer, and works after a shutdown.
+- An account prints as one line that has all of its parts. A program prints just as it does in an account, and no two programs of one driver ever print alike.
 - A job is refused, with no id or notice, for the first of these that holds: the driver has shut down, its program is closed, its program is shut out, or one of its buffers is forgotten.
 - A closed program's jobs still run, and their notices are dropped. Once they have ended, it takes no memory.
 - Any program may use any buffer that it's given. Keeping one driver's programs and buffers away from another is the caller's duty.
