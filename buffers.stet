@@ -155,6 +155,11 @@ pub fn Buffers.writer(self, buffer: Buffer) -> JobId {
   @all.at(buffer.usage).writer
 }
 
+// The last job that was queued on the engine with this buffer, however it has ended.
+pub fn Buffers.last_use(self, buffer: Buffer, engine: Engine) -> JobId {
+  @all.at(buffer.usage).last_use[Int(engine)]
+}
+
 // Records a job's reads and writes. Returns the last job on the other engine that conflicts with
 // them, and whether it writes a buffer that it reads. Jobs on its own engine run in order anyway.
 pub fn Buffers.record(edit self, id: JobId, job: Job) -> (JobId, Bool) {

@@ -166,6 +166,13 @@ pub fn Driver.spoiled_by(self, buffer: Buffer) -> JobId? fails Refusal {
   @buffers.spoiled_by(buffer)
 }
 
+// Says whether any program's job that reads or writes the buffer hasn't ended. One that has failed
+// may still count, until the jobs that were ahead of it on its engine have ended.
+pub fn Driver.is_in_use(self, buffer: Buffer) -> Bool fails Refusal uses nothing {
+  if not @buffers.knows_all([buffer]) { fail :buffer_forgotten }
+  Engine.all.any(engine => @queues[Int(engine)].has_job_up_to(@buffers.last_use(buffer, engine)))
+}
+
 // Tells the driver that all that's in the buffer has just been replaced, without the accelerator.
 // Returns whether that cleared it, which is whether it was spoiled. An unfinished job that writes
 // the buffer still will, so new readers wait for that job, and fail if it does.

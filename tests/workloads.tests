@@ -16,6 +16,9 @@ data Plan { is_game: Bool, engine: Engine, work: Work, reads: List<Input>, write
 // instead, `refilled_at` counts the events that came before that. Both are set at submission.
 data Input { buffer: Int, writer: Int? = none, refilled_at: Size? = none }
 
+// The driver said that the buffer wasn't in use, after this many jobs and `at` events.
+data Release { buffer: Int, jobs: Size, at: Size }
+
 // One launch of a program. `shut_out_at` counts the events that came before it was shut out.
 data Launch {
   program: Program,
@@ -34,6 +37,7 @@ data Desktop {
   events: List<Event> = [],
   contents: List<Input> = List.filled_by(buffer_count, buffer => Input { buffer }),
   outcomes: Map<Int, Outcome> = Map(),
+  releases: List<Release> = [],
 }
 
 test "every rule holds, whatever hangs and whenever the driver polls" (seed: u32) {
@@ -46,7 +50,9 @@ test "every rule holds while the game is given limits, shut out and launched aga
   expect_rules_to_hold(seed, is_policed: true)
 }
 
-test "every rule holds while buffers are refilled, whatever is still using them" (seed: u32) {
+test "every rule holds while buffers are asked about and refilled, whatever is still using them" (
+  seed: u32,
+) {
   set_time_limit(120s)
   expect_rules_to_hold(seed, is_policed: true, has_refills: true)
 }
@@ -62,6 +68,7 @@ fn expect_rules_to_hold(seed: u32, is_policed: Bool, has_refills: Bool = false) 
     expect_order_and_mild_resets(plans, desktop, outcomes)
     expect_true_outcomes(plans, desktop, outcomes)
     expect_no_start_once_shut_out(desktop)
+    expect_no_touch_once_released(plans, desktop)
     expect_true_spoilers(desktop.contents, outcomes, spoilers)
   }
 }
@@ -178,6 +185,28 @@ fn Desktop.refill(edit self, plans: [Plan], buffers: [Buffer], buffer: Int) {
   }
 }
 
+// Checks that a buffer is in use while a job that names it hasn't ended, and otherwise only on
+// account of a failed one that has an earlier job left on its engine.
+fn Desktop.ask_if_in_use(edit self, plans: [Plan], buffers: [Buffer], buffer: Int) {
+  @take_notices()
+  @events.append(Lab.take_events())
+  var must_be = false, may_be = false, has_unfinished = [false; 2]
+  for job, plan in plans {
+    outcome = @outcomes.get(job)
+    if outcome is none { has_unfinished[Int(plan.engine)] = true }
+    if not plan.names(buffer) or outcome == :finished { continue }
+    if outcome is none { must_be = true }
+    if has_unfinished[Int(plan.engine)] { may_be = true }
+  }
+
+  if @rig.driver.is_in_use(buffers[buffer]) {
+    expect may_be
+  } else {
+    expect not must_be
+    @releases.push(Release { buffer, jobs: plans.size, at: @events.size })
+  }
+}
+
 // Returns each job's outcome, having checked that its own program was told exactly once, and what
 // each buffer is spoiled by. If the driver shuts down, the plans that weren't submitted are
 // dropped.
@@ -193,6 +222,10 @@ fn Desktop.run(
   burst = [1, 10, 300][rng.below(3)]
   for job in 0..plans.size {
     if has_refills and rng.below(4) == 0 { @refill(plans[..job], buffers, rng.below(buffer_count)) }
+    if has_refills and job % 8 == 0 {
+      @ask_if_in_use(plans[..job], buffers, job / 8 % buffer_count)
+    }
+
     edit plan = plans[job]
     for edit input in plan.reads { input = @contents[input.buffer] }
     for buffer in plan.writes { @contents[buffer] = Input { buffer, writer: job } }
@@ -224,6 +257,9 @@ fn Desktop.run(
     Lab.advance(10us)
     if is_policed and rng.below(300) == 0 { @shut_out(1 + rng.below(@launches.size - 1)) }
     _ = @poll()
+    if has_refills and rng.below(20) == 0 {
+      @ask_if_in_use(plans, buffers, rng.below(buffer_count))
+    }
   }
 
   Lab.advance(patience)  // This gives a job that was failed a chance to run anyway.
@@ -232,6 +268,7 @@ fn Desktop.run(
     expect @rig.driver.is_shut_out(launch.program) == (launch.shut_out_at is not none)
   }
 
+  expect buffers.all(buffer => not @rig.driver.is_in_use(buffer))
   @take_notices()
   outcomes = List.filled_by(plans.size, job => @outcomes.get(job) else panic("a job had no notice"))
   (outcomes, buffers.map(buffer => @rig.driver.spoiled_by(buffer)))
@@ -271,6 +308,30 @@ fn expect_no_start_once_shut_out(desktop: Desktop) {
   for index, event in desktop.events {
     :started(_, address) = event else continue
     if desktop.launches[desktop.owners[Int(address)]].shut_out_at is some(at) { expect index < at }
+  }
+}
+
+// Once a buffer isn't in use, no earlier job that names it is running, or ever runs again.
+fn expect_no_touch_once_released(plans: [Plan], desktop: Desktop) {
+  // This counts the events up to the end of each job's last run.
+  var stopped_at = List.filled(plans.size, 0), running: [Int?; 2] = [none; 2]
+  for index, event in desktop.events {
+    if event is :started(engine, address) { running[Int(engine)] = Int(address) }
+    for job in running {
+      if job is some(touching) { stopped_at[touching] = index + 1 }
+    }
+
+    match event {
+      :started(_, _) => {}
+      :completed(engine, _) | :engine_reset(engine) => running[Int(engine)] = none
+      :chip_reset => running = [none; 2]
+    }
+  }
+
+  for release in desktop.releases {
+    for job, plan in plans[..release.jobs] {
+      if plan.names(release.buffer) { expect stopped_at[job] <= release.at }
+    }
   }
 }
 
@@ -358,6 +419,10 @@ fn expect_true_spoilers(contents: [Input], outcomes: [Outcome], spoilers: [JobId
       expect spoiler is none
     }
   }
+}
+
+fn Plan.names(self, buffer: Int) -> Bool {
+  @writes.has(buffer) or @reads.any(input => input.buffer == buffer)
 }
 
 fn hangs(plan: Plan) -> Bool { plan.work.fault is some(:stalls_at(_) | :loops_at(_)) }
