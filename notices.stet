@@ -26,6 +26,11 @@ pub type Program { mailbox: Id<Mailbox> }
 
 Program is Equal
 
+// No other program of the same driver has this number, even once this one is closed.
+Program is Shown {
+  fn text(self) -> LogLine { "program {@mailbox.number()}" }
+}
+
 // All that's kept for a program. It lasts until the program is closed and its last job has ended.
 type Mailbox {
   conduct: Conduct,
