@@ -50,6 +50,11 @@ fn Driver.inspect(edit self) -> Recovery? {
     every engine: Engine { driver.has_fresh_sighting(engine) }
   }
 
+  claim @watchdog.has_same_time(old @watchdog)
+  claim @is_shut_down
+    or @watchdog.ticks_to_skip
+      == max(old @watchdog.ticks_to_skip, if result is none { 0 } else { 1 })
+
   claim every engine: Engine { @has_true_trail(old @watchdog, engine) }
   claim @spares_the_rest(old self)
   claim result is not none or every job: JobId { @has_failed(job) == (old self).has_failed(job) }
@@ -115,6 +120,7 @@ fn Driver.inspect(edit self) -> Recovery? {
   lost = @recover(findings, stuck, remedy)
   @watchdog.note_recovery()
   @resume()
+  prove @watchdog.ticks_to_skip == max(old @watchdog.ticks_to_skip, 1)
   prove every engine: Engine {
     every job: JobId {
       if collected.queue(engine).jobs.has(job) and @is_barred(job) {
@@ -363,7 +369,7 @@ fn Driver.examine_both(edit self) -> List<Finding> {
 fn Driver.examine(edit self, engine: Engine) -> Finding? {
   claim identical(self, Driver { ..old self, watchdog: @watchdog, attempts: @attempts })
   claim @watchdog.is_same_for(engine.other(), old @watchdog)
-  claim @watchdog.last_tick == old @watchdog.last_tick and @watchdog.clock == old @watchdog.clock
+  claim @watchdog.has_same_time(old @watchdog)
   claim @has_fresh_sighting(engine) and @has_true_trail(old @watchdog, engine)
   claim if result is some(finding) {
     finding.engine == engine

@@ -23,7 +23,7 @@ fn Driver.evict(edit self, program: Program) -> Recovery? {
   }
 
   claim @is_shut_down or @watchdog.ticks_to_skip == 2
-  claim @watchdog.has_same_sightings(old @watchdog)
+  claim @watchdog.has_same_sightings(old @watchdog) and @watchdog.has_same_time(old @watchdog)
 
   Accelerator.pause()
   if not @collect() { return @shut_down([]) }

@@ -105,7 +105,7 @@ pub fn Driver.shut_out(edit self, program: Program) -> ignorable Recovery? uses 
   // The watchdog leaves out both gaps between readings that may hold a pause, and keeps what it has
   // seen.
   claim @is_shut_down or @watchdog.ticks_to_skip == 2 or Accelerator.pause never called
-  claim @watchdog.has_same_sightings(old @watchdog)
+  claim @watchdog.has_same_sightings(old @watchdog) and @watchdog.has_same_time(old @watchdog)
 
   // It does nothing the second time, or after a shutdown.
   claim if old @is_shut_down or (old @mailboxes).was_shut_out(program) {
@@ -315,6 +315,13 @@ pub fn Driver.poll(edit self, now: Duration) -> ignorable Recovery? uses Acceler
         or (old self).is_out_of_time(finding, (old @watchdog).clock_at(now))
     }
   }
+
+  // The clock that times jobs leaves out the gap after a recovery, and none after an ordinary look.
+  claim @is_shut_down
+    or (@watchdog.clock == (old @watchdog).clock_at(now)
+      and @watchdog.last_tick == now
+      and @watchdog.ticks_to_skip
+        == max(old @watchdog.ticks_to_skip - 1, if result is none { 0 } else { 1 }))
 
   // The programs that it shuts out are those that the result names, each for an offence of its own.
   claim @has_shut_out(old self, if result is some(recovery) { recovery.shut_out } else { [] })

@@ -98,6 +98,11 @@ pub spec fn Watchdog.has_same_sightings(self, was: Watchdog) -> Bool {
   @sightings == was.sightings and @trails == was.trails
 }
 
+// Says that there has been no tick since `was`.
+pub spec fn Watchdog.has_same_time(self, was: Watchdog) -> Bool {
+  @last_tick == was.last_tick and @clock == was.clock
+}
+
 // Says that nothing has been learned or forgotten about this engine.
 pub spec fn Watchdog.is_same_for(self, engine: Engine, was: Watchdog) -> Bool {
   @sightings[Int(engine)] == was.sightings[Int(engine)]
@@ -153,7 +158,11 @@ pub fn Watchdog.tick(edit self, now: Duration, first_jobs: [JobId?; 2]) -> Bool 
 }
 
 // Call this if a look turns into a recovery. The next tick's time is read after this poll returns.
-pub fn Watchdog.note_recovery(edit self) { @ticks_to_skip = max(@ticks_to_skip, 1) }
+pub fn Watchdog.note_recovery(edit self) {
+  claim identical(self, Watchdog { ..old self, ticks_to_skip: max(old @ticks_to_skip, 1) })
+
+  @ticks_to_skip = max(@ticks_to_skip, 1)
+}
 
 // Call this if the engines are paused between two polls. The next tick's time may already have been
 // read, and then the pause only shows in the one after.
