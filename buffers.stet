@@ -30,7 +30,10 @@ type Usage {
 spec fn Usage.agrees_with(self, history: History) -> Bool {
   (@writer == no_job or history.is_on(@writer, @writer_engine))
     and (if @spoiler is some(job) { history.has(job) })
-    and (every i in 0..2 { 0 <= Int(@last_use[i]) <= history.jobs.size })
+    and (every engine: Engine {
+      spec job = @last_use[Int(engine)]
+      job == no_job or (@users.has(job) and history.is_on(job, engine))
+    })
     and every user in @users {
       history.has(user) and user <= @last_use[Int(history.jobs[Int(user) - 1].engine)]
     }
@@ -157,6 +160,9 @@ pub fn Buffers.writer(self, buffer: Buffer) -> JobId {
 
 // The last job that was queued on the engine with this buffer, however it has ended.
 pub fn Buffers.last_use(self, buffer: Buffer, engine: Engine) -> JobId {
+  claim every user in @users(buffer) { not @history.is_on(user, engine) or user <= result }
+  claim result == no_job or (@users(buffer).has(result) and @history.is_on(result, engine))
+
   @all.at(buffer.usage).last_use[Int(engine)]
 }
 

@@ -73,6 +73,9 @@ pub unique type Driver {
     }
   }
 
+  // An engine's jobs finish in order.
+  claim every job: JobId { @outcome(job) != :finished or not @has_unfinished_ahead(job) }
+
   // A job only finishes after all that it must follow have ended, so none of those can still fail.
   claim every earlier: JobId {
     every later: JobId {
@@ -153,6 +156,11 @@ pub unique type Driver {
     every buffer: Buffer {
       @buffers.last_writer(buffer) == (old @buffers).last_writer(buffer)
     }
+  }
+
+  // Nothing else changes which jobs have been queued with a buffer.
+  claim every method except [submit, forget_buffer] {
+    every buffer: Buffer { @buffers.users(buffer) == (old @buffers).users(buffer) }
   }
 
   // Nothing else adds a job, takes a notice or closes a program.
@@ -239,6 +247,14 @@ spec fn was_reset(engine: Engine) -> Bool {
 
 spec fn Driver.is_queued(self, job: JobId) -> Bool {
   @queues[0].jobs.has(job) or @queues[1].jobs.has(job)
+}
+
+// Says that an earlier job on this one's engine hasn't ended.
+spec fn Driver.has_unfinished_ahead(self, job: JobId) -> Bool {
+  any engine: Engine {
+    @buffers.history.is_on(job, engine)
+      and any earlier: JobId { earlier < job and @queue(engine).jobs.has(earlier) }
+  }
 }
 
 spec fn Driver.outcome(self, job: JobId) -> Outcome? { @mailboxes.outcomes.get(job) }

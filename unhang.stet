@@ -148,6 +148,7 @@ pub fn Driver.add_buffer(edit self) -> Buffer { @buffers.add() }
 pub fn Driver.forget_buffer(edit self, buffer: Buffer) {
   claim every other: Buffer {
     @buffers.knows(other) == (other != buffer and (old @buffers).knows(other))
+      and (other == buffer or @buffers.users(other) == (old @buffers).users(other))
   }
 
   @buffers.forget(buffer)
@@ -169,6 +170,20 @@ pub fn Driver.spoiled_by(self, buffer: Buffer) -> JobId? fails Refusal {
 // Says whether any program's job that reads or writes the buffer hasn't ended. One that has failed
 // may still count, until the jobs that were ahead of it on its engine have ended.
 pub fn Driver.is_in_use(self, buffer: Buffer) -> Bool fails Refusal uses nothing {
+  claim fails == not @buffers.knows(buffer)
+
+  // If it isn't in use, every job that was queued with it has ended.
+  claim if succeeds and not result {
+    every user in @buffers.users(buffer) { @outcome(user) is not none }
+  }
+
+  // If it is, one of those hasn't, or has failed behind a job that hasn't.
+  claim if succeeds and result {
+    any user in @buffers.users(buffer) {
+      @outcome(user) is none or (@has_failed(user) and @has_unfinished_ahead(user))
+    }
+  }
+
   if not @buffers.knows_all([buffer]) { fail :buffer_forgotten }
   Engine.all.any(engine => @queues[Int(engine)].has_job_up_to(@buffers.last_use(buffer, engine)))
 }
@@ -240,6 +255,16 @@ pub fn Driver.submit(edit self, program: Program, job: Job) -> JobId fails Refus
       } else {
         (old @buffers).last_writer(buffer)
       }
+  }
+
+  // Unless it fails at once, it becomes a user of each buffer that it reads or writes.
+  claim every buffer: Buffer {
+    spec is_user =
+      succeeds and @outcome(old @next_id) is none and (job.reads + job.writes).has(buffer)
+    every user: JobId {
+      @buffers.users(buffer).has(user)
+        == ((old @buffers).users(buffer).has(user) or (is_user and user == old @next_id))
+    }
   }
 
   if @is_shut_down { fail :device_lost }
