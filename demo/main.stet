@@ -73,6 +73,8 @@ fn Desktop.draw_on_processor(edit self, window: Window) {
     say("{window.name}'s window is spoiled by {@labels[job]}")
   }
 
+  // An earlier job, even another program's, may still be reading or writing the window.
+  while @driver.is_in_use(window.pixels) { @poll() }
   if @driver.refill(window.pixels) { say("{window.name}'s window is refilled, which clears it") }
   @submit("show {window.name}", @compositor, :copying, quick, reads: [window.pixels])
   @run_until_idle()
@@ -90,13 +92,15 @@ fn Desktop.force_quit(edit self, name: Str) {
 }
 
 fn Desktop.run_until_idle(edit self) {
-  while @driver.unfinished() > 0 {
-    Lab.advance(1ms)
-    if @driver.poll(Lab.now()) is some(recovery) { @print_recovery(recovery) }
-    for program in @windows.map(window => window.program) + [@compositor] {
-      while @driver.next_notice(program) is some(notice) {
-        say("{@labels[notice.job]} {@describe_outcome(notice.outcome)}")
-      }
+  while @driver.unfinished() > 0 { @poll() }
+}
+
+fn Desktop.poll(edit self) {
+  Lab.advance(1ms)
+  if @driver.poll(Lab.now()) is some(recovery) { @print_recovery(recovery) }
+  for program in @windows.map(window => window.program) + [@compositor] {
+    while @driver.next_notice(program) is some(notice) {
+      say("{@labels[notice.job]} {@describe_outcome(notice.outcome)}")
     }
   }
 }
