@@ -23,15 +23,15 @@ None.
 - Each engine runs jobs in the order of submission, whoever submitted them. Jobs on different engines are ordered only if one writes a buffer that the other uses, apart from the next rule.
 - A job may go on waiting on account of one that has failed, for no longer than it would have without the failure.
 - A sound job never goes back, so one that does is hung. Once a look has seen a job running, every poll reads its position, to see whether it's further back in the same run than at the poll before. If it is, it waits for the next look, and has finished if it completes before that.
-- Standing still is only judged from one look to the next, over a whole patience.
+- Standing still is only judged from one look to the next, over a whole patience with the engines running.
 - A program may have a time limit, a limit on offences, or both, which still apply once it's closed. Each value must be above zero.
-- A time limit counts by the clock from the job's start, and afresh for a replay. A job overruns no sooner than that, and within five patiences after it. One that completes before it's stopped has finished, and one that's also found hung is hung.
+- A time limit counts by the clock from the job's start, and afresh for a replay. A job overruns no sooner than that, and within five patiences after it, unless pauses put that off. One that completes before it's stopped has finished, and one that's also found hung is hung.
 - A pause to recover, or to shut a program out, doesn't count toward any time limit or last patience. The brief pause of an ordinary look does.
 - Each recovery may put off the deadline for an overrun by its own length, plus the time between two polls. Each call that shuts a program out may put off the deadline for a hang or an overrun by its own length, plus two patiences.
 - Any reading of the clock that was taken since the previous poll returned is good enough for a poll. So a steady stream of calls that shut programs out, even one before every second poll, may hold off finding hangs and overruns.
 - Only a job that's hung or overruns is an offence, dated by the poll that finds it. One that's a whole span old no longer counts. The one that reaches the count shuts its program out in that recovery, unless that ends in a shutdown.
 - Shutting out is for good. The program's completed jobs have finished. Those that are due to start or be replayed fail at once as shut out, whatever they read, and so does an unblamed one that a chip reset cuts short, then or later.
-- A job that's running when its program is shut out gets one more patience, in place of what's left of any time limit, and then overruns within five patiences of the shutting out. It can still be found hung meanwhile.
+- A job that's running when its program is shut out gets one more patience, in place of what's left of any time limit, and then overruns within five patiences of the shutting out, unless pauses put that off. It can still be found hung meanwhile.
 - The call that shuts a program out resets nothing, and does nothing the second time or after a shutdown. If it reads an impossible completion, the driver shuts down, and the program isn't shut out.
 - An engine is frozen if two looks in a row find its job ready and not started, or find it held back with no wait showing. One that shows any wait while its job is held back is waiting.
 - An engine that freezes again, before it has started any job, counts as one that the reset didn't help.
