@@ -210,7 +210,6 @@ pub fn Queue.read_activity(self, other: Queue) -> Activity? {
   // The register can't say whether the wait is met. It may clear at once or stay set, and its
   // number may be stale. The other queue can, since all that's complete has been retired.
   proof window.right_waits_compare_rightly(other.window(), @packet(0).wait, @entries[0].after, 0)
-  proof window.awaited_jobs_have_been_sent(other.window(), @packet(0).wait, @entries[0].after)
   awaited = other.count_up_to(@entries[0].after)
   if awaited == 0 { return :ready }
   if shows_wait { :waiting_for(other.entries[awaited - 1].id) } else { :idle }

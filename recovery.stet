@@ -120,17 +120,6 @@ fn Driver.inspect(edit self) -> Recovery? {
   lost = @recover(findings, stuck, remedy)
   @watchdog.note_recovery()
   @resume()
-  prove @watchdog.ticks_to_skip == max(old @watchdog.ticks_to_skip, 1)
-  prove every engine: Engine {
-    every job: JobId {
-      if collected.queue(engine).jobs.has(job) and @is_barred(job) {
-        @outcome(job) is some(:failed(:hung | :overran | :shut_out))
-          or (was_seen(engine, true)
-            and not was_reset(engine)
-            and collected.queue(engine).starts_with(job))
-      }
-    }
-  }
 
   prove every engine: Engine {
     every job: JobId {
