@@ -105,6 +105,7 @@ pub fn Driver.shut_out(edit self, program: Program) -> ignorable Recovery? uses 
   // The watchdog leaves out both gaps between readings that may hold a pause, and keeps what it has
   // seen.
   claim @is_shut_down or @watchdog.ticks_to_skip == 2 or Accelerator.pause never called
+  claim Accelerator.pause called or identical(@watchdog, old @watchdog)
   claim @watchdog.has_same_sightings(old @watchdog) and @watchdog.has_same_time(old @watchdog)
 
   // It does nothing the second time, or after a shutdown.
