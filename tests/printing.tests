@@ -1,10 +1,36 @@
-import system { FakeLog }
+// The compiler lets a package print more of its own types than its users may, so test/importer.sh
+// runs these tests again, in a program that has added the package.
+
+import system { FakeLog, FakeStdout }
 import ../device { Accelerator }
-import ../simulator { Lab, Simulator }
+import ../simulator { Lab, Simulator, Work }
 import ../unhang { Driver, OffenceLimit, Program }
 import ./rig { Rig, hang }
 
 with Accelerator, Lab = Simulator.new()
+
+const one_offence = OffenceLimit { count: 1, span: 10s }
+
+// The game is program 0, and the editor is program 1.
+fn new_rig(game_limit: OffenceLimit? = none, editor_limit: OffenceLimit? = none) -> Rig {
+  var driver = Driver(10ms)
+  game = driver.open_program(offence_limit: game_limit)
+  editor = driver.open_program(offence_limit: editor_limit)
+  Rig { driver, game, editor }
+}
+
+// Returns the one line that a value prints as, which has to be the same in the log and the console.
+fn printed<T: Shown>(value: T) -> Text {
+  var log = FakeLog.new(), stdout = FakeStdout.new()
+  with Log = edit log, Console = edit stdout {
+    Log.line("{value}")
+    Console.print("{value}")
+  }
+
+  [line] = log.lines else panic("expected one line")
+  expect not line.has('\n') and stdout.out.utf8_lossy() == "{line}\n"
+  line
+}
 
 test "an account prints as one line, with all of its parts" {
   var rig = Rig(10ms)
@@ -29,6 +55,67 @@ test "an account prints as one line, with all of its parts" {
   rig.driver.close_program(game)
   successor = "{rig.driver.open_program()}"
   expect successor != "{game}" and successor != "{compositor}"
+}
+
+test "a hang's account prints, and so do its findings, its program and its notice" {
+  var rig = new_rig(one_offence)
+  window = rig.driver.add_buffer()
+  rig.submit(rig.game, :drawing, hang, writes: [window])
+  rig.submit(rig.editor, :copying, reads: [window])
+  [recovery] = rig.poll_steadily(1ms, 22ms) else panic("expected one recovery")
+  expect Lab.now() == 22ms
+
+  hung = `Finding { engine: drawing, job: 1, program: program 0, verdict: job_hung }`
+  waiting = `Finding { engine: copying, job: 2, program: program 1, verdict: waiting_for(1) }`
+  expect printed(recovery)
+    == "Recovery \{ findings: [{hung}, {waiting}], "
+      + `remedy: engine_reset, lost: 2, kept: 0, shut_out: [program 0] }`
+  expect recovery.findings.map(finding => printed(finding)) == [hung, waiting]
+  expect printed(recovery.findings) == "[{hung}, {waiting}]"
+
+  notice = rig.driver.next_notice(rig.game) else panic("expected a notice")
+  expect printed(rig.game) == "program 0"
+  expect printed(notice) == `Notice { job: 1, outcome: failed(hung) }`
+}
+
+test "an account shows both of the programs that it shut out" {
+  var rig = new_rig(one_offence, one_offence)
+  rig.submit(rig.game, :drawing, hang)
+  rig.submit(rig.editor, :copying, hang)
+  [recovery] = rig.poll_steadily(1ms, 22ms) else panic("expected one recovery")
+  expect Lab.now() == 22ms
+  expect printed(recovery)
+    == `Recovery { findings: [`
+      + `Finding { engine: drawing, job: 1, program: program 0, verdict: job_hung }, `
+      + `Finding { engine: copying, job: 2, program: program 1, verdict: job_hung }], `
+      + `remedy: engine_reset, lost: 2, kept: 0, shut_out: [program 0, program 1] }`
+}
+
+test "the accounts of an incurable freeze show each remedy in turn" {
+  var rig = new_rig()
+  rig.submit(rig.game, :copying, Work { fault: :misses_start, cure: :incurable })
+
+  frozen = `Finding { engine: copying, job: 1, program: program 0, verdict: engine_frozen }`
+  steps = [
+    (22ms, "remedy: engine_reset, lost: 0, kept: 1"),
+    (44ms, "remedy: chip_reset, lost: 0, kept: 1"),
+    (66ms, "remedy: shutdown, lost: 1, kept: 0"),
+  ]
+
+  for (time, outcome) in steps {
+    expect rig.poll_steadily(1ms, time - 1ms).is_empty()
+    recovery = rig.poll_next(1ms) else panic("expected a recovery")
+    expect printed(recovery) == "Recovery \{ findings: [{frozen}], {outcome}, shut_out: [] \}"
+  }
+}
+
+test "the account from a call of shut_out prints, though it has no findings" {
+  var rig = new_rig()
+  rig.submit(rig.game, :drawing)
+  Accelerator.read.answer_next(0xffff_ffff)
+  recovery = rig.driver.shut_out(rig.game) else panic("expected a shutdown")
+  expect printed(recovery)
+    == `Recovery { findings: [], remedy: shutdown, lost: 1, kept: 0, shut_out: [] }`
 }
 
 test "no two programs print alike, however they're opened and closed" (closes: List<u8>) {
