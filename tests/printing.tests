@@ -2,9 +2,11 @@
 // runs these tests again, in a program that has added the package.
 
 import system { FakeLog, FakeStdout }
-import ../device { Accelerator }
+import ../device { Accelerator, Engine }
 import ../simulator { Lab, Simulator, Work }
-import ../unhang { Driver, OffenceLimit, Program }
+import ../unhang {
+  Driver, Finding, JobId, Notice, OffenceLimit, Program, Recovery, Remedy, Verdict,
+}
 import ./rig { Rig, hang }
 
 with Accelerator, Lab = Simulator.new()
@@ -116,6 +118,53 @@ test "the account from a call of shut_out prints, though it has no findings" {
   recovery = rig.driver.shut_out(rig.game) else panic("expected a shutdown")
   expect printed(recovery)
     == `Recovery { findings: [], remedy: shutdown, lost: 1, kept: 0, shut_out: [] }`
+}
+
+// A Program can only come from a driver, so this is the rest of a finding.
+data Suspect { job: JobId, verdict: Verdict, is_shut_out: Bool }
+
+test "any account prints as one line that labels each of its parts" (
+  suspects: [Suspect?; 2],
+  remedy: Remedy,
+  lost: Size,
+  kept: Size,
+  earlier_programs: u8,
+) {
+  var driver = Driver(10ms), recovery = Recovery { findings: [], remedy, lost, kept }
+  for _ in 0..earlier_programs { driver.close_program(driver.open_program()) }
+  for engine in Engine.all {
+    Suspect { job, verdict, is_shut_out } = suspects[Int(engine)] else continue
+    program = driver.open_program()
+    finding = Finding { engine, job, program, verdict }
+    recovery.findings.push(finding)
+    if is_shut_out { recovery.shut_out.push(program) }
+
+    parts = ["engine: {engine}", "job: {job}", "program: {printed(program)}", "verdict: {verdict}"]
+    expect parts.all(part => printed(finding).contains(part))
+  }
+
+  findings = "[{recovery.findings.map(finding => printed(finding)).join(", ")}]"
+  shut_out = "[{recovery.shut_out.map(program => printed(program)).join(", ")}]"
+  expect printed(recovery.findings) == findings
+  for part in [
+    findings,
+    "remedy: {remedy}",
+    "lost: {lost}",
+    "kept: {kept}",
+    "shut_out: {shut_out}",
+  ] {
+    expect printed(recovery).contains(part)
+  }
+}
+
+test "all else that the driver reports prints as one line too" (
+  notice: Notice,
+  verdict: Verdict,
+  remedy: Remedy,
+) {
+  expect printed(notice)
+    == "Notice \{ job: {printed(notice.job)}, outcome: {printed(notice.outcome)} \}"
+  expect printed(verdict) == "{verdict}" and printed(remedy) == remedy.name
 }
 
 test "no two programs print alike, however they're opened and closed" (closes: List<u8>) {
