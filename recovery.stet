@@ -12,8 +12,24 @@ pub data Recovery {
   shut_out: List<Program> = [],  // The programs that it shut out for their offences.
 }
 
+// Other packages may not print an account or a finding by its parts, so each has its own text.
+Recovery is Shown {
+  fn text(self) -> LogLine {
+    Recovery { findings, remedy, lost, kept, shut_out } = self
+    cost: LogLine = "lost: {lost}, kept: {kept}, shut_out: {shut_out}"
+    "Recovery \{ findings: {findings}, remedy: {remedy}, {cost} \}"
+  }
+}
+
 // What a busy engine's first job was found to be doing.
 pub data Finding { engine: Engine, job: JobId, program: Program, verdict: Verdict }
+
+Finding is Shown {
+  fn text(self) -> LogLine {
+    Finding { engine, job, program, verdict } = self
+    "Finding \{ engine: {engine}, job: {job}, program: {program}, verdict: {verdict} \}"
+  }
+}
 
 // From mildest to harshest.
 pub type Remedy = engine_reset | chip_reset | shutdown
