@@ -18,6 +18,8 @@ None.
 12. A pause for someone else's recovery or shutting out never gets my job blamed, or me shut out.
 13. A healthy engine that follows the data sheet is never called frozen.
 14. When I'm told that a buffer isn't in use, no job submitted so far will touch it again.
+15. An account prints as one line with all of its parts, in any program that has added the package.
+16. A program prints the same alone as in an account, and no two programs of one driver print alike.
 
 ## Other rules
 - Each engine runs jobs in the order of submission, whoever submitted them. Jobs on different engines are ordered only if one writes a buffer that the other uses, apart from the next rule.
@@ -43,7 +45,6 @@ None.
 - After a refill, the last unfinished job that writes the buffer, if there is one, counts as its writer. New readers wait for it, and if it fails, it spoils the buffer again.
 - A buffer is in use while any program's job that reads or writes it hasn't ended. It may stay so on account of a job that has failed, but only until the jobs submitted before that one on its engine have ended.
 - Asking whether a buffer is in use changes nothing, never waits or touches the accelerator, and takes no longer when many jobs are queued. It's refused for a forgotten buffer, and works after a shutdown.
-- An account prints as one line that has all of its parts. A program prints just as it does in an account, and no two programs of one driver ever print alike.
 - A job is refused, with no id or notice, for the first of these that holds: the driver has shut down, its program is closed, its program is shut out, or one of its buffers is forgotten.
 - A closed program's jobs still run, and their notices are dropped. Once they have ended, it takes no memory.
 - Any program may use any buffer that it's given. Keeping one driver's programs and buffers away from another is the caller's duty.

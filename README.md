@@ -61,7 +61,13 @@ For a longer story, run `stet run demo/main.stet`.
 
 A job lists the buffers that it reads and writes, and the driver works out its waits from those. **A write replaces the whole buffer,** so a job that changes only part of one has to list it in `reads` too. Don't give one driver's programs or buffers to another, which may take them for its own.
 
-A recovery's account prints as one line with all of its parts, as in `Log.line("{recovery}")`. A program prints as it does there, such as `program 2`, and no two programs of one driver ever print alike.
+A recovery's account prints as one line with all of its parts, to the log or the console, as in `Log.line("{recovery}")`:
+
+```text
+Recovery { findings: [Finding { engine: drawing, job: 1, program: program 0, verdict: job_hung }], remedy: engine_reset, lost: 1, kept: 0, shut_out: [] }
+```
+
+A finding, the list of findings and a program each print alone as they do there. No two programs of one driver ever print alike.
 
 | A job fails with | When |
 |-|-|
@@ -78,7 +84,7 @@ A recovery's account prints as one line with all of its parts, as in `Log.line("
 game = driver.open_program(time_limit: 100ms, offence_limit: OffenceLimit { count: 3, span: 1s })
 ```
 
-Either limit may be left out, and both still apply once the program is closed. A value that isn't above zero panics. The deadlines here are for steady polls, five or more per `patience`, and the driver's own pauses put them off (see below).
+Import `OffenceLimit` along with `Driver`. Either limit may be left out, and both still apply once the program is closed. A value that isn't above zero panics. The deadlines here are for steady polls, five or more per `patience`, and the driver's own pauses put them off (see below).
 
 - **`time_limit`** counts by the clock from a job's start, so queuing and waiting are free, and a replay counts afresh. A job overruns no sooner than that, and within five times `patience` after it. One that completes before it's stopped has finished.
 - **`offence_limit`** shuts the program out in the recovery that finds the last of `count` offences within `span`. An offence is a job that's hung or overruns, and one that's a whole `span` old no longer counts. A recovery that ends in a shutdown shuts nobody out.
@@ -156,7 +162,7 @@ Below, a *look* is when `poll` pauses the engines and reads their registers.
 - **The accelerator is trusted** to follow its data sheet, and never to reset itself. If it did, jobs that never ran could be called finished. A false completion that could be true is believed.
 - **The caller is trusted** to list each job's buffers truthfully, to have replaced the whole of a buffer that it refills, and to give `poll` a true reading of the clock, taken since the previous poll returned.
 - **Races are only tested.** What's proved of the rings holds between calls, and engines that run during a call aren't covered.
-- **Printing is only tested.**
+- **Printing is only tested.** test/importer.sh does that from a program that has added the package, and runs this page's examples there too.
 - **The simulator has no proofs.** It panics if the driver breaks the data sheet.
 
 tests/workloads.tests checks the rules from end to end, on random jobs, faults, limits, shutting out and refills, with the engines racing the driver. tests/pauses.tests draws long pauses and stale readings, and tests/freezes.tests draws other wait registers.

@@ -69,8 +69,7 @@ $(readme_block stet 3 | sed 's/^/      /')
 }
 END
 
-finding='Finding { engine: drawing, job: 1, program: program 0, verdict: job_hung }'
-account="Recovery { findings: [$finding], remedy: engine_reset, lost: 1, kept: 0, shut_out: [] }"
+account=$(readme_block text 2)
 stet build
 tmp/main > printed 2> logged
 printf '%s\n' "$account" 'drawn' 'spoiled: false' | diff - printed
