@@ -18,6 +18,21 @@ test "a chip reset replays the job that it cuts short" {
   expect starts() == [guilty, upload, upload, show]
 }
 
+test "a job is replayed after each of several chip resets, and gets one notice" {
+  var rig = Rig(10ms)
+  long = rig.submit(rig.editor, :copying, Work { length: 25_000 })
+  stalls = List.filled_by(3, _ => rig.submit(rig.game, :drawing, bad_hang))
+  for index, time in [22ms, 44ms, 66ms] {
+    expect rig.poll_steadily(1ms, time - 1ms).is_empty()
+    expect rig.poll_next(1ms)?.remedy == :chip_reset
+    expect rig.notices(rig.game) == [(stalls[index], :failed(:hung))]
+  }
+
+  expect rig.poll_steadily(1ms, 1s).is_empty() and Lab.now() == 91ms
+  expect rig.notices(rig.editor) == all_finished([long])
+  expect starts().count(job => job == long) == 4
+}
+
 test "a job that has half overwritten its own input isn't replayed" {
   var rig = Rig()
   page = rig.driver.add_buffer()

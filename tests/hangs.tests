@@ -151,6 +151,26 @@ test "nothing runs on a failed job's output until it's written again" {
   expect rig.driver.spoiled_by(image) is none and rig.driver.spoiled_by(thumbnail) == shrink
 }
 
+test "a forgotten buffer's reader still fails with its writer, and a new buffer isn't spoiled" {
+  var rig = Rig(10ms)
+  compositor = rig.driver.open_program()
+  window = rig.driver.add_buffer()
+  rig.submit(rig.game, :drawing, hang, writes: [window])
+  rig.submit(compositor, :copying, reads: [window])
+  rig.driver.forget_buffer(window)
+  successor = rig.driver.add_buffer()
+
+  rig.poll_steadily(1ms, 1s)
+  expect Lab.now() == 22ms and rig.notices(rig.game) == [(1, :failed(:hung))]
+  expect rig.notices(compositor) == [(2, :failed(:input_lost(1)))]
+  expect rig.driver.spoiled_by(successor) is none
+
+  rig.submit(compositor, :copying, reads: [successor])
+  rig.poll_steadily(1ms, 1s)
+  expect Lab.now() == 23ms and rig.notices(compositor) == all_finished([3])
+  expect starts() == [1, 3]
+}
+
 test "a withdrawn job doesn't run, even if it was all that its ring held" {
   var rig = Rig()
   image = rig.driver.add_buffer()

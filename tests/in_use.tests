@@ -89,3 +89,19 @@ test "a job that a chip reset starts again keeps its buffer in use" {
 
   expect not rig.driver.is_in_use(image)
 }
+
+test "a failed job keeps its buffer in use until the job that was ahead of it has ended" {
+  var rig = Rig(10ms)
+  window = rig.driver.add_buffer()
+  ahead = rig.submit(rig.editor, :drawing, Work { length: 30_000 })
+  withdrawn = rig.submit(rig.game, :drawing, writes: [window])
+  rig.poll_next(1ms)
+  rig.driver.shut_out(rig.game)
+  expect rig.notices(rig.game) == all_failed([withdrawn], :shut_out)
+  while Lab.now() < 30ms {
+    expect rig.driver.is_in_use(window) and rig.notices(rig.editor) == []
+    rig.poll_next(1ms)
+  }
+
+  expect not rig.driver.is_in_use(window) and rig.notices(rig.editor) == all_finished([ahead])
+}

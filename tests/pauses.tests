@@ -81,6 +81,56 @@ test "a job that's too long still overruns after a long recovery" {
   expect rig.driver.is_shut_out(rig.editor)
 }
 
+test "an offence ages during a long recovery" {
+  var rig = Rig(10ms)
+  rig.game = rig.driver.open_program(offence_limit: OffenceLimit { count: 2, span: 100ms })
+  jobs = List.filled_by(3, _ => rig.submit(rig.game, :drawing, stall))
+  expect rig.poll_steadily(1ms, 21ms).is_empty()
+  first = with Accelerator = SlowRecovery { length: 187ms } { rig.poll_next(1ms) }
+  expect first?.shut_out == [] and Lab.now() == 22ms + 187ms
+
+  expect rig.poll_steadily(1ms, 230ms).is_empty()
+  expect rig.poll_next(1ms)?.shut_out == []
+  expect rig.poll_steadily(1ms, 252ms).is_empty()
+  expect rig.poll_next(1ms)?.shut_out == [rig.game]
+  expect rig.notices(rig.game) == all_failed(jobs, :hung)
+}
+
+test "with no long recovery, the same offence still counts at the next" {
+  var rig = Rig(10ms)
+  rig.game = rig.driver.open_program(offence_limit: OffenceLimit { count: 2, span: 100ms })
+  jobs = List.filled_by(3, _ => rig.submit(rig.game, :drawing, stall))
+  expect rig.poll_steadily(1ms, 1s).map(recovery => recovery.shut_out) == [[], [rig.game]]
+  expect Lab.now() == 44ms
+  expect rig.notices(rig.game) == all_failed(jobs[..2], :hung) + all_failed(jobs[2..], :shut_out)
+}
+
+test "the pauses of ordinary looks count toward a time limit" {
+  var rig = Rig(10ms)
+  rig.editor = rig.driver.open_program(time_limit: 100ms)
+  (length, last_poll, outcome) =
+    each((5ms, 123ms, Outcome.failed(:overran)), (0s, 95ms, Outcome.finished))
+
+  long = rig.submit(rig.editor, :copying, Work { length: 95_000 })
+  with Accelerator = SlowPause { length } { rig.poll_steadily(1ms, 1s) }
+  expect rig.notices(rig.editor) == [(long, outcome)] and Lab.now() == last_poll + length
+}
+
+test "shutting a program out after every second poll holds off finding a hang" {
+  var rig = Rig(10ms)
+  guilty = rig.submit(rig.game, :drawing, stall)
+  for time in 1..=199 by 2 {
+    expect rig.poll_steadily(1ms, time * 1ms).is_empty()
+    intruder = rig.driver.open_program()
+    withdrawn = rig.submit(intruder, :drawing)
+    expect rig.driver.shut_out(intruder) is none
+    expect rig.notices(intruder) == [(withdrawn, :failed(:shut_out))]
+  }
+
+  expect rig.poll_steadily(1ms, 1s).size == 1 and Lab.now() == 222ms
+  expect rig.notices(rig.game) == [(guilty, :failed(:hung))]
+}
+
 // The desktop reads the clock, shuts the game out, and then polls with that reading.
 fn Rig.quit_game_before_poll(edit self, time: Duration) {
   expect @poll_steadily(1ms, time - 1ms).is_empty()

@@ -169,6 +169,18 @@ test "a closed program can be shut out" {
   expect accelerator_calls() == calls and not rig.driver.is_shut_out(successor)
 }
 
+test "a shut-out program that's closed is refused as closed, even while its job still runs" {
+  var rig = Rig(10ms)
+  rig.submit(rig.game, :drawing, Work { length: 5000 })
+  rig.poll_next(1ms)
+  rig.driver.shut_out(rig.game)
+  expect rig.submit(rig.game, :drawing) fails :shut_out
+
+  rig.driver.close_program(rig.game)
+  expect rig.driver.unfinished() == 1
+  expect rig.submit(rig.game, :drawing) fails :program_closed
+}
+
 test "a program with no jobs is shut out without a pause, and its refusal has its rank" {
   var rig = Rig()
   forgotten = rig.driver.add_buffer()
