@@ -45,8 +45,7 @@ spec fn Driver.is_about_first_job(self, finding: Finding) -> Bool {
 fn Driver.inspect(edit self) -> Recovery? {
   proved require not @is_shut_down
   claim @is_shut_down == is_beyond_saving()
-  claim Accelerator.pause.calls.size == 1
-  claim if @is_shut_down { is_paused() } else { @is_rung() and Accelerator.resume.calls.size == 1 }
+  claim @has_paused_once()
 
   // It all happens while the engines are paused, and after their completed jobs have been ended.
   claim before Driver.collect(_) { is_paused() }
@@ -72,35 +71,7 @@ fn Driver.inspect(edit self) -> Recovery? {
       == max(old @watchdog.ticks_to_skip, if result is none { 0 } else { 1 })
 
   claim every engine: Engine { @has_true_trail(old @watchdog, engine) }
-  claim @spares_the_rest(old self)
-  claim result is not none or every job: JobId { @has_failed(job) == (old self).has_failed(job) }
-  claim @fails_as_blamed(old self, if result is some(recovery) { recovery.findings } else { [] })
-  claim if result is some(recovery) {
-    every finding in recovery.findings {
-      @was_first(old self, finding)
-        and (finding.verdict is not :job_hung
-          or is_seen_stuck(old @watchdog, finding.engine, finding.job))
-    }
-  }
-
-  claim if result is some(recovery) {
-    every finding in recovery.findings {
-      finding.verdict is not :job_overran or (old self).is_out_of_time(finding, old @watchdog.clock)
-    }
-  }
-
-  claim @has_shut_out(old self, if result is some(recovery) { recovery.shut_out } else { [] })
-  claim if result is some(recovery) {
-    every program in recovery.shut_out {
-      recovery.remedy != :shutdown and (old self).can_shut_out_for(recovery.findings, program)
-    }
-  }
-
-  claim if result is none {
-    Accelerator.reset_engine never called and Accelerator.reset_chip never called
-  } else {
-    @is_shut_down or every job: JobId { not @is_barred(job) or @cannot_start(old self, job) }
-  }
+  claim @is_accounted_for(old self, result, old @watchdog.clock)
 
   Accelerator.pause()
   if not @collect() { return @shut_down([]) }
@@ -152,7 +123,7 @@ fn Driver.inspect(edit self) -> Recovery? {
 fn Driver.recover(edit self, findings: [Finding], stuck: [Finding], remedy: Remedy) -> Size {
   proved require agree(findings) and every finding in findings { @is_queued(finding.job) }
   claim never uses Accelerator
-  claim @spares_the_rest(old self)
+  claim @fails_with_cause(old self, findings) and @is_shut_down == old @is_shut_down
 
   // A job isn't run again if the reset cut it short after it may have overwritten its own input.
   claim every engine: Engine {
@@ -194,7 +165,6 @@ fn Driver.recover(edit self, findings: [Finding], stuck: [Finding], remedy: Reme
     }
   }
 
-  claim @fails_as_blamed(old self, findings) and @is_shut_down == old @is_shut_down
   claim every engine: Engine {
     @queue(engine).completed
       == if resets(remedy, stuck, engine) { 0 } else { (old self).queue(engine).completed }
@@ -359,11 +329,7 @@ fn Driver.examine_both(edit self) -> List<Finding> {
   claim every engine: Engine { @has_fresh_sighting(engine) }
   claim every engine: Engine { @has_true_trail(old @watchdog, engine) }
   claim every finding in result {
-    @is_about_first_job(finding)
-      and (finding.verdict is not :job_hung
-        or is_seen_stuck(old @watchdog, finding.engine, finding.job))
-      and (finding.verdict is not :job_overran
-        or (old self).is_out_of_time(finding, old @watchdog.clock))
+    @is_about_first_job(finding) and (old self).has_grounds_for(finding, old @watchdog.clock)
   }
 
   claim agree(result)
@@ -379,9 +345,7 @@ fn Driver.examine(edit self, engine: Engine) -> Finding? {
   claim if result is some(finding) {
     finding.engine == engine
       and @is_about_first_job(finding)
-      and (finding.verdict is not :job_hung or is_seen_stuck(old @watchdog, engine, finding.job))
-      and (finding.verdict is not :job_overran
-        or (old self).is_out_of_time(finding, old @watchdog.clock))
+      and (old self).has_grounds_for(finding, old @watchdog.clock)
   }
 
   queue = @queues[Int(engine)]

@@ -261,81 +261,9 @@ spec fn Driver.outcome(self, job: JobId) -> Outcome? { @mailboxes.outcomes.get(j
 
 spec fn Driver.has_failed(self, job: JobId) -> Bool { @outcome(job) is some(:failed(_)) }
 
-// Says that the jobs that have failed as hung or as overrun since `was` are exactly those that the
-// findings blame for that.
-spec fn Driver.fails_as_blamed(self, was: Driver, findings: [Finding]) -> Bool {
-  every job: JobId {
-    spec outcome = if was.outcome(job) is none { @outcome(job) } else { none }
-    (outcome == :failed(:hung)) == blames(findings, job, :job_hung)
-      and (outcome == :failed(:overran)) == blames(findings, job, :job_overran)
-  }
-}
-
-// Says that since `was`, jobs have only been lost with the device at a shutdown, only been
-// interrupted if they can't be run again, and only failed as shut out if their program is.
-spec fn Driver.spares_the_rest(self, was: Driver) -> Bool {
-  every job: JobId {
-    if was.outcome(job) is none {
-      (@outcome(job) != :failed(:device_lost) or @is_shut_down)
-        and (@outcome(job) != :failed(:interrupted) or was.buffers.history.is_in_place(job))
-        and (@outcome(job) != :failed(:shut_out) or @is_barred(job))
-    }
-  }
-}
-
 // Says that the job's program has been shut out.
 spec fn Driver.is_barred(self, job: JobId) -> Bool {
   @mailboxes.owners.get(job) is some(program) and @mailboxes.was_shut_out(program)
-}
-
-// Says that since `was`, these programs have been shut out, and no other has been, or been let in.
-spec fn Driver.has_shut_out(self, was: Driver, programs: [Program]) -> Bool {
-  every program: Program {
-    @mailboxes.was_shut_out(program)
-      == (was.mailboxes.was_shut_out(program) or programs.has(program))
-  }
-}
-
-// Says that the program has a limit on offences, isn't shut out yet, and is blamed by a finding.
-spec fn Driver.can_shut_out_for(self, findings: [Finding], program: Program) -> Bool {
-  @mailboxes.limits_of(program).offences is not none
-    and not @mailboxes.was_shut_out(program)
-    and any finding in findings {
-      finding.program == program and finding.verdict is (:job_hung | :job_overran)
-    }
-}
-
-// Says that if the job was queued in `was`, it has since finished, been blamed or failed as shut
-// out. Or else this call has seen it running, and hasn't reset its engine.
-spec fn Driver.cannot_start(self, was: Driver, job: JobId) -> Bool {
-  every engine: Engine {
-    not was.queue(engine).jobs.has(job)
-      or @outcome(job) is some(:finished | :failed(:hung | :overran | :shut_out))
-      or (was_seen(engine, true)
-        and not was_reset(engine)
-        and @has_finished_before(was, engine, job))
-  }
-}
-
-// Says that the jobs that were ahead of this one in `was` have all finished.
-spec fn Driver.has_finished_before(self, was: Driver, engine: Engine, job: JobId) -> Bool {
-  every earlier: JobId {
-    if was.queue(engine).jobs.has(earlier) and earlier < job { @outcome(earlier) == :finished }
-  }
-}
-
-// Says that the engine's position register showed a running job, and that this one has been timed
-// for its program's whole limit, or for a patience if its program is shut out. `clock` is the
-// watchdog's.
-spec fn Driver.is_out_of_time(self, finding: Finding, clock: Duration) -> Bool {
-  spec allowance = if @mailboxes.was_shut_out(finding.program) {
-    some(@watchdog.patience)
-  } else {
-    @mailboxes.limits_of(finding.program).time
-  }
-
-  was_seen(finding.engine, true)
-    and @watchdog.has_timed(finding.engine, finding.job, allowance, clock)
 }
 
 // Says that the engine's first job is this one, and that the last look found it running.
@@ -387,14 +315,6 @@ spec fn Driver.has_followed(self, was: Watchdog, engine: Engine) -> Bool {
   }
 }
 
-// Says that the finding names its job's engine and program, and that the job was the first that its
-// engine hadn't completed.
-spec fn Driver.was_first(self, was: Driver, finding: Finding) -> Bool {
-  was.queue(finding.engine).jobs.has(finding.job)
-    and was.mailboxes.owners.get(finding.job) == finding.program
-    and @has_finished_before(was, finding.engine, finding.job)
-}
-
 // Says that no job has failed since `was`.
 spec fn Driver.has_only_finished(self, was: Driver) -> Bool {
   identical(self, Driver { ..was, queues: @queues, mailboxes: @mailboxes })
@@ -419,16 +339,5 @@ spec fn blame(findings: [Finding], job: JobId) -> Loss? {
 spec fn agree(findings: [Finding]) -> Bool {
   every one in findings {
     every other in findings { one.job != other.job or one.verdict == other.verdict }
-  }
-}
-
-// Says that the engine's position register showed a running job, no further on than this one was at
-// the last look, or else that this one has gone back since.
-spec fn is_seen_stuck(watchdog: Watchdog, engine: Engine, job: JobId) -> Bool {
-  any Accelerator.read(asked, register) returned bits {
-    asked == engine
-      and register == :position
-      and device.position_from_bits(bits) is some(at)
-      and (watchdog.saw_reach(engine, job, at) or watchdog.sees_go_back(engine, job, at))
   }
 }

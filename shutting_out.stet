@@ -7,23 +7,16 @@ fn Driver.evict(edit self, program: Program) -> Recovery? {
   proved require not @is_shut_down
   claim @is_shut_down == (result is not none)
     and @is_shut_down == Queue.read_completed returned none
-  claim Accelerator.pause.calls.size == 1
-  claim if @is_shut_down { is_paused() } else { @is_rung() and Accelerator.resume.calls.size == 1 }
+  claim @has_paused_once()
 
   // It all happens while the engines are paused, and after their completed jobs have been ended.
   claim before Driver.collect(_) { is_paused() }
   claim before Queue.read_position(_) { is_paused() and Driver.collect returned true }
   claim before Driver.fail_jobs(_, _) { is_paused() }
 
-  claim @has_shut_out(old self, if @is_shut_down { [] } else { [program] })
-  claim @is_shut_down or every job: JobId { not @is_barred(job) or @cannot_start(old self, job) }
-  claim @fails_as_blamed(old self, []) and @spares_the_rest(old self)
-  claim every job: JobId {
-    @outcome(job) != :failed(:interrupted) or (old self).has_failed(job)
-  }
-
+  claim @has_only_shut_out(old self, program)
+  claim @is_shut_down or @starts_no_shut_out_job(old self)
   claim @is_shut_down or @watchdog.ticks_to_skip == 2
-  claim @watchdog.has_same_sightings(old @watchdog) and @watchdog.has_same_time(old @watchdog)
 
   Accelerator.pause()
   if not @collect() { return @shut_down([]) }

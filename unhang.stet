@@ -3,7 +3,7 @@
 
 pub module
 
-part recovery, rules, shutting_out
+part promises, recovery, rules, shutting_out
 
 import ./buffers { Buffers }
 import ./conduct { Limits }
@@ -86,27 +86,17 @@ pub fn Driver.close_program(edit self, program: Program) {
 // once, one that's running gets one more patience, and new ones are refused. This resets nothing,
 // and only returns an account if the accelerator can't be believed, so that the driver shuts down.
 pub fn Driver.shut_out(edit self, program: Program) -> ignorable Recovery? uses Accelerator {
-  // It shuts out this program alone, unless the driver has shut down.
-  claim @has_shut_out(old self, if @is_shut_down { [] } else { [program] })
+  claim @has_only_shut_out(old self, program)
+  claim Accelerator.reset_engine never called and Accelerator.reset_chip never called
 
   // None of the program's jobs is left to start.
   claim @is_shut_down or (old @mailboxes).was_shut_out(program) or every job: JobId {
     @mailboxes.owners.get(job) != program or @cannot_start(old self, job)
   }
 
-  // It blames no job and resets nothing, and any job that fails has a cause.
-  claim @fails_as_blamed(old self, []) and @spares_the_rest(old self)
-  claim every job: JobId {
-    @outcome(job) != :failed(:interrupted) or (old self).has_failed(job)
-  }
-
-  claim Accelerator.reset_engine never called and Accelerator.reset_chip never called
-
-  // The watchdog leaves out both gaps between readings that may hold a pause, and keeps what it has
-  // seen.
+  // The watchdog leaves out both gaps between readings that may hold a pause.
   claim @is_shut_down or @watchdog.ticks_to_skip == 2 or Accelerator.pause never called
   claim Accelerator.pause called or identical(@watchdog, old @watchdog)
-  claim @watchdog.has_same_sightings(old @watchdog) and @watchdog.has_same_time(old @watchdog)
 
   // It does nothing the second time, or after a shutdown.
   claim if old @is_shut_down or (old @mailboxes).was_shut_out(program) {
@@ -316,31 +306,8 @@ pub fn Driver.submit(edit self, program: Program, job: Job) -> JobId fails Refus
 // often, even when nothing seems to be happening. `now` is how long the accelerator has been on,
 // by any reading that was taken since the previous poll returned.
 pub fn Driver.poll(edit self, now: Duration) -> ignorable Recovery? uses Accelerator {
-  // The jobs that fail as hung or as overrun are exactly those that the result blames.
-  claim @fails_as_blamed(old self, if result is some(recovery) { recovery.findings } else { [] })
-
-  // Any other job that fails has a cause too, and none fails unless the result says so.
-  claim @spares_the_rest(old self)
-  claim result is not none or every job: JobId { @has_failed(job) == (old self).has_failed(job) }
-
-  // A job is only blamed if it's the one that its engine is running, and it has gone back or got no
-  // further.
-  claim if result is some(recovery) {
-    every finding in recovery.findings {
-      @was_first(old self, finding)
-        and (finding.verdict is not :job_hung
-          or is_seen_stuck(old @watchdog, finding.engine, finding.job))
-    }
-  }
-
-  // A job only overruns if it's still running, and has had all the time that its program is
-  // allowed.
-  claim if result is some(recovery) {
-    every finding in recovery.findings {
-      finding.verdict is not :job_overran
-        or (old self).is_out_of_time(finding, (old @watchdog).clock_at(now))
-    }
-  }
+  // The result is true to all that has failed, been blamed or been shut out (promises.stet).
+  claim @is_accounted_for(old self, result, (old @watchdog).clock_at(now))
 
   // The clock that times jobs leaves out the gap after a recovery, and none after an ordinary look.
   claim @is_shut_down
@@ -348,21 +315,6 @@ pub fn Driver.poll(edit self, now: Duration) -> ignorable Recovery? uses Acceler
       and @watchdog.last_tick == now
       and @watchdog.ticks_to_skip
         == max(old @watchdog.ticks_to_skip - 1, if result is none { 0 } else { 1 }))
-
-  // The programs that it shuts out are those that the result names, each for an offence of its own.
-  claim @has_shut_out(old self, if result is some(recovery) { recovery.shut_out } else { [] })
-  claim if result is some(recovery) {
-    every program in recovery.shut_out {
-      recovery.remedy != :shutdown and (old self).can_shut_out_for(recovery.findings, program)
-    }
-  }
-
-  // A reset leaves no job of a shut-out program to start, or to start again.
-  claim if result is none {
-    Accelerator.reset_engine never called and Accelerator.reset_chip never called
-  } else {
-    @is_shut_down or every job: JobId { not @is_barred(job) or @cannot_start(old self, job) }
-  }
 
   // A job is only taken to have gone back if its position register has shown that.
   claim every engine: Engine { @has_true_trail(old @watchdog, engine) }
