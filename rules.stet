@@ -324,20 +324,3 @@ spec fn Driver.has_only_finished(self, was: Driver) -> Bool {
       @outcome(job) == was.outcome(job) or @outcome(job) == :finished
     }
 }
-
-spec fn blames(findings: [Finding], job: JobId, verdict: Verdict) -> Bool {
-  any finding in findings { finding.job == job and finding.verdict == verdict }
-}
-
-// The loss that the findings give a job, if they blame it.
-spec fn blame(findings: [Finding], job: JobId) -> Loss? {
-  if blames(findings, job, :job_hung) { return :hung }
-  if blames(findings, job, :job_overran) { :overran } else { none }
-}
-
-// Says that no job has two verdicts.
-spec fn agree(findings: [Finding]) -> Bool {
-  every one in findings {
-    every other in findings { one.job != other.job or one.verdict == other.verdict }
-  }
-}

@@ -72,38 +72,6 @@ fn Driver.mark_shut_out(edit self, program: Program) {
   }
 }
 
-// Adds the engine's jobs whose programs are shut out, unless they're already lost.
-fn Driver.add_shut_out_jobs(self, edit lost: Map<JobId, Loss>, engine: Engine, spares_first: Bool) {
-  spec entries = @queue(engine).entries
-  claim every job: JobId {
-    spec is_added = @queue(engine).jobs.has(job)
-      and @is_barred(job)
-      and not (old lost).has(job)
-      and not (spares_first and entries[0].id == job)
-    lost.get(job) == if is_added { some(Loss.shut_out) } else { (old lost).get(job) }
-  }
-
-  for index, entry in @queues[Int(engine)].entries {
-    invariant every i in Int(spares_first)..index {
-      not @is_barred(entries[i].id) or lost.has(entries[i].id)
-    }
-
-    invariant every job: JobId {
-      lost.get(job) == (old lost).get(job)
-        or (@queue(engine).jobs.has(job)
-          and @is_barred(job)
-          and not (old lost).has(job)
-          and not (spares_first and entries[0].id == job)
-          and lost.get(job) == :shut_out)
-    }
-
-    if index == 0 and spares_first { continue }
-    if @mailboxes.is_shut_out(entry.program) and not lost.has(entry.id) {
-      lost[entry.id] = :shut_out
-    }
-  }
-}
-
 // Says that no job has ended or been judged since `was`.
 spec fn Driver.has_only_changed_conduct(self, was: Driver) -> Bool {
   identical(self, Driver { ..was, mailboxes: @mailboxes, watchdog: @watchdog })

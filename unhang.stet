@@ -3,7 +3,7 @@
 
 pub module
 
-part promises, recovery, rules, shutting_out
+part account, failing, looking, promises, recovery, rules, shutting_out
 
 import ./buffers { Buffers }
 import ./conduct { Limits }

@@ -1,0 +1,119 @@
+// A look, in which the driver pauses both engines and judges each one's first job. They stay paused
+// through any recovery, so that no job can complete or start between being judged and being reset.
+
+part of unhang
+
+fn Driver.inspect(edit self) -> Recovery? {
+  proved require not @is_shut_down
+  claim @is_shut_down == is_beyond_saving()
+  claim @has_paused_once()
+
+  // It all happens while the engines are paused, and after their completed jobs have been ended.
+  claim before Driver.collect(_) { is_paused() }
+  claim before Driver.examine_both(_) { is_paused() and Driver.collect returned true }
+  claim before Driver.shut_down(_, _) { is_paused() }
+  claim before reset(stuck, _) {
+    is_paused() and every finding in stuck { finding.verdict.needs_reset() }
+  }
+
+  // The queues that count from 0 again are those whose engines do.
+  claim before Driver.recover(_, _, stuck, remedy) {
+    is_paused() and every engine: Engine { resets(remedy, stuck, engine) == was_reset(engine) }
+  }
+
+  // Which jobs a reset has cut short is judged from this look, and not from an earlier one.
+  claim before Driver.recover(driver, _, _, _) {
+    every engine: Engine { driver.has_fresh_sighting(engine) }
+  }
+
+  claim @watchdog.has_same_time(old @watchdog)
+  claim @is_shut_down
+    or @watchdog.ticks_to_skip
+      == max(old @watchdog.ticks_to_skip, if result is none { 0 } else { 1 })
+
+  claim every engine: Engine { @has_true_trail(old @watchdog, engine) }
+  claim @is_accounted_for(old self, result, old @watchdog.clock)
+
+  Accelerator.pause()
+  if not @collect() { return @shut_down([]) }
+  spec collected = self
+  prove every engine: Engine {
+    every job: JobId {
+      if (old self).queue(engine).jobs.has(job) {
+        @queue(engine).jobs.has(job) or @outcome(job) == :finished
+      }
+    }
+  }
+
+  findings = @examine_both()
+  prove every finding in findings { @was_first(old self, finding) }
+  stuck = findings.filter(finding => finding.verdict.needs_reset())
+  if stuck.is_empty() {
+    @resume()
+    return none
+  }
+
+  remedy = reset(stuck, @mildest_untried(stuck))
+  if remedy == :shutdown { return @shut_down(findings) }
+  shut_out = @charge_offences(findings)
+  spec charged = self
+  prove every engine: Engine {
+    every job: JobId {
+      if charged.is_running(engine, job) {
+        was_seen(engine, true) and collected.queue(engine).starts_with(job)
+      }
+    }
+  }
+
+  lost = @recover(findings, stuck, remedy)
+  @watchdog.note_recovery()
+  @resume()
+
+  prove every engine: Engine {
+    every job: JobId {
+      if (old self).queue(engine).jobs.has(job) {
+        collected.queue(engine).jobs.has(job) or @outcome(job) == :finished
+      }
+    }
+  }
+
+  Recovery { findings, remedy, lost, kept: @unfinished(), shut_out }
+}
+
+fn Driver.examine_both(edit self) -> List<Finding> {
+  claim identical(self, Driver { ..old self, watchdog: @watchdog, attempts: @attempts })
+  claim every engine: Engine { @has_fresh_sighting(engine) }
+  claim every engine: Engine { @has_true_trail(old @watchdog, engine) }
+  claim every finding in result {
+    @is_about_first_job(finding) and (old self).has_grounds_for(finding, old @watchdog.clock)
+  }
+
+  claim agree(result)
+
+  Engine.all.filter_map(engine => @examine(engine))
+}
+
+fn Driver.examine(edit self, engine: Engine) -> Finding? {
+  claim identical(self, Driver { ..old self, watchdog: @watchdog, attempts: @attempts })
+  claim @watchdog.is_same_for(engine.other(), old @watchdog)
+  claim @watchdog.has_same_time(old @watchdog)
+  claim @has_fresh_sighting(engine) and @has_true_trail(old @watchdog, engine)
+  claim if result is some(finding) {
+    finding.engine == engine
+      and @is_about_first_job(finding)
+      and (old self).has_grounds_for(finding, old @watchdog.clock)
+  }
+
+  queue = @queues[Int(engine)]
+  activity = try queue.read_activity(@queues[Int(engine.other())])
+  if activity is :running(_) { @attempts[Int(engine)] = none }
+  first = queue.entries[0]
+  allowance = @mailboxes.conduct(first.program).allowance(@watchdog.patience)
+  verdict = @watchdog.judge(engine, Sighting { job: first.id, activity }, allowance)
+  Finding { engine, job: first.id, program: first.program, verdict }
+}
+
+spec fn Driver.is_about_first_job(self, finding: Finding) -> Bool {
+  @queue(finding.engine).starts_with(finding.job)
+    and @mailboxes.owners.get(finding.job) == finding.program
+}
