@@ -3,26 +3,27 @@
 
 part of unhang
 
-fn Driver.inspect(edit self) -> Recovery? {
+// Takes a look, and goes on to a recovery if that finds an engine stuck.
+fn Driver.look_and_recover(edit self) -> Recovery? {
   proved require not @is_shut_down
   claim @is_shut_down == is_beyond_saving()
   claim @has_paused_once()
 
   // It all happens while the engines are paused, and after their completed jobs have been ended.
   claim before Driver.collect(_) { is_paused() }
-  claim before Driver.examine_both(_) { is_paused() and Driver.collect returned true }
+  claim before Driver.look(_) { is_paused() and Driver.collect returned true }
   claim before Driver.shut_down(_, _) { is_paused() }
   claim before reset(stuck, _) {
     is_paused() and every finding in stuck { finding.verdict.needs_reset() }
   }
 
   // The queues that count from 0 again are those whose engines do.
-  claim before Driver.recover(_, _, stuck, remedy) {
+  claim before Driver.catch_up(_, _, stuck, remedy) {
     is_paused() and every engine: Engine { resets(remedy, stuck, engine) == was_reset(engine) }
   }
 
   // Which jobs a reset has cut short is judged from this look, and not from an earlier one.
-  claim before Driver.recover(driver, _, _, _) {
+  claim before Driver.catch_up(driver, _, _, _) {
     every engine: Engine { driver.has_fresh_sighting(engine) }
   }
 
@@ -36,7 +37,6 @@ fn Driver.inspect(edit self) -> Recovery? {
 
   Accelerator.pause()
   if not @collect() { return @shut_down([]) }
-  spec collected = self
   prove every engine: Engine {
     every job: JobId {
       if (old self).queue(engine).jobs.has(job) {
@@ -45,42 +45,40 @@ fn Driver.inspect(edit self) -> Recovery? {
     }
   }
 
-  findings = @examine_both()
+  findings = @look()
   prove every finding in findings { @was_first(old self, finding) }
-  stuck = findings.filter(finding => finding.verdict.needs_reset())
-  if stuck.is_empty() {
+  if not findings.any(finding => finding.verdict.needs_reset()) {
     @resume()
     return none
   }
 
-  remedy = reset(stuck, @mildest_untried(stuck))
-  if remedy == :shutdown { return @shut_down(findings) }
-  shut_out = @charge_offences(findings)
-  spec charged = self
+  spec looked = self
   prove every engine: Engine {
     every job: JobId {
-      if charged.is_running(engine, job) {
-        was_seen(engine, true) and collected.queue(engine).starts_with(job)
-      }
+      if @is_running(engine, job) { was_seen(engine, true) and @queue(engine).starts_with(job) }
     }
   }
 
-  lost = @recover(findings, stuck, remedy)
-  @watchdog.note_recovery()
-  @resume()
-
+  recovery = @recover(findings)
   prove every engine: Engine {
     every job: JobId {
       if (old self).queue(engine).jobs.has(job) {
-        collected.queue(engine).jobs.has(job) or @outcome(job) == :finished
+        looked.queue(engine).jobs.has(job) or @outcome(job) == :finished
       }
     }
   }
 
-  Recovery { findings, remedy, lost, kept: @unfinished(), shut_out }
+  prove every engine: Engine {
+    every job: JobId {
+      if looked.is_running(engine, job) { @has_finished_before(old self, engine, job) }
+    }
+  }
+
+  recovery
 }
 
-fn Driver.examine_both(edit self) -> List<Finding> {
+// Judges the first job of each engine that has been sent any.
+fn Driver.look(edit self) -> List<Finding> {
   claim identical(self, Driver { ..old self, watchdog: @watchdog, attempts: @attempts })
   claim every engine: Engine { @has_fresh_sighting(engine) }
   claim every engine: Engine { @has_true_trail(old @watchdog, engine) }

@@ -5,8 +5,50 @@ part of unhang
 // A reset that was meant to get an engine to start a job.
 type Attempt { job: JobId, remedy: Remedy }
 
+// Resets as little as frees the stuck engines, and then resumes them. If no reset does, it shuts
+// down.
+fn Driver.recover(edit self, take findings: List<Finding>) -> Recovery {
+  proved require not @is_shut_down
+  proved require agree(findings) and every finding in findings { @is_queued(finding.job) }
+  claim result.findings == findings and @is_shut_down == reset returned :shutdown
+  claim @fails_with_cause(old self, findings) and @shuts_out_rightly(old self, result)
+  claim if @is_shut_down {
+    Accelerator.resume never called
+  } else {
+    @is_rung() and Accelerator.resume.calls.size == 1
+  }
+
+  // A shut-out program's job only outlasts it by running on an engine that wasn't reset.
+  claim @is_shut_down or every engine: Engine {
+    every job: JobId {
+      if (old self).queue(engine).jobs.has(job) and @is_barred(job) {
+        @outcome(job) is some(:failed(:hung | :overran | :shut_out))
+          or ((old self).is_running(engine, job) and not was_reset(engine))
+      }
+    }
+  }
+
+  claim @watchdog.has_same_time(old @watchdog)
+  claim @is_shut_down or @watchdog.ticks_to_skip == max(old @watchdog.ticks_to_skip, 1)
+  claim every engine: Engine {
+    every job: JobId {
+      spec trail = @watchdog.trail(engine, job)
+      trail is none or trail == (old @watchdog).trail(engine, job)
+    }
+  }
+
+  stuck = findings.filter(finding => finding.verdict.needs_reset())
+  remedy = reset(stuck, @mildest_untried(stuck))
+  if remedy == :shutdown { return @shut_down(findings) }
+  shut_out = @charge_offences(findings)
+  lost = @catch_up(findings, stuck, remedy)
+  @watchdog.note_recovery()
+  @resume()
+  Recovery { findings, remedy, lost, kept: @unfinished(), shut_out }
+}
+
 // Catches up with a reset, and returns how many jobs it cost.
-fn Driver.recover(edit self, findings: [Finding], stuck: [Finding], remedy: Remedy) -> Size {
+fn Driver.catch_up(edit self, findings: [Finding], stuck: [Finding], remedy: Remedy) -> Size {
   proved require agree(findings) and every finding in findings { @is_queued(finding.job) }
   claim never uses Accelerator
   claim @fails_with_cause(old self, findings) and @is_shut_down == old @is_shut_down

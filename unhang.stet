@@ -321,15 +321,15 @@ pub fn Driver.poll(edit self, now: Duration) -> ignorable Recovery? uses Acceler
 
   // A job that the last look found running is followed at every poll until the next.
   claim @is_shut_down
-    or Driver.inspect called
+    or Driver.look_and_recover called
     or every engine: Engine { @has_followed(old @watchdog, engine) }
 
   // It shuts down exactly when a completion is impossible, or no reset is left to try.
   claim @is_shut_down == (old @is_shut_down or is_beyond_saving())
 
   // Jobs only fail while the engines are paused. Those stay paused after a shutdown, and only then.
-  claim never uses Queue.withdraw except [Driver.shut_down, Driver.recover]
-  claim never uses Driver.recover except [Driver.inspect]
+  claim never uses Queue.withdraw except [Driver.shut_down, Driver.catch_up]
+  claim never uses Driver.catch_up except [Driver.look_and_recover]
   claim before Driver.shut_down(_, _) { is_paused() }
   claim if old @is_shut_down {
     Accelerator.resume never called
@@ -340,7 +340,7 @@ pub fn Driver.poll(edit self, now: Duration) -> ignorable Recovery? uses Acceler
   }
 
   // It only takes a look when the watchdog says that it's time.
-  claim before Driver.inspect(_) { Watchdog.tick(now: now) returned true }
+  claim before Driver.look_and_recover(_) { Watchdog.tick(now: now) returned true }
 
   if @is_shut_down { return none }
   if not @collect() {
@@ -359,7 +359,7 @@ pub fn Driver.poll(edit self, now: Duration) -> ignorable Recovery? uses Acceler
   }
 
   first_jobs = [@queues[0].entries.first()?.id, @queues[1].entries.first()?.id]
-  if @watchdog.tick(now, first_jobs) { return @inspect() }
+  if @watchdog.tick(now, first_jobs) { return @look_and_recover() }
   @follow(:drawing)
   @follow(:copying)
   none
