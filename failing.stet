@@ -83,6 +83,7 @@ spec fn Driver.can_lose(self, lost: Map<JobId, Loss>) -> Bool {
     }
 }
 
+// Takes the lost jobs out of both queues, tells their programs, and spoils what they were to write.
 fn Driver.fail_jobs(edit self, lost: Map<JobId, Loss>) {
   proved require @can_lose(lost)
   claim @is_shut_down == old @is_shut_down
@@ -100,25 +101,7 @@ fn Driver.fail_jobs(edit self, lost: Map<JobId, Loss>) {
       }
   }
 
-  var failed = @queues[0].withdraw(lost)
-  failed.append(@queues[1].withdraw(lost))
-
-  // The list has each lost job once, with its own program, both before and after the sort.
-  prove every j in 0..failed.size {
-    every i in 0..j { failed[i].id != failed[j].id }
-  }
-
-  prove every entry in failed {
-    lost.has(entry.id)
-      and (old self).is_queued(entry.id)
-      and @mailboxes.owners.get(entry.id) == entry.program
-  }
-
-  failed.sort_by(entry => entry.id)
-  prove every j in 0..failed.size {
-    every i in 0..j { failed[i].id != failed[j].id }
-  }
-
+  failed = merged(@queues[0].withdraw(lost), @queues[1].withdraw(lost))
   prove every entry in failed {
     lost.has(entry.id)
       and (old self).is_queued(entry.id)

@@ -352,6 +352,27 @@ pub fn Queue.withdraw(edit self, lost: Map<JobId, Loss>) -> List<Entry> {
   all.filter(entry => lost.has(entry.id))
 }
 
+// Puts the jobs that were withdrawn from both queues in one list, in order.
+pub fn merged(take first: List<Entry>, take second: List<Entry>) -> List<Entry> {
+  proved require is_in_order(first) and is_in_order(second)
+  proved require every one in first {
+    every other in second { one.id != other.id }
+  }
+
+  claim is_in_order(result)
+  claim every entry in result { first.has(entry) or second.has(entry) }
+  claim (every entry in first { result.has(entry) }) and every entry in second { result.has(entry) }
+
+  var all = first
+  all.append(second)
+  prove every j in 0..all.size {
+    every i in 0..j { all[i].id != all[j].id }
+  }
+
+  all.sort_by(entry => entry.id)
+  all
+}
+
 // Follows a reset, after which the engine counts from 0 again.
 pub fn Queue.restart(edit self) {
   claim @entries == old @entries and @sent == 0 and @completed == 0

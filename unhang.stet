@@ -10,7 +10,10 @@ import ./conduct { Limits }
 import ./device { Accelerator, Engine }
 import ./losses { Link }
 import ./notices { Mailboxes, no_job }
-import ./queue { Entry, Queue, has_each_link, pushing_keeps_waits, retiring_keeps_waits, was_seen }
+import ./queue {
+  Entry, Queue, has_each_link, is_in_order, merged, pushing_keeps_waits, retiring_keeps_waits,
+  was_seen,
+}
 import ./watchdog { Sighting, Trail, Watchdog }
 import ./window
 
