@@ -87,7 +87,7 @@ fn Driver.catch_up(edit self, findings: [Finding], stuck: [Finding], remedy: Rem
   // A job that's run again won't be compared with its run before the reset. Any other still is.
   claim every engine: Engine {
     if resets(remedy, stuck, engine) {
-      @watchdog.sightings[Int(engine)] is none
+      @watchdog.sighting(engine) is none
     } else {
       @watchdog.is_same_for(engine, old @watchdog)
     }
@@ -220,7 +220,7 @@ fn Driver.restart(edit self, reset_engines: [Engine]) {
       == if reset_engines.has(engine) { 0 } else { (old self).queue(engine).completed }
   }
 
-  claim every engine in reset_engines { @watchdog.sightings[Int(engine)] is none }
+  claim every engine in reset_engines { @watchdog.sighting(engine) is none }
   claim every engine: Engine {
     reset_engines.has(engine) or @watchdog.is_same_for(engine, old @watchdog)
   }

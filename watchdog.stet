@@ -16,7 +16,19 @@ pub type Activity =
 
 // Where a running job was last seen, at a look or a poll, and whether it has gone back since the
 // last look.
-pub data Trail { position: Position = 0, has_gone_back: Bool = false }
+pub data Trail { position: Position, has_gone_back: Bool = false }
+
+// What's known of a job that the last look found running.
+data Run {
+  trail: Trail,
+  // When its time counts from. That's the first tick after the look that first saw it running,
+  // since the job may have started during that look's own poll.
+  timed_from: Duration? = none,
+}
+
+// All that the watchdog remembers of an engine, from one look to the next.
+data Watch { sighting: Sighting, run: Run? = none }
+  where (run is not none) == (sighting.activity is :running(_))
 
 pub type Verdict =
   | moving              // It has got further since the last look, or this is the first.
@@ -48,18 +60,18 @@ pub type Watchdog {
   pub readonly ticks_to_skip: Size = 0,  // How many of the next ticks won't move that clock.
   period_start: Duration? = none,
   first_jobs: [JobId?; 2] = [none; 2],
-  pub readonly sightings: [Sighting?; 2] = [none; 2],
-  // Each is for the job in that engine's sighting, and only means something if that was running.
-  trails: [Trail; 2] = [Trail {}; 2],
-  // So is each of these, which is when that job's time counts from. It's the first tick after the
-  // look that first saw it running, since the job may have started during that look's own poll.
-  pub readonly timed_from: [Duration?; 2] = [none; 2],
+  watches: [Watch?; 2] = [none; 2],
 }
   claim every method { @patience == old @patience }
 
+// What the last look found, unless the engine has been reset since.
+pub spec fn Watchdog.sighting(self, engine: Engine) -> Sighting? { @watches[Int(engine)]?.sighting }
+
+spec fn Watchdog.run(self, engine: Engine) -> Run? { @watches[Int(engine)]?.run }
+
 // Says that the last look found this job running, and at least this far on.
 pub spec fn Watchdog.saw_reach(self, engine: Engine, job: JobId, position: Position) -> Bool {
-  @sightings[Int(engine)] is some(seen)
+  @sighting(engine) is some(seen)
     and seen.job == job
     and seen.activity is :running(at)
     and at >= position
@@ -67,7 +79,7 @@ pub spec fn Watchdog.saw_reach(self, engine: Engine, job: JobId, position: Posit
 
 // The trail of a job that the last look found running.
 pub spec fn Watchdog.trail(self, engine: Engine, job: JobId) -> Trail? {
-  if @saw_running(engine, job) { @trails[Int(engine)] } else { none }
+  if @saw_running(engine, job) { @run(engine)?.trail } else { none }
 }
 
 // Says that this job has been seen to go back, or would have if it were now at `position`.
@@ -89,13 +101,15 @@ pub spec fn Watchdog.has_timed(
   allowance: Duration?,
   clock: Duration,
 ) -> Bool {
-  from = @timed_from[Int(engine)] else clock
+  from = @run(engine)?.timed_from else clock
   @saw_running(engine, job) and allowance is some(time) and clock - from >= time
 }
 
 // Says that no job has been judged, though a job's time may have been started again.
 pub spec fn Watchdog.has_same_sightings(self, was: Watchdog) -> Bool {
-  @sightings == was.sightings and @trails == was.trails
+  every engine: Engine {
+    @sighting(engine) == was.sighting(engine) and @run(engine)?.trail == was.run(engine)?.trail
+  }
 }
 
 // Says that there has been no tick since `was`.
@@ -105,9 +119,7 @@ pub spec fn Watchdog.has_same_time(self, was: Watchdog) -> Bool {
 
 // Says that nothing has been learned or forgotten about this engine.
 pub spec fn Watchdog.is_same_for(self, engine: Engine, was: Watchdog) -> Bool {
-  @sightings[Int(engine)] == was.sightings[Int(engine)]
-    and @trails[Int(engine)] == was.trails[Int(engine)]
-    and @timed_from[Int(engine)] == was.timed_from[Int(engine)]
+  @watches[Int(engine)] == was.watches[Int(engine)]
 }
 
 pub fn Watchdog.new(patience: Duration) -> Watchdog { Watchdog { patience } }
@@ -129,16 +141,21 @@ pub fn Watchdog.tick(edit self, now: Duration, first_jobs: [JobId?; 2]) -> Bool 
     @period_start == old @period_start or @period_start == clock
   }
 
-  claim @sightings == old @sightings and @trails == old @trails
+  claim @has_same_sightings(old self)
   claim @last_tick == now and @clock == clock
   claim @ticks_to_skip == max(old @ticks_to_skip - 1, 0)
-  claim every i in 0..2 { @timed_from[i] == ((old @timed_from)[i] else clock) }
+  claim every engine: Engine {
+    if (old self).run(engine) is some(run) {
+      @run(engine)?.timed_from == (run.timed_from else clock)
+    }
+  }
 
   // The driver can't tell how long a pause took, so none of the time around one counts.
   if @ticks_to_skip > 0 { @ticks_to_skip -= 1 } else { @clock += now - @last_tick }
   @last_tick = now
-  for edit from in @timed_from {
-    if from is none { from = @clock }
+  for engine in Engine.all {
+    edit watch = @watches[Int(engine)] else continue
+    if edit watch.run is some(run) and run.timed_from is none { run.timed_from = @clock }
   }
 
   if @period_start is some(start) {
@@ -171,9 +188,12 @@ pub fn Watchdog.note_pause(edit self) { @ticks_to_skip = 2 }
 // Notes the position of the job that the last look found running. It's only judged at the next
 // look.
 pub fn Watchdog.follow(edit self, engine: Engine, position: Position) {
-  edit trail = @trails[Int(engine)]
-  if position < trail.position { trail.has_gone_back = true }
-  trail.position = position
+  edit watch = @watches[Int(engine)] else return
+  if edit watch.run is some(run) { run.trail = run.trail.extended_to(position) }
+}
+
+fn Trail.extended_to(self, position: Position) -> Trail {
+  Trail { position, has_gone_back: @has_gone_back or position < @position }
 }
 
 // `allowance` is how long the job may run, if there's any limit.
@@ -183,7 +203,7 @@ pub fn Watchdog.judge(
   sighting: Sighting,
   allowance: Duration? = none,
 ) -> Verdict {
-  spec by_looks = verdict((old @sightings)[Int(engine)], sighting)
+  spec by_looks = verdict((old self).sighting(engine), sighting)
 
   // A job that has gone back is hung, however far it has got since. One that isn't hung overruns
   // if it's still running when its time is up.
@@ -199,46 +219,50 @@ pub fn Watchdog.judge(
         }
 
   // A running job's trail starts afresh from here.
-  claim if sighting.activity is :running(position) { @trails[Int(engine)] == Trail { position } }
+  claim if sighting.activity is :running(position) { @run(engine)?.trail == Trail { position } }
 
   // Its time is only kept from a look that saw this same run of it.
   claim if sighting.activity is :running(_) {
-    @timed_from[Int(engine)]
+    @run(engine)?.timed_from
       == if (old self).saw_running(engine, sighting.job) {
-        (old @timed_from)[Int(engine)]
+        (old self).run(engine)?.timed_from
       } else {
         none
       }
   }
 
-  claim @sightings[Int(engine)] == sighting
+  claim @sighting(engine) == sighting
   claim @is_same_for(engine.other(), old self)
 
-  is_followed = @saw_running(engine, sighting.job)
-  earlier = replace(edit @sightings[Int(engine)], sighting)
-  found = verdict(earlier, sighting)
-  :running(position) = sighting.activity else return found
-  @follow(engine, position)
-  trail = replace(edit @trails[Int(engine)], Trail { position })
-  if not is_followed {
-    @restart_timing(engine)
+  edit watch = @watches[Int(engine)]
+  found = verdict(watch?.sighting, sighting)
+  :running(position) = sighting.activity else {
+    watch = Watch { sighting }
     return found
   }
 
-  if trail.has_gone_back or found is :job_hung { return :job_hung }
-  from = @timed_from[Int(engine)] else @clock
+  so_far = if watch?.sighting.job == sighting.job { watch?.run } else { none }
+  watch = Watch { sighting, run: Run { trail: Trail { position }, timed_from: so_far?.timed_from } }
+  run = so_far else return found
+  if run.trail.extended_to(position).has_gone_back or found is :job_hung { return :job_hung }
+  from = run.timed_from else @clock
   if allowance is some(time) and @clock - from >= time { :job_overran } else { found }
 }
 
 // The time of the engine's running job will count from the next tick.
-pub fn Watchdog.restart_timing(edit self, engine: Engine) { @timed_from[Int(engine)] = none }
+pub fn Watchdog.restart_timing(edit self, engine: Engine) {
+  edit watch = @watches[Int(engine)] else return
+  if edit watch.run is some(run) { run.timed_from = none }
+}
 
 pub fn Watchdog.saw_running(self, engine: Engine, job: JobId) -> Bool {
-  @sightings[Int(engine)] is some(seen) and seen.job == job and seen.activity is :running(_)
+  @watches[Int(engine)] is some(watch)
+    and watch.sighting.job == job
+    and watch.sighting.activity is :running(_)
 }
 
 // Call this after a reset, or a job that's run again would seem to have gone backward.
-pub fn Watchdog.forget(edit self, engine: Engine) { @sightings[Int(engine)] = none }
+pub fn Watchdog.forget(edit self, engine: Engine) { @watches[Int(engine)] = none }
 
 fn verdict(earlier: Sighting?, later: Sighting) -> Verdict {
   // A job that's waiting is never blamed, and doesn't cause a reset either.
