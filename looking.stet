@@ -4,7 +4,7 @@
 part of unhang
 
 // Takes a look, and goes on to a recovery if that finds an engine stuck.
-fn Driver.look_and_recover(edit self) -> Recovery? {
+fn Driver.look_and_recover(edit self, now: Duration) -> Recovery? {
   proved require not @is_shut_down
   claim @is_shut_down == is_beyond_saving()
   claim @has_paused_once()
@@ -27,13 +27,15 @@ fn Driver.look_and_recover(edit self) -> Recovery? {
     every engine: Engine { driver.has_fresh_sighting(engine) }
   }
 
-  claim @watchdog.has_same_time(old @watchdog)
-  claim @is_shut_down
-    or @watchdog.ticks_to_skip
-      == max(old @watchdog.ticks_to_skip, if result is none { 0 } else { 1 })
+  claim @watchdog.stopwatch.has_same_time(old @watchdog.stopwatch)
+  claim if result is none {
+    @watchdog.stopwatch == old @watchdog.stopwatch
+  } else {
+    @is_shut_down or @watchdog.stopwatch.skips_recovery(old @watchdog.stopwatch)
+  }
 
   claim every engine: Engine { @has_true_trail(old @watchdog, engine) }
-  claim @is_accounted_for(old self, result, old @watchdog.clock)
+  claim @is_accounted_for(old self, result, old @watchdog.stopwatch.time)
 
   Accelerator.pause()
   if not @collect() { return @shut_down([]) }
@@ -59,7 +61,7 @@ fn Driver.look_and_recover(edit self) -> Recovery? {
     }
   }
 
-  recovery = @recover(findings)
+  recovery = @recover(findings, now)
   prove every engine: Engine {
     every job: JobId {
       if (old self).queue(engine).jobs.has(job) {
@@ -83,7 +85,8 @@ fn Driver.look(edit self) -> List<Finding> {
   claim every engine: Engine { @has_fresh_sighting(engine) }
   claim every engine: Engine { @has_true_trail(old @watchdog, engine) }
   claim every finding in result {
-    @is_about_first_job(finding) and (old self).has_grounds_for(finding, old @watchdog.clock)
+    @is_about_first_job(finding)
+      and (old self).has_grounds_for(finding, old @watchdog.stopwatch.time)
   }
 
   claim agree(result)
@@ -94,12 +97,12 @@ fn Driver.look(edit self) -> List<Finding> {
 fn Driver.examine(edit self, engine: Engine) -> Finding? {
   claim identical(self, Driver { ..old self, watchdog: @watchdog, attempts: @attempts })
   claim @watchdog.is_same_for(engine.other(), old @watchdog)
-  claim @watchdog.has_same_time(old @watchdog)
+  claim @watchdog.stopwatch.has_same_time(old @watchdog.stopwatch)
   claim @has_fresh_sighting(engine) and @has_true_trail(old @watchdog, engine)
   claim if result is some(finding) {
     finding.engine == engine
       and @is_about_first_job(finding)
-      and (old self).has_grounds_for(finding, old @watchdog.clock)
+      and (old self).has_grounds_for(finding, old @watchdog.stopwatch.time)
   }
 
   queue = @queues[Int(engine)]

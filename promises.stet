@@ -3,11 +3,11 @@
 
 part of unhang
 
-// Says that a poll's account is true and whole. `clock` is the watchdog's, at that poll.
-spec fn Driver.is_accounted_for(self, was: Driver, account: Recovery?, clock: Duration) -> Bool {
+// Says that a poll's account is true and whole. `time` is the stopwatch's, at that poll.
+spec fn Driver.is_accounted_for(self, was: Driver, account: Recovery?, time: RunningTime) -> Bool {
   if account is some(recovery) {
     @fails_with_cause(was, recovery.findings)
-      and @blames_rightly(was, recovery.findings, clock)
+      and @blames_rightly(was, recovery.findings, time)
       and @shuts_out_rightly(was, recovery)
       and (@is_shut_down or @starts_no_shut_out_job(was))
   } else {
@@ -32,7 +32,7 @@ spec fn Driver.has_only_shut_out(self, was: Driver, program: Program) -> Bool {
       @outcome(job) != :failed(:interrupted) or was.has_failed(job)
     })
     and @watchdog.has_same_sightings(was.watchdog)
-    and @watchdog.has_same_time(was.watchdog)
+    and @watchdog.stopwatch.has_same_time(was.watchdog.stopwatch)
 }
 
 // Says that the jobs that the findings blame have failed, and that any other failure has a cause.
@@ -63,9 +63,9 @@ spec fn Driver.spares_the_rest(self, was: Driver) -> Bool {
 }
 
 // Says that each finding is about the job that its engine had reached, and has grounds.
-spec fn Driver.blames_rightly(self, was: Driver, findings: [Finding], clock: Duration) -> Bool {
+spec fn Driver.blames_rightly(self, was: Driver, findings: [Finding], time: RunningTime) -> Bool {
   every finding in findings {
-    @was_first(was, finding) and was.has_grounds_for(finding, clock)
+    @was_first(was, finding) and was.has_grounds_for(finding, time)
   }
 }
 
@@ -86,9 +86,9 @@ spec fn Driver.has_finished_before(self, was: Driver, engine: Engine, job: JobId
 
 // Says that a job is only called hung if it has gone back or got no further, and only overruns if
 // it's still running, and has had all the time that its program is allowed.
-spec fn Driver.has_grounds_for(self, finding: Finding, clock: Duration) -> Bool {
+spec fn Driver.has_grounds_for(self, finding: Finding, time: RunningTime) -> Bool {
   (finding.verdict is not :job_hung or is_seen_stuck(@watchdog, finding.engine, finding.job))
-    and (finding.verdict is not :job_overran or @is_out_of_time(finding, clock))
+    and (finding.verdict is not :job_overran or @is_out_of_time(finding, time))
 }
 
 // Says that the engine's position register showed a running job, no further on than this one was at
@@ -103,9 +103,8 @@ spec fn is_seen_stuck(watchdog: Watchdog, engine: Engine, job: JobId) -> Bool {
 }
 
 // Says that the engine's position register showed a running job, and that this one has been timed
-// for its program's whole limit, or for a patience if its program is shut out. `clock` is the
-// watchdog's.
-spec fn Driver.is_out_of_time(self, finding: Finding, clock: Duration) -> Bool {
+// for its program's whole limit, or for a patience if its program is shut out.
+spec fn Driver.is_out_of_time(self, finding: Finding, time: RunningTime) -> Bool {
   spec allowance = if @mailboxes.was_shut_out(finding.program) {
     some(@watchdog.patience)
   } else {
@@ -113,7 +112,7 @@ spec fn Driver.is_out_of_time(self, finding: Finding, clock: Duration) -> Bool {
   }
 
   was_seen(finding.engine, true)
-    and @watchdog.has_timed(finding.engine, finding.job, allowance, clock)
+    and @watchdog.has_timed(finding.engine, finding.job, allowance, time)
 }
 
 // Says that the programs that have been shut out are those that the account names, each for an

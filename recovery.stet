@@ -7,7 +7,7 @@ type Attempt { job: JobId, remedy: Remedy }
 
 // Resets as little as frees the stuck engines, and then resumes them. If no reset does, it shuts
 // down.
-fn Driver.recover(edit self, take findings: List<Finding>) -> Recovery {
+fn Driver.recover(edit self, take findings: List<Finding>, now: Duration) -> Recovery {
   proved require not @is_shut_down
   proved require agree(findings) and every finding in findings { @is_queued(finding.job) }
   claim result.findings == findings and @is_shut_down == reset returned :shutdown
@@ -28,8 +28,8 @@ fn Driver.recover(edit self, take findings: List<Finding>) -> Recovery {
     }
   }
 
-  claim @watchdog.has_same_time(old @watchdog)
-  claim @is_shut_down or @watchdog.ticks_to_skip == max(old @watchdog.ticks_to_skip, 1)
+  claim @watchdog.stopwatch.has_same_time(old @watchdog.stopwatch)
+  claim @is_shut_down or @watchdog.stopwatch.skips_recovery(old @watchdog.stopwatch)
   claim every engine: Engine {
     every job: JobId {
       spec trail = @watchdog.trail(engine, job)
@@ -40,7 +40,7 @@ fn Driver.recover(edit self, take findings: List<Finding>) -> Recovery {
   stuck = findings.filter(finding => finding.verdict.needs_reset())
   remedy = reset(stuck, @mildest_untried(stuck))
   if remedy == :shutdown { return @shut_down(findings) }
-  shut_out = @charge_offences(findings)
+  shut_out = @charge_offences(findings, now)
   lost = @catch_up(findings, stuck, remedy)
   @watchdog.note_recovery()
   @resume()

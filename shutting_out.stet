@@ -16,7 +16,7 @@ fn Driver.evict(edit self, program: Program) -> Recovery? {
 
   claim @has_only_shut_out(old self, program)
   claim @is_shut_down or @starts_no_shut_out_job(old self)
-  claim @is_shut_down or @watchdog.ticks_to_skip == 2
+  claim @is_shut_down or @watchdog.stopwatch.skips == :next_two_gaps
 
   Accelerator.pause()
   if not @collect() { return @shut_down([]) }
@@ -36,15 +36,15 @@ fn Driver.evict(edit self, program: Program) -> Recovery? {
 
   @add_readers(edit lost)
   @fail_jobs(lost)
-  @watchdog.note_pause()
+  @watchdog.note_shutting_out()
   @resume()
 
   none
 }
 
-// Counts an offence for each job that's blamed. Shuts out the programs that have had too many, and
-// returns them.
-fn Driver.charge_offences(edit self, findings: [Finding]) -> List<Program> {
+// Counts an offence for each job that's blamed, dated by the poll's reading `now`. Shuts out the
+// programs that have had too many, and returns them.
+fn Driver.charge_offences(edit self, findings: [Finding], now: Duration) -> List<Program> {
   claim @has_only_changed_conduct(old self) and @has_shut_out(old self, result)
   claim every program in result { (old self).can_shut_out_for(findings, program) }
 
@@ -53,7 +53,7 @@ fn Driver.charge_offences(edit self, findings: [Finding]) -> List<Program> {
     invariant @has_only_changed_conduct(old self) and @has_shut_out(old self, offenders)
 
     if finding.verdict.loss() is none { continue }
-    if @mailboxes.note_offence(finding.program, @watchdog.last_tick) {
+    if @mailboxes.note_offence(finding.program, now) {
       @mark_shut_out(finding.program)
       offenders.push(finding.program)
     }

@@ -14,6 +14,7 @@ import ./queue {
   Entry, Queue, has_each_link, is_in_order, merged, pushing_keeps_waits, retiring_keeps_waits,
   was_seen,
 }
+import ./stopwatch { RunningTime }
 import ./watchdog { Sighting, Trail, Watchdog }
 import ./window
 
@@ -97,8 +98,10 @@ pub fn Driver.shut_out(edit self, program: Program) -> ignorable Recovery? uses 
     @mailboxes.owners.get(job) != program or @cannot_start(old self, job)
   }
 
-  // The watchdog leaves out both gaps between readings that may hold a pause.
-  claim @is_shut_down or @watchdog.ticks_to_skip == 2 or Accelerator.pause never called
+  // The stopwatch skips both gaps between readings that may hold a pause.
+  claim @is_shut_down
+    or @watchdog.stopwatch.skips == :next_two_gaps
+    or Accelerator.pause never called
   claim Accelerator.pause called or identical(@watchdog, old @watchdog)
 
   // It does nothing the second time, or after a shutdown.
@@ -310,14 +313,11 @@ pub fn Driver.submit(edit self, program: Program, job: Job) -> JobId fails Refus
 // by any reading that was taken since the previous poll returned.
 pub fn Driver.poll(edit self, now: Duration) -> ignorable Recovery? uses Accelerator {
   // The result is true to all that has failed, been blamed or been shut out (promises.stet).
-  claim @is_accounted_for(old self, result, (old @watchdog).clock_at(now))
+  claim @is_accounted_for(old self, result, (old @watchdog.stopwatch).time_at(now))
 
-  // The clock that times jobs leaves out the gap after a recovery, and none after an ordinary look.
+  // The stopwatch skips the gap after a recovery, and none after an ordinary look.
   claim @is_shut_down
-    or (@watchdog.clock == (old @watchdog).clock_at(now)
-      and @watchdog.last_tick == now
-      and @watchdog.ticks_to_skip
-        == max(old @watchdog.ticks_to_skip - 1, if result is none { 0 } else { 1 }))
+    or @watchdog.stopwatch.has_ticked(old @watchdog.stopwatch, now, result is not none)
 
   // A job is only taken to have gone back if its position register has shown that.
   claim every engine: Engine { @has_true_trail(old @watchdog, engine) }
@@ -343,7 +343,7 @@ pub fn Driver.poll(edit self, now: Duration) -> ignorable Recovery? uses Acceler
   }
 
   // It only takes a look when the watchdog says that it's time.
-  claim before Driver.look_and_recover(_) { Watchdog.tick(now: now) returned true }
+  claim before Driver.look_and_recover(_, _) { Watchdog.tick(now: now) returned true }
 
   if @is_shut_down { return none }
   if not @collect() {
@@ -362,7 +362,7 @@ pub fn Driver.poll(edit self, now: Duration) -> ignorable Recovery? uses Acceler
   }
 
   first_jobs = [@queues[0].entries.first()?.id, @queues[1].entries.first()?.id]
-  if @watchdog.tick(now, first_jobs) { return @look_and_recover() }
+  if @watchdog.tick(now, first_jobs) { return @look_and_recover(now) }
   @follow(:drawing)
   @follow(:copying)
   none

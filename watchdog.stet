@@ -2,6 +2,7 @@
 
 import ./device { Engine, Position }
 import ./notices { JobId, Loss }
+import ./stopwatch { RunningTime, Stopwatch }
 
 // What an engine was doing about its first job, when the driver looked.
 pub data Sighting { job: JobId, activity: Activity }
@@ -23,7 +24,7 @@ data Run {
   trail: Trail,
   // When its time counts from. That's the first tick after the look that first saw it running,
   // since the job may have started during that look's own poll.
-  timed_from: Duration? = none,
+  timed_from: RunningTime? = none,
 }
 
 // All that the watchdog remembers of an engine, from one look to the next.
@@ -53,12 +54,8 @@ pub table Verdict.loss(self) -> Loss? {
 // has had the same first job for a whole period.
 pub type Watchdog {
   pub readonly patience: Duration,
-  pub readonly last_tick: Duration = 0s,
-  // The watchdog's own clock, which times both periods and jobs. It leaves out the driver's pauses,
-  // other than for an ordinary look.
-  pub readonly clock: Duration = 0s,
-  pub readonly ticks_to_skip: Size = 0,  // How many of the next ticks won't move that clock.
-  period_start: Duration? = none,
+  pub readonly stopwatch: Stopwatch = Stopwatch(),
+  period_start: RunningTime? = none,
   first_jobs: [JobId?; 2] = [none; 2],
   watches: [Watch?; 2] = [none; 2],
 }
@@ -87,22 +84,17 @@ pub spec fn Watchdog.sees_go_back(self, engine: Engine, job: JobId, position: Po
   @trail(engine, job) is some(trail) and (trail.has_gone_back or position < trail.position)
 }
 
-// What the watchdog's clock would say after a tick at `now`.
-pub spec fn Watchdog.clock_at(self, now: Duration) -> Duration {
-  if @ticks_to_skip > 0 { @clock } else { @clock + (now - @last_tick) }
-}
-
 // Says that the last look found this job running, and that it has had its whole allowance once the
-// watchdog's clock says `clock`.
+// stopwatch says `time`.
 pub spec fn Watchdog.has_timed(
   self,
   engine: Engine,
   job: JobId,
   allowance: Duration?,
-  clock: Duration,
+  time: RunningTime,
 ) -> Bool {
-  from = @run(engine)?.timed_from else clock
-  @saw_running(engine, job) and allowance is some(time) and clock - from >= time
+  from = @run(engine)?.timed_from else time
+  @saw_running(engine, job) and allowance is some(allowed) and time.value - from.value >= allowed
 }
 
 // Says that no job has been judged, though a job's time may have been started again.
@@ -110,11 +102,6 @@ pub spec fn Watchdog.has_same_sightings(self, was: Watchdog) -> Bool {
   every engine: Engine {
     @sighting(engine) == was.sighting(engine) and @run(engine)?.trail == was.run(engine)?.trail
   }
-}
-
-// Says that there has been no tick since `was`.
-pub spec fn Watchdog.has_same_time(self, was: Watchdog) -> Bool {
-  @last_tick == was.last_tick and @clock == was.clock
 }
 
 // Says that nothing has been learned or forgotten about this engine.
@@ -126,8 +113,9 @@ pub fn Watchdog.new(patience: Duration) -> Watchdog { Watchdog { patience } }
 
 // Returns whether it's time for a look, given each engine's first unfinished job.
 pub fn Watchdog.tick(edit self, now: Duration, first_jobs: [JobId?; 2]) -> Bool {
-  spec clock = (old self).clock_at(now)
-  spec is_period_over = (old @period_start) is some(start) and clock - start >= (old @patience)
+  spec time = (old @stopwatch).time_at(now)
+  spec is_period_over =
+    (old @period_start) is some(start) and time.value - start.value >= (old @patience)
   spec is_same_job = any i in 0..2 {
     first_jobs[i] is not none and first_jobs[i] == (old @first_jobs)[i]
   }
@@ -138,28 +126,25 @@ pub fn Watchdog.tick(edit self, now: Duration, first_jobs: [JobId?; 2]) -> Bool 
   claim if result {
     @period_start is none
   } else {
-    @period_start == old @period_start or @period_start == clock
+    @period_start == old @period_start or @period_start == time
   }
 
   claim @has_same_sightings(old self)
-  claim @last_tick == now and @clock == clock
-  claim @ticks_to_skip == max(old @ticks_to_skip - 1, 0)
+  claim @stopwatch.has_ticked(old @stopwatch, now, has_recovered: false)
   claim every engine: Engine {
     if (old self).run(engine) is some(run) {
-      @run(engine)?.timed_from == (run.timed_from else clock)
+      @run(engine)?.timed_from == (run.timed_from else time)
     }
   }
 
-  // The driver can't tell how long a pause took, so none of the time around one counts.
-  if @ticks_to_skip > 0 { @ticks_to_skip -= 1 } else { @clock += now - @last_tick }
-  @last_tick = now
+  @stopwatch.tick(now)
   for engine in Engine.all {
     edit watch = @watches[Int(engine)] else continue
-    if edit watch.run is some(run) and run.timed_from is none { run.timed_from = @clock }
+    if edit watch.run is some(run) and run.timed_from is none { run.timed_from = @stopwatch.time }
   }
 
   if @period_start is some(start) {
-    if @clock - start < @patience { return false }
+    if @stopwatch.time.since(start) < @patience { return false }
     for index, job in first_jobs {
       if job is not none and job == @first_jobs[index] {
         // The next tick starts the next period, so that time spent paused counts against no job.
@@ -169,21 +154,21 @@ pub fn Watchdog.tick(edit self, now: Duration, first_jobs: [JobId?; 2]) -> Bool 
     }
   }
 
-  @period_start = @clock
+  @period_start = @stopwatch.time
   @first_jobs = first_jobs
   false
 }
 
-// Call this if a look turns into a recovery. The next tick's time is read after this poll returns.
+// Call this if a look turns into a recovery.
 pub fn Watchdog.note_recovery(edit self) {
-  claim identical(self, Watchdog { ..old self, ticks_to_skip: max(old @ticks_to_skip, 1) })
+  claim @stopwatch.skips_recovery(old @stopwatch)
+  claim identical(self, Watchdog { ..old self, stopwatch: @stopwatch })
 
-  @ticks_to_skip = max(@ticks_to_skip, 1)
+  @stopwatch.skip_recovery()
 }
 
-// Call this if the engines are paused between two polls. The next tick's time may already have been
-// read, and then the pause only shows in the one after.
-pub fn Watchdog.note_pause(edit self) { @ticks_to_skip = 2 }
+// Call this if the engines are paused to shut a program out.
+pub fn Watchdog.note_shutting_out(edit self) { @stopwatch.skip_shutting_out() }
 
 // Notes the position of the job that the last look found running. It's only judged at the next
 // look.
@@ -212,7 +197,7 @@ pub fn Watchdog.judge(
       Verdict.job_hung
     } else if sighting.activity is :running(_)
         and by_looks is not :job_hung
-        and (old self).has_timed(engine, sighting.job, allowance, @clock) {
+        and (old self).has_timed(engine, sighting.job, allowance, @stopwatch.time) {
           Verdict.job_overran
         } else {
           by_looks
@@ -245,8 +230,8 @@ pub fn Watchdog.judge(
   watch = Watch { sighting, run: Run { trail: Trail { position }, timed_from: so_far?.timed_from } }
   run = so_far else return found
   if run.trail.extended_to(position).has_gone_back or found is :job_hung { return :job_hung }
-  from = run.timed_from else @clock
-  if allowance is some(time) and @clock - from >= time { :job_overran } else { found }
+  used = @stopwatch.time.since(run.timed_from else @stopwatch.time)
+  if allowance is some(allowed) and used >= allowed { :job_overran } else { found }
 }
 
 // The time of the engine's running job will count from the next tick.
