@@ -4,6 +4,7 @@
 import idmap { Id, IdMap }
 import ./device { Address, Engine }
 import ./history { History, Submission }
+import ./ledger { Row }
 import ./notices { JobId, Loss, no_job }
 
 pub type Buffer { usage: Id<Usage> }
@@ -15,7 +16,7 @@ Buffer is Equal
 pub data Job { engine: Engine, commands: Address, reads: [Buffer] = [], writes: [Buffer] = [] }
 
 // Says that a job writes a buffer.
-pub data Write { job: JobId, buffer: Buffer }
+type Write = Row<Buffer>
 
 // Describes a buffer as it will be once all the jobs that have been submitted have ended.
 type Usage {
@@ -166,36 +167,49 @@ pub fn Buffers.last_use(self, buffer: Buffer, engine: Engine) -> JobId {
   @all.at(buffer.usage).last_use[Int(engine)]
 }
 
+// Says that this is the next id, and that none of the job's inputs is spoiled.
+pub spec fn Buffers.can_record(self, id: JobId, job: Job) -> Bool {
+  Int(id) == @history.jobs.size + 1 and every buffer in job.reads { not @is_spoiled(buffer) }
+}
+
+// Says that this is `was` with one more job queued. Its wait, `after`, covers every job on the
+// other engine that has to come first, and no later job.
+pub spec fn Buffers.has_recorded(
+  self,
+  was: Buffers,
+  id: JobId,
+  job: Job,
+  after: JobId,
+  is_in_place: Bool,
+) -> Bool {
+  @history.jobs == was.history.jobs + [was.submission(job)]
+    and no_job <= after < id
+    and (every earlier: JobId {
+      if @history.must_follow(earlier, id) and @history.is_on(earlier, job.engine.other()) {
+        earlier <= after
+      }
+    })
+    and is_in_place == job.writes.any(buffer => job.reads.has(buffer))
+    and (every buffer: Buffer {
+      spec is_written = job.writes.has(buffer)
+      @last_writer(buffer) == if is_written { id } else { was.last_writer(buffer) }
+        and @is_spoiled(buffer) == (not is_written and was.is_spoiled(buffer))
+        and @sound_writer(buffer) == if is_written { id } else { was.sound_writer(buffer) }
+    })
+    and every buffer: Buffer {
+      every user: JobId {
+        @users(buffer).has(user)
+          == (was.users(buffer).has(user)
+            or (user == id and (job.reads.has(buffer) or job.writes.has(buffer))))
+      }
+    }
+}
+
 // Records a job's reads and writes. Returns the last job on the other engine that conflicts with
 // them, and whether it writes a buffer that it reads. Jobs on its own engine run in order anyway.
 pub fn Buffers.record(edit self, id: JobId, job: Job) -> (JobId, Bool) {
-  proved require Int(id) == @history.jobs.size + 1
-  proved require every buffer in job.reads { not @is_spoiled(buffer) }
-  claim @history.jobs == old @history.jobs + [(old self).submission(job)]
-
-  // The wait covers every job on the other engine that has to come first, and no later job.
-  claim no_job <= result.0 < id
-  claim every earlier: JobId {
-    if @history.must_follow(earlier, id) and @history.is_on(earlier, job.engine.other()) {
-      earlier <= result.0
-    }
-  }
-
-  claim result.1 == job.writes.any(buffer => job.reads.has(buffer))
-  claim every buffer: Buffer {
-    spec is_written = job.writes.has(buffer)
-    @last_writer(buffer) == if is_written { id } else { (old self).last_writer(buffer) }
-      and @is_spoiled(buffer) == (not is_written and (old self).is_spoiled(buffer))
-      and @sound_writer(buffer) == if is_written { id } else { (old self).sound_writer(buffer) }
-  }
-
-  claim every buffer: Buffer {
-    every user: JobId {
-      @users(buffer).has(user)
-        == ((old self).users(buffer).has(user)
-          or (user == id and (job.reads.has(buffer) or job.writes.has(buffer))))
-    }
-  }
+  proved require @can_record(id, job)
+  claim @has_recorded(old self, id, job, result.0, result.1)
 
   proof only_follows_earlier_jobs(self, job)
   @history = proof_only(History { jobs: @history.jobs + [@submission(job)] })
@@ -314,7 +328,7 @@ pub fn Buffers.restore_writers(edit self, engine: Engine, writes: Deque<Write>) 
   for done, write in writes {
     invariant @has_only_restored(old self, writes.items()[..done])
 
-    edit usage = @all.get(write.buffer.usage) else continue
+    edit usage = @all.get(write.item.usage) else continue
     if usage.spoiler is not none and write.job > usage.writer {
       usage.writer = write.job
       usage.writer_engine = engine
@@ -332,9 +346,9 @@ spec fn Buffers.has_only_restored(self, was: Buffers, writes: [Write]) -> Bool {
         and @is_spoiled(buffer) == was.is_spoiled(buffer)
         and @users(buffer) == was.users(buffer)
         and was.sound_writer(buffer) <= job
-        and (job == was.sound_writer(buffer) or writes.has(Write { job, buffer }))
+        and (job == was.sound_writer(buffer) or writes.has(Write { job, item: buffer }))
     })
     and every write in writes {
-      not @is_spoiled(write.buffer) or write.job <= @sound_writer(write.buffer)
+      not @is_spoiled(write.item) or write.job <= @sound_writer(write.item)
     }
 }

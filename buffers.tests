@@ -9,7 +9,7 @@ test "a spoiled buffer keeps its last writer that hasn't failed" {
   expect buffers.spoiled_by(buffer) == 4 and buffers.writer(buffer) == 3
 
   buffers.spoil_outputs(Map.of_pairs([(JobId(3), Loss.shut_out)]))
-  buffers.restore_writers(:copying, Deque.of([Write { job: 2, buffer }]))
-  buffers.restore_writers(:drawing, Deque.of([Write { job: 1, buffer }]))
+  buffers.restore_writers(:copying, Deque.of([Write { job: 2, item: buffer }]))
+  buffers.restore_writers(:drawing, Deque.of([Write { job: 1, item: buffer }]))
   expect buffers.spoiled_by(buffer) == 4 and buffers.writer(buffer) == 2
 }

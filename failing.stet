@@ -59,11 +59,7 @@ fn Driver.add_readers(self, edit lost: Map<JobId, Loss>) {
       or (not (old lost).has(job) and lost.get(job) is some(:input_lost(_)))
   }
 
-  links = @queues[0].links.into_list() + @queues[1].links.into_list()
-  proof has_each_link(@queue(:drawing))
-  proof has_each_link(@queue(:copying))
-
-  losses.spread(edit lost, links)
+  losses.spread(edit lost, @queues[0].links() + @queues[1].links())
 }
 
 // Says that these jobs haven't ended, and that no other job that hasn't reads the output of one.
@@ -130,8 +126,8 @@ fn Driver.fail_jobs(edit self, lost: Map<JobId, Loss>) {
   }
 
   @buffers.spoil_outputs(lost)
-  @buffers.restore_writers(:drawing, @queues[0].writes)
-  @buffers.restore_writers(:copying, @queues[1].writes)
+  @buffers.restore_writers(:drawing, @queues[0].outputs.rows)
+  @buffers.restore_writers(:copying, @queues[1].outputs.rows)
 }
 
 fn Driver.resume(edit self) {

@@ -2,8 +2,9 @@
 
 part ring, proofs/queue
 
-import ./buffers { Buffer, Write }
+import ./buffers { Buffer, Buffers, Job }
 import ./device { Accelerator, Address, Engine, Packet, Position, Sequence, ring_size }
+import ./ledger { Ledger }
 import ./losses { Link }
 import ./notices { JobId, Loss, Program, no_job }
 import ./watchdog { Activity }
@@ -18,10 +19,8 @@ pub data Entry { id: JobId, program: Program, commands: Address, after: JobId, i
 pub type Queue {
   pub readonly engine: Engine,
   pub readonly entries: Deque<Entry> = Deque(),
-  // What the entries read, in the same order. One list for all saves an allocation for each job.
-  pub readonly links: Deque<Link> = Deque(),
-  // What they write, likewise.
-  pub readonly writes: Deque<Write> = Deque(),
+  pub readonly sources: Ledger<JobId> = Ledger(),   // The jobs whose output each entry reads.
+  pub readonly outputs: Ledger<Buffer> = Ledger(),  // The buffers that each entry writes.
   pub readonly sent: Size = 0,
   pub readonly completed: Sequence = 0,
   // The entries as they were pushed, before any wait was erased.
@@ -41,8 +40,8 @@ pub type Queue {
   }
 
   claim every entry in @entries { no_job < entry.id and no_job <= entry.after }
-  claim is_in_order_of_reader(@links.items())
-  claim is_in_order_of_job(@writes.items()) and every write in @writes { @jobs.has(write.job) }
+  claim every row in @sources.rows { @jobs.has(row.job) }
+  claim every row in @outputs.rows { @jobs.has(row.job) }
 
   // The engine will find the first `sent` entries in the ring, in order.
   claim every i in 0..@sent {
@@ -53,26 +52,6 @@ pub spec fn is_in_order(entries: [Entry]) -> Bool {
   every j in 0..entries.size {
     every i in 0..j { entries[i].id < entries[j].id }
   }
-}
-
-spec fn is_in_order_of_reader(links: [Link]) -> Bool {
-  every j in 0..links.size {
-    every i in 0..j { links[i].reader <= links[j].reader }
-  }
-}
-
-spec fn is_in_order_of_job(writes: [Write]) -> Bool {
-  every j in 0..writes.size {
-    every i in 0..j { writes[i].job <= writes[j].job }
-  }
-}
-
-pub spec fn Queue.has_write(self, job: JobId, buffer: Buffer) -> Bool {
-  any write in @writes { write.job == job and write.buffer == buffer }
-}
-
-pub spec fn Queue.has_link(self, source: JobId, reader: JobId) -> Bool {
-  any link in @links { link.source == source and link.reader == reader }
 }
 
 // Says that every job in the queue comes after `job`.
@@ -92,8 +71,8 @@ pub spec fn Queue.starts_with(self, job: JobId) -> Bool {
 pub spec fn Queue.has_same_jobs(self, was: Queue) -> Bool {
   @engine == was.engine
     and identical(@jobs, was.jobs)
-    and identical(@links, was.links)
-    and identical(@writes, was.writes)
+    and identical(@sources, was.sources)
+    and identical(@outputs, was.outputs)
     and @entries.size == was.entries.size
     and @window().ids == was.window().ids
     and @completed == was.completed
@@ -108,44 +87,68 @@ pub spec fn Queue.is_one_on_from(self, was: Queue) -> Bool {
     and every i in 0..@sent { @packet(i) == was.packet(i + 1) }
 }
 
-pub spec fn Queue.differs_only_in_links(self, was: Queue) -> Bool {
-  identical(self, Queue { ..was, links: @links })
+// Says that the jobs that are left from `was` have the rows that they had, and no others do.
+pub spec fn Queue.has_kept_rows_from(self, was: Queue) -> Bool {
+  every job: JobId {
+    (every source: JobId {
+      @sources.has(job, source) == (was.sources.has(job, source) and @jobs.has(job))
+    })
+      and every buffer: Buffer {
+        @outputs.has(job, buffer) == (was.outputs.has(job, buffer) and @jobs.has(job))
+      }
+  }
+}
+
+pub spec fn Queue.has_same_ring(self, was: Queue) -> Bool {
+  @sent == was.sent
+    and @completed == was.completed
+    and @ring == was.ring
+    and @doorbell == was.doorbell
 }
 
 pub fn Queue.new(engine: Engine) -> Queue { Queue { engine } }
 
-pub fn Queue.push(edit self, entry: Entry) {
-  proved require every job: JobId { not @jobs.has(job) or job < entry.id }
-  proved require no_job < entry.id and no_job <= entry.after
-  claim @entries.items() == old @entries.items() + [entry]
-  claim identical(self, Queue { ..old self, entries: @entries, jobs: @jobs })
-  claim identical(@jobs, (old @jobs).with_entry(entry.id, entry))
-
-  @entries.push_back(entry)
-  @jobs = proof_only(@jobs.with_entry(entry.id, entry))
-}
-
-// The reader has to be the next job that's pushed.
-pub fn Queue.add_link(edit self, link: Link) {
-  proved require every earlier in @links { earlier.reader <= link.reader }
-  claim @differs_only_in_links(old self)
-  claim @links.items() == old @links.items() + [link]
-
-  @links.push_back(link)
-}
-
-// The job has to be the last that was pushed.
-pub fn Queue.add_writes(edit self, job: JobId, buffers: [Buffer]) {
-  proved require @jobs.has(job) and every other: JobId { not @jobs.has(other) or other <= job }
-  claim identical(self, Queue { ..old self, writes: @writes })
-  claim every writer: JobId {
-    every buffer: Buffer {
-      @has_write(writer, buffer)
-        == ((old self).has_write(writer, buffer) or (writer == job and buffers.has(buffer)))
+// Queues the newest job, and records its use of the buffers, which decides what it waits for.
+pub fn Queue.push(edit self, id: JobId, program: Program, job: Job, edit buffers: Buffers) {
+  proved require every earlier: JobId { not @jobs.has(earlier) or earlier < id }
+  proved require buffers.can_record(id, job)
+  claim @entries.last() is some(entry)
+    and entry == Entry { ..entry, id, program, commands: job.commands }
+    and @entries.items() == old @entries.items() + [entry]
+    and identical(@jobs, (old @jobs).with_entry(id, entry))
+    and buffers.has_recorded(old buffers, id, job, entry.after, entry.is_in_place)
+  claim @engine == old @engine and @has_same_ring(old self)
+  claim every reader: JobId {
+    every source: JobId {
+      @sources.has(reader, source)
+        == ((old @sources).has(reader, source)
+          or (reader == id and (old buffers).submission(job).sources.has(source)))
     }
   }
 
-  for buffer in buffers { @writes.push_back(Write { job, buffer }) }
+  claim every writer: JobId {
+    every buffer: Buffer {
+      @outputs.has(writer, buffer)
+        == ((old @outputs).has(writer, buffer) or (writer == id and job.writes.has(buffer)))
+    }
+  }
+
+  @sources.add(id, job.reads, buffer => buffers.writer(buffer))
+  @outputs.add(id, job.writes, buffer => buffer)
+  (after, is_in_place) = buffers.record(id, job)
+  entry = Entry { id, program, commands: job.commands, after, is_in_place }
+  @entries.push_back(entry)
+  @jobs = proof_only(@jobs.with_entry(id, entry))
+}
+
+// Lists whose output each of the jobs reads.
+pub fn Queue.links(self) -> List<Link> {
+  claim every link in result { @sources.has(link.reader, link.source) }
+  claim every row in @sources.rows {
+    any link in result { link.reader == row.job and link.source == row.item }
+  }
+
+  @sources.rows.map(row => Link { source: row.item, reader: row.job })
 }
 
 pub fn Queue.has_job_up_to(self, id: JobId) -> Bool {
@@ -239,53 +242,21 @@ pub spec fn was_seen(engine: Engine, is_running: Bool) -> Bool {
 
 // Removes the first entry, which the engine has completed.
 pub fn Queue.retire(edit self) -> Entry {
-  proved require @sent > 0 and every link in @links { @jobs.has(link.reader) }
+  proved require @sent > 0
   claim result == (old @entries)[0] and @is_one_on_from(old self)
   claim @is_rung() == (old self).is_rung()
   claim (old @jobs).get(result.id) is some(pushed) and result.is_from(pushed)
   claim every job: JobId { not @jobs.has(job) or result.id < job }
-  claim every source: JobId {
-    every reader: JobId {
-      @has_link(source, reader) == ((old self).has_link(source, reader) and reader != result.id)
-    }
-  }
-
-  claim every job: JobId {
-    every buffer: Buffer {
-      @has_write(job, buffer) == ((old self).has_write(job, buffer) and job != result.id)
-    }
-  }
+  claim @has_kept_rows_from(old self)
 
   proof retiring_shifts_packets(@ring, @completed)
   @sent -= 1
   @completed = @completed.plus(1)
   entry = @entries.remove(0)
   @jobs = proof_only(@jobs.without(entry.id))
-  drop_links(edit @links, entry.id)
-  drop_writes(edit @writes, entry.id)
+  @sources.retire(entry.id)
+  @outputs.retire(entry.id)
   entry
-}
-
-// Removes the links of the first job that has any.
-fn drop_links(edit links: Deque<Link>, reader: JobId) {
-  proved require is_in_order_of_reader(links.items())
-  proved require every link in links { reader <= link.reader }
-  claim is_in_order_of_reader(links.items())
-  claim every link in links { link.reader != reader and (old links).items().has(link) }
-  claim every link in old links { link.reader == reader or links.items().has(link) }
-
-  while links.first() is some(link) and link.reader == reader { links.pop_front() }
-}
-
-// Removes the writes of the first job that has any.
-fn drop_writes(edit writes: Deque<Write>, job: JobId) {
-  proved require is_in_order_of_job(writes.items())
-  proved require every write in writes { job <= write.job }
-  claim is_in_order_of_job(writes.items())
-  claim every write in writes { write.job != job and (old writes).items().has(write) }
-  claim every write in old writes { write.job == job or writes.items().has(write) }
-
-  while writes.first() is some(write) and write.job == job { writes.pop_front() }
 }
 
 // Gives this loss to each of the queue's jobs that doesn't have one yet.
@@ -316,18 +287,7 @@ pub fn Queue.withdraw(edit self, lost: Map<JobId, Loss>) -> List<Entry> {
     @jobs.get(job) == if lost.has(job) { none } else { (old @jobs).get(job) }
   }
 
-  claim every source: JobId {
-    every reader: JobId {
-      @has_link(source, reader) == ((old self).has_link(source, reader) and not lost.has(reader))
-    }
-  }
-
-  claim every job: JobId {
-    every buffer: Buffer {
-      @has_write(job, buffer) == ((old self).has_write(job, buffer) and not lost.has(job))
-    }
-  }
-
+  claim @has_kept_rows_from(old self)
   claim @sent == 0 and @completed == old @completed and is_in_order(result)
   claim every entry in result {
     lost.has(entry.id) and (old @jobs).get(entry.id) is some(pushed) and entry.is_from(pushed)
@@ -341,12 +301,10 @@ pub fn Queue.withdraw(edit self, lost: Map<JobId, Loss>) -> List<Entry> {
 
   proof filtering_keeps_order(@entries.items(), entry => lost.has(entry.id))
   proof filtering_keeps_order(@entries.items(), entry => not lost.has(entry.id))
-  proof filtering_keeps_links_in_order(@links.items(), link => not lost.has(link.reader))
-  proof filtering_keeps_writes_in_order(@writes.items(), write => not lost.has(write.job))
   @sent = 0
   @jobs = proof_only(@jobs.filter((job, _) => not lost.has(job)))
-  @links.retain(link => not lost.has(link.reader))
-  @writes.retain(write => not lost.has(write.job))
+  @sources.withdraw(lost)
+  @outputs.withdraw(lost)
   all = replace(edit @entries, Deque()).into_list()
   @entries = Deque.of(all.filter(entry => not lost.has(entry.id)))
   all.filter(entry => lost.has(entry.id))

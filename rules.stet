@@ -103,21 +103,21 @@ pub unique type Driver {
   // rightly.
   claim every engine: Engine { @queue(engine).waits_rightly_for(@queue(engine.other())) }
 
-  // The links say whose output each queued job reads.
+  // The sources say whose output each queued job reads.
   claim every engine: Engine {
     every source: JobId {
       every reader: JobId {
-        @queue(engine).has_link(source, reader)
+        @queue(engine).sources.has(reader, source)
           == (@queue(engine).jobs.has(reader) and @buffers.history.feeds(source, reader))
       }
     }
   }
 
-  // The writes say which buffers each queued job fills.
+  // The outputs say which buffers each queued job fills.
   claim every engine: Engine {
     every job: JobId {
       every buffer: Buffer {
-        @queue(engine).has_write(job, buffer)
+        @queue(engine).outputs.has(job, buffer)
           == (@queue(engine).jobs.has(job) and @buffers.history.writes(job, buffer))
       }
     }

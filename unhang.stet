@@ -8,11 +8,10 @@ part account, failing, looking, promises, recovery, rules, shutting_out
 import ./buffers { Buffers }
 import ./conduct { Limits }
 import ./device { Accelerator, Engine }
-import ./losses { Link }
+import ./losses
 import ./notices { Mailboxes, no_job }
 import ./queue {
-  Entry, Queue, has_each_link, is_in_order, merged, pushing_keeps_waits, retiring_keeps_waits,
-  was_seen,
+  Entry, Queue, is_in_order, merged, pushing_keeps_waits, retiring_keeps_waits, was_seen,
 }
 import ./stopwatch { RunningTime }
 import ./watchdog { Sighting, Trail, Watchdog }
@@ -271,8 +270,6 @@ pub fn Driver.submit(edit self, program: Program, job: Job) -> JobId fails Refus
     fail :buffer_forgotten
   }
 
-  proof has_each_link(@queue(job.engine))
-  prove every link in @queue(job.engine).links { link.reader < @next_id }
   id = @next_id
   @next_id += 1
   @mailboxes.promise(program, id)
@@ -283,27 +280,14 @@ pub fn Driver.submit(edit self, program: Program, job: Job) -> JobId fails Refus
     return id
   }
 
-  edit queue = @queues[Int(job.engine)]
-  for done, buffer in job.reads {
-    invariant queue.differs_only_in_links((old self).queue(job.engine))
-    invariant every link in queue.links { link.reader <= id }
-    invariant every source: JobId {
-      every reader: JobId {
-        queue.has_link(source, reader)
-          == ((old self).queue(job.engine).has_link(source, reader)
-            or (reader == id and any i in 0..done { @buffers.last_writer(job.reads[i]) == source }))
-      }
-    }
-
-    queue.add_link(Link { source: @buffers.writer(buffer), reader: id })
-  }
-
-  (after, is_in_place) = @buffers.record(id, job)
-  entry = Entry { id, program, commands: job.commands, after, is_in_place }
-  spec linked = queue
-  queue.push(entry)
-  proof pushing_keeps_waits(linked, queue, (old self).queue(job.engine.other()), entry)
-  queue.add_writes(id, job.writes)
+  @queues[Int(job.engine)].push(id, program, job, edit @buffers)
+  spec queue = @queue(job.engine)
+  proof pushing_keeps_waits(
+    (old self).queue(job.engine),
+    queue,
+    @queue(job.engine.other()),
+    queue.entries[queue.entries.size - 1],
+  )
   _ = @send(job.engine)
   id
 }
@@ -434,7 +418,6 @@ fn Driver.finish(edit self, engine: Engine) {
   claim @queue(engine).sent == (old self).queue(engine).sent - 1
   claim @has_only_finished(old self)
 
-  proof has_each_link(@queue(engine))
   entry = @queues[Int(engine)].retire()
   proof retiring_keeps_waits((old self).queue(engine), @queue(engine), @queue(engine.other()))
   @mailboxes.tell(entry.program, Notice { job: entry.id, outcome: :finished })

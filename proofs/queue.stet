@@ -7,24 +7,10 @@ proof fn filtering_keeps_order(entries: [Entry], keep: fn(Entry) -> Bool) {
   claim is_in_order(entries.filter(keep))
 }
 
-proof fn filtering_keeps_links_in_order(links: [Link], keep: fn(Link) -> Bool) {
-  require is_in_order_of_reader(links)
-  claim is_in_order_of_reader(links.filter(keep))
-}
-
-proof fn filtering_keeps_writes_in_order(writes: [Write], keep: fn(Write) -> Bool) {
-  require is_in_order_of_job(writes)
-  claim is_in_order_of_job(writes.filter(keep))
-}
-
-pub proof fn has_each_link(queue: Queue) {
-  claim every link in queue.links { queue.has_link(link.source, link.reader) }
-}
-
 // A new job has no wait erased, and is too late to be awaited.
 pub proof fn pushing_keeps_waits(was: Queue, queue: Queue, other: Queue, entry: Entry) {
   require was.waits_rightly_for(other) and other.waits_rightly_for(was)
-  require identical(queue, Queue { ..was, entries: queue.entries, jobs: queue.jobs })
+  require queue.has_same_ring(was)
   require queue.entries.items() == was.entries.items() + [entry]
   require not was.jobs.has(entry.id) and identical(queue.jobs, was.jobs.with_entry(entry.id, entry))
   require every job: JobId {
