@@ -4,7 +4,7 @@
 import idmap { Id, IdMap }
 import ./device { Address, Engine }
 import ./history { History, Submission }
-import ./ledger { Row }
+import ./ledger { Ledger, Row }
 import ./notices { JobId, Loss, no_job }
 
 pub type Buffer { usage: Id<Usage> }
@@ -293,17 +293,57 @@ pub fn Buffers.record_failed(edit self, id: JobId, job: Job) {
   for buffer in job.writes { @all.at(buffer.usage).spoiler = id }
 }
 
-// Follow this with `restore_writers`, for each engine.
-pub fn Buffers.spoil_outputs(edit self, lost: Map<JobId, Loss>) {
+// Spoils each buffer that a lost job should have filled. The writes are those that each engine has
+// left, among which a buffer finds its new sound writer if it has lost that.
+pub fn Buffers.spoil_outputs(
+  edit self,
+  lost: Map<JobId, Loss>,
+  drawing_writes: Ledger<Buffer>,
+  copying_writes: Ledger<Buffer>,
+) {
   proved require not lost.has(no_job)
-  claim @history == old @history
+  proved require every write in drawing_writes.rows { @history.is_on(write.job, :drawing) }
+  proved require every write in copying_writes.rows { @history.is_on(write.job, :copying) }
+  claim @has_spoiled(old self, lost)
+
+  // A sound writer is kept unless it's lost, or one of these writes is later.
   claim every buffer: Buffer {
-    @last_writer(buffer) == (old self).last_writer(buffer)
-      and @users(buffer) == (old self).users(buffer)
-      and @is_spoiled(buffer)
-        == ((old self).is_spoiled(buffer) or (@knows(buffer) and lost.has(@last_writer(buffer))))
+    spec was = (old self).sound_writer(buffer)
+    spec kept = if lost.has(was) { no_job } else { was }
+    spec job = @sound_writer(buffer)
+    kept <= job
+      and (job == kept or drawing_writes.has(job, buffer) or copying_writes.has(job, buffer))
   }
 
+  // None of them comes after a spoiled buffer's sound writer.
+  claim every buffer: Buffer {
+    every job: JobId {
+      if @is_spoiled(buffer)
+          and (drawing_writes.has(job, buffer) or copying_writes.has(job, buffer)) {
+        job <= @sound_writer(buffer)
+      }
+    }
+  }
+
+  @drop_writers(lost)
+  @restore_writers(:drawing, drawing_writes.rows)
+  @restore_writers(:copying, copying_writes.rows)
+}
+
+// Says that the buffers that have been spoiled since `was` are those that a lost job should have
+// filled.
+spec fn Buffers.has_spoiled(self, was: Buffers, lost: Map<JobId, Loss>) -> Bool {
+  @history == was.history and every buffer: Buffer {
+    @last_writer(buffer) == was.last_writer(buffer)
+      and @users(buffer) == was.users(buffer)
+      and @is_spoiled(buffer)
+        == (was.is_spoiled(buffer) or (was.knows(buffer) and lost.has(@last_writer(buffer))))
+  }
+}
+
+fn Buffers.drop_writers(edit self, lost: Map<JobId, Loss>) {
+  proved require not lost.has(no_job)
+  claim @has_spoiled(old self, lost)
   claim every buffer: Buffer {
     spec was = (old self).sound_writer(buffer)
     @sound_writer(buffer) == if lost.has(was) { no_job } else { was }
@@ -321,7 +361,7 @@ fn Usage.without_writer(self) -> Usage {
 
 // A job can fail while an earlier one that writes the same buffer is still queued, or running. This
 // finds the last of those for each spoiled buffer, from the writes that the engine has left.
-pub fn Buffers.restore_writers(edit self, engine: Engine, writes: Deque<Write>) {
+fn Buffers.restore_writers(edit self, engine: Engine, writes: Deque<Write>) {
   proved require every write in writes { @history.is_on(write.job, engine) }
   claim @has_only_restored(old self, writes.items())
 

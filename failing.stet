@@ -125,9 +125,7 @@ fn Driver.fail_jobs(edit self, lost: Map<JobId, Loss>) {
     @mailboxes.tell(entry.program, Notice { job: entry.id, outcome: :failed(lost[entry.id]) })
   }
 
-  @buffers.spoil_outputs(lost)
-  @buffers.restore_writers(:drawing, @queues[0].outputs.rows)
-  @buffers.restore_writers(:copying, @queues[1].outputs.rows)
+  @buffers.spoil_outputs(lost, @queues[0].outputs, @queues[1].outputs)
 }
 
 fn Driver.resume(edit self) {
