@@ -21,15 +21,15 @@ type Write = Row<Buffer>
 // Describes a buffer as it will be once all the jobs that have been submitted have ended.
 type Usage {
   // The last job that writes it and hasn't failed. If that has finished, this may be `no_job`.
-  writer: JobId = no_job,
-  writer_engine: Engine = :drawing,
+  sound_writer: JobId = no_job,
+  sound_writer_engine: Engine = :drawing,
   spoiler: JobId? = none,  // A later job that should have filled it, and failed.
   last_use: [JobId; 2] = [no_job; 2],  // The last job on each engine that reads or writes it.
   users: ProofOnly<List<JobId>> = proof_only([]),  // Every job that has been queued with it.
 }
 
 spec fn Usage.agrees_with(self, history: History) -> Bool {
-  (@writer == no_job or history.is_on(@writer, @writer_engine))
+  (@sound_writer == no_job or history.is_on(@sound_writer, @sound_writer_engine))
     and (if @spoiler is some(job) { history.has(job) })
     and (every engine: Engine {
       spec job = @last_use[Int(engine)]
@@ -50,8 +50,8 @@ spec fn Usage.is_like(
   is_written: Bool,
 ) -> Bool {
   is_used = is_read or is_written
-  @writer == (if is_written { id } else { was.writer })
-    and @writer_engine == (if is_written { engine } else { was.writer_engine })
+  @sound_writer == (if is_written { id } else { was.sound_writer })
+    and @sound_writer_engine == (if is_written { engine } else { was.sound_writer_engine })
     and @spoiler == (if is_written { none } else { was.spoiler })
     and @last_use[Int(engine)] == (if is_used { id } else { was.last_use[Int(engine)] })
     and @last_use[Int(engine.other())] == was.last_use[Int(engine.other())]
@@ -76,12 +76,13 @@ pub spec fn Buffers.knows(self, buffer: Buffer) -> Bool { @all.has(buffer.usage)
 
 spec fn Buffers.usage(self, buffer: Buffer) -> Usage { @all.get(buffer.usage) else Usage {} }
 
-// The job that a refill would leave as the buffer's last writer.
-pub spec fn Buffers.sound_writer(self, buffer: Buffer) -> JobId { @usage(buffer).writer }
+// The last job that writes the buffer and hasn't failed. A refill leaves this as its source.
+pub spec fn Buffers.sound_writer(self, buffer: Buffer) -> JobId { @usage(buffer).sound_writer }
 
-// The job whose output a new reader would get, which may have failed.
-pub spec fn Buffers.last_writer(self, buffer: Buffer) -> JobId {
-  @usage(buffer).spoiler else @usage(buffer).writer
+// The job whose output a new reader would get. That's the sound writer, unless the buffer is
+// spoiled.
+pub spec fn Buffers.source_of(self, buffer: Buffer) -> JobId {
+  @usage(buffer).spoiler else @usage(buffer).sound_writer
 }
 
 pub spec fn Buffers.is_spoiled(self, buffer: Buffer) -> Bool { @usage(buffer).spoiler is not none }
@@ -93,7 +94,7 @@ pub spec fn Buffers.submission(self, job: Job) -> Submission {
   Submission {
     engine: job.engine,
     commands: job.commands,
-    sources: job.reads.map(buffer => @last_writer(buffer)),
+    sources: job.reads.map(buffer => @source_of(buffer)),
     outputs: job.writes,
     earlier_users: job.writes.flat_map(buffer => @users(buffer)),
     is_in_place: job.writes.any(buffer => job.reads.has(buffer)),
@@ -136,13 +137,13 @@ pub fn Buffers.knows_all(self, buffers: [Buffer]) -> Bool {
 }
 
 pub fn Buffers.spoiled_by(self, buffer: Buffer) -> JobId? {
-  claim result == if @is_spoiled(buffer) { some(@last_writer(buffer)) } else { none }
+  claim result == if @is_spoiled(buffer) { some(@source_of(buffer)) } else { none }
 
   @all.at(buffer.usage).spoiler
 }
 
 // Returns whether the buffer was spoiled. Its earlier users still have to be waited for.
-pub fn Buffers.clear(edit self, buffer: Buffer) -> Bool {
+pub fn Buffers.refill(edit self, buffer: Buffer) -> Bool {
   claim result == (old self).is_spoiled(buffer) and @history == old @history
   claim identical(@usage(buffer), Usage { ..(old self).usage(buffer), spoiler: none })
   claim every other: Buffer {
@@ -153,10 +154,10 @@ pub fn Buffers.clear(edit self, buffer: Buffer) -> Bool {
   @all.at(buffer.usage).spoiler.take() is not none
 }
 
-pub fn Buffers.writer(self, buffer: Buffer) -> JobId {
+pub fn Buffers.look_up_sound_writer(self, buffer: Buffer) -> JobId {
   claim result == @sound_writer(buffer)
 
-  @all.at(buffer.usage).writer
+  @all.at(buffer.usage).sound_writer
 }
 
 // The last job that was queued on the engine with this buffer, however it has ended.
@@ -192,7 +193,7 @@ pub spec fn Buffers.has_recorded(
     and is_in_place == job.writes.any(buffer => job.reads.has(buffer))
     and (every buffer: Buffer {
       spec is_written = job.writes.has(buffer)
-      @last_writer(buffer) == if is_written { id } else { was.last_writer(buffer) }
+      @source_of(buffer) == if is_written { id } else { was.source_of(buffer) }
         and @is_spoiled(buffer) == (not is_written and was.is_spoiled(buffer))
         and @sound_writer(buffer) == if is_written { id } else { was.sound_writer(buffer) }
     })
@@ -218,7 +219,7 @@ pub fn Buffers.record(edit self, id: JobId, job: Job) -> (JobId, Bool) {
     invariant no_job <= after < id
     invariant every i in 0..done {
       spec was = (old self).usage(job.reads[i])
-      was.writer_engine == job.engine or was.writer <= after
+      was.sound_writer_engine == job.engine or was.sound_writer <= after
     }
 
     invariant every other: Buffer {
@@ -227,7 +228,7 @@ pub fn Buffers.record(edit self, id: JobId, job: Job) -> (JobId, Bool) {
     }
 
     edit usage = @all.at(buffer.usage)
-    if usage.writer_engine != job.engine { after = max(after, usage.writer) }
+    if usage.sound_writer_engine != job.engine { after = max(after, usage.sound_writer) }
     usage.last_use[Int(job.engine)] = id
     usage.users = proof_only(usage.users + [id])
   }
@@ -237,7 +238,7 @@ pub fn Buffers.record(edit self, id: JobId, job: Job) -> (JobId, Bool) {
     invariant no_job <= after < id
     invariant every input in job.reads {
       spec was = (old self).usage(input)
-      was.writer_engine == job.engine or was.writer <= after
+      was.sound_writer_engine == job.engine or was.sound_writer <= after
     }
 
     invariant every i in 0..done {
@@ -256,8 +257,8 @@ pub fn Buffers.record(edit self, id: JobId, job: Job) -> (JobId, Bool) {
     after = max(after, usage.last_use[Int(job.engine.other())])
     usage.last_use[Int(job.engine)] = id
     usage.users = proof_only(usage.users + [id])
-    usage.writer = id
-    usage.writer_engine = job.engine
+    usage.sound_writer = id
+    usage.sound_writer_engine = job.engine
     usage.spoiler = none
   }
 
@@ -282,7 +283,7 @@ pub fn Buffers.record_failed(edit self, id: JobId, job: Job) {
   claim @history.jobs == old @history.jobs + [(old self).submission(job)]
   claim every buffer: Buffer {
     spec is_written = job.writes.has(buffer)
-    @last_writer(buffer) == if is_written { id } else { (old self).last_writer(buffer) }
+    @source_of(buffer) == if is_written { id } else { (old self).source_of(buffer) }
       and @is_spoiled(buffer) == (is_written or (old self).is_spoiled(buffer))
       and @sound_writer(buffer) == (old self).sound_writer(buffer)
       and @users(buffer) == (old self).users(buffer)
@@ -325,23 +326,23 @@ pub fn Buffers.spoil_outputs(
     }
   }
 
-  @drop_writers(lost)
-  @restore_writers(:drawing, drawing_writes.rows)
-  @restore_writers(:copying, copying_writes.rows)
+  @drop_sound_writers(lost)
+  @restore_sound_writers(:drawing, drawing_writes.rows)
+  @restore_sound_writers(:copying, copying_writes.rows)
 }
 
 // Says that the buffers that have been spoiled since `was` are those that a lost job should have
 // filled.
 spec fn Buffers.has_spoiled(self, was: Buffers, lost: Map<JobId, Loss>) -> Bool {
   @history == was.history and every buffer: Buffer {
-    @last_writer(buffer) == was.last_writer(buffer)
+    @source_of(buffer) == was.source_of(buffer)
       and @users(buffer) == was.users(buffer)
       and @is_spoiled(buffer)
-        == (was.is_spoiled(buffer) or (was.knows(buffer) and lost.has(@last_writer(buffer))))
+        == (was.is_spoiled(buffer) or (was.knows(buffer) and lost.has(@source_of(buffer))))
   }
 }
 
-fn Buffers.drop_writers(edit self, lost: Map<JobId, Loss>) {
+fn Buffers.drop_sound_writers(edit self, lost: Map<JobId, Loss>) {
   proved require not lost.has(no_job)
   claim @has_spoiled(old self, lost)
   claim every buffer: Buffer {
@@ -349,19 +350,25 @@ fn Buffers.drop_writers(edit self, lost: Map<JobId, Loss>) {
     @sound_writer(buffer) == if lost.has(was) { no_job } else { was }
   }
 
-  @all.each((_, edit usage) => if lost.has(usage.writer) { usage = usage.without_writer() })
+  @all.each((_, edit usage) => if lost.has(usage.sound_writer) {
+    usage = usage.without_sound_writer()
+  })
+
   prove every i, was in old @all.values {
-    identical(@all.values[i], if lost.has(was.writer) { was.without_writer() } else { was })
+    identical(
+      @all.values[i],
+      if lost.has(was.sound_writer) { was.without_sound_writer() } else { was },
+    )
   }
 }
 
-fn Usage.without_writer(self) -> Usage {
-  Usage { ..self, writer: no_job, spoiler: @spoiler else @writer }
+fn Usage.without_sound_writer(self) -> Usage {
+  Usage { ..self, sound_writer: no_job, spoiler: @spoiler else @sound_writer }
 }
 
 // A job can fail while an earlier one that writes the same buffer is still queued, or running. This
 // finds the last of those for each spoiled buffer, from the writes that the engine has left.
-fn Buffers.restore_writers(edit self, engine: Engine, writes: Deque<Write>) {
+fn Buffers.restore_sound_writers(edit self, engine: Engine, writes: Deque<Write>) {
   proved require every write in writes { @history.is_on(write.job, engine) }
   claim @has_only_restored(old self, writes.items())
 
@@ -369,9 +376,9 @@ fn Buffers.restore_writers(edit self, engine: Engine, writes: Deque<Write>) {
     invariant @has_only_restored(old self, writes.items()[..done])
 
     edit usage = @all.get(write.item.usage) else continue
-    if usage.spoiler is not none and write.job > usage.writer {
-      usage.writer = write.job
-      usage.writer_engine = engine
+    if usage.spoiler is not none and write.job > usage.sound_writer {
+      usage.sound_writer = write.job
+      usage.sound_writer_engine = engine
     }
   }
 }
@@ -382,7 +389,7 @@ spec fn Buffers.has_only_restored(self, was: Buffers, writes: [Write]) -> Bool {
   @history == was.history
     and (every buffer: Buffer {
       spec job = @sound_writer(buffer)
-      @last_writer(buffer) == was.last_writer(buffer)
+      @source_of(buffer) == was.source_of(buffer)
         and @is_spoiled(buffer) == was.is_spoiled(buffer)
         and @users(buffer) == was.users(buffer)
         and was.sound_writer(buffer) <= job

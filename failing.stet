@@ -20,7 +20,7 @@ fn Driver.add_shut_out_jobs(self, edit lost: Map<JobId, Loss>, engine: Engine, s
   spec entries = @queue(engine).entries
   claim every job: JobId {
     spec is_added = @queue(engine).jobs.has(job)
-      and @is_barred(job)
+      and @is_owner_shut_out(job)
       and not (old lost).has(job)
       and not (spares_first and entries[0].id == job)
     lost.get(job) == if is_added { some(Loss.shut_out) } else { (old lost).get(job) }
@@ -28,13 +28,13 @@ fn Driver.add_shut_out_jobs(self, edit lost: Map<JobId, Loss>, engine: Engine, s
 
   for index, entry in @queues[Int(engine)].entries {
     invariant every i in Int(spares_first)..index {
-      not @is_barred(entries[i].id) or lost.has(entries[i].id)
+      not @is_owner_shut_out(entries[i].id) or lost.has(entries[i].id)
     }
 
     invariant every job: JobId {
       lost.get(job) == (old lost).get(job)
         or (@queue(engine).jobs.has(job)
-          and @is_barred(job)
+          and @is_owner_shut_out(job)
           and not (old lost).has(job)
           and not (spares_first and entries[0].id == job)
           and lost.get(job) == :shut_out)
@@ -59,7 +59,8 @@ fn Driver.add_readers(self, edit lost: Map<JobId, Loss>) {
       or (not (old lost).has(job) and lost.get(job) is some(:input_lost(_)))
   }
 
-  losses.spread(edit lost, @queues[0].links() + @queues[1].links())
+  links = @queues[Int(Engine.drawing)].links() + @queues[Int(Engine.copying)].links()
+  losses.spread(edit lost, links)
 }
 
 // Says that these jobs haven't ended, and that no other job that hasn't reads the output of one.
@@ -97,7 +98,9 @@ fn Driver.fail_jobs(edit self, lost: Map<JobId, Loss>) {
       }
   }
 
-  failed = merged(@queues[0].withdraw(lost), @queues[1].withdraw(lost))
+  drawings = @queues[Int(Engine.drawing)].withdraw(lost)
+  copies = @queues[Int(Engine.copying)].withdraw(lost)
+  failed = merged(drawings, copies)
   prove every entry in failed {
     lost.has(entry.id)
       and (old self).is_queued(entry.id)
@@ -125,7 +128,11 @@ fn Driver.fail_jobs(edit self, lost: Map<JobId, Loss>) {
     @mailboxes.tell(entry.program, Notice { job: entry.id, outcome: :failed(lost[entry.id]) })
   }
 
-  @buffers.spoil_outputs(lost, @queues[0].outputs, @queues[1].outputs)
+  @buffers.spoil_outputs(
+    lost,
+    @queues[Int(Engine.drawing)].outputs,
+    @queues[Int(Engine.copying)].outputs,
+  )
 }
 
 fn Driver.resume(edit self) {
@@ -148,7 +155,7 @@ fn Driver.resume(edit self) {
 // Fails every job. The engines stay paused for good, so that none of those jobs can still run.
 fn Driver.shut_down(edit self, take findings: List<Finding>) -> Recovery {
   proved require agree(findings) and every finding in findings { @is_queued(finding.job) }
-  claim result.shut_out.is_empty() and identical(@mailboxes.barred, old @mailboxes.barred)
+  claim result.shut_out.is_empty() and identical(@mailboxes.shut_outs, old @mailboxes.shut_outs)
   claim @is_shut_down and result.remedy == :shutdown and result.findings == findings
   claim every job: JobId {
     spec loss: Loss = blame(findings, job) else :device_lost

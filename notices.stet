@@ -49,7 +49,7 @@ pub type Mailboxes {
   pub readonly taken: ProofOnly<SpecSet<JobId>> = proof_only(SpecSet()),
   pub readonly closed: ProofOnly<SpecSet<Id<Mailbox>>> = proof_only(SpecSet()),
   // These remember each program's conduct after its mailbox has gone.
-  pub readonly barred: ProofOnly<SpecSet<Id<Mailbox>>> = proof_only(SpecSet()),
+  pub readonly shut_outs: ProofOnly<SpecSet<Id<Mailbox>>> = proof_only(SpecSet()),
   pub readonly limits: ProofOnly<SpecMap<Id<Mailbox>, Limits>> = proof_only(SpecMap()),
 }
   // A mailbox only has its own program's notices, which are true, and haven't been taken.
@@ -111,7 +111,9 @@ spec fn Mailboxes.waiting(self, program: Program) -> [Notice] {
 
 pub spec fn Mailboxes.was_closed(self, program: Program) -> Bool { @closed.has(program.mailbox) }
 
-pub spec fn Mailboxes.was_shut_out(self, program: Program) -> Bool { @barred.has(program.mailbox) }
+pub spec fn Mailboxes.was_shut_out(self, program: Program) -> Bool {
+  @shut_outs.has(program.mailbox)
+}
 
 pub spec fn Mailboxes.limits_of(self, program: Program) -> Limits {
   @limits.get(program.mailbox) else Limits {}
@@ -131,7 +133,7 @@ pub spec fn Mailboxes.has_only_told(self, was: Mailboxes) -> Bool {
   identical(@owners, was.owners)
     and identical(@taken, was.taken)
     and identical(@closed, was.closed)
-    and identical(@barred, was.barred)
+    and identical(@shut_outs, was.shut_outs)
     and identical(@limits, was.limits)
 }
 
@@ -147,7 +149,7 @@ pub fn Mailboxes.open(edit self, limits: Limits = Limits {}) -> Program {
   }
 
   mailbox = @all.add(Mailbox { conduct: Conduct(limits) })
-  @barred = proof_only(@barred.without(mailbox))
+  @shut_outs = proof_only(@shut_outs.without(mailbox))
   @limits = proof_only(@limits.with_entry(mailbox, limits))
   Program { mailbox }
 }
@@ -204,7 +206,7 @@ pub fn Mailboxes.shut_out(edit self, program: Program) {
   }
 
   if edit @all.get(program.mailbox) is some(mailbox) { mailbox.conduct.shut_out() }
-  @barred = proof_only(@barred.with_key(program.mailbox))
+  @shut_outs = proof_only(@shut_outs.with_key(program.mailbox))
 }
 
 pub fn Mailboxes.has_unfinished(self, program: Program) -> Bool {

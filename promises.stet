@@ -57,7 +57,7 @@ spec fn Driver.spares_the_rest(self, was: Driver) -> Bool {
     if was.outcome(job) is none {
       (@outcome(job) != :failed(:device_lost) or @is_shut_down)
         and (@outcome(job) != :failed(:interrupted) or was.buffers.history.is_in_place(job))
-        and (@outcome(job) != :failed(:shut_out) or @is_barred(job))
+        and (@outcome(job) != :failed(:shut_out) or @is_owner_shut_out(job))
     }
   }
 }
@@ -142,7 +142,7 @@ spec fn Driver.can_shut_out_for(self, findings: [Finding], program: Program) -> 
 
 // Says that no job of a shut-out program is left to start, or to start again.
 spec fn Driver.starts_no_shut_out_job(self, was: Driver) -> Bool {
-  every job: JobId { not @is_barred(job) or @cannot_start(was, job) }
+  every job: JobId { not @is_owner_shut_out(job) or @cannot_start(was, job) }
 }
 
 // Says that if the job was queued in `was`, it has since finished, been blamed or failed as shut

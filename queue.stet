@@ -133,7 +133,7 @@ pub fn Queue.push(edit self, id: JobId, program: Program, job: Job, edit buffers
     }
   }
 
-  @sources.add(id, job.reads, buffer => buffers.writer(buffer))
+  @sources.add(id, job.reads, buffer => buffers.look_up_sound_writer(buffer))
   @outputs.add(id, job.writes, buffer => buffer)
   (after, is_in_place) = buffers.record(id, job)
   entry = Entry { id, program, commands: job.commands, after, is_in_place }

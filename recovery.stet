@@ -21,7 +21,7 @@ fn Driver.recover(edit self, take findings: List<Finding>, now: Duration) -> Rec
   // A shut-out program's job only outlasts it by running on an engine that wasn't reset.
   claim @is_shut_down or every engine: Engine {
     every job: JobId {
-      if (old self).queue(engine).jobs.has(job) and @is_barred(job) {
+      if (old self).queue(engine).jobs.has(job) and @is_owner_shut_out(job) {
         @outcome(job) is some(:failed(:hung | :overran | :shut_out))
           or ((old self).is_running(engine, job) and not was_reset(engine))
       }
@@ -75,14 +75,14 @@ fn Driver.catch_up(edit self, findings: [Finding], stuck: [Finding], remedy: Rem
   // running on an engine that wasn't reset.
   claim every engine: Engine {
     every job: JobId {
-      if (old self).queue(engine).jobs.has(job) and @is_barred(job) {
+      if (old self).queue(engine).jobs.has(job) and @is_owner_shut_out(job) {
         @outcome(job) == :failed(blame(findings, job) else :shut_out)
           or ((old self).is_running(engine, job) and not resets(remedy, stuck, engine))
       }
     }
   }
 
-  claim identical(@mailboxes.barred, old @mailboxes.barred)
+  claim identical(@mailboxes.shut_outs, old @mailboxes.shut_outs)
 
   // A job that's run again won't be compared with its run before the reset. Any other still is.
   claim every engine: Engine {
@@ -157,10 +157,10 @@ fn Driver.find_losses(self, findings: [Finding], reset_engines: [Engine]) -> Map
   }
 
   claim keeps_blame(result, findings)
-  claim every job: JobId { result.get(job) != :shut_out or @is_barred(job) }
+  claim every job: JobId { result.get(job) != :shut_out or @is_owner_shut_out(job) }
   claim every engine: Engine {
     every job: JobId {
-      if @queue(engine).jobs.has(job) and @is_barred(job) {
+      if @queue(engine).jobs.has(job) and @is_owner_shut_out(job) {
         result.get(job) == (blame(findings, job) else :shut_out)
           or (@is_running(engine, job) and not reset_engines.has(engine))
       }

@@ -38,7 +38,7 @@ pub unique type Driver {
   }
 
   // Nothing runs on a failed job's output. Every job that reads it has failed too, and a buffer is
-  // spoiled exactly when its last writer has failed, which is what fails the readers still to come.
+  // spoiled exactly when its source has failed, which is what fails the readers still to come.
   claim every source: JobId {
     every reader: JobId {
       if @buffers.history.feeds(source, reader) and @has_failed(source) { @has_failed(reader) }
@@ -46,7 +46,7 @@ pub unique type Driver {
   }
 
   claim every buffer: Buffer {
-    @buffers.is_spoiled(buffer) == @has_failed(@buffers.last_writer(buffer))
+    @buffers.is_spoiled(buffer) == @has_failed(@buffers.source_of(buffer))
   }
 
   // A refill falls back on a job that does write the buffer, and hasn't failed.
@@ -154,7 +154,7 @@ pub unique type Driver {
   // back.
   claim every method except [submit, refill, forget_buffer] {
     every buffer: Buffer {
-      @buffers.last_writer(buffer) == (old @buffers).last_writer(buffer)
+      @buffers.source_of(buffer) == (old @buffers).source_of(buffer)
     }
   }
 
@@ -174,7 +174,7 @@ pub unique type Driver {
   // Nothing else changes a program's limits, shuts one out or lets it back in.
   claim every method except [open_program] { identical(@mailboxes.limits, old @mailboxes.limits) }
   claim every pub method except [open_program, poll, shut_out] {
-    identical(@mailboxes.barred, old @mailboxes.barred)
+    identical(@mailboxes.shut_outs, old @mailboxes.shut_outs)
   }
 
 // The accelerator is only reached through the functions whose claims say what they do to it.
@@ -232,7 +232,7 @@ pub proof fn a_job_starts_only_when_it_should(
 
 spec fn Driver.queue(self, engine: Engine) -> Queue { @queues[Int(engine)] }
 
-spec fn Driver.is_rung(self) -> Bool { @queues[0].is_rung() and @queues[1].is_rung() }
+spec fn Driver.is_rung(self) -> Bool { @queue(:drawing).is_rung() and @queue(:copying).is_rung() }
 
 // Says that this call has paused the engines, and hasn't resumed them.
 spec fn is_paused() -> Bool { Accelerator.pause called and not Accelerator.resume called }
@@ -246,7 +246,7 @@ spec fn was_reset(engine: Engine) -> Bool {
 }
 
 spec fn Driver.is_queued(self, job: JobId) -> Bool {
-  @queues[0].jobs.has(job) or @queues[1].jobs.has(job)
+  @queue(:drawing).jobs.has(job) or @queue(:copying).jobs.has(job)
 }
 
 // Says that an earlier job on this one's engine hasn't ended.
@@ -262,7 +262,7 @@ spec fn Driver.outcome(self, job: JobId) -> Outcome? { @mailboxes.outcomes.get(j
 spec fn Driver.has_failed(self, job: JobId) -> Bool { @outcome(job) is some(:failed(_)) }
 
 // Says that the job's program has been shut out.
-spec fn Driver.is_barred(self, job: JobId) -> Bool {
+spec fn Driver.is_owner_shut_out(self, job: JobId) -> Bool {
   @mailboxes.owners.get(job) is some(program) and @mailboxes.was_shut_out(program)
 }
 

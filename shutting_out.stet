@@ -3,7 +3,7 @@
 part of unhang
 
 // Carries out the desktop's call, for a program that has jobs to withdraw.
-fn Driver.evict(edit self, program: Program) -> Recovery? {
+fn Driver.pause_and_shut_out(edit self, program: Program) -> Recovery? {
   proved require not @is_shut_down
   claim @is_shut_down == (result is not none)
     and @is_shut_down == Queue.read_completed returned none
@@ -23,11 +23,11 @@ fn Driver.evict(edit self, program: Program) -> Recovery? {
   spec collected = self
   @mark_shut_out(program)
   var lost = Map<JobId, Loss>()
-  @add_shut_out_jobs(edit lost, :drawing, spares_first: @queues[0].read_is_running())
-  @add_shut_out_jobs(edit lost, :copying, spares_first: @queues[1].read_is_running())
+  @add_shut_out_jobs(edit lost, :drawing, spares_first: @read_is_running(:drawing))
+  @add_shut_out_jobs(edit lost, :copying, spares_first: @read_is_running(:copying))
   prove every engine: Engine {
     every job: JobId {
-      if collected.queue(engine).jobs.has(job) and @is_barred(job) {
+      if collected.queue(engine).jobs.has(job) and @is_owner_shut_out(job) {
         lost.get(job) == :shut_out
           or (was_seen(engine, true) and collected.queue(engine).starts_with(job))
       }
@@ -41,6 +41,8 @@ fn Driver.evict(edit self, program: Program) -> Recovery? {
 
   none
 }
+
+fn Driver.read_is_running(self, engine: Engine) -> Bool { @queues[Int(engine)].read_is_running() }
 
 // Counts an offence for each job that's blamed, dated by the poll's reading `now`. Shuts out the
 // programs that have had too many, and returns them.

@@ -105,13 +105,13 @@ pub fn Driver.shut_out(edit self, program: Program) -> ignorable Recovery? uses 
 
   // It does nothing the second time, or after a shutdown.
   claim if old @is_shut_down or (old @mailboxes).was_shut_out(program) {
-    Driver.evict never called
+    Driver.pause_and_shut_out never called
       and identical(@mailboxes.outcomes, old @mailboxes.outcomes)
       and identical(@watchdog, old @watchdog)
   }
 
-  claim never uses Accelerator except [Driver.evict]
-  claim never uses Queue.withdraw except [Driver.evict]
+  claim never uses Accelerator except [Driver.pause_and_shut_out]
+  claim never uses Queue.withdraw except [Driver.pause_and_shut_out]
 
   // It only shuts down if a completion is impossible, and then the engines stay paused.
   claim (result is not none) == Queue.read_completed returned none
@@ -123,7 +123,7 @@ pub fn Driver.shut_out(edit self, program: Program) -> ignorable Recovery? uses 
   }
 
   if @is_shut_down or @mailboxes.is_shut_out(program) { return none }
-  if @mailboxes.has_unfinished(program) { return @evict(program) }
+  if @mailboxes.has_unfinished(program) { return @pause_and_shut_out(program) }
   @mailboxes.shut_out(program)
   none
 }
@@ -153,10 +153,10 @@ pub fn Driver.forget_buffer(edit self, buffer: Buffer) {
 // Returns the failed job that should have filled the buffer. Until the buffer is written again or
 // refilled, any job that reads it fails too.
 pub fn Driver.spoiled_by(self, buffer: Buffer) -> JobId? fails Refusal {
-  spec writer = @buffers.last_writer(buffer)
+  spec source = @buffers.source_of(buffer)
   claim fails == not @buffers.knows(buffer)
   claim if succeeds {
-    result == if @has_failed(writer) { some(writer) } else { none }
+    result == if @has_failed(source) { some(source) } else { none }
   }
 
   if not @buffers.knows_all([buffer]) { fail :buffer_forgotten }
@@ -190,17 +190,17 @@ pub fn Driver.is_in_use(self, buffer: Buffer) -> Bool fails Refusal uses nothing
 pub fn Driver.refill(edit self, buffer: Buffer) -> ignorable Bool fails Refusal uses nothing {
   claim fails == not (old @buffers).knows(buffer)
   claim if succeeds {
-    result == (old self).has_failed((old @buffers).last_writer(buffer))
+    result == (old self).has_failed((old @buffers).source_of(buffer))
   }
 
   // A new reader no longer gets the output of a job that has failed.
-  claim not @has_failed(@buffers.last_writer(buffer))
+  claim not @has_failed(@buffers.source_of(buffer))
 
   // It changes nothing but this buffer, and only changes that if it was spoiled.
   claim identical(self, Driver { ..old self, buffers: @buffers })
   claim every other: Buffer {
     (other == buffer and (old @buffers).is_spoiled(buffer))
-      or @buffers.last_writer(other) == (old @buffers).last_writer(other)
+      or @buffers.source_of(other) == (old @buffers).source_of(other)
   }
 
   claim every other: Buffer {
@@ -209,7 +209,7 @@ pub fn Driver.refill(edit self, buffer: Buffer) -> ignorable Bool fails Refusal 
   }
 
   if not @buffers.knows_all([buffer]) { fail :buffer_forgotten }
-  @buffers.clear(buffer)
+  @buffers.refill(buffer)
 }
 
 // Queues a job behind the others for its engine. It sees its buffers as if all jobs ran one at a
@@ -245,11 +245,11 @@ pub fn Driver.submit(edit self, program: Program, job: Job) -> JobId fails Refus
   }
 
   claim every buffer: Buffer {
-    @buffers.last_writer(buffer)
+    @buffers.source_of(buffer)
       == if succeeds and job.writes.has(buffer) {
         old @next_id
       } else {
-        (old @buffers).last_writer(buffer)
+        (old @buffers).source_of(buffer)
       }
   }
 
@@ -345,7 +345,7 @@ pub fn Driver.poll(edit self, now: Duration) -> ignorable Recovery? uses Acceler
     }
   }
 
-  first_jobs = [@queues[0].entries.first()?.id, @queues[1].entries.first()?.id]
+  first_jobs = [@first_job(:drawing), @first_job(:copying)]
   if @watchdog.tick(now, first_jobs) { return @look_and_recover(now) }
   @follow(:drawing)
   @follow(:copying)
@@ -370,6 +370,8 @@ pub fn Driver.unfinished(self) -> Size {
 
   @queues.sum(queue => queue.entries.size)
 }
+
+fn Driver.first_job(self, engine: Engine) -> JobId? { @queues[Int(engine)].entries.first()?.id }
 
 // Ends the jobs that have been completed. Returns false if the accelerator can't be believed.
 fn Driver.collect(edit self) -> Bool {
@@ -456,8 +458,8 @@ fn Driver.send(edit self, engine: Engine) -> Bool {
   claim @is_rung() or not (old self).is_rung()
   claim identical(self, Driver { ..old self, queues: @queues })
 
-  match engine {
-    :drawing => @queues[0].send(edit @queues[1])
-    :copying => @queues[1].send(edit @queues[0])
-  }
+  @queues.edit_two(Int(Engine.drawing), Int(Engine.copying), (drawing, copying) => match engine {
+    :drawing => drawing.send(edit copying)
+    :copying => copying.send(edit drawing)
+  })
 }
