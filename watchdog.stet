@@ -27,9 +27,10 @@ data Run {
   timed_from: RunningTime? = none,
 }
 
-// All that the watchdog remembers of an engine, from one look to the next.
-data Watch { sighting: Sighting, run: Run? = none }
-  where (run is not none) == (sighting.activity is :running(_))
+// All that the watchdog remembers of an engine from the last look, if there has been one since the
+// engine was reset.
+data Watch { sighting: Sighting? = none, run: Run? = none }
+  where (run is not none) == (sighting?.activity is some(:running(_)))
 
 pub type Verdict =
   | moving              // It has got further since the last look, or this is the first.
@@ -57,14 +58,14 @@ pub type Watchdog {
   pub readonly stopwatch: Stopwatch = Stopwatch(),
   period_start: RunningTime? = none,
   first_jobs: [JobId?; 2] = [none; 2],
-  watches: [Watch?; 2] = [none; 2],
+  watches: [Watch; 2] = [Watch {}; 2],
 }
   claim every method { @patience == old @patience }
 
 // What the last look found, unless the engine has been reset since.
-pub spec fn Watchdog.sighting(self, engine: Engine) -> Sighting? { @watches[Int(engine)]?.sighting }
+pub spec fn Watchdog.sighting(self, engine: Engine) -> Sighting? { @watches[Int(engine)].sighting }
 
-spec fn Watchdog.run(self, engine: Engine) -> Run? { @watches[Int(engine)]?.run }
+spec fn Watchdog.run(self, engine: Engine) -> Run? { @watches[Int(engine)].run }
 
 // Says that the last look found this job running, and at least this far on.
 pub spec fn Watchdog.saw_reach(self, engine: Engine, job: JobId, position: Position) -> Bool {
@@ -138,8 +139,7 @@ pub fn Watchdog.tick(edit self, now: Duration, first_jobs: [JobId?; 2]) -> Bool 
   }
 
   @stopwatch.tick(now)
-  for engine in Engine.all {
-    edit watch = @watches[Int(engine)] else continue
+  for edit watch in @watches {
     if edit watch.run is some(run) and run.timed_from is none { run.timed_from = @stopwatch.time }
   }
 
@@ -173,8 +173,8 @@ pub fn Watchdog.note_shutting_out(edit self) { @stopwatch.skip_shutting_out() }
 // Notes the position of the job that the last look found running. It's only judged at the next
 // look.
 pub fn Watchdog.follow(edit self, engine: Engine, position: Position) {
-  edit watch = @watches[Int(engine)] else return
-  if edit watch.run is some(run) { run.trail = run.trail.extended_to(position) }
+  edit run = @watches[Int(engine)].run else return
+  run.trail = run.trail.extended_to(position)
 }
 
 fn Trail.extended_to(self, position: Position) -> Trail {
@@ -220,13 +220,13 @@ pub fn Watchdog.judge(
   claim @is_same_for(engine.other(), old self)
 
   edit watch = @watches[Int(engine)]
-  found = verdict(watch?.sighting, sighting)
+  found = verdict(watch.sighting, sighting)
   :running(position) = sighting.activity else {
     watch = Watch { sighting }
     return found
   }
 
-  so_far = if watch?.sighting.job == sighting.job { watch?.run } else { none }
+  so_far = if watch.sighting?.job == sighting.job { watch.run } else { none }
   watch = Watch { sighting, run: Run { trail: Trail { position }, timed_from: so_far?.timed_from } }
   run = so_far else return found
   if run.trail.extended_to(position).has_gone_back or found is :job_hung { return :job_hung }
@@ -236,18 +236,17 @@ pub fn Watchdog.judge(
 
 // The time of the engine's running job will count from the next tick.
 pub fn Watchdog.restart_timing(edit self, engine: Engine) {
-  edit watch = @watches[Int(engine)] else return
-  if edit watch.run is some(run) { run.timed_from = none }
+  edit run = @watches[Int(engine)].run else return
+  run.timed_from = none
 }
 
 pub fn Watchdog.saw_running(self, engine: Engine, job: JobId) -> Bool {
-  @watches[Int(engine)] is some(watch)
-    and watch.sighting.job == job
-    and watch.sighting.activity is :running(_)
+  watch = @watches[Int(engine)]
+  watch.run is not none and watch.sighting?.job == job
 }
 
 // Call this after a reset, or a job that's run again would seem to have gone backward.
-pub fn Watchdog.forget(edit self, engine: Engine) { @watches[Int(engine)] = none }
+pub fn Watchdog.forget(edit self, engine: Engine) { @watches[Int(engine)] = Watch {} }
 
 fn verdict(earlier: Sighting?, later: Sighting) -> Verdict {
   // A job that's waiting is never blamed, and doesn't cause a reset either.
