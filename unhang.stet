@@ -458,8 +458,10 @@ fn Driver.send(edit self, engine: Engine) -> Bool {
   claim @is_rung() or not (old self).is_rung()
   claim identical(self, Driver { ..old self, queues: @queues })
 
-  @queues.edit_two(Int(Engine.drawing), Int(Engine.copying), (drawing, copying) => match engine {
-    :drawing => drawing.send(edit copying)
-    :copying => copying.send(edit drawing)
-  })
+  // It's quicker to branch here than to index by the engine throughout.
+  (drawing, copying) = (Int(Engine.drawing), Int(Engine.copying))
+  match engine {
+    :drawing => @queues.edit_two(drawing, copying, (queue, other) => queue.send(edit other))
+    :copying => @queues.edit_two(copying, drawing, (queue, other) => queue.send(edit other))
+  }
 }
