@@ -41,7 +41,7 @@ fn Driver.add_shut_out_jobs(self, edit lost: Map<JobId, Loss>, engine: Engine, s
     }
 
     if index == 0 and spares_first { continue }
-    if @mailboxes.is_shut_out(entry.program) and not lost.has(entry.id) {
+    if @programs.is_shut_out(entry.program) and not lost.has(entry.id) {
       lost[entry.id] = :shut_out
     }
   }
@@ -88,7 +88,7 @@ fn Driver.fail_jobs(edit self, lost: Map<JobId, Loss>) {
     @queue(engine).sent == 0 and @queue(engine).completed == (old self).queue(engine).completed
   }
 
-  claim @buffers.history == old @buffers.history and @mailboxes.has_only_told(old @mailboxes)
+  claim @buffers.history == old @buffers.history and @programs.has_only_told(old @programs)
   claim every job: JobId {
     @outcome(job)
       == if (old self).is_queued(job) and lost.has(job) {
@@ -104,7 +104,7 @@ fn Driver.fail_jobs(edit self, lost: Map<JobId, Loss>) {
   prove every entry in failed {
     lost.has(entry.id)
       and (old self).is_queued(entry.id)
-      and @mailboxes.owners.get(entry.id) == entry.program
+      and @programs.owners.get(entry.id) == entry.program
   }
 
   prove every job: JobId {
@@ -114,18 +114,18 @@ fn Driver.fail_jobs(edit self, lost: Map<JobId, Loss>) {
   }
 
   for done, entry in failed {
-    invariant @mailboxes.has_only_told(old @mailboxes)
+    invariant @programs.has_only_told(old @programs)
     invariant every i in 0..failed.size {
       spec job = failed[i].id
-      @mailboxes.outcomes.get(job) == if i < done { some(Outcome.failed(lost[job])) } else { none }
+      @programs.outcomes.get(job) == if i < done { some(Outcome.failed(lost[job])) } else { none }
     }
 
     invariant every job: JobId {
       (lost.has(job) and (old self).is_queued(job))
-        or @mailboxes.outcomes.get(job) == (old self).outcome(job)
+        or @programs.outcomes.get(job) == (old self).outcome(job)
     }
 
-    @mailboxes.tell(entry.program, Notice { job: entry.id, outcome: :failed(lost[entry.id]) })
+    @programs.tell(entry.program, Notice { job: entry.id, outcome: :failed(lost[entry.id]) })
   }
 
   @buffers.spoil_outputs(
@@ -155,7 +155,7 @@ fn Driver.resume(edit self) {
 // Fails every job. The engines stay paused for good, so that none of those jobs can still run.
 fn Driver.shut_down(edit self, take findings: List<Finding>) -> Recovery {
   proved require agree(findings) and every finding in findings { @is_queued(finding.job) }
-  claim result.shut_out.is_empty() and identical(@mailboxes.shut_outs, old @mailboxes.shut_outs)
+  claim result.shut_out.is_empty() and identical(@programs.shut_outs, old @programs.shut_outs)
   claim @is_shut_down and result.remedy == :shutdown and result.findings == findings
   claim every job: JobId {
     spec loss: Loss = blame(findings, job) else :device_lost

@@ -109,12 +109,12 @@ fn Driver.examine(edit self, engine: Engine) -> Finding? {
   activity = try queue.read_activity(@queues[Int(engine.other())])
   if activity is :running(_) { @attempts[Int(engine)] = none }
   first = queue.entries[0]
-  allowance = @mailboxes.conduct(first.program).allowance(@watchdog.patience)
+  allowance = @programs.conduct(first.program).allowance(@watchdog.patience)
   verdict = @watchdog.judge(engine, Sighting { job: first.id, activity }, allowance)
   Finding { engine, job: first.id, program: first.program, verdict }
 }
 
 spec fn Driver.is_about_first_job(self, finding: Finding) -> Bool {
   @queue(finding.engine).starts_with(finding.job)
-    and @mailboxes.owners.get(finding.job) == finding.program
+    and @programs.owners.get(finding.job) == finding.program
 }

@@ -73,7 +73,7 @@ spec fn Driver.blames_rightly(self, was: Driver, findings: [Finding], time: Runn
 // engine hadn't completed.
 spec fn Driver.was_first(self, was: Driver, finding: Finding) -> Bool {
   was.queue(finding.engine).jobs.has(finding.job)
-    and was.mailboxes.owners.get(finding.job) == finding.program
+    and was.programs.owners.get(finding.job) == finding.program
     and @has_finished_before(was, finding.engine, finding.job)
 }
 
@@ -105,10 +105,10 @@ spec fn is_seen_stuck(watchdog: Watchdog, engine: Engine, job: JobId) -> Bool {
 // Says that the engine's position register showed a running job, and that this one has been timed
 // for its program's whole limit, or for a patience if its program is shut out.
 spec fn Driver.is_out_of_time(self, finding: Finding, time: RunningTime) -> Bool {
-  spec allowance = if @mailboxes.was_shut_out(finding.program) {
+  spec allowance = if @programs.was_shut_out(finding.program) {
     some(@watchdog.patience)
   } else {
-    @mailboxes.limits_of(finding.program).time
+    @programs.limits_of(finding.program).time
   }
 
   was_seen(finding.engine, true)
@@ -126,15 +126,14 @@ spec fn Driver.shuts_out_rightly(self, was: Driver, recovery: Recovery) -> Bool 
 // Says that since `was`, these programs have been shut out, and no other has been, or been let in.
 spec fn Driver.has_shut_out(self, was: Driver, programs: [Program]) -> Bool {
   every program: Program {
-    @mailboxes.was_shut_out(program)
-      == (was.mailboxes.was_shut_out(program) or programs.has(program))
+    @programs.was_shut_out(program) == (was.programs.was_shut_out(program) or programs.has(program))
   }
 }
 
 // Says that the program has a limit on offences, isn't shut out yet, and is blamed by a finding.
 spec fn Driver.can_shut_out_for(self, findings: [Finding], program: Program) -> Bool {
-  @mailboxes.limits_of(program).offences is not none
-    and not @mailboxes.was_shut_out(program)
+  @programs.limits_of(program).offences is not none
+    and not @programs.was_shut_out(program)
     and any finding in findings {
       finding.program == program and finding.verdict is (:job_hung | :job_overran)
     }

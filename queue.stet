@@ -6,7 +6,8 @@ import ./buffers { Buffer, Buffers, Job }
 import ./device { Accelerator, Address, Engine, Packet, Position, Sequence, ring_size }
 import ./ledger { Ledger }
 import ./losses { Link }
-import ./notices { JobId, Loss, Program, no_job }
+import ./notices { JobId, Loss, no_job }
+import ./programs { Program }
 import ./watchdog { Activity }
 import ./window { Window }
 

@@ -1,9 +1,9 @@
-import ./notices { Mailboxes }
+import ./programs { Programs }
 import ./simulator { Simulator }
 
 test "a job's sources and outputs go when it does" with Accelerator = Simulator.new() {
-  var queue = Queue(:drawing), other = Queue(:copying), mailboxes = Mailboxes()
-  program = mailboxes.open()
+  var queue = Queue(:drawing), other = Queue(:copying), programs = Programs()
+  program = programs.open()
   var tracked = Buffers()
   buffer = tracked.add()
   for id in JobId(1)..=3 {

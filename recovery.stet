@@ -82,7 +82,7 @@ fn Driver.catch_up(edit self, findings: [Finding], stuck: [Finding], remedy: Rem
     }
   }
 
-  claim identical(@mailboxes.shut_outs, old @mailboxes.shut_outs)
+  claim identical(@programs.shut_outs, old @programs.shut_outs)
 
   // A job that's run again won't be compared with its run before the reset. Any other still is.
   claim every engine: Engine {

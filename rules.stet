@@ -6,7 +6,7 @@ part of unhang
 pub unique type Driver {
   watchdog: Watchdog,
   queues: [Queue; 2] = [Queue(:drawing), Queue(:copying)],
-  mailboxes: Mailboxes = Mailboxes(),
+  programs: Programs = Programs(),
   buffers: Buffers = Buffers(),
   next_id: JobId = 1,
   attempts: [Attempt?; 2] = [none; 2],
@@ -16,7 +16,7 @@ pub unique type Driver {
   claim every engine: Engine { @queue(engine).engine == engine }
 
   // Each job that was accepted is owed a notice.
-  claim every job: JobId { @mailboxes.owners.has(job) == @buffers.history.has(job) }
+  claim every job: JobId { @programs.owners.has(job) == @buffers.history.has(job) }
 
   // An engine's queue holds exactly those of its jobs that haven't ended.
   claim every engine: Engine {
@@ -30,7 +30,7 @@ pub unique type Driver {
   claim every engine: Engine {
     every job: JobId {
       if @queue(engine).jobs.get(job) is some(entry) {
-        @mailboxes.owners.get(job) == entry.program
+        @programs.owners.get(job) == entry.program
           and @buffers.history.jobs[Int(job) - 1].commands == entry.commands
           and @buffers.history.is_in_place(job) == entry.is_in_place
       }
@@ -147,7 +147,7 @@ pub unique type Driver {
 
   // Nothing else ends a job.
   claim every pub method except [submit, poll, shut_out] {
-    identical(@mailboxes.outcomes, old @mailboxes.outcomes)
+    identical(@programs.outcomes, old @programs.outcomes)
   }
 
   // Nothing else changes whose output a buffer holds, so a failure that was cleared can't come
@@ -165,16 +165,16 @@ pub unique type Driver {
 
   // Nothing else adds a job, takes a notice or closes a program.
   claim every method except [submit] {
-    @buffers.history == old @buffers.history and identical(@mailboxes.owners, old @mailboxes.owners)
+    @buffers.history == old @buffers.history and identical(@programs.owners, old @programs.owners)
   }
 
-  claim every method except [next_notice] { identical(@mailboxes.taken, old @mailboxes.taken) }
-  claim every method except [close_program] { identical(@mailboxes.closed, old @mailboxes.closed) }
+  claim every method except [next_notice] { identical(@programs.taken, old @programs.taken) }
+  claim every method except [close_program] { identical(@programs.closed, old @programs.closed) }
 
   // Nothing else changes a program's limits, shuts one out or lets it back in.
-  claim every method except [open_program] { identical(@mailboxes.limits, old @mailboxes.limits) }
+  claim every method except [open_program] { identical(@programs.limits, old @programs.limits) }
   claim every pub method except [open_program, poll, shut_out] {
-    identical(@mailboxes.shut_outs, old @mailboxes.shut_outs)
+    identical(@programs.shut_outs, old @programs.shut_outs)
   }
 
 // The accelerator is only reached through the functions whose claims say what they do to it.
@@ -257,13 +257,13 @@ spec fn Driver.has_unfinished_ahead(self, job: JobId) -> Bool {
   }
 }
 
-spec fn Driver.outcome(self, job: JobId) -> Outcome? { @mailboxes.outcomes.get(job) }
+spec fn Driver.outcome(self, job: JobId) -> Outcome? { @programs.outcomes.get(job) }
 
 spec fn Driver.has_failed(self, job: JobId) -> Bool { @outcome(job) is some(:failed(_)) }
 
 // Says that the job's program has been shut out.
 spec fn Driver.is_owner_shut_out(self, job: JobId) -> Bool {
-  @mailboxes.owners.get(job) is some(program) and @mailboxes.was_shut_out(program)
+  @programs.owners.get(job) is some(program) and @programs.was_shut_out(program)
 }
 
 // Says that the engine's first job is this one, and that the last look found it running.
@@ -317,9 +317,9 @@ spec fn Driver.has_followed(self, was: Watchdog, engine: Engine) -> Bool {
 
 // Says that no job has failed since `was`.
 spec fn Driver.has_only_finished(self, was: Driver) -> Bool {
-  identical(self, Driver { ..was, queues: @queues, mailboxes: @mailboxes })
+  identical(self, Driver { ..was, queues: @queues, programs: @programs })
     and @is_rung() == was.is_rung()
-    and @mailboxes.has_only_told(was.mailboxes)
+    and @programs.has_only_told(was.programs)
     and every job: JobId {
       @outcome(job) == was.outcome(job) or @outcome(job) == :finished
     }

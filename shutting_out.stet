@@ -55,7 +55,7 @@ fn Driver.charge_offences(edit self, findings: [Finding], now: Duration) -> List
     invariant @has_only_changed_conduct(old self) and @has_shut_out(old self, offenders)
 
     if finding.verdict.loss() is none { continue }
-    if @mailboxes.note_offence(finding.program, now) {
+    if @programs.note_offence(finding.program, now) {
       @mark_shut_out(finding.program)
       offenders.push(finding.program)
     }
@@ -68,7 +68,7 @@ fn Driver.charge_offences(edit self, findings: [Finding], now: Duration) -> List
 fn Driver.mark_shut_out(edit self, program: Program) {
   claim @has_only_changed_conduct(old self) and @has_shut_out(old self, [program])
 
-  @mailboxes.shut_out(program)
+  @programs.shut_out(program)
   for engine in Engine.all {
     if @queues[Int(engine)].entries.first()?.program == program { @watchdog.restart_timing(engine) }
   }
@@ -76,7 +76,7 @@ fn Driver.mark_shut_out(edit self, program: Program) {
 
 // Says that no job has ended or been judged since `was`.
 spec fn Driver.has_only_changed_conduct(self, was: Driver) -> Bool {
-  identical(self, Driver { ..was, mailboxes: @mailboxes, watchdog: @watchdog })
-    and identical(@mailboxes.outcomes, was.mailboxes.outcomes)
+  identical(self, Driver { ..was, programs: @programs, watchdog: @watchdog })
+    and identical(@programs.outcomes, was.programs.outcomes)
     and @watchdog.has_same_sightings(was.watchdog)
 }

@@ -9,7 +9,8 @@ import ./buffers { Buffers }
 import ./conduct { Limits }
 import ./device { Accelerator, Engine }
 import ./losses
-import ./notices { Mailboxes, no_job }
+import ./notices { no_job }
+import ./programs { Programs }
 import ./queue {
   Entry, Queue, is_in_order, merged, pushing_keeps_waits, retiring_keeps_waits, was_seen,
 }
@@ -20,7 +21,7 @@ import ./window
 pub type Buffer = buffers.Buffer
 pub type Job = buffers.Job
 pub type OffenceLimit = conduct.OffenceLimit
-pub type Program = notices.Program
+pub type Program = programs.Program
 pub type JobId = notices.JobId
 pub type Notice = notices.Notice
 pub type Outcome = notices.Outcome
@@ -60,29 +61,29 @@ pub fn Driver.open_program(
   offence_limit: OffenceLimit? = none,
 ) -> Program {
   require if time_limit is some(time) { time > 0s }
-  claim @mailboxes.has(result) and not (old @mailboxes).has(result)
+  claim @programs.has(result) and not (old @programs).has(result)
   claim every program: Program {
-    spec was = old @mailboxes
+    spec was = old @programs
     if program == result {
-      not @mailboxes.was_shut_out(program)
-        and @mailboxes.limits_of(program) == Limits { time: time_limit, offences: offence_limit }
+      not @programs.was_shut_out(program)
+        and @programs.limits_of(program) == Limits { time: time_limit, offences: offence_limit }
     } else {
-      @mailboxes.was_shut_out(program) == was.was_shut_out(program)
-        and @mailboxes.limits_of(program) == was.limits_of(program)
+      @programs.was_shut_out(program) == was.was_shut_out(program)
+        and @programs.limits_of(program) == was.limits_of(program)
     }
   }
 
-  @mailboxes.open(Limits { time: time_limit, offences: offence_limit })
+  @programs.open(Limits { time: time_limit, offences: offence_limit })
 }
 
 // Drops the program's notices, now and later. Its jobs still run, since others may need them.
 pub fn Driver.close_program(edit self, program: Program) {
-  claim not @mailboxes.has(program)
+  claim not @programs.has(program)
   claim every other: Program {
-    @mailboxes.was_closed(other) == (other == program or (old @mailboxes).was_closed(other))
+    @programs.was_closed(other) == (other == program or (old @programs).was_closed(other))
   }
 
-  @mailboxes.close(program)
+  @programs.close(program)
 }
 
 // Shuts a program out for good, whether it's open or closed. Its jobs that haven't started fail at
@@ -93,8 +94,8 @@ pub fn Driver.shut_out(edit self, program: Program) -> ignorable Recovery? uses 
   claim Accelerator.reset_engine never called and Accelerator.reset_chip never called
 
   // None of the program's jobs is left to start.
-  claim @is_shut_down or (old @mailboxes).was_shut_out(program) or every job: JobId {
-    @mailboxes.owners.get(job) != program or @cannot_start(old self, job)
+  claim @is_shut_down or (old @programs).was_shut_out(program) or every job: JobId {
+    @programs.owners.get(job) != program or @cannot_start(old self, job)
   }
 
   // The stopwatch skips both gaps between readings that may hold a pause.
@@ -104,9 +105,9 @@ pub fn Driver.shut_out(edit self, program: Program) -> ignorable Recovery? uses 
   claim Accelerator.pause called or identical(@watchdog, old @watchdog)
 
   // It does nothing the second time, or after a shutdown.
-  claim if old @is_shut_down or (old @mailboxes).was_shut_out(program) {
+  claim if old @is_shut_down or (old @programs).was_shut_out(program) {
     Driver.pause_and_shut_out never called
-      and identical(@mailboxes.outcomes, old @mailboxes.outcomes)
+      and identical(@programs.outcomes, old @programs.outcomes)
       and identical(@watchdog, old @watchdog)
   }
 
@@ -122,19 +123,19 @@ pub fn Driver.shut_out(edit self, program: Program) -> ignorable Recovery? uses 
     Accelerator.resume.calls.size == Accelerator.pause.calls.size
   }
 
-  if @is_shut_down or @mailboxes.is_shut_out(program) { return none }
-  if @mailboxes.has_unfinished(program) { return @pause_and_shut_out(program) }
-  @mailboxes.shut_out(program)
+  if @is_shut_down or @programs.is_shut_out(program) { return none }
+  if @programs.has_unfinished(program) { return @pause_and_shut_out(program) }
+  @programs.shut_out(program)
   none
 }
 
 // It fails for a closed program, of which nothing may be left.
 pub fn Driver.is_shut_out(self, program: Program) -> Bool fails Refusal {
-  claim fails == not @mailboxes.has(program)
-  claim if succeeds { result == @mailboxes.was_shut_out(program) }
+  claim fails == not @programs.has(program)
+  claim if succeeds { result == @programs.was_shut_out(program) }
 
-  if not @mailboxes.is_open(program) { fail :program_closed }
-  @mailboxes.is_shut_out(program)
+  if not @programs.is_open(program) { fail :program_closed }
+  @programs.is_shut_out(program)
 }
 
 // Starts tracking a piece of memory. Any program's jobs may use it.
@@ -228,8 +229,8 @@ pub fn Driver.submit(edit self, program: Program, job: Job) -> JobId fails Refus
   // A job is only refused for one of these reasons, and then nothing changes.
   claim fails
     == (old @is_shut_down
-      or not (old @mailboxes).has(program)
-      or (old @mailboxes).was_shut_out(program)
+      or not (old @programs).has(program)
+      or (old @programs).was_shut_out(program)
       or any buffer in job.reads + job.writes { not (old @buffers).knows(buffer) })
   claim if fails {
     identical(self, old self)
@@ -241,7 +242,7 @@ pub fn Driver.submit(edit self, program: Program, job: Job) -> JobId fails Refus
   claim if succeeds {
     result == old @next_id
       and @buffers.history.jobs == old @buffers.history.jobs + [(old @buffers).submission(job)]
-      and identical(@mailboxes.owners, (old @mailboxes.owners).with_entry(result, program))
+      and identical(@programs.owners, (old @programs.owners).with_entry(result, program))
   }
 
   claim every buffer: Buffer {
@@ -264,19 +265,19 @@ pub fn Driver.submit(edit self, program: Program, job: Job) -> JobId fails Refus
   }
 
   if @is_shut_down { fail :device_lost }
-  if not @mailboxes.is_open(program) { fail :program_closed }
-  if @mailboxes.is_shut_out(program) { fail :shut_out }
+  if not @programs.is_open(program) { fail :program_closed }
+  if @programs.is_shut_out(program) { fail :shut_out }
   if not (@buffers.knows_all(job.reads) and @buffers.knows_all(job.writes)) {
     fail :buffer_forgotten
   }
 
   id = @next_id
   @next_id += 1
-  @mailboxes.promise(program, id)
+  @programs.promise(program, id)
   for buffer in job.reads {
     source = @buffers.spoiled_by(buffer) else continue
     @buffers.record_failed(id, job)
-    @mailboxes.tell(program, Notice { job: id, outcome: :failed(:input_lost(source)) })
+    @programs.tell(program, Notice { job: id, outcome: :failed(:input_lost(source)) })
     return id
   }
 
@@ -354,9 +355,9 @@ pub fn Driver.poll(edit self, now: Duration) -> ignorable Recovery? uses Acceler
 
 // Takes the program's oldest notice. There's exactly one for each job that was accepted.
 pub fn Driver.next_notice(edit self, program: Program) -> Notice? {
-  claim @mailboxes.hands_over(old @mailboxes, program, result)
+  claim @programs.hands_over(old @programs, program, result)
 
-  @mailboxes.next(program)
+  @programs.next_notice(program)
 }
 
 // Counts the jobs that haven't ended yet.
@@ -422,7 +423,7 @@ fn Driver.finish(edit self, engine: Engine) {
 
   entry = @queues[Int(engine)].retire()
   proof retiring_keeps_waits((old self).queue(engine), @queue(engine), @queue(engine.other()))
-  @mailboxes.tell(entry.program, Notice { job: entry.id, outcome: :finished })
+  @programs.tell(entry.program, Notice { job: entry.id, outcome: :finished })
 }
 
 // Reads the position of the engine's first job, if the last look found it running. The engines
