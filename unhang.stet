@@ -347,7 +347,17 @@ pub fn Driver.poll(edit self, now: Duration) -> ignorable Recovery? uses Acceler
   }
 
   first_jobs = [@first_job(:drawing), @first_job(:copying)]
-  if @watchdog.tick(now, first_jobs) { return @look_and_recover(now) }
+  if @watchdog.tick(now, first_jobs) {
+    spec time = @watchdog.stopwatch.time
+    account = @look_and_recover(now)
+    prove account is not none or @has_done_no_harm(old self)
+    prove if account is some(recovery) { @fails_with_cause(old self, recovery.findings) }
+    prove if account is some(recovery) { @blames_rightly(old self, recovery.findings, time) }
+    prove if account is some(recovery) { @shuts_out_rightly(old self, recovery) }
+    prove account is none or @is_shut_down or @starts_no_shut_out_job(old self)
+    return account
+  }
+
   @follow(:drawing)
   @follow(:copying)
   none
