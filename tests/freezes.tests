@@ -1,4 +1,5 @@
-// Whether an engine is called frozen mustn't depend on what the data sheet leaves open.
+// A frozen engine has to be found, and a healthy one left alone, whatever the data sheet leaves
+// open.
 
 import random
 import ../device { Accelerator, Engine, Register, Sequence }
@@ -125,4 +126,60 @@ test "an engine that freezes is found within three patiences of its job being re
 
     expect rig.run_until_idle().is_empty() and rig.notices(rig.game) == all_finished([frame])
   }
+}
+
+test "an engine that misses the end of a wait is reset, and nobody is blamed" {
+  var rig = Rig(300us)
+  image = rig.driver.add_buffer()
+  upload = rig.submit(rig.game, :copying, Work { length: 5 }, writes: [image])
+  frame = rig.submit(rig.game, :drawing, Work { fault: :misses_start }, reads: [image])
+
+  // After 255 more, the long job has the very number that's left in the wait register.
+  for _ in 0..each(0, 255) { rig.submit(rig.editor, :copying) }
+  rig.submit(rig.editor, :copying, Work { length: 2000 })
+  [recovery] = rig.run_until_idle() else panic("expected one recovery")
+  expect recovery.findings[0].verdict == :engine_frozen and recovery.lost == 0
+  expect recovery.kept == 2  // It didn't wait for the long job to end.
+  expect rig.notices(rig.game) == all_finished([upload, frame])
+}
+
+test "a frozen engine is found as soon, whatever older jobs the other engine still has" {
+  period = 300us  // The short jobs are all done by the first look.
+  var rig = Rig(period)
+  engine = each(Engine.all)
+  image = rig.driver.add_buffer()
+  rig.submit(rig.editor, engine.other(), Work { length: 5 }, writes: [image])
+
+  // The number that's left in the wait register comes round again 256 jobs later, which may be the
+  // long job or one that's behind it.
+  for _ in 0..each(0, 200, 254, 255, 256) { rig.submit(rig.editor, engine.other()) }
+  rig.submit(rig.editor, engine.other(), Work { length: 2000 })
+  for _ in 0..each(0, 63) { rig.submit(rig.editor, engine.other()) }
+  frame = rig.submit(rig.game, engine, Work { fault: :misses_start }, reads: [image])
+
+  while Lab.now() < 3 * period + 20us {
+    Lab.advance(10us)
+    rig.driver.poll(Lab.now())
+  }
+
+  expect rig.notices(rig.game) == all_finished([frame])
+}
+
+test "an engine that's twice caught just about to start a job isn't taken for frozen" {
+  var rig = Rig()
+  image = rig.driver.add_buffer()
+  for _ in 0..64 { rig.submit(rig.game, :copying) }
+  rig.submit(rig.game, :copying, Work { pace: patience }, writes: [image])
+  rig.submit(rig.game, :drawing, reads: [image])
+
+  // The first look comes as the drawing is sent, and the second as its wait is met.
+  for _ in 0..2 {
+    rig.driver.poll(Lab.now())
+    Lab.advance(patience)
+    expect rig.driver.poll(Lab.now()) is none
+  }
+
+  expect Accelerator.read.calls.count(
+    call => call.args.register == :wait and call.args.engine == :drawing
+  ) == 2
 }

@@ -63,18 +63,6 @@ test "a stall is found within three periods" {
   expect patience <= Lab.now() - stall_time * 1us <= 3 * patience + 20us
 }
 
-test "a loop is found within a look for each of its commands" {
-  var rig = Rig()
-  between_looks = patience + 10us
-
-  // Each look finds a loop of 109 one command further on, just as it would a slow job.
-  commands = each(1..=250)
-  guilty = rig.submit(rig.game, :drawing, Work { length: 999, fault: :loops_at(commands - 1) })
-  rig.run_until_idle()
-  expect rig.notices(rig.game) == [(guilty, :failed(:hung))]
-  expect Lab.now() <= (commands + 1) * between_looks
-}
-
 test "a stall is found as soon, on either engine, while more jobs keep coming" {
   var rig = Rig()
   engine = each(Engine.all)
@@ -181,43 +169,6 @@ test "a withdrawn job doesn't run, even if it was all that its ring held" {
   expect starts() == [guilty, next]
 }
 
-test "an engine that misses the end of a wait is reset, and nobody is blamed" {
-  var rig = Rig(300us)
-  image = rig.driver.add_buffer()
-  upload = rig.submit(rig.game, :copying, Work { length: 5 }, writes: [image])
-  frame = rig.submit(rig.game, :drawing, Work { fault: :misses_start }, reads: [image])
-
-  // After 255 more, the long job has the very number that's left in the wait register.
-  for _ in 0..each(0, 255) { rig.submit(rig.editor, :copying) }
-  rig.submit(rig.editor, :copying, Work { length: 2000 })
-  [recovery] = rig.run_until_idle() else panic("expected one recovery")
-  expect recovery.findings[0].verdict == :engine_frozen and recovery.lost == 0
-  expect recovery.kept == 2  // It didn't wait for the long job to end.
-  expect rig.notices(rig.game) == all_finished([upload, frame])
-}
-
-test "a frozen engine is found as soon, whatever older jobs the other engine still has" {
-  period = 300us  // The short jobs are all done by the first look.
-  var rig = Rig(period)
-  engine = each(Engine.all)
-  image = rig.driver.add_buffer()
-  rig.submit(rig.editor, engine.other(), Work { length: 5 }, writes: [image])
-
-  // The number that's left in the wait register comes round again 256 jobs later, which may be the
-  // long job or one that's behind it.
-  for _ in 0..each(0, 200, 254, 255, 256) { rig.submit(rig.editor, engine.other()) }
-  rig.submit(rig.editor, engine.other(), Work { length: 2000 })
-  for _ in 0..each(0, 63) { rig.submit(rig.editor, engine.other()) }
-  frame = rig.submit(rig.game, engine, Work { fault: :misses_start }, reads: [image])
-
-  while Lab.now() < 3 * period + 20us {
-    Lab.advance(10us)
-    rig.driver.poll(Lab.now())
-  }
-
-  expect rig.notices(rig.game) == all_finished([frame])
-}
-
 test "a job that completes just as it's being judged is finished, and the next isn't blamed" {
   with Accelerator, Lab = Simulator.new(access_time: 2us) {
     var rig = Rig()
@@ -228,45 +179,4 @@ test "a job that completes just as it's being judged is finished, and the next i
     expect rig.notices(rig.game) == [(late, if was_in_time { :finished } else { :failed(:hung) })]
     expect rig.notices(rig.editor) == all_finished([next])
   }
-}
-
-test "an engine that's twice caught just about to start a job isn't taken for frozen" {
-  var rig = Rig()
-  image = rig.driver.add_buffer()
-  for _ in 0..64 { rig.submit(rig.game, :copying) }
-  rig.submit(rig.game, :copying, Work { pace: patience }, writes: [image])
-  rig.submit(rig.game, :drawing, reads: [image])
-
-  // The first look comes as the drawing is sent, and the second as its wait is met.
-  for _ in 0..2 {
-    rig.driver.poll(Lab.now())
-    Lab.advance(patience)
-    expect rig.driver.poll(Lab.now()) is none
-  }
-
-  expect Accelerator.read.calls.count(
-    call => call.args.register == :wait and call.args.engine == :drawing
-  ) == 2
-}
-
-test "if no reset works, every job still ends" {
-  var rig = Rig()
-  guilty = rig.submit(rig.game, :drawing, Work { ..hang, cure: :incurable })
-  other = rig.submit(rig.editor, :copying, Work { length: 900 })
-  expect rig.run_until_idle().map(recovery => recovery.remedy) == [:shutdown]
-  expect rig.submit(rig.editor, :copying) fails :device_lost
-
-  Lab.advance(1ms)
-  expect rig.driver.poll(Lab.now()) is none
-  expect not Lab.take_events().any(event => event is :completed(_, _))
-  expect rig.notices(rig.game) == [(guilty, :failed(:hung))]
-  expect rig.notices(rig.editor) == [(other, :failed(:device_lost))]
-}
-
-test "an impossible completed register finishes no job" {
-  var rig = Rig()
-  job = rig.submit(rig.game, :drawing)
-  Accelerator.read.answer_next(each(2, 255, 257, 0xffff_ffff))
-  expect rig.driver.poll(Lab.now())?.remedy == :shutdown
-  expect rig.notices(rig.game) == [(job, :failed(:device_lost))]
 }

@@ -1,9 +1,21 @@
 import random
 import ../device { Accelerator, Engine }
 import ../simulator { Cure, Lab, Simulator, Work }
-import ./rig { Rig, all_finished, looping, resets }
+import ./rig { Rig, all_finished, looping, patience, resets }
 
 with Accelerator, Lab = Simulator.new()
+
+test "a loop is found within a look for each of its commands" {
+  var rig = Rig()
+  between_looks = patience + 10us
+
+  // Each look finds a loop of 109 one command further on, just as it would a slow job.
+  commands = each(1..=250)
+  guilty = rig.submit(rig.game, :drawing, Work { length: 999, fault: :loops_at(commands - 1) })
+  rig.run_until_idle()
+  expect rig.notices(rig.game) == [(guilty, :failed(:hung))]
+  expect Lab.now() <= (commands + 1) * between_looks
+}
 
 test "a loop that keeps step with the looks doesn't hold up the job behind it" {
   var rig = Rig(10ms)

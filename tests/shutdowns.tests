@@ -18,6 +18,28 @@ Garbled is Accelerator {
   forward write_packet, ring_doorbell, pause, resume, reset_engine, reset_chip
 }
 
+test "if no reset works, every job still ends" {
+  var rig = Rig()
+  guilty = rig.submit(rig.game, :drawing, Work { ..hang, cure: :incurable })
+  other = rig.submit(rig.editor, :copying, Work { length: 900 })
+  expect rig.run_until_idle().map(recovery => recovery.remedy) == [:shutdown]
+  expect rig.submit(rig.editor, :copying) fails :device_lost
+
+  Lab.advance(1ms)
+  expect rig.driver.poll(Lab.now()) is none
+  expect not Lab.take_events().any(event => event is :completed(_, _))
+  expect rig.notices(rig.game) == [(guilty, :failed(:hung))]
+  expect rig.notices(rig.editor) == [(other, :failed(:device_lost))]
+}
+
+test "an impossible completed register finishes no job" {
+  var rig = Rig()
+  job = rig.submit(rig.game, :drawing)
+  Accelerator.read.answer_next(each(2, 255, 257, 0xffff_ffff))
+  expect rig.driver.poll(Lab.now())?.remedy == :shutdown
+  expect rig.notices(rig.game) == [(job, :failed(:device_lost))]
+}
+
 test "whichever read gives an impossible completion, the driver shuts down and nothing more runs" {
   var rig = Rig()
   jobs = Engine.all.map(engine => rig.submit(rig.game, engine, Work { length: 900 }))
