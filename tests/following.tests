@@ -1,8 +1,8 @@
 // Following a job from poll to poll mustn't blame a sound one, delay a finding or cost much.
 
-import ../device { Accelerator, Engine, Register }
+import ../device { Accelerator, Engine }
 import ../simulator { Lab, Simulator, Work }
-import ./rig { Rig, all_finished, hang, starts }
+import ./rig { Glitch, Rig, all_finished, hang, starts }
 
 with Accelerator, Lab = Simulator.new()
 
@@ -57,23 +57,11 @@ test "a loop on the other engine doesn't change when a stall is found" {
   expect rig.notices(rig.editor) == [(stalled, :failed(:hung))]
 }
 
-// An accelerator that shows a job at its first command once, after some true positions.
-type Relapsing { true_answers: Int }
-
-Relapsing is Accelerator {
-  fn read(edit self, engine: Engine, register: Register) -> u32 {
-    if register != :position { return Accelerator.read(engine, register) }
-    @true_answers -= 1
-    if @true_answers == -1 { device.position_bits(0) } else { Accelerator.read(engine, register) }
-  }
-
-  forward write_packet, ring_doorbell, pause, resume, reset_engine, reset_chip
-}
-
 test "a job that goes back once is hung, whichever poll sees that and however far it then gets" {
   var rig = Rig()
   guilty = rig.submit(rig.game, each(Engine.all), Work { length: 900 })
-  with Accelerator = Relapsing { true_answers: each(1..30) } { rig.run_until_idle() }
+  relapse = Glitch { register: :position, bits: device.position_bits(0), true_answers: each(1..30) }
+  with Accelerator = take relapse { rig.run_until_idle() }
   expect rig.notices(rig.game) == [(guilty, :failed(:hung))]
 }
 

@@ -1,6 +1,6 @@
 // Helpers for tests that run the driver on the simulator.
 
-import ../device { Accelerator, Engine }
+import ../device { Accelerator, Engine, Register }
 import ../simulator { Event, Lab, Work }
 import ../unhang { Buffer, Driver, JobId, Loss, Outcome, Program, Recovery }
 
@@ -9,6 +9,19 @@ pub const hang = Work { length: 9, fault: :stalls_at(4) }
 
 pub fn looping(commands: Int, pace: Duration = 1us) -> Work {
   Work { length: commands, pace, fault: :loops_at(commands - 1) }
+}
+
+// An accelerator that gives `bits` for a register just once, after some true answers.
+pub data Glitch { register: Register, bits: u32, true_answers: Int }
+
+pub Glitch is Accelerator {
+  fn read(edit self, engine: Engine, register: Register) -> u32 {
+    if register != @register { return Accelerator.read(engine, register) }
+    @true_answers -= 1
+    if @true_answers == -1 { @bits } else { Accelerator.read(engine, register) }
+  }
+
+  forward write_packet, ring_doorbell, pause, resume, reset_engine, reset_chip
 }
 
 pub data Rig { driver: Driver, game: Program, editor: Program }
@@ -31,15 +44,10 @@ pub fn Rig.submit(
   @driver.submit(program, unhang.Job { engine, commands: Lab.load(work), reads, writes })
 }
 
+// Waits 10 us before each poll, however long the last one took, until every job has ended.
 pub fn Rig.run_until_idle(edit self) -> ignorable List<Recovery> {
-  var recoveries = List<Recovery>()
-  deadline = Lab.now() + 1s
-  while @driver.unfinished() > 0 {
-    if Lab.now() > deadline { panic("some job never ended") }
-    Lab.advance(10us)
-    if @driver.poll(Lab.now()) is some(recovery) { recoveries.push(recovery) }
-  }
-
+  recoveries = @poll_until(Lab.now() + 1s, () => 10us)
+  if @driver.unfinished() > 0 { panic("some job never ended") }
   recoveries
 }
 
@@ -49,22 +57,29 @@ pub fn Rig.poll_steadily(
   interval: Duration,
   deadline: Duration,
 ) -> ignorable List<Recovery> {
+  @poll_until(deadline, () => time_to_next(interval))
+}
+
+// Polls at the next multiple of `interval`.
+pub fn Rig.poll_next(edit self, interval: Duration) -> ignorable Recovery? {
+  @poll_after(time_to_next(interval))
+}
+
+fn Rig.poll_until(edit self, deadline: Duration, wait: fn() -> Duration) -> List<Recovery> {
   var recoveries = List<Recovery>()
-  while @driver.unfinished() > 0 {
-    next = interval * (Lab.now().micros() / interval.micros() + 1)
-    if next > deadline { break }
-    Lab.advance(next - Lab.now())
-    if @driver.poll(Lab.now()) is some(recovery) { recoveries.push(recovery) }
+  while @driver.unfinished() > 0 and Lab.now() + wait() <= deadline {
+    if @poll_after(wait()) is some(recovery) { recoveries.push(recovery) }
   }
 
   recoveries
 }
 
-// Polls at the next multiple of `interval`.
-pub fn Rig.poll_next(edit self, interval: Duration) -> ignorable Recovery? {
-  Lab.advance(interval - Lab.now() % interval)
+fn Rig.poll_after(edit self, wait: Duration) -> Recovery? {
+  Lab.advance(wait)
   @driver.poll(Lab.now())
 }
+
+fn time_to_next(interval: Duration) -> Duration { interval - Lab.now() % interval }
 
 pub fn Rig.notices(edit self, program: Program) -> List<(JobId, Outcome)> {
   var all = List<(JobId, Outcome)>()

@@ -1,22 +1,9 @@
-import ../device { Accelerator, Engine, Register }
+import ../device { Accelerator, Engine }
 import ../simulator { Lab, Simulator, Work }
 import ../unhang { Outcome }
-import ./rig { Rig, hang, patience }
+import ./rig { Glitch, Rig, hang, patience }
 
 with Accelerator, Lab = Simulator.new()
-
-// An accelerator that gives one impossible completion, after some true ones.
-type Garbled { true_answers: Int }
-
-Garbled is Accelerator {
-  fn read(edit self, engine: Engine, register: Register) -> u32 {
-    if register != :completed { return Accelerator.read(engine, register) }
-    @true_answers -= 1
-    if @true_answers == -1 { 0xffff_ffff } else { Accelerator.read(engine, register) }
-  }
-
-  forward write_packet, ring_doorbell, pause, resume, reset_engine, reset_chip
-}
 
 test "if no reset works, every job still ends" {
   var rig = Rig()
@@ -47,7 +34,7 @@ test "whichever read gives an impossible completion, the driver shuts down and n
 
   // Each poll reads both engines. The second and fourth then take a look, and read them again.
   true_answers = each(0..12)
-  with Accelerator = Garbled { true_answers } {
+  with Accelerator = Glitch { register: :completed, bits: 0xffff_ffff, true_answers } {
     remedies = List.filled_by(4, _ => {
       Lab.advance(patience)
       rig.driver.poll(Lab.now())?.remedy
