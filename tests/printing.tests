@@ -21,7 +21,8 @@ fn new_rig(game_limit: OffenceLimit? = none, editor_limit: OffenceLimit? = none)
   Rig { driver, game, editor }
 }
 
-// Returns the one line that a value prints as, which has to be the same in the log and the console.
+// Returns the one line that a value prints as, which has to be the same in the log, the console and
+// a text.
 fn printed<T: Shown>(value: T) -> Text {
   var log = FakeLog.new(), stdout = FakeStdout.new()
   with Log = edit log, Console = edit stdout {
@@ -30,33 +31,8 @@ fn printed<T: Shown>(value: T) -> Text {
   }
 
   [line] = log.lines else panic("expected one line")
-  expect not line.has('\n') and stdout.out.utf8_lossy() == "{line}\n"
+  expect not line.has('\n') and stdout.out.utf8_lossy() == "{line}\n" and "{value}" == line
   line
-}
-
-test "an account prints as one line, with all of its parts" {
-  var rig = Rig(10ms)
-  game = rig.driver.open_program(offence_limit: OffenceLimit { count: 1, span: 10s })
-  compositor = rig.driver.open_program()
-  window = rig.driver.add_buffer()
-  rig.submit(game, :drawing, hang, writes: [window])
-  rig.submit(compositor, :copying, reads: [window])
-  [recovery] = rig.poll_steadily(1ms, 22ms) else panic("expected one recovery")
-
-  line = "Recovery \{ findings: ["
-    + "Finding \{ engine: drawing, job: 1, program: {game}, verdict: job_hung \}, "
-    + "Finding \{ engine: copying, job: 2, program: {compositor}, verdict: waiting_for(1) \}"
-    + "], remedy: engine_reset, lost: 2, kept: 0, shut_out: [{game}] \}"
-  expect "{recovery}" == line and "{game}" == "program 2"
-  with Log = FakeLog.new() {
-    Log.line("{recovery}")
-    Log.line("{game}")
-    expect Log.lines == [line, "{game}"]
-  }
-
-  rig.driver.close_program(game)
-  successor = "{rig.driver.open_program()}"
-  expect successor != "{game}" and successor != "{compositor}"
 }
 
 test "a hang's account prints, and so do its findings, its program and its notice" {
@@ -78,6 +54,12 @@ test "a hang's account prints, and so do its findings, its program and its notic
   notice = rig.driver.next_notice(rig.game) else panic("expected a notice")
   expect printed(rig.game) == "program 0"
   expect printed(notice) == `Notice { job: 1, outcome: failed(hung) }`
+
+  compositor = rig.driver.open_program()
+  expect printed(compositor) == "program 2"
+  rig.driver.close_program(rig.game)
+  successor = printed(rig.driver.open_program())
+  expect [rig.game, rig.editor, compositor].all(program => printed(program) != successor)
 }
 
 test "an account shows both of the programs that it shut out" {
