@@ -4,7 +4,7 @@ import random
 import ../device { Accelerator, Engine }
 import ../simulator { Lab, Simulator, Work }
 import ../unhang { OffenceLimit, Outcome, Program }
-import ./rig { Rig, all_failed, all_finished, hang, resets }
+import ./rig { Limits, Rig, all_failed, all_finished, hang, resets, shut_out_after }
 
 with Accelerator, Lab = Simulator.new()
 
@@ -36,17 +36,15 @@ fn Rig.shut_out_slowly(edit self, program: Program, length: Duration) {
   with Accelerator = SlowPause { length } { expect @driver.shut_out(program) is none }
 }
 
-// The editor is shut out at its first offence.
-fn strict_rig() -> Rig {
-  var rig = Rig(10ms)
-  rig.editor = rig.driver.open_program(100ms, OffenceLimit { count: 1, span: 10s })
-  rig
+// A program with these is shut out at its first offence.
+fn strict(time: Duration?) -> Limits {
+  Limits { time, offences: OffenceLimit { count: 1, span: 10s } }
 }
 
 const stall = Work { length: 100, fault: :stalls_at(40) }
 
 test "a long recovery from a game's hang doesn't use up the editor's time limit" {
-  var rig = strict_rig()
+  var rig = Rig(10ms, editor: strict(100ms))
   long = rig.submit(rig.editor, :copying, Work { length: 60_000 })
   guilty = rig.submit(rig.game, :drawing, stall)
   with Accelerator = SlowRecovery { length: 187ms } { rig.poll_steadily(1ms, 1s) }
@@ -57,7 +55,7 @@ test "a long recovery from a game's hang doesn't use up the editor's time limit"
 }
 
 test "a long call to shut a game out doesn't use up the editor's time limit" {
-  var rig = strict_rig()
+  var rig = Rig(10ms, editor: strict(100ms))
   long = rig.submit(rig.editor, :copying, Work { length: 90_000 })
   queued = List.filled_by(10, _ => rig.submit(rig.game, :copying, Work { length: 100 }))
   rig.poll_steadily(1ms, 30ms)
@@ -70,7 +68,7 @@ test "a long call to shut a game out doesn't use up the editor's time limit" {
 }
 
 test "a job that's too long still overruns after a long recovery" {
-  var rig = strict_rig()
+  var rig = Rig(10ms, editor: strict(100ms))
   endless = rig.submit(rig.editor, :copying, Work { length: 5_000_000 })
   rig.submit(rig.game, :drawing, stall)
   with Accelerator = SlowRecovery { length: 187ms } { rig.poll_steadily(1ms, 286ms) }
@@ -82,8 +80,7 @@ test "a job that's too long still overruns after a long recovery" {
 }
 
 test "an offence ages during a long recovery" {
-  var rig = Rig(10ms)
-  rig.game = rig.driver.open_program(offence_limit: OffenceLimit { count: 2, span: 100ms })
+  var rig = Rig(10ms, game: shut_out_after(count: 2, span: 100ms))
   jobs = List.filled_by(3, _ => rig.submit(rig.game, :drawing, stall))
   expect rig.poll_steadily(1ms, 21ms).is_empty()
   first = with Accelerator = SlowRecovery { length: 187ms } { rig.poll_next(1ms) }
@@ -97,8 +94,7 @@ test "an offence ages during a long recovery" {
 }
 
 test "with no long recovery, the same offence still counts at the next" {
-  var rig = Rig(10ms)
-  rig.game = rig.driver.open_program(offence_limit: OffenceLimit { count: 2, span: 100ms })
+  var rig = Rig(10ms, game: shut_out_after(count: 2, span: 100ms))
   jobs = List.filled_by(3, _ => rig.submit(rig.game, :drawing, stall))
   expect rig.poll_steadily(1ms, 1s).map(recovery => recovery.shut_out) == [[], [rig.game]]
   expect Lab.now() == 44ms
@@ -106,8 +102,7 @@ test "with no long recovery, the same offence still counts at the next" {
 }
 
 test "the pauses of ordinary looks count toward a time limit" {
-  var rig = Rig(10ms)
-  rig.editor = rig.driver.open_program(time_limit: 100ms)
+  var rig = Rig(10ms, editor: Limits { time: 100ms })
   (length, last_poll, outcome) =
     each((5ms, 123ms, Outcome.failed(:overran)), (0s, 95ms, Outcome.finished))
 
@@ -178,8 +173,7 @@ data Desktop {
 }
 
 fn Desktop.new(edit rng: random.Rng, work: Work, time_limit: Duration? = none) -> Desktop {
-  var rig = Rig(patience)
-  rig.editor = rig.driver.open_program(time_limit, OffenceLimit { count: 1, span: 10s })
+  var rig = Rig(patience, editor: strict(time_limit))
   engine = Engine.all[rng.below(2)]
   rig.submit(rig.editor, engine, work)
   for _ in 0..rng.below(5) { rig.submit(rig.game, engine.other(), hang) }

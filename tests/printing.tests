@@ -7,19 +7,11 @@ import ../simulator { Lab, Simulator, Work }
 import ../unhang {
   Driver, Finding, JobId, Notice, OffenceLimit, Program, Recovery, Remedy, Verdict,
 }
-import ./rig { Rig, hang }
+import ./rig { Rig, hang, shut_out_after }
 
 with Accelerator, Lab = Simulator.new()
 
-const one_offence = OffenceLimit { count: 1, span: 10s }
-
-// The game is program 0, and the editor is program 1.
-fn new_rig(game_limit: OffenceLimit? = none, editor_limit: OffenceLimit? = none) -> Rig {
-  var driver = Driver(10ms)
-  game = driver.open_program(offence_limit: game_limit)
-  editor = driver.open_program(offence_limit: editor_limit)
-  Rig { driver, game, editor }
-}
+const one_offence = shut_out_after(count: 1, span: 10s)
 
 // Returns the one line that a value prints as, which has to be the same in the log, the console and
 // a text.
@@ -36,7 +28,7 @@ fn printed<T: Shown>(value: T) -> Text {
 }
 
 test "a hang's account prints, and so do its findings, its program and its notice" {
-  var rig = new_rig(one_offence)
+  var rig = Rig(10ms, game: one_offence)
   window = rig.driver.add_buffer()
   rig.submit(rig.game, :drawing, hang, writes: [window])
   rig.submit(rig.editor, :copying, reads: [window])
@@ -63,7 +55,7 @@ test "a hang's account prints, and so do its findings, its program and its notic
 }
 
 test "an account shows both of the programs that it shut out" {
-  var rig = new_rig(one_offence, one_offence)
+  var rig = Rig(10ms, game: one_offence, editor: one_offence)
   rig.submit(rig.game, :drawing, hang)
   rig.submit(rig.editor, :copying, hang)
   [recovery] = rig.poll_steadily(1ms, 22ms) else panic("expected one recovery")
@@ -76,7 +68,7 @@ test "an account shows both of the programs that it shut out" {
 }
 
 test "the accounts of an incurable freeze show each remedy in turn" {
-  var rig = new_rig()
+  var rig = Rig(10ms)
   rig.submit(rig.game, :copying, Work { fault: :misses_start, cure: :incurable })
 
   frozen = `Finding { engine: copying, job: 1, program: program 0, verdict: engine_frozen }`
@@ -94,7 +86,7 @@ test "the accounts of an incurable freeze show each remedy in turn" {
 }
 
 test "the account from a call of shut_out prints, though it has no findings" {
-  var rig = new_rig()
+  var rig = Rig(10ms)
   rig.submit(rig.game, :drawing)
   Accelerator.read.answer_next(0xffff_ffff)
   recovery = rig.driver.shut_out(rig.game) else panic("expected a shutdown")

@@ -1,7 +1,7 @@
 import ../device { Accelerator, Engine }
 import ../simulator { Lab, Simulator, Work }
 import ../unhang { Buffer, OffenceLimit, Program }
-import ./rig { Rig, accelerator_calls, all_failed, all_finished, hang, starts }
+import ./rig { Rig, accelerator_calls, all_failed, all_finished, hang, shut_out_after, starts }
 
 with Accelerator, Lab = Simulator.new()
 
@@ -70,8 +70,7 @@ test "other buffers that the same failure spoiled stay spoiled" {
 }
 
 test "a shut-out game's window comes back, and the game doesn't" {
-  var rig = Rig(10ms)
-  rig.game = rig.driver.open_program(offence_limit: OffenceLimit { count: 1, span: 1s })
+  var rig = Rig(10ms, game: shut_out_after(count: 1, span: 1s))
   compositor = rig.driver.open_program()
   window = rig.driver.add_buffer()
   rig.spoil_window(compositor, window)

@@ -2,7 +2,7 @@
 
 import ../device { Accelerator, Engine, Register }
 import ../simulator { Event, Lab, Work }
-import ../unhang { Buffer, Driver, JobId, Loss, Outcome, Program, Recovery }
+import ../unhang { Buffer, Driver, JobId, Loss, OffenceLimit, Outcome, Program, Recovery }
 
 pub const patience = 100us
 pub const hang = Work { length: 9, fault: :stalls_at(4) }
@@ -24,13 +24,24 @@ pub Glitch is Accelerator {
   forward write_packet, ring_doorbell, pause, resume, reset_engine, reset_chip
 }
 
+// What a program is opened with.
+pub data Limits { time: Duration? = none, offences: OffenceLimit? = none }
+
+pub fn shut_out_after(count: Int, span: Duration = 1s) -> Limits {
+  Limits { offences: OffenceLimit { count, span } }
+}
+
 pub data Rig { driver: Driver, game: Program, editor: Program }
 
-pub fn Rig.new(period: Duration = patience) -> Rig {
+// The game is program 0, and the editor is program 1.
+pub fn Rig.new(
+  period: Duration = patience,
+  game: Limits = Limits {},
+  editor: Limits = Limits {},
+) -> Rig {
   var driver = Driver(period)
-  game = driver.open_program()
-  editor = driver.open_program()
-  Rig { driver, game, editor }
+  programs = [game, editor].map(limits => driver.open_program(limits.time, limits.offences))
+  Rig { driver, game: programs[0], editor: programs[1] }
 }
 
 pub fn Rig.submit(

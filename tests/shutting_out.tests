@@ -2,7 +2,7 @@ import random
 import ../device { Accelerator, Engine }
 import ../simulator { Cure, Lab, Simulator, Work }
 import ../unhang { Loss, Remedy }
-import ./rig { Rig, accelerator_calls, all_failed, all_finished, hang, starts }
+import ./rig { Limits, Rig, accelerator_calls, all_failed, all_finished, hang, starts }
 
 with Accelerator, Lab = Simulator.new()
 
@@ -50,17 +50,16 @@ test "the call's pause doesn't get a job blamed whose commands each take the who
 }
 
 test "a running job gets one more patience, whatever is left of its time limit" {
-  var rig = Rig(10ms)
-  game = rig.driver.open_program(time_limit: each(none, some(20ms), some(1s)))
-  guilty = rig.submit(game, :drawing, Work { length: 1_000_000 })
+  var rig = Rig(10ms, game: Limits { time: each(none, some(20ms), some(1s)) })
+  guilty = rig.submit(rig.game, :drawing, Work { length: 1_000_000 })
   time = each(0..32) * 1ms + 500us
   rig.poll_steadily(1ms, time)
   Lab.advance(time - Lab.now())
-  rig.driver.shut_out(game)
+  rig.driver.shut_out(rig.game)
 
   expect rig.poll_steadily(1ms, time + 10ms).is_empty()
   rig.poll_steadily(1ms, time + 50ms)
-  expect rig.notices(game) == [(guilty, :failed(:overran))]
+  expect rig.notices(rig.game) == [(guilty, :failed(:overran))]
 }
 
 test "a job that runs on overruns within five patiences, at any steady rate of polling" (
@@ -94,10 +93,9 @@ test "a job that runs on overruns within five patiences, at any steady rate of p
 }
 
 test "each call's pause puts off finding a hang or an overrun by two polls" {
-  var rig = Rig(10ms)
-  game = rig.driver.open_program(time_limit: 10ms)
+  var rig = Rig(10ms, game: Limits { time: 10ms })
   (work, loss) = each((hang, Loss.hung), (Work { length: 99_999 }, Loss.overran))
-  guilty = rig.submit(game, :drawing, work)
+  guilty = rig.submit(rig.game, :drawing, work)
 
   // With no calls, it would be found at 22 ms.
   for n in 1..=6 {
@@ -108,7 +106,7 @@ test "each call's pause puts off finding a hang or an overrun by two polls" {
   }
 
   rig.poll_steadily(1ms, 34ms)
-  expect rig.notices(game) == [(guilty, :failed(loss))]
+  expect rig.notices(rig.game) == [(guilty, :failed(loss))]
 }
 
 test "a withdrawn job is shut out whatever it reads, and spoils what it would have written" {
