@@ -1,6 +1,6 @@
 import ../device { Accelerator }
 import ../simulator { Lab, Simulator, Work }
-import ./rig { Rig, all_finished, hang, starts }
+import ./rig { Rig, all_finished, hang, starts, usual_patience }
 
 with Accelerator, Lab = Simulator.new()
 
@@ -19,7 +19,7 @@ test "a chip reset replays the job that it cuts short" {
 }
 
 test "a job is replayed after each of several chip resets, and gets one notice" {
-  var rig = Rig(10ms)
+  var rig = Rig(usual_patience)
   long = rig.submit(rig.editor, :copying, Work { length: 25_000 })
   stalls = List.filled_by(3, _ => rig.submit(rig.game, :drawing, bad_hang))
   for index, time in [22ms, 44ms, 66ms] {

@@ -2,7 +2,7 @@
 
 import ../device { Accelerator, Engine }
 import ../simulator { Lab, Simulator, Work }
-import ./rig { Glitch, Rig, all_finished, hang, starts }
+import ./rig { Glitch, Rig, all_finished, hang, starts, usual_patience }
 
 with Accelerator, Lab = Simulator.new()
 
@@ -15,7 +15,7 @@ fn position_reads(engine: Engine) -> Size {
 test "long jobs all finish while the engine races with the driver" {
   set_time_limit(120s)
   with Accelerator, Lab = Simulator.new(access_time: 2us) {
-    var rig = Rig(10ms)
+    var rig = Rig(usual_patience)
     jobs = List.filled_by(200, n => rig.submit(rig.editor, :drawing, Work { length: 25_000 + n }))
     expect rig.poll_steadily(1ms, 6s).is_empty()
     expect rig.notices(rig.editor) == all_finished(jobs) and starts() == jobs
@@ -34,7 +34,7 @@ test "the next job's position isn't held against a job that has just completed, 
 }
 
 test "a job that a chip reset starts again hasn't gone back" {
-  var rig = Rig(10ms)
+  var rig = Rig(usual_patience)
   long = rig.submit(rig.editor, :copying, Work { length: 100_000 })
   guilty = rig.submit(rig.game, :drawing, Work { ..hang, cure: :chip_reset })
 
@@ -45,7 +45,7 @@ test "a job that a chip reset starts again hasn't gone back" {
 }
 
 test "a loop on the other engine doesn't change when a stall is found" {
-  var rig = Rig(10ms)
+  var rig = Rig(usual_patience)
   (stalls_at, found) = each((0, 22ms), (11_000, 22ms), (11_001, 33ms), (22_000, 33ms))
   stalled = rig.submit(rig.editor, :copying, Work { length: 99_999, fault: :stalls_at(stalls_at) })
   lap = each(647, 1833, 10_999, 22_001, 30_000)
@@ -66,7 +66,7 @@ test "a job that goes back once is hung, whichever poll sees that and however fa
 }
 
 test "a long job costs one more read at each poll from its first look, and no more pauses" {
-  var rig = Rig(10ms)
+  var rig = Rig(usual_patience)
   rig.submit(rig.editor, :drawing, Work { length: 100_001 })
   rig.submit(rig.editor, :drawing, Work { length: 5000 })
   rig.poll_steadily(1ms, 1s)
@@ -75,7 +75,7 @@ test "a long job costs one more read at each poll from its first look, and no mo
 }
 
 test "short jobs aren't followed, and don't get the engines paused" {
-  var rig = Rig(10ms)
+  var rig = Rig(usual_patience)
   jobs = List.filled_by(1000, _ => rig.submit(rig.editor, :drawing, Work { length: 100 }))
   rig.poll_steadily(1ms, 1s)
   expect rig.notices(rig.editor) == all_finished(jobs)

@@ -4,7 +4,7 @@
 import random
 import ../device { Accelerator, Engine, Register, Sequence }
 import ../simulator { Lab, Simulator, Work }
-import ./rig { Rig, all_finished, patience, resets }
+import ./rig { Rig, all_finished, resets, short_patience, usual_patience }
 
 with Accelerator, Lab = Simulator.new()
 
@@ -42,7 +42,7 @@ Variant is Accelerator {
 
 test "an engine that has only been waiting isn't reset, with either kind of wait register" {
   with Accelerator = Variant { clears_when_met: each(false, true) } {
-    var rig = Rig(10ms)
+    var rig = Rig(usual_patience)
     image = rig.driver.add_buffer()
     upload = rig.submit(rig.game, :copying, Work { length: 22_000 }, writes: [image])
     expect rig.poll_steadily(1ms, 10ms).is_empty()
@@ -119,7 +119,8 @@ test "an engine that freezes is found within three patiences of its job being re
     ready = max(Lab.now(), length * 1us)
     frame = rig.submit(rig.game, engine, Work { fault: :misses_start }, reads: image)
 
-    [recovery] = rig.poll_steadily(10us, ready + 3 * patience + 20us) else panic("expected one")
+    [recovery] =
+      rig.poll_steadily(10us, ready + 3 * short_patience + 20us) else panic("expected one")
     expect recovery.findings.any(
       finding => finding.job == frame and finding.verdict == :engine_frozen
     )
@@ -144,8 +145,8 @@ test "an engine that misses the end of a wait is reset, and nobody is blamed" {
 }
 
 test "a frozen engine is found as soon, whatever older jobs the other engine still has" {
-  period = 300us  // The short jobs are all done by the first look.
-  var rig = Rig(period)
+  patience = 300us  // The short jobs are all done by the first look.
+  var rig = Rig(patience)
   engine = each(Engine.all)
   image = rig.driver.add_buffer()
   rig.submit(rig.editor, engine.other(), Work { length: 5 }, writes: [image])
@@ -157,7 +158,7 @@ test "a frozen engine is found as soon, whatever older jobs the other engine sti
   for _ in 0..each(0, 63) { rig.submit(rig.editor, engine.other()) }
   frame = rig.submit(rig.game, engine, Work { fault: :misses_start }, reads: [image])
 
-  while Lab.now() < 3 * period + 20us {
+  while Lab.now() < 3 * patience + 20us {
     Lab.advance(10us)
     rig.driver.poll(Lab.now())
   }
@@ -169,13 +170,13 @@ test "an engine that's twice caught just about to start a job isn't taken for fr
   var rig = Rig()
   image = rig.driver.add_buffer()
   for _ in 0..64 { rig.submit(rig.game, :copying) }
-  rig.submit(rig.game, :copying, Work { pace: patience }, writes: [image])
+  rig.submit(rig.game, :copying, Work { pace: short_patience }, writes: [image])
   rig.submit(rig.game, :drawing, reads: [image])
 
   // The first look comes as the drawing is sent, and the second as its wait is met.
   for _ in 0..2 {
     rig.driver.poll(Lab.now())
-    Lab.advance(patience)
+    Lab.advance(short_patience)
     expect rig.driver.poll(Lab.now()) is none
   }
 

@@ -1,6 +1,6 @@
 import ../device { Accelerator, Engine }
 import ../simulator { Fault, Lab, Simulator, Work }
-import ./rig { Rig, all_finished, hang, patience, starts }
+import ./rig { Rig, all_finished, hang, short_patience, starts, usual_patience }
 
 with Accelerator, Lab = Simulator.new()
 
@@ -8,7 +8,7 @@ test "a slow job is left alone, and so is the job that waits for it" {
   var rig = Rig()
   image = rig.driver.add_buffer()
   engine = each(Engine.all)
-  slow = rig.submit(rig.game, engine, Work { length: 50, pace: patience }, writes: [image])
+  slow = rig.submit(rig.game, engine, Work { length: 50, pace: short_patience }, writes: [image])
   waiter = rig.submit(rig.game, engine.other(), reads: [image])
   expect rig.run_until_idle().is_empty()
   expect rig.notices(rig.game) == all_finished([slow, waiter])
@@ -16,11 +16,11 @@ test "a slow job is left alone, and so is the job that waits for it" {
 
 test "a job whose commands each take the whole patience is left alone, however often it's polled" {
   var rig = Rig()
-  slow = rig.submit(rig.game, :drawing, Work { length: 3, pace: patience })
+  slow = rig.submit(rig.game, :drawing, Work { length: 3, pace: short_patience })
 
   // The time of the first poll decides how far into a command each look comes.
-  Lab.advance(each(0..=patience.micros()) * 1us)
-  while Lab.now() < 3 * patience {
+  Lab.advance(each(0..=short_patience.micros()) * 1us)
+  while Lab.now() < 3 * short_patience {
     for _ in 0..2 { expect rig.driver.poll(Lab.now()) is none }
     Lab.advance(1us)
   }
@@ -54,20 +54,20 @@ test "a hung job is failed, and the jobs behind it run in order" {
   expect starts() == before + [guilty] + behind
 }
 
-test "a stall is found within three periods" {
+test "a stall is found within three patiences" {
   var rig = Rig()
   stall_time = each(0..12) * 10
   rig.submit(rig.game, :drawing, Work { length: stall_time })
   rig.submit(rig.game, :drawing, hang)
   rig.run_until_idle()
-  expect patience <= Lab.now() - stall_time * 1us <= 3 * patience + 20us
+  expect short_patience <= Lab.now() - stall_time * 1us <= 3 * short_patience + 20us
 }
 
 test "a stall is found as soon, on either engine, while more jobs keep coming" {
   var rig = Rig()
   engine = each(Engine.all)
   guilty = rig.submit(rig.game, engine, hang)
-  while Lab.now() < 3 * patience + 20us {
+  while Lab.now() < 3 * short_patience + 20us {
     rig.submit(rig.editor, engine)
     rig.submit(rig.editor, engine.other())
     Lab.advance(10us)
@@ -140,7 +140,7 @@ test "nothing runs on a failed job's output until it's written again" {
 }
 
 test "a forgotten buffer's reader still fails with its writer, and a new buffer isn't spoiled" {
-  var rig = Rig(10ms)
+  var rig = Rig(usual_patience)
   compositor = rig.driver.open_program()
   window = rig.driver.add_buffer()
   rig.submit(rig.game, :drawing, hang, writes: [window])

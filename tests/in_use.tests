@@ -1,7 +1,7 @@
 import ../device { Accelerator, Engine }
 import ../simulator { Lab, Simulator, Work }
 import ../unhang { Buffer }
-import ./rig { Rig, accelerator_calls, all_failed, all_finished, hang }
+import ./rig { Rig, accelerator_calls, all_failed, all_finished, hang, usual_patience }
 
 with Accelerator, Lab = Simulator.new()
 
@@ -16,7 +16,7 @@ fn Rig.spoil_under_reader(edit self, work: Work, window: Buffer) {
 }
 
 test "a spoiled window is in use until another program's earlier reader has ended" {
-  var rig = Rig(10ms)
+  var rig = Rig(usual_patience)
   window = rig.driver.add_buffer()
   unnamed = rig.driver.add_buffer()
   rig.spoil_under_reader(Work { length: 30_000 }, window)
@@ -30,7 +30,7 @@ test "a spoiled window is in use until another program's earlier reader has ende
 }
 
 test "no buffer is in use after a shutdown" {
-  var rig = Rig(10ms)
+  var rig = Rig(usual_patience)
   window = rig.driver.add_buffer()
   rig.spoil_under_reader(Work { ..hang, cure: :incurable }, window)
   expect rig.poll_steadily(1ms, 1s).map(recovery => recovery.remedy) == [:shutdown]
@@ -47,7 +47,7 @@ test "asking about a forgotten buffer is refused, even if a job still uses it" {
 }
 
 test "a closed program's job keeps a buffer in use from its submission, and later jobs don't" {
-  var rig = Rig(10ms)
+  var rig = Rig(usual_patience)
   image = [rig.driver.add_buffer()]
   engine = each(Engine.all)
   (reads, writes) = each((image[..], image[..0]), (image[..0], image[..]))
@@ -63,7 +63,7 @@ test "a closed program's job keeps a buffer in use from its submission, and late
 }
 
 test "a buffer's earlier user still counts once a later one has failed or been refilled over" {
-  var rig = Rig(10ms)
+  var rig = Rig(usual_patience)
   window = rig.driver.add_buffer()
   rig.submit(rig.game, each(Engine.all), Work { length: 5000 }, writes: [window])
   rig.submit(rig.game, each(Engine.all), writes: [window])
@@ -78,7 +78,7 @@ test "a buffer's earlier user still counts once a later one has failed or been r
 }
 
 test "a job that a chip reset starts again keeps its buffer in use" {
-  var rig = Rig(10ms)
+  var rig = Rig(usual_patience)
   image = rig.driver.add_buffer()
   rig.submit(rig.editor, :copying, Work { length: 30_000 }, reads: [image])
   rig.submit(rig.game, :drawing, Work { ..hang, cure: :chip_reset })
@@ -91,7 +91,7 @@ test "a job that a chip reset starts again keeps its buffer in use" {
 }
 
 test "a failed job keeps its buffer in use until the job that was ahead of it has ended" {
-  var rig = Rig(10ms)
+  var rig = Rig(usual_patience)
   window = rig.driver.add_buffer()
   ahead = rig.submit(rig.editor, :drawing, Work { length: 30_000 })
   withdrawn = rig.submit(rig.game, :drawing, writes: [window])

@@ -1,13 +1,13 @@
 import random
 import ../device { Accelerator, Engine }
 import ../simulator { Cure, Lab, Simulator, Work }
-import ./rig { Rig, all_finished, looping, patience, resets }
+import ./rig { Rig, all_finished, drawn_patience, looping, resets, short_patience, usual_patience }
 
 with Accelerator, Lab = Simulator.new()
 
 test "a loop is found within a look for each of its commands" {
   var rig = Rig()
-  between_looks = patience + 10us
+  between_looks = short_patience + 10us
 
   // Each look finds a loop of 109 one command further on, just as it would a slow job.
   commands = each(1..=250)
@@ -18,7 +18,7 @@ test "a loop is found within a look for each of its commands" {
 }
 
 test "a loop that keeps step with the looks doesn't hold up the job behind it" {
-  var rig = Rig(10ms)
+  var rig = Rig(usual_patience)
   (commands, deadline) = each((10_999, 65ms), (647, 55ms))
   guilty = rig.submit(rig.game, :drawing, looping(commands))
   behind = rig.submit(rig.editor, :drawing)
@@ -30,7 +30,7 @@ test "a loop that keeps step with the looks doesn't hold up the job behind it" {
 }
 
 test "a loop's reader fails without starting, and its engine goes on" {
-  var rig = Rig(10ms)
+  var rig = Rig(usual_patience)
   image = rig.driver.add_buffer()
   guilty = rig.submit(rig.game, :copying, looping(1833), writes: [image])
   reader = rig.submit(rig.editor, :drawing, reads: [image])
@@ -48,7 +48,7 @@ test "a loop's reader fails without starting, and its engine goes on" {
 }
 
 test "finding a loop doesn't disturb a slow job on the other engine" {
-  var rig = Rig(10ms)
+  var rig = Rig(usual_patience)
   guilty = rig.submit(rig.game, :drawing, looping(5499))
   slow = rig.submit(rig.editor, :copying, Work { length: 20, pace: 9999us })
 
@@ -76,7 +76,7 @@ test "any loop that's longer than a poll is found within a lap and five patience
 }
 
 test "a loop that's within a command of a poll may only be seen to stand still" {
-  var rig = Rig(10ms)
+  var rig = Rig(usual_patience)
   rig.driver.poll(Lab.now())
   Lab.advance(100us)
   guilty = rig.submit(rig.game, :drawing, looping(2, 1625us))
@@ -104,13 +104,11 @@ test "any quicker loop is found within a look for each command, and two more" (s
 }
 
 test "a loop that creeps on by a command at each poll is found once it has crept to its end" {
-  var rig = Rig(10ms)
+  var rig = Rig(usual_patience)
   guilty = rig.submit(rig.game, :drawing, looping(999))
   rig.poll_steadily(1ms, 1001ms)
   expect rig.notices(rig.game) == [(guilty, :failed(:hung))]
 }
-
-const drawn_patience = 1ms
 
 // The job starts at any time, after one on either engine, and perhaps beside one that barely moves.
 fn expect_found(edit rng: random.Rng, faulty: Work, interval: Duration, limit: Duration) {

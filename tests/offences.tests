@@ -3,12 +3,14 @@ import tasks
 import ../device { Accelerator, Engine }
 import ../simulator { Cure, Lab, Simulator, Work }
 import ../unhang { OffenceLimit, Program }
-import ./rig { Limits, Rig, all_failed, all_finished, hang, resets, shut_out_after, starts }
+import ./rig {
+  Limits, Rig, all_failed, all_finished, hang, resets, shut_out_after, starts, usual_patience,
+}
 
 with Accelerator, Lab = Simulator.new()
 
 test "the third hang shuts a program out, whether or not it's closed" {
-  var rig = Rig(10ms, game: shut_out_after(count: 3))
+  var rig = Rig(usual_patience, game: shut_out_after(count: 3))
   jobs = List.filled_by(16_000, _ => rig.submit(rig.game, :drawing, hang))
   behind = rig.submit(rig.editor, :drawing)
   is_closed = each(false, true)
@@ -31,14 +33,14 @@ test "the third hang shuts a program out, whether or not it's closed" {
 }
 
 test "an offence that's exactly a span old no longer counts" {
-  var rig = Rig(10ms, game: shut_out_after(count: 2, span: 22ms))
+  var rig = Rig(usual_patience, game: shut_out_after(count: 2, span: 22ms))
   jobs = List.filled_by(3, _ => rig.submit(rig.game, :drawing, hang))
   expect rig.poll_steadily(1ms, 1s).all(recovery => recovery.shut_out.is_empty())
   expect rig.notices(rig.game) == all_failed(jobs, :hung) and not rig.driver.is_shut_out(rig.game)
 }
 
 test "an offence that's any younger does" {
-  var rig = Rig(10ms, game: shut_out_after(count: 2, span: each(22ms + 1us, 23ms)))
+  var rig = Rig(usual_patience, game: shut_out_after(count: 2, span: each(22ms + 1us, 23ms)))
   jobs = List.filled_by(3, _ => rig.submit(rig.game, :drawing, hang))
   expect rig.poll_steadily(1ms, 1s).map(recovery => recovery.shut_out) == [[], [rig.game]]
   expect rig.notices(rig.game) == all_failed(jobs[..2], :hung) + all_failed(jobs[2..], :shut_out)
@@ -46,7 +48,7 @@ test "an offence that's any younger does" {
 }
 
 test "the recovery fails the program's queued job and its reader, and spares its running job" {
-  var rig = Rig(10ms, game: shut_out_after(count: 1))
+  var rig = Rig(usual_patience, game: shut_out_after(count: 1))
   image = rig.driver.add_buffer()
   (length, cure) =
     each((25_000, Cure.engine_reset), (1_000_000, Cure.engine_reset), (1_000_000, Cure.chip_reset))

@@ -4,7 +4,10 @@ import random
 import ../device { Accelerator, Engine }
 import ../simulator { Lab, Simulator, Work }
 import ../unhang { OffenceLimit, Outcome, Program }
-import ./rig { Limits, Rig, all_failed, all_finished, hang, resets, shut_out_after }
+import ./rig {
+  Limits, Rig, all_failed, all_finished, drawn_patience, hang, resets, shut_out_after,
+  usual_patience,
+}
 
 with Accelerator, Lab = Simulator.new()
 
@@ -44,7 +47,7 @@ fn strict(time: Duration?) -> Limits {
 const stall = Work { length: 100, fault: :stalls_at(40) }
 
 test "a long recovery from a game's hang doesn't use up the editor's time limit" {
-  var rig = Rig(10ms, editor: strict(100ms))
+  var rig = Rig(usual_patience, editor: strict(100ms))
   long = rig.submit(rig.editor, :copying, Work { length: 60_000 })
   guilty = rig.submit(rig.game, :drawing, stall)
   with Accelerator = SlowRecovery { length: 187ms } { rig.poll_steadily(1ms, 1s) }
@@ -55,7 +58,7 @@ test "a long recovery from a game's hang doesn't use up the editor's time limit"
 }
 
 test "a long call to shut a game out doesn't use up the editor's time limit" {
-  var rig = Rig(10ms, editor: strict(100ms))
+  var rig = Rig(usual_patience, editor: strict(100ms))
   long = rig.submit(rig.editor, :copying, Work { length: 90_000 })
   queued = List.filled_by(10, _ => rig.submit(rig.game, :copying, Work { length: 100 }))
   rig.poll_steadily(1ms, 30ms)
@@ -68,7 +71,7 @@ test "a long call to shut a game out doesn't use up the editor's time limit" {
 }
 
 test "a job that's too long still overruns after a long recovery" {
-  var rig = Rig(10ms, editor: strict(100ms))
+  var rig = Rig(usual_patience, editor: strict(100ms))
   endless = rig.submit(rig.editor, :copying, Work { length: 5_000_000 })
   rig.submit(rig.game, :drawing, stall)
   with Accelerator = SlowRecovery { length: 187ms } { rig.poll_steadily(1ms, 286ms) }
@@ -80,7 +83,7 @@ test "a job that's too long still overruns after a long recovery" {
 }
 
 test "an offence ages during a long recovery" {
-  var rig = Rig(10ms, game: shut_out_after(count: 2, span: 100ms))
+  var rig = Rig(usual_patience, game: shut_out_after(count: 2, span: 100ms))
   jobs = List.filled_by(3, _ => rig.submit(rig.game, :drawing, stall))
   expect rig.poll_steadily(1ms, 21ms).is_empty()
   first = with Accelerator = SlowRecovery { length: 187ms } { rig.poll_next(1ms) }
@@ -94,7 +97,7 @@ test "an offence ages during a long recovery" {
 }
 
 test "with no long recovery, the same offence still counts at the next" {
-  var rig = Rig(10ms, game: shut_out_after(count: 2, span: 100ms))
+  var rig = Rig(usual_patience, game: shut_out_after(count: 2, span: 100ms))
   jobs = List.filled_by(3, _ => rig.submit(rig.game, :drawing, stall))
   expect rig.poll_steadily(1ms, 1s).map(recovery => recovery.shut_out) == [[], [rig.game]]
   expect Lab.now() == 44ms
@@ -102,7 +105,7 @@ test "with no long recovery, the same offence still counts at the next" {
 }
 
 test "the pauses of ordinary looks count toward a time limit" {
-  var rig = Rig(10ms, editor: Limits { time: 100ms })
+  var rig = Rig(usual_patience, editor: Limits { time: 100ms })
   (length, last_poll, outcome) =
     each((5ms, 123ms, Outcome.failed(:overran)), (0s, 95ms, Outcome.finished))
 
@@ -112,7 +115,7 @@ test "the pauses of ordinary looks count toward a time limit" {
 }
 
 test "shutting a program out after every second poll holds off finding a hang" {
-  var rig = Rig(10ms)
+  var rig = Rig(usual_patience)
   guilty = rig.submit(rig.game, :drawing, stall)
   for time in 1..=199 by 2 {
     expect rig.poll_steadily(1ms, time * 1ms).is_empty()
@@ -136,7 +139,7 @@ fn Rig.quit_game_before_poll(edit self, time: Duration) {
 }
 
 test "a reading from before a forced quit doesn't get a slow job called hung" {
-  var rig = Rig(10ms)
+  var rig = Rig(usual_patience)
   slow = rig.submit(rig.editor, :drawing, Work { length: 20, pace: 5ms })
   rig.submit(rig.game, :drawing)
   rig.quit_game_before_poll(each(1..=60) * 1ms)
@@ -146,15 +149,13 @@ test "a reading from before a forced quit doesn't get a slow job called hung" {
 }
 
 test "a stall is still found after a reading from before a forced quit" {
-  var rig = Rig(10ms)
+  var rig = Rig(usual_patience)
   stalled = rig.submit(rig.editor, :drawing, Work { length: 20, pace: 5ms, fault: :stalls_at(0) })
   rig.submit(rig.game, :drawing)
   rig.quit_game_before_poll(12ms)
   rig.poll_steadily(1ms, 57ms)
   expect rig.notices(rig.editor) == [(stalled, :failed(:hung))]
 }
-
-const patience = 1ms
 
 // When an event loop reads the clock for a poll. It may choose afresh for each one.
 type Habit = after_last_poll | before_events | just_before_poll | any_of_those
@@ -173,7 +174,7 @@ data Desktop {
 }
 
 fn Desktop.new(edit rng: random.Rng, work: Work, time_limit: Duration? = none) -> Desktop {
-  var rig = Rig(patience, editor: strict(time_limit))
+  var rig = Rig(drawn_patience, editor: strict(time_limit))
   engine = Engine.all[rng.below(2)]
   rig.submit(rig.editor, engine, work)
   for _ in 0..rng.below(5) { rig.submit(rig.game, engine.other(), hang) }
@@ -192,7 +193,7 @@ fn Desktop.shut_out(edit self, program: Program) {
   start = Lab.now()
   @rig.shut_out_slowly(program, @pause_length())
   @paused += Lab.now() - start
-  @put_off += Lab.now() - start + 2 * patience
+  @put_off += Lab.now() - start + 2 * drawn_patience
 }
 
 // Waits for the next poll, perhaps shutting a program out on the way.
@@ -235,7 +236,8 @@ test "a job gets its whole time limit, and little more, whatever the pauses" (se
       fits = rng.below(2) == 0
       work = Work { length: if fits { limit.micros() } else { 999_999 } }
       var desktop = Desktop.new(edit rng, work, limit)
-      expect desktop.run(limit + 5 * patience) == if fits { :finished } else { :failed(:overran) }
+      expect desktop.run(limit + 5 * drawn_patience)
+        == if fits { :finished } else { :failed(:overran) }
       expect desktop.running_time() >= limit
       expect desktop.rig.driver.is_shut_out(desktop.rig.editor) == not fits
     }
@@ -249,15 +251,16 @@ test "a job gets its whole last patience, and little more, whatever the pauses" 
     with Accelerator, Lab = Simulator.new() {
       delay = (1 + rng.below(5000)) * 1us
       fits = rng.below(2) == 0
-      work = Work { length: if fits { (delay + patience).micros() } else { 999_999 } }
+      work = Work { length: if fits { (delay + drawn_patience).micros() } else { 999_999 } }
       var desktop = Desktop.new(edit rng, work)
       while desktop.running_time() < delay { desktop.turn() }
 
       (called, had_run) = (Lab.now(), desktop.running_time())
       desktop.put_off = 0s
       desktop.shut_out(desktop.rig.editor)
-      expect desktop.run(called + 5 * patience) == if fits { :finished } else { :failed(:overran) }
-      expect fits or desktop.running_time() >= had_run + patience
+      expect desktop.run(called + 5 * drawn_patience)
+        == if fits { :finished } else { :failed(:overran) }
+      expect fits or desktop.running_time() >= had_run + drawn_patience
     }
   }
 }
@@ -267,12 +270,12 @@ test "a slow job is left alone, and a stall is found, whatever the pauses" (seed
   var rng = random.new(seed)
   for _ in 0..10 {
     with Accelerator, Lab = Simulator.new() {
-      var work = Work { length: 8, pace: patience }
+      var work = Work { length: 8, pace: drawn_patience }
       stalls_at = rng.below(2 * work.length)
       if stalls_at < work.length { work.fault = :stalls_at(stalls_at) }
       var desktop = Desktop.new(edit rng, work)
-      stops = min(stalls_at, work.length) * patience
-      outcome = desktop.run(stops + 3 * patience + 5 * desktop.interval)
+      stops = min(stalls_at, work.length) * drawn_patience
+      outcome = desktop.run(stops + 3 * drawn_patience + 5 * desktop.interval)
       expect outcome == if work.fault is none { :finished } else { :failed(:hung) }
       expect desktop.running_time() >= stops
       expect resets(Lab.take_events()).has(:engine_reset(desktop.engine)) == (outcome != :finished)

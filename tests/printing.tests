@@ -7,7 +7,7 @@ import ../simulator { Lab, Simulator, Work }
 import ../unhang {
   Driver, Finding, JobId, Notice, OffenceLimit, Program, Recovery, Remedy, Verdict,
 }
-import ./rig { Rig, hang, shut_out_after }
+import ./rig { Rig, hang, shut_out_after, usual_patience }
 
 with Accelerator, Lab = Simulator.new()
 
@@ -28,7 +28,7 @@ fn printed<T: Shown>(value: T) -> Text {
 }
 
 test "a hang's account prints, and so do its findings, its program and its notice" {
-  var rig = Rig(10ms, game: one_offence)
+  var rig = Rig(usual_patience, game: one_offence)
   window = rig.driver.add_buffer()
   rig.submit(rig.game, :drawing, hang, writes: [window])
   rig.submit(rig.editor, :copying, reads: [window])
@@ -55,7 +55,7 @@ test "a hang's account prints, and so do its findings, its program and its notic
 }
 
 test "an account shows both of the programs that it shut out" {
-  var rig = Rig(10ms, game: one_offence, editor: one_offence)
+  var rig = Rig(usual_patience, game: one_offence, editor: one_offence)
   rig.submit(rig.game, :drawing, hang)
   rig.submit(rig.editor, :copying, hang)
   [recovery] = rig.poll_steadily(1ms, 22ms) else panic("expected one recovery")
@@ -68,7 +68,7 @@ test "an account shows both of the programs that it shut out" {
 }
 
 test "the accounts of an incurable freeze show each remedy in turn" {
-  var rig = Rig(10ms)
+  var rig = Rig(usual_patience)
   rig.submit(rig.game, :copying, Work { fault: :misses_start, cure: :incurable })
 
   frozen = `Finding { engine: copying, job: 1, program: program 0, verdict: engine_frozen }`
@@ -86,7 +86,7 @@ test "the accounts of an incurable freeze show each remedy in turn" {
 }
 
 test "the account from a call of shut_out prints, though it has no findings" {
-  var rig = Rig(10ms)
+  var rig = Rig(usual_patience)
   rig.submit(rig.game, :drawing)
   Accelerator.read.answer_next(0xffff_ffff)
   recovery = rig.driver.shut_out(rig.game) else panic("expected a shutdown")
@@ -104,7 +104,7 @@ test "any account prints as one line that labels each of its parts" (
   kept: Size,
   earlier_programs: u8,
 ) {
-  var driver = Driver(10ms), recovery = Recovery { findings: [], remedy, lost, kept }
+  var driver = Driver(usual_patience), recovery = Recovery { findings: [], remedy, lost, kept }
   for _ in 0..earlier_programs { driver.close_program(driver.open_program()) }
   for engine in Engine.all {
     Suspect { job, verdict, is_shut_out } = suspects[Int(engine)] else continue
@@ -142,7 +142,7 @@ test "all else that the driver reports prints as one line too" (
 }
 
 test "no two programs print alike, however they're opened and closed" (closes: List<u8>) {
-  var driver = Driver(10ms), open = List<Program>(), names = Set<Text>()
+  var driver = Driver(usual_patience), open = List<Program>(), names = Set<Text>()
   for choice in closes {
     for _ in 0..2 {
       program = driver.open_program()

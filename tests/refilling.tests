@@ -1,7 +1,9 @@
 import ../device { Accelerator, Engine }
 import ../simulator { Lab, Simulator, Work }
 import ../unhang { Buffer, OffenceLimit, Program }
-import ./rig { Rig, accelerator_calls, all_failed, all_finished, hang, shut_out_after, starts }
+import ./rig {
+  Rig, accelerator_calls, all_failed, all_finished, hang, shut_out_after, starts, usual_patience,
+}
 
 with Accelerator, Lab = Simulator.new()
 
@@ -27,7 +29,7 @@ fn Rig.bring_back(edit self, compositor: Program, window: Buffer) {
 }
 
 test "a window can be read and updated once it's refilled, and be spoiled and refilled again" {
-  var rig = Rig(10ms)
+  var rig = Rig(usual_patience)
   compositor = rig.driver.open_program()
   window = rig.driver.add_buffer()
   rig.spoil_window(compositor, window)
@@ -45,7 +47,7 @@ test "a window can be read and updated once it's refilled, and be spoiled and re
 }
 
 test "other buffers that the same failure spoiled stay spoiled" {
-  var rig = Rig(10ms)
+  var rig = Rig(usual_patience)
   compositor = rig.driver.open_program()
   window = rig.driver.add_buffer()
   depth = rig.driver.add_buffer()
@@ -70,7 +72,7 @@ test "other buffers that the same failure spoiled stay spoiled" {
 }
 
 test "a shut-out game's window comes back, and the game doesn't" {
-  var rig = Rig(10ms, game: shut_out_after(count: 1, span: 1s))
+  var rig = Rig(usual_patience, game: shut_out_after(count: 1, span: 1s))
   compositor = rig.driver.open_program()
   window = rig.driver.add_buffer()
   rig.spoil_window(compositor, window)
@@ -81,7 +83,7 @@ test "a shut-out game's window comes back, and the game doesn't" {
 }
 
 test "there's nothing to clear in a new buffer, or in one whose writer has finished" {
-  var rig = Rig(10ms)
+  var rig = Rig(usual_patience)
   blank = rig.driver.add_buffer()
   drawn = rig.driver.add_buffer()
   rig.submit(rig.game, :drawing, writes: [drawn])
@@ -95,7 +97,7 @@ test "there's nothing to clear in a new buffer, or in one whose writer has finis
 }
 
 test "a forgotten buffer is refused, whether or not it was spoiled" {
-  var rig = Rig(10ms)
+  var rig = Rig(usual_patience)
   window = rig.driver.add_buffer()
   if each(false, true) { rig.spoil_window(rig.editor, window) }
   rig.driver.forget_buffer(window)
@@ -104,7 +106,7 @@ test "a forgotten buffer is refused, whether or not it was spoiled" {
 }
 
 test "a refill doesn't touch the accelerator, or make anyone wait for a long job" {
-  var rig = Rig(10ms)
+  var rig = Rig(usual_patience)
   window = rig.driver.add_buffer()
   rig.submit(rig.editor, :copying, Work { length: 100_000 })
   rig.submit(rig.game, :drawing, hang, writes: [window])
@@ -122,7 +124,7 @@ test "a refill doesn't touch the accelerator, or make anyone wait for a long job
 }
 
 test "a refill works after a shutdown, and jobs are still refused" {
-  var rig = Rig(10ms)
+  var rig = Rig(usual_patience)
   window = rig.driver.add_buffer()
   rig.submit(rig.game, :drawing, Work { ..hang, cure: :incurable }, writes: [window])
   expect rig.poll_steadily(1ms, 1s).map(recovery => recovery.remedy) == [:shutdown]
@@ -135,7 +137,7 @@ test "a refill works after a shutdown, and jobs are still refused" {
 const long = Work { length: 5000 }
 
 test "a refill of a buffer that isn't spoiled leaves its unfinished writer to be waited for" {
-  var rig = Rig(10ms)
+  var rig = Rig(usual_patience)
   window = rig.driver.add_buffer()
   rig.submit(rig.game, :drawing, hang, writes: [window])
   expect not rig.driver.refill(window)
@@ -157,7 +159,7 @@ fn Rig.refill_under_running_job(edit self, engine: Engine, work: Work, window: B
 }
 
 test "a reader waits for an earlier job that's still writing the refilled buffer" {
-  var rig = Rig(10ms)
+  var rig = Rig(usual_patience)
   window = rig.driver.add_buffer()
   engine = each(Engine.all)
   rig.refill_under_running_job(engine, long, window)
@@ -170,7 +172,7 @@ test "a reader waits for an earlier job that's still writing the refilled buffer
 }
 
 test "if that earlier job fails, it spoils the buffer again, and nothing runs on its output" {
-  var rig = Rig(10ms)
+  var rig = Rig(usual_patience)
   window = rig.driver.add_buffer()
   rig.refill_under_running_job(each(Engine.all), each(hang, Work { length: 900_000 }), window)
   rig.submit(rig.editor, each(Engine.all), reads: [window])
@@ -185,7 +187,7 @@ test "if that earlier job fails, it spoils the buffer again, and nothing runs on
 }
 
 test "an earlier writer that failed before the refill costs no job after it" {
-  var rig = Rig(10ms)
+  var rig = Rig(usual_patience)
   window = rig.driver.add_buffer()
   for engine in Engine.all { rig.submit(rig.game, engine, hang, writes: [window]) }
   rig.poll_steadily(1ms, 1s)
@@ -198,7 +200,7 @@ test "an earlier writer that failed before the refill costs no job after it" {
 }
 
 test "a job that fails as it's submitted doesn't hide an earlier writer from a refill" {
-  var rig = Rig(10ms)
+  var rig = Rig(usual_patience)
   texture = rig.driver.add_buffer()
   window = rig.driver.add_buffer()
   rig.spoil_window(rig.game, texture)
@@ -212,7 +214,7 @@ test "a job that fails as it's submitted doesn't hide an earlier writer from a r
 }
 
 test "a new writer still waits for a job that was reading the buffer before the refill" {
-  var rig = Rig(10ms)
+  var rig = Rig(usual_patience)
   window = rig.driver.add_buffer()
   rig.submit(rig.editor, :copying, long, reads: [window])
   rig.submit(rig.game, :drawing, writes: [window])

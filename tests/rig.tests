@@ -4,7 +4,12 @@ import ../device { Accelerator, Engine, Register }
 import ../simulator { Event, Lab, Work }
 import ../unhang { Buffer, Driver, JobId, Loss, OffenceLimit, Outcome, Program, Recovery }
 
-pub const patience = 100us
+// The simulator steps through every microsecond, so a rig has the short patience unless a test
+// needs another.
+pub const short_patience = 100us
+pub const drawn_patience = 1ms   // It leaves room to draw the time between polls.
+pub const usual_patience = 10ms  // README.md's, for cases with a poll every 1 ms.
+
 pub const hang = Work { length: 9, fault: :stalls_at(4) }
 
 pub fn looping(commands: Int, pace: Duration = 1us) -> Work {
@@ -35,11 +40,11 @@ pub data Rig { driver: Driver, game: Program, editor: Program }
 
 // The game is program 0, and the editor is program 1.
 pub fn Rig.new(
-  period: Duration = patience,
+  patience: Duration = short_patience,
   game: Limits = Limits {},
   editor: Limits = Limits {},
 ) -> Rig {
-  var driver = Driver(period)
+  var driver = Driver(patience)
   programs = [game, editor].map(limits => driver.open_program(limits.time, limits.offences))
   Rig { driver, game: programs[0], editor: programs[1] }
 }

@@ -1,7 +1,7 @@
 import ../device { Accelerator, Engine }
 import ../simulator { Lab, Simulator, Work }
 import ../unhang { Outcome }
-import ./rig { Glitch, Rig, hang, patience }
+import ./rig { Glitch, Rig, hang, short_patience }
 
 with Accelerator, Lab = Simulator.new()
 
@@ -36,7 +36,7 @@ test "whichever read gives an impossible completion, the driver shuts down and n
   true_answers = each(0..12)
   with Accelerator = Glitch { register: :completed, bits: 0xffff_ffff, true_answers } {
     remedies = List.filled_by(4, _ => {
-      Lab.advance(patience)
+      Lab.advance(short_patience)
       rig.driver.poll(Lab.now())?.remedy
     })
 

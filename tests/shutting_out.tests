@@ -2,12 +2,15 @@ import random
 import ../device { Accelerator, Engine }
 import ../simulator { Cure, Lab, Simulator, Work }
 import ../unhang { Loss, Remedy }
-import ./rig { Limits, Rig, accelerator_calls, all_failed, all_finished, hang, starts }
+import ./rig {
+  Limits, Rig, accelerator_calls, all_failed, all_finished, drawn_patience, hang, starts,
+  usual_patience,
+}
 
 with Accelerator, Lab = Simulator.new()
 
 test "completed and running jobs finish, and the rest have failed when the call returns" {
-  var rig = Rig(10ms)
+  var rig = Rig(usual_patience)
   jobs = List.filled_by(100, _ => rig.submit(rig.game, :drawing, Work { length: 100 }))
   behind = rig.submit(rig.editor, :drawing)
   Lab.advance(250us)
@@ -50,15 +53,15 @@ test "the call's pause doesn't get a job blamed whose commands each take the who
 }
 
 test "a running job gets one more patience, whatever is left of its time limit" {
-  var rig = Rig(10ms, game: Limits { time: each(none, some(20ms), some(1s)) })
+  var rig = Rig(usual_patience, game: Limits { time: each(none, some(20ms), some(1s)) })
   guilty = rig.submit(rig.game, :drawing, Work { length: 1_000_000 })
   time = each(0..32) * 1ms + 500us
   rig.poll_steadily(1ms, time)
   Lab.advance(time - Lab.now())
   rig.driver.shut_out(rig.game)
 
-  expect rig.poll_steadily(1ms, time + 10ms).is_empty()
-  rig.poll_steadily(1ms, time + 50ms)
+  expect rig.poll_steadily(1ms, time + usual_patience).is_empty()
+  rig.poll_steadily(1ms, time + 5 * usual_patience)
   expect rig.notices(rig.game) == [(guilty, :failed(:overran))]
 }
 
@@ -66,10 +69,9 @@ test "a job that runs on overruns within five patiences, at any steady rate of p
   seed: u32,
 ) {
   var rng = random.new(seed)
-  patience = 1ms
   for _ in 0..10 {
     with Accelerator, Lab = Simulator.new(access_time: rng.below(3) * 1us) {
-      var rig = Rig(patience)
+      var rig = Rig(drawn_patience)
       engine = Engine.all[rng.below(2)]
       delay = 1 + rng.below(3000)
       rig.submit(rig.editor, engine, Work { length: delay })
@@ -85,15 +87,15 @@ test "a job that runs on overruns within five patiences, at any steady rate of p
       called = Lab.now()
       rig.driver.shut_out(rig.game)
 
-      expect rig.poll_steadily(interval, Lab.now() + patience - 1us).is_empty()
-      rig.poll_steadily(interval, called + 5 * patience)
+      expect rig.poll_steadily(interval, Lab.now() + drawn_patience - 1us).is_empty()
+      rig.poll_steadily(interval, called + 5 * drawn_patience)
       expect rig.notices(rig.game) == [(guilty, :failed(:overran))]
     }
   }
 }
 
 test "each call's pause puts off finding a hang or an overrun by two polls" {
-  var rig = Rig(10ms, game: Limits { time: 10ms })
+  var rig = Rig(usual_patience, game: Limits { time: 10ms })
   (work, loss) = each((hang, Loss.hung), (Work { length: 99_999 }, Loss.overran))
   guilty = rig.submit(rig.game, :drawing, work)
 
@@ -127,7 +129,7 @@ test "a withdrawn job is shut out whatever it reads, and spoils what it would ha
 }
 
 test "a job that a later chip reset cuts short is shut out, and isn't replayed or interrupted" {
-  var rig = Rig(10ms)
+  var rig = Rig(usual_patience)
   used = List.filled_by(each(0, 1), _ => rig.driver.add_buffer())  // It may work in place.
   guilty = rig.submit(rig.editor, :drawing, Work { ..hang, cure: :chip_reset })
   long = rig.submit(rig.game, :copying, Work { length: 99_999 }, reads: used, writes: used)
@@ -140,7 +142,7 @@ test "a job that a later chip reset cuts short is shut out, and isn't replayed o
 }
 
 test "a job that's due to be replayed is shut out, though a look saw it running" {
-  var rig = Rig(10ms)
+  var rig = Rig(usual_patience)
   guilty = rig.submit(rig.editor, :drawing, Work { ..hang, cure: :chip_reset })
   long = rig.submit(rig.game, :copying, Work { length: 99_999 })
   rig.poll_steadily(1ms, 22ms)
@@ -168,7 +170,7 @@ test "a closed program can be shut out" {
 }
 
 test "a shut-out program that's closed is refused as closed, even while its job still runs" {
-  var rig = Rig(10ms)
+  var rig = Rig(usual_patience)
   rig.submit(rig.game, :drawing, Work { length: 5000 })
   rig.poll_next(1ms)
   rig.driver.shut_out(rig.game)

@@ -1,14 +1,16 @@
 import random
 import ../device { Accelerator, Engine }
 import ../simulator { Lab, Simulator, Work }
-import ./rig { Limits, Rig, all_finished, hang, looping, resets, starts }
+import ./rig {
+  Limits, Rig, all_finished, drawn_patience, hang, looping, resets, starts, usual_patience,
+}
 
 with Accelerator, Lab = Simulator.new()
 
 const crawl = Work { length: 4000, pace: 5ms }
 
 test "a job that crawls, or creeps round a loop, overruns and frees its engine" {
-  var rig = Rig(10ms, game: Limits { time: 100ms })
+  var rig = Rig(usual_patience, game: Limits { time: 100ms })
   guilty = rig.submit(rig.game, :drawing, each(crawl, looping(999)))
   behind = rig.submit(rig.editor, :drawing)
 
@@ -22,7 +24,7 @@ test "a job that crawls, or creeps round a loop, overruns and frees its engine" 
 }
 
 test "the time that a job spends waiting or queued is free" {
-  var rig = Rig(10ms, editor: Limits { time: 30ms })
+  var rig = Rig(usual_patience, editor: Limits { time: 30ms })
   image = rig.driver.add_buffer()
   upload = rig.submit(rig.game, each(Engine.all), Work { length: 200_000 }, writes: [image])
   show = rig.submit(rig.editor, :drawing, Work { length: 29_000 }, reads: [image])
@@ -34,7 +36,7 @@ test "the time that a job spends waiting or queued is free" {
 }
 
 test "a replay's time counts afresh" {
-  var rig = Rig(10ms, editor: Limits { time: 30ms })
+  var rig = Rig(usual_patience, editor: Limits { time: 30ms })
   long = rig.submit(rig.editor, :copying, Work { length: 25_000 })
   guilty = rig.submit(rig.game, :drawing, Work { ..hang, cure: :chip_reset })
 
@@ -45,7 +47,7 @@ test "a replay's time counts afresh" {
 }
 
 test "a job isn't charged for its own run before a reset, or for the job before it" {
-  var rig = Rig(10ms, editor: Limits { time: 100ms })
+  var rig = Rig(usual_patience, editor: Limits { time: 100ms })
   jobs = List.filled_by(3, _ => rig.submit(rig.editor, :copying, Work { length: 100_000 }))
   rig.submit(rig.game, :drawing, Work {
     length: 99_999,
@@ -58,7 +60,7 @@ test "a job isn't charged for its own run before a reset, or for the job before 
 }
 
 test "resets of the other engine don't give a job more time" {
-  var rig = Rig(10ms, game: Limits { time: 100ms })
+  var rig = Rig(usual_patience, game: Limits { time: 100ms })
   guilty = rig.submit(rig.game, :drawing, crawl)
   for _ in 0..10 { rig.submit(rig.editor, :copying, hang) }
   rig.poll_steadily(1ms, 150ms)
@@ -66,14 +68,14 @@ test "resets of the other engine don't give a job more time" {
 }
 
 test "a job that's past its limit and also found hung is hung" {
-  var rig = Rig(10ms, game: Limits { time: 1us })
+  var rig = Rig(usual_patience, game: Limits { time: 1us })
   guilty = rig.submit(rig.game, :drawing, each(hang, looping(1833)))
   rig.poll_steadily(1ms, 22ms)
   expect rig.notices(rig.game) == [(guilty, :failed(:hung))]
 }
 
 test "short jobs finish even if they pass their limit, and need no pause or position read" {
-  var rig = Rig(10ms, game: Limits { time: 1us })
+  var rig = Rig(usual_patience, game: Limits { time: 1us })
   jobs = List.filled_by(20, _ => rig.submit(rig.game, :drawing, Work { length: 9000 }))
   rig.poll_steadily(1ms, 1s)
   expect rig.notices(rig.game) == all_finished(jobs)
@@ -82,7 +84,7 @@ test "short jobs finish even if they pass their limit, and need no pause or posi
 }
 
 test "a closed program's limit still applies, and an overrun spoils what it was writing" {
-  var rig = Rig(10ms, game: Limits { time: 30ms })
+  var rig = Rig(usual_patience, game: Limits { time: 30ms })
   image = rig.driver.add_buffer()
   guilty = rig.submit(rig.game, :drawing, crawl, writes: [image])
   reader = rig.submit(rig.editor, :copying, reads: [image])
@@ -94,7 +96,7 @@ test "a closed program's limit still applies, and an overrun spoils what it was 
 }
 
 test "a job that overruns keeps that outcome if no reset works" {
-  var rig = Rig(10ms, game: Limits { time: 30ms })
+  var rig = Rig(usual_patience, game: Limits { time: 30ms })
   guilty =
     rig.submit(rig.game, :drawing, Work { ..crawl, fault: :stalls_at(3999), cure: :incurable })
   expect rig.poll_steadily(1ms, 80ms).map(recovery => recovery.remedy) == [:shutdown]
@@ -103,11 +105,10 @@ test "a job that overruns keeps that outcome if no reset works" {
 
 test "a job never overruns before its limit, and does within five patiences after it" (seed: u32) {
   var rng = random.new(seed)
-  patience = 1ms
   for _ in 0..10 {
     with Accelerator, Lab = Simulator.new(access_time: rng.below(3) * 1us) {
       limit = (1 + rng.below([10, 5000][rng.below(2)])) * 1us
-      var rig = Rig(patience, game: Limits { time: limit })
+      var rig = Rig(drawn_patience, game: Limits { time: limit })
       engine = Engine.all[rng.below(2)]
 
       // It starts at any time, after a job on either engine, and perhaps beside a long one.
@@ -129,7 +130,7 @@ test "a job never overruns before its limit, and does within five patiences afte
 
       latest = Lab.now()
       expect rig.poll_steadily(interval, latest + limit - 1us).is_empty()
-      rig.poll_steadily(interval, earliest + limit + 5 * patience)
+      rig.poll_steadily(interval, earliest + limit + 5 * drawn_patience)
       expect rig.notices(rig.game) == [(guilty, :failed(:overran))]
     }
   }

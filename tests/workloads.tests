@@ -5,7 +5,7 @@ import random
 import ../device { Accelerator, Engine }
 import ../simulator { Cure, Event, Fault, Lab, Simulator, Work }
 import ../unhang { Buffer, JobId, OffenceLimit, Outcome, Program }
-import ./rig { Rig, patience }
+import ./rig { Rig, short_patience }
 
 const buffer_count = 6
 
@@ -86,7 +86,7 @@ fn random_plans(edit rng: random.Rng) -> List<Plan> {
     }
 
     var work = Work { length: 1 + rng.below(5) }
-    if rng.below(30) == 0 { work.pace = patience / (1 + rng.below(3)) }
+    if rng.below(30) == 0 { work.pace = short_patience / (1 + rng.below(3)) }
     if rng.below(100) < fault_percent {
       at = rng.below(work.length)
       work.fault = [Fault.stalls_at(at), Fault.loops_at(at), Fault.misses_start][rng.below(3)]
@@ -116,8 +116,8 @@ fn Desktop.new() -> Desktop {
 }
 
 fn Desktop.launch_game(edit self, edit rng: random.Rng) {
-  time_limit = [none, some(1us), some(patience)][rng.below(3)]
-  limit = OffenceLimit { count: 1 + rng.below(3), span: patience * (1 + rng.below(20)) }
+  time_limit = [none, some(1us), some(short_patience)][rng.below(3)]
+  limit = OffenceLimit { count: 1 + rng.below(3), span: short_patience * (1 + rng.below(20)) }
   offence_limit = if rng.below(4) == 0 { none } else { some(limit) }
   program = @rig.driver.open_program(time_limit, offence_limit)
   @launches.push(Launch { program, time_limit, offence_limit })
@@ -262,7 +262,7 @@ fn Desktop.run(
     }
   }
 
-  Lab.advance(patience)  // This gives a job that was failed a chance to run anyway.
+  Lab.advance(short_patience)  // This gives a job that was failed a chance to run anyway.
   @events.append(Lab.take_events())
   for launch in @launches {
     expect @rig.driver.is_shut_out(launch.program) == (launch.shut_out_at is not none)
