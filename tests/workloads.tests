@@ -32,45 +32,87 @@ data Launch {
 // shut out. `owners` has each job's launch, and `contents` has what a new job would read.
 data Desktop {
   rig: Rig,
+  rng: random.Rng,
+  plans: List<Plan>,
+  buffers: List<Buffer>,
   launches: List<Launch>,
+  burst: Int,  // About how many jobs are submitted for each poll.
   owners: List<Size> = [],
   events: List<Event> = [],
   contents: List<Input> = List.filled_by(buffer_count, buffer => Input { buffer }),
   outcomes: Map<Int, Outcome> = Map(),
   releases: List<Release> = [],
+  last_submission: Duration = 0s,
 }
 
 test "every rule holds, whatever hangs and whenever the driver polls" (seed: u32) {
   set_time_limit(120s)
-  expect_rules_to_hold(seed, is_policed: false)
+  var rng = random.new(seed)
+  plans = random_plans(edit rng)
+  with Accelerator, Lab = racing_simulator(edit rng) {
+    var desktop = Desktop.new(plans, rng)
+    while desktop.has_job_to_submit() {
+      desktop.submit_next()
+      desktop.perhaps_poll()
+    }
+
+    while desktop.wait_if_busy() { desktop.poll() }
+    desktop.expect_rules_to_hold()
+  }
 }
 
 test "every rule holds while the game is given limits, shut out and launched again" (seed: u32) {
   set_time_limit(120s)
-  expect_rules_to_hold(seed, is_policed: true)
+  var rng = random.new(seed)
+  plans = without_double_freezes(random_plans(edit rng))
+  with Accelerator, Lab = racing_simulator(edit rng) {
+    var desktop = Desktop.new(plans, rng)
+    desktop.launch_game()
+    while desktop.has_job_to_submit() {
+      desktop.submit_next()
+      desktop.perhaps_shut_out_game()
+      desktop.perhaps_poll()
+    }
+
+    while desktop.wait_if_busy() {
+      desktop.perhaps_shut_out_any_game()
+      desktop.poll()
+    }
+
+    desktop.expect_rules_to_hold()
+  }
 }
 
 test "every rule holds while buffers are asked about and refilled, whatever is still using them" (
   seed: u32,
 ) {
   set_time_limit(120s)
-  expect_rules_to_hold(seed, is_policed: true, has_refills: true)
+  var rng = random.new(seed)
+  plans = without_double_freezes(random_plans(edit rng))
+  with Accelerator, Lab = racing_simulator(edit rng) {
+    var desktop = Desktop.new(plans, rng)
+    desktop.launch_game()
+    while desktop.has_job_to_submit() {
+      job = desktop.submitted().size
+      if desktop.one_time_in(4) { desktop.refill(desktop.any_buffer()) }
+      if job % 8 == 0 { desktop.ask_if_in_use(job / 8 % buffer_count) }
+      desktop.submit_next()
+      desktop.perhaps_shut_out_game()
+      desktop.perhaps_poll()
+    }
+
+    while desktop.wait_if_busy() {
+      desktop.perhaps_shut_out_any_game()
+      desktop.poll()
+      if desktop.one_time_in(20) { desktop.ask_if_in_use(desktop.any_buffer()) }
+    }
+
+    desktop.expect_rules_to_hold()
+  }
 }
 
-fn expect_rules_to_hold(seed: u32, is_policed: Bool, has_refills: Bool = false) {
-  var rng = random.new(seed)
-  var plans = random_plans(edit rng)
-  if is_policed { leave_out_double_freezes(edit plans) }
-  with Accelerator, Lab = Simulator.new(access_time: rng.below(3) * 1us) {
-    var desktop = Desktop.new()
-    (outcomes, spoilers) = desktop.run(edit plans, edit rng, is_policed, has_refills)
-    expect_right_inputs(plans, desktop.events)
-    expect_order_and_mild_resets(plans, desktop, outcomes)
-    expect_true_outcomes(plans, desktop, outcomes)
-    expect_no_start_once_shut_out(desktop)
-    expect_no_touch_once_released(plans, desktop)
-    expect_true_spoilers(desktop.contents, outcomes, spoilers)
-  }
+fn racing_simulator(edit rng: random.Rng) -> Simulator {
+  Simulator.new(access_time: rng.below(3) * 1us)
 }
 
 fn random_plans(edit rng: random.Rng) -> List<Plan> {
@@ -100,27 +142,83 @@ fn random_plans(edit rng: random.Rng) -> List<Plan> {
 
 // If an engine freezes at a job that's then withdrawn, and again at the next, no driver could tell
 // that from a reset that didn't help. shutting_out.tests has the exact answers for that.
-fn leave_out_double_freezes(edit plans: List<Plan>) {
-  var may_inherit_freeze = [false; 2]
+fn without_double_freezes(take drawn: List<Plan>) -> List<Plan> {
+  var plans = drawn, may_inherit_freeze = [false; 2]
   for edit plan in plans {
     if plan.work.fault != :misses_start { continue }
     if may_inherit_freeze[Int(plan.engine)] { plan.work = Work { length: plan.work.length } }
     if plan.is_game { may_inherit_freeze[Int(plan.engine)] = true }
   }
+
+  plans
 }
 
-fn Desktop.new() -> Desktop {
-  rig = Rig()
+fn Desktop.new(take plans: List<Plan>, take rng: random.Rng) -> Desktop {
+  var rig = Rig()
+  buffers = List.filled_by(buffer_count, _ => rig.driver.add_buffer())
   launches = [rig.editor, rig.game].map(program => Launch { program })
-  Desktop { rig, launches }
+  burst = [1, 10, 300][rng.below(3)]
+  Desktop { rig, rng, plans, buffers, launches, burst }
 }
 
-fn Desktop.launch_game(edit self, edit rng: random.Rng) {
-  time_limit = [none, some(1us), some(short_patience)][rng.below(3)]
-  limit = OffenceLimit { count: 1 + rng.below(3), span: short_patience * (1 + rng.below(20)) }
-  offence_limit = if rng.below(4) == 0 { none } else { some(limit) }
+fn Desktop.one_time_in(edit self, count: Int) -> Bool { @rng.below(count) == 0 }
+
+fn Desktop.any_buffer(edit self) -> Int { @rng.below(buffer_count) }
+
+fn Desktop.submitted(self) -> [Plan] { @plans[..@owners.size] }
+
+fn Desktop.has_job_to_submit(self) -> Bool { @owners.size < @plans.size }
+
+fn Desktop.submit_next(edit self) {
+  if @launches[@launches.size - 1].shut_out_at is not none { @launch_game() }
+  job = @owners.size
+  edit plan = @plans[job]
+  for edit input in plan.reads { input = @contents[input.buffer] }
+  for buffer in plan.writes { @contents[buffer] = Input { buffer, writer: job } }
+  reads = plan.reads.map(input => @buffers[input.buffer])
+  writes = plan.writes.map(buffer => @buffers[buffer])
+  owner = if plan.is_game { @launches.size - 1 } else { 0 }
+  @rig.submit(@launches[owner].program, plan.engine, plan.work, reads, writes)
+  @owners.push(owner)
+  @last_submission = Lab.now()
+}
+
+// If the driver shuts down, the plans that haven't been submitted are dropped.
+fn Desktop.perhaps_poll(edit self) {
+  if not @one_time_in(@burst) { return }
+  longest = [2, 20, 200][@rng.below(3)]
+  Lab.advance(@rng.below(longest) * 1us)
+  if @poll() { return }
+  last = @owners.size - 1
+  expect @rig.submit(@launches[@owners[last]].program, @plans[last].engine) fails :device_lost
+  @plans.truncate(@owners.size)
+}
+
+// Lets the time until the next poll pass. Returns false if every job has ended.
+fn Desktop.wait_if_busy(self) -> Bool {
+  if @rig.driver.unfinished() == 0 { return false }
+  if Lab.now() > @last_submission + 1s { panic("some job never ended") }
+  Lab.advance(10us)
+  true
+}
+
+fn Desktop.launch_game(edit self) {
+  time_limit = [none, some(1us), some(short_patience)][@rng.below(3)]
+  limit = OffenceLimit { count: 1 + @rng.below(3), span: short_patience * (1 + @rng.below(20)) }
+  offence_limit = if @one_time_in(4) { none } else { some(limit) }
   program = @rig.driver.open_program(time_limit, offence_limit)
   @launches.push(Launch { program, time_limit, offence_limit })
+}
+
+fn Desktop.perhaps_shut_out_game(edit self) {
+  if not @one_time_in(50) { return }
+  Lab.advance(@rng.below(20) * 1us)
+  @shut_out(@launches.size - 1)
+}
+
+// It may be an earlier launch, which has already been shut out.
+fn Desktop.perhaps_shut_out_any_game(edit self) {
+  if @one_time_in(300) { @shut_out(1 + @rng.below(@launches.size - 1)) }
 }
 
 fn Desktop.shut_out(edit self, launch: Size) {
@@ -130,7 +228,7 @@ fn Desktop.shut_out(edit self, launch: Size) {
 }
 
 // Checks that the poll shuts out just the programs that it should. Returns false at a shutdown.
-fn Desktop.poll(edit self) -> Bool {
+fn Desktop.poll(edit self) -> ignorable Bool {
   now = Lab.now()
   recovery = @rig.driver.poll(now) else return true
   @events.append(Lab.take_events())
@@ -166,19 +264,19 @@ fn Desktop.take_notices(edit self) {
 }
 
 // Checks that the refill clears the buffer just if its writer has failed, and clears no other.
-fn Desktop.refill(edit self, plans: [Plan], buffers: [Buffer], buffer: Int) {
+fn Desktop.refill(edit self, buffer: Int) {
   @take_notices()
   @events.append(Lab.take_events())
-  var spoilers = buffers.map(each_buffer => @rig.driver.spoiled_by(each_buffer))
+  var spoilers = @buffers.map(each_buffer => @rig.driver.spoiled_by(each_buffer))
   is_spoiled = @contents[buffer].writer is some(job) and @outcomes.get(job) is some(:failed(_))
-  expect @rig.driver.refill(buffers[buffer]) == is_spoiled
+  expect @rig.driver.refill(@buffers[buffer]) == is_spoiled
   spoilers[buffer] = none
-  expect buffers.map(each_buffer => @rig.driver.spoiled_by(each_buffer)) == spoilers
+  expect @buffers.map(each_buffer => @rig.driver.spoiled_by(each_buffer)) == spoilers
   if not is_spoiled { return }
 
   // Any job that's still to write the buffer will overwrite the refill.
   @contents[buffer] = Input { buffer, refilled_at: @events.size }
-  for job, plan in plans {
+  for job, plan in @plans[..@owners.size] {
     if plan.writes.has(buffer) and not @outcomes.has(job) {
       @contents[buffer] = Input { buffer, writer: job }
     }
@@ -187,11 +285,11 @@ fn Desktop.refill(edit self, plans: [Plan], buffers: [Buffer], buffer: Int) {
 
 // Checks that a buffer is in use while a job that names it hasn't ended, and otherwise only on
 // account of a failed one that has an earlier job left on its engine.
-fn Desktop.ask_if_in_use(edit self, plans: [Plan], buffers: [Buffer], buffer: Int) {
+fn Desktop.ask_if_in_use(edit self, buffer: Int) {
   @take_notices()
   @events.append(Lab.take_events())
   var must_be = false, may_be = false, has_unfinished = [false; 2]
-  for job, plan in plans {
+  for job, plan in @submitted() {
     outcome = @outcomes.get(job)
     if outcome is none { has_unfinished[Int(plan.engine)] = true }
     if not plan.names(buffer) or outcome == :finished { continue }
@@ -199,79 +297,32 @@ fn Desktop.ask_if_in_use(edit self, plans: [Plan], buffers: [Buffer], buffer: In
     if has_unfinished[Int(plan.engine)] { may_be = true }
   }
 
-  if @rig.driver.is_in_use(buffers[buffer]) {
+  if @rig.driver.is_in_use(@buffers[buffer]) {
     expect may_be
   } else {
     expect not must_be
-    @releases.push(Release { buffer, jobs: plans.size, at: @events.size })
+    @releases.push(Release { buffer, jobs: @owners.size, at: @events.size })
   }
 }
 
-// Returns each job's outcome, having checked that its own program was told exactly once, and what
-// each buffer is spoiled by. If the driver shuts down, the plans that weren't submitted are
-// dropped.
-fn Desktop.run(
-  edit self,
-  edit plans: List<Plan>,
-  edit rng: random.Rng,
-  is_policed: Bool,
-  has_refills: Bool,
-) -> (List<Outcome>, List<JobId?>) {
-  if is_policed { @launch_game(edit rng) }
-  buffers = List.filled_by(buffer_count, _ => @rig.driver.add_buffer())
-  burst = [1, 10, 300][rng.below(3)]
-  for job in 0..plans.size {
-    if has_refills and rng.below(4) == 0 { @refill(plans[..job], buffers, rng.below(buffer_count)) }
-    if has_refills and job % 8 == 0 {
-      @ask_if_in_use(plans[..job], buffers, job / 8 % buffer_count)
-    }
-
-    edit plan = plans[job]
-    for edit input in plan.reads { input = @contents[input.buffer] }
-    for buffer in plan.writes { @contents[buffer] = Input { buffer, writer: job } }
-    reads = plan.reads.map(input => buffers[input.buffer])
-    writes = plan.writes.map(buffer => buffers[buffer])
-    if @launches[@launches.size - 1].shut_out_at is not none { @launch_game(edit rng) }
-    owner = if plan.is_game { @launches.size - 1 } else { 0 }
-    program = @launches[owner].program
-    @rig.submit(program, plan.engine, plan.work, reads, writes)
-    @owners.push(owner)
-    if is_policed and rng.below(50) == 0 {
-      Lab.advance(rng.below(20) * 1us)
-      @shut_out(@launches.size - 1)
-    }
-
-    if rng.below(burst) == 0 {
-      Lab.advance(rng.below([2, 20, 200][rng.below(3)]) * 1us)
-      if not @poll() {
-        expect @rig.submit(program, plan.engine) fails :device_lost
-        break
-      }
-    }
-  }
-
-  plans.truncate(@owners.size)
-  deadline = Lab.now() + 1s
-  while @rig.driver.unfinished() > 0 {
-    if Lab.now() > deadline { panic("some job never ended") }
-    Lab.advance(10us)
-    if is_policed and rng.below(300) == 0 { @shut_out(1 + rng.below(@launches.size - 1)) }
-    _ = @poll()
-    if has_refills and rng.below(20) == 0 {
-      @ask_if_in_use(plans, buffers, rng.below(buffer_count))
-    }
-  }
-
+// Judges the whole run, once every job has ended.
+fn Desktop.expect_rules_to_hold(edit self) {
   Lab.advance(short_patience)  // This gives a job that was failed a chance to run anyway.
   @events.append(Lab.take_events())
   for launch in @launches {
     expect @rig.driver.is_shut_out(launch.program) == (launch.shut_out_at is not none)
   }
 
-  expect buffers.all(buffer => not @rig.driver.is_in_use(buffer))
+  expect @buffers.all(buffer => not @rig.driver.is_in_use(buffer))
   @take_notices()
-  outcomes = List.filled_by(plans.size, job => @outcomes.get(job) else panic("a job had no notice"))
-  (outcomes, buffers.map(buffer => @rig.driver.spoiled_by(buffer)))
+  outcomes =
+    List.filled_by(@plans.size, job => @outcomes.get(job) else panic("a job had no notice"))
+  expect_right_inputs(@plans, @events)
+  expect_order_and_mild_resets(self, outcomes)
+  expect_true_outcomes(self, outcomes)
+  expect_no_start_once_shut_out(self)
+  expect_no_touch_once_released(self)
+  expect_true_spoilers(@contents, outcomes, @buffers.map(buffer => @rig.driver.spoiled_by(buffer)))
 }
 
 // From start to end, a job's inputs hold the whole output of the jobs that it was meant to read.
@@ -312,7 +363,9 @@ fn expect_no_start_once_shut_out(desktop: Desktop) {
 }
 
 // Once a buffer isn't in use, no earlier job that names it is running, or ever runs again.
-fn expect_no_touch_once_released(plans: [Plan], desktop: Desktop) {
+fn expect_no_touch_once_released(desktop: Desktop) {
+  plans = desktop.plans
+
   // This counts the events up to the end of each job's last run.
   var stopped_at = List.filled(plans.size, 0), running: [Int?; 2] = [none; 2]
   for index, event in desktop.events {
@@ -335,7 +388,8 @@ fn expect_no_touch_once_released(plans: [Plan], desktop: Desktop) {
   }
 }
 
-fn expect_order_and_mild_resets(plans: [Plan], desktop: Desktop, outcomes: [Outcome]) {
+fn expect_order_and_mild_resets(desktop: Desktop, outcomes: [Outcome]) {
+  plans = desktop.plans
   events = desktop.events
   var running: [Int?; 2] = [none; 2], earliest_next = [0; 2], cut_short = Set<Int>()
   for event in events {
@@ -382,7 +436,8 @@ fn expect_order_and_mild_resets(plans: [Plan], desktop: Desktop, outcomes: [Outc
 }
 
 // Every failure has a real cause, so a job without one has to finish.
-fn expect_true_outcomes(plans: [Plan], desktop: Desktop, outcomes: [Outcome]) {
+fn expect_true_outcomes(desktop: Desktop, outcomes: [Outcome]) {
+  plans = desktop.plans
   var starts = List.filled(plans.size, 0), completions = List.filled(plans.size, 0)
   for event in desktop.events {
     if event is :started(_, address) { starts[Int(address)] += 1 }
