@@ -469,10 +469,11 @@ fn Driver.send(edit self, engine: Engine) -> Bool {
   claim @is_rung() or not (old self).is_rung()
   claim identical(self, Driver { ..old self, queues: @queues })
 
-  // It's quicker to branch here than to index by the engine throughout.
+  // The slice shows the compiler that the two queues are apart. `edit_two` would too, but then the
+  // proof of `resume` takes minutes.
   (drawing, copying) = (Int(Engine.drawing), Int(Engine.copying))
   match engine {
-    :drawing => @queues.edit_two(drawing, copying, (queue, other) => queue.send(edit other))
-    :copying => @queues.edit_two(copying, drawing, (queue, other) => queue.send(edit other))
+    :drawing => @queues[..copying][drawing].send(edit @queues[copying])
+    :copying => @queues[copying].send(edit @queues[..copying][drawing])
   }
 }
