@@ -10,8 +10,8 @@ test "a spoiled buffer keeps its last writer that hasn't failed, whichever engin
   expect buffers.spoiled_by(buffer) == 4 and buffers.look_up_sound_writer(buffer) == 3
 
   var writes = [Ledger<Buffer>.new(), Ledger<Buffer>.new()]
-  writes[Int(first)].add(1, [buffer], written => written)
-  writes[Int(second)].add(2, [buffer], written => written)
+  writes[Int(first)].add(1, buffer)
+  writes[Int(second)].add(2, buffer)
   lost = Map.of_pairs([(JobId(3), Loss.shut_out)])
   buffers.spoil_outputs(lost, writes[Int(Engine.drawing)], writes[Int(Engine.copying)])
   expect buffers.spoiled_by(buffer) == 4 and buffers.look_up_sound_writer(buffer) == 2

@@ -45,6 +45,12 @@ fn Driver.add_shut_out_jobs(self, edit lost: Map<JobId, Loss>, engine: Engine, s
       lost[entry.id] = :shut_out
     }
   }
+
+  prove every job: JobId {
+    if @queue(engine).jobs.has(job) and not (spares_first and entries[0].id == job) {
+      any i in Int(spares_first)..entries.size { entries[i].id == job }
+    }
+  }
 }
 
 // Adds each job that needs a lost job's output.

@@ -4,7 +4,7 @@ part ring, proofs/queue
 
 import ./buffers { Buffer, Buffers, Job }
 import ./device { Accelerator, Address, Engine, Packet, Position, Sequence, ring_size }
-import ./ledger { Ledger }
+import ./ledger { Ledger, Row }
 import ./losses { Link }
 import ./notices { JobId, Loss, no_job }
 import ./programs { Program }
@@ -134,12 +134,29 @@ pub fn Queue.push(edit self, id: JobId, program: Program, job: Job, edit buffers
     }
   }
 
-  @sources.add(id, job.reads, buffer => buffers.look_up_sound_writer(buffer))
-  @outputs.add(id, job.writes, buffer => buffer)
+  add_sources(edit @sources, id, job.reads, buffers)
+  add_outputs(edit @outputs, id, job.writes)
   (after, is_in_place) = buffers.record(id, job)
   entry = Entry { id, program, commands: job.commands, after, is_in_place }
   @entries.push_back(entry)
   @jobs = proof_only(@jobs.with_entry(id, entry))
+}
+
+fn add_sources(edit sources: Ledger<JobId>, id: JobId, reads: [Buffer], buffers: Buffers) {
+  proved require every row in sources.rows { row.job <= id }
+  claim sources.rows.items()
+    == old sources.rows.items()
+      + reads.map(buffer => Row { job: id, item: buffers.sound_writer(buffer) })
+
+  for buffer in reads { sources.add(id, buffers.look_up_sound_writer(buffer)) }
+}
+
+fn add_outputs(edit outputs: Ledger<Buffer>, id: JobId, writes: [Buffer]) {
+  proved require every row in outputs.rows { row.job <= id }
+  claim outputs.rows.items()
+    == old outputs.rows.items() + writes.map(buffer => Row { job: id, item: buffer })
+
+  for buffer in writes { outputs.add(id, buffer) }
 }
 
 // Lists whose output each of the jobs reads.
