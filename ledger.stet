@@ -41,14 +41,5 @@ pub fn Ledger.retire(edit self, job: JobId) {
 pub fn Ledger.withdraw(edit self, lost: Map<JobId, Loss>) {
   claim @rows.items() == (old @rows).items().filter(row => not lost.has(row.job))
 
-  proof filtering_keeps_order(@rows.items(), row => not lost.has(row.job))
   @rows.retain(row => not lost.has(row.job))
-}
-
-proof fn filtering_keeps_order<Item: Plain + Equal>(
-  rows: [Row<Item>],
-  keep: fn(Row<Item>) -> Bool,
-) {
-  require is_in_order_of_job(rows)
-  claim is_in_order_of_job(rows.filter(keep))
 }

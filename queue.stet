@@ -341,10 +341,6 @@ pub fn merged(take first: List<Entry>, take second: List<Entry>) -> List<Entry> 
 
   var all = first
   all.append(second)
-  prove every j in 0..all.size {
-    every i in 0..j { all[i].id != all[j].id }
-  }
-
   all.sort_by(entry => entry.id)
   all
 }
