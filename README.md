@@ -79,7 +79,7 @@ A notice says that its job has finished, or that it has failed for one of these 
 | `interrupted` | A chip reset cut it short, and it writes a buffer that it reads. Any other job that's cut short is run again, unless its program is shut out. |
 | `device_lost` | The driver has shut down, because no reset worked or the accelerator reported a completion that can't be true. |
 
-To recover, the driver resets the stuck engine. If that doesn't work, it resets the whole chip, and if that doesn't either, it shuts down. The poll then returns an **account**, which says who was to blame and which programs were shut out. It prints as one line, to the log or the console, as in `Log.line("{recovery}")`:
+To recover, the driver resets the stuck engine. If that doesn't work, it resets the whole chip, and if that doesn't either, it shuts down. The poll then returns an **account**, which has a **finding** on each busy engine's job, to say who was to blame, and names any programs that it shut out. It prints as one line, to the log or the console, as in `Log.line("{recovery}")`:
 
 ```text
 Recovery { findings: [Finding { engine: drawing, job: 1, program: program 0, verdict: job_hung }], remedy: engine_reset, lost: 1, kept: 0, shut_out: [] }
